@@ -1,0 +1,88 @@
+// Sets of frames, kept and written as ranges, as in "1001-1004,1010". Nothing here visits the
+// frames one by one, so a mistyped range of a billion frames costs no more than a short one.
+
+// Eighteen digits, so that the arithmetic on frame numbers fits in an Int.
+pub type Frame = Int where 0 <= it <= 999_999_999_999_999_999
+
+pub data Range { first: Frame, last: Frame } where first <= last
+
+pub type FrameSet { pub readonly ranges: List<Range> = [] }
+  // The ranges are in order with a gap between any two, so no shorter list has the same frames.
+  claim every i in 0..@ranges.size {
+    every j in i + 1..@ranges.size { @ranges[i].last + 1 < @ranges[j].first }
+  }
+
+pub FrameSet is Equal
+
+pub fn FrameSet.new() -> FrameSet { FrameSet {} }
+
+pub spec fn FrameSet.includes(self, frame: Int) -> Bool {
+  any range in @ranges { range.first <= frame <= range.last }
+}
+
+pub fn FrameSet.has(self, frame: Int) -> Bool {
+  claim result == @includes(frame)
+
+  var low = 0, high = @ranges.size
+  while low < high {
+    invariant 0 <= low <= high <= @ranges.size
+    invariant every i in 0..low { @ranges[i].last < frame }
+    invariant every i in high..@ranges.size { frame < @ranges[i].first }
+
+    middle = low + (high - low) / 2
+    if @ranges[middle].last < frame {
+      low = middle + 1
+    } else if frame < @ranges[middle].first {
+      high = middle
+    } else {
+      return true
+    }
+  }
+
+  false
+}
+
+pub fn FrameSet.is_empty(self) -> Bool { @ranges.is_empty() }
+
+// Adds a range that starts no earlier than those that were added before it.
+pub fn FrameSet.add(edit self, added: Range) {
+  require if @ranges.last() is some(latest) { latest.first <= added.first }
+  claim every frame: Int {
+    @includes(frame) == ((old self).includes(frame) or added.first <= frame <= added.last)
+  }
+
+  if @ranges.last() is some(latest) and added.first <= latest.last + 1 {
+    @ranges[@ranges.size - 1] = Range { first: latest.first, last: max(latest.last, added.last) }
+  } else {
+    @ranges.push(added)
+  }
+}
+
+pub fn FrameSet.text(self) -> Text {
+  if @is_empty() { return "none" }
+  @ranges
+    .map(range => {
+      if range.first == range.last { "{range.first}" } else { "{range.first}-{range.last}" }
+    })
+    .join(",")
+}
+
+// Reads one or more ranges, which may overlap and come in any order.
+pub fn parse(text: Str) -> FrameSet? {
+  var ranges = List<Range>()
+  for part in text.split(',') { ranges.push(try parse_range(part.trim())) }
+
+  var frames = FrameSet.new()
+  for range in ranges.sorted_by(range => range.first) { frames.add(range) }
+  frames
+}
+
+fn parse_range(text: Str) -> Range? {
+  (from, to) = text.cut('-')
+  first = try parse_frame(from)
+  last = try parse_frame(to else from)
+  if first > last { return none }
+  Range { first, last }
+}
+
+pub fn parse_frame(digits: Str) -> Frame? { Frame.of(try digits.parse_digits(10)) }

@@ -1,0 +1,27 @@
+fn tidied(text: Str) -> Text? { parse(text).map(frames => frames.text()) }
+
+expect FrameSet.new().text() == "none"
+expect tidied("7") == "7"
+expect tidied("0007-0009") == "7-9"
+expect tidied("10-12, 1, 3-4,2,11") == "1-4,10-12"
+expect tidied("1-100,5-6,102") == "1-100,102"
+expect tidied("0-999999999999999999") == "0-999999999999999999"
+
+test "a malformed list is refused" {
+  text = each("", "1,", "-1", "1-", "2-1", "1-2-3", "+1", "1 2", "x", "1000000000000000000")
+  expect parse(text) is none
+}
+
+type Small = Int where 0 <= it <= 30
+
+test "a list reads back as the frames that it names" (first: Small, others: List<(Small, Small)>) {
+  var text = "{first}", named = Set.of([first])
+  for (a, b) in others {
+    text.add(",{min(a, b)}-{max(a, b)}")
+    for frame in min(a, b)..=max(a, b) { named.add(frame) }
+  }
+
+  frames = parse(text) else panic("the list is well formed")
+  for frame in 0..=30 { expect frames.has(frame) == named.has(frame) }
+  expect parse(frames.text()) == frames
+}
