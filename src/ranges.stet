@@ -2,9 +2,13 @@
 // frames one by one, so a mistyped range of a billion frames costs no more than a short one.
 
 // Eighteen digits, so that the arithmetic on frame numbers fits in an Int.
-pub type Frame = Int where 0 <= it <= 999_999_999_999_999_999
+pub const max_frame = 999_999_999_999_999_999
+
+pub type Frame = Int where 0 <= it <= max_frame
 
 pub data Range { first: Frame, last: Frame } where first <= last
+
+pub fn Range.has(self, frame: Frame) -> Bool { @first <= frame <= @last }
 
 pub type FrameSet { pub readonly ranges: List<Range> = [] }
   // The ranges are in order with a gap between any two, so no shorter list has the same frames.
