@@ -1,5 +1,6 @@
 // What's in a shot's folder at one moment, and the state of each of its frames.
 import ./ranges { Frame, Range }
+import ./sizes { SizeRule }
 import ./tickets { Render, Ticket, is_covered, is_newest }
 
 pub type FrameFile =
@@ -13,6 +14,7 @@ pub data Shot {
   // A ticket is being written or can't be read, so it may ask for frames that `tickets` doesn't.
   has_doubtful_ticket: Bool = false,
   files: Map<Frame, FrameFile> = Map(),
+  size_rule: SizeRule = SizeRule {},
 }
 
 pub type State =
@@ -43,7 +45,12 @@ pub spec fn Shot.is_current(self, frame: Frame) -> Bool {
 }
 
 pub spec fn Shot.is_suspect(self, frame: Frame) -> Bool {
-  is_covered(@tickets, frame) and @files.get(frame) is some(:headerless)
+  match @files.get(frame) {
+    some(:headerless) => is_covered(@tickets, frame)
+    some(:rendered(_, size)) =>
+      @is_current(frame) and @size_rule.condemns(@current_sizes(), frame, size)
+    else => false
+  }
 }
 
 // What each state means.
@@ -56,7 +63,32 @@ pub spec fn Shot.is_in(self, frame: Frame, state: State) -> Bool {
     and (state is :writing) == (@files.get(frame) is some(:writing))
 }
 
-fn Shot.state_of(self, frame: Frame, wanted: Render?) -> State {
+// Only current frames serve as neighbors. An older render may have had other settings, and a frame
+// that's being written hasn't reached its size.
+fn Shot.current_sizes(self) -> Map<Int, Size> {
+  claim every frame, size in result {
+    0 <= frame <= ranges.max_frame
+      and @is_current(frame)
+      and @files.get(frame) is some(:rendered(_, actual))
+      and size == actual
+  }
+
+  claim every frame, _ in @files {
+    if @is_current(frame) { result.has(frame) }
+  }
+
+  var current = Map<Int, Size>()
+  for frame, file in @files {
+    if file is :rendered(render, size) and tickets.wanted_render(@tickets, frame) == render {
+      current[frame] = size
+    }
+  }
+
+  current
+}
+
+fn Shot.state_of(self, frame: Frame, wanted: Render?, current: Map<Int, Size>) -> State {
+  proved require identical(current, @current_sizes())
   proved require wanted == tickets.wanted_render(@tickets, frame)
   claim @is_in(frame, result)
 
@@ -69,6 +101,7 @@ fn Shot.state_of(self, frame: Frame, wanted: Render?) -> State {
     :headerless => :suspect
     :rendered(render, _) if render < newest => :outdated
     :rendered(render, _) if render > newest => :unticketed
+    :rendered(_, size) if @size_rule.is_undersized(current, frame, size) => :suspect
     :rendered(_, _) => :good
   }
 }
@@ -97,6 +130,7 @@ pub fn Shot.survey(self) -> List<Run> {
   claim are_in_order(result)
 
   edges = @edges()
+  current = @current_sizes()
   var runs = List<Run>(), first: Edge = 0
   for at, edge in edges {
     invariant first == if at == 0 { 0 } else { edges[at - 1] }
@@ -110,19 +144,20 @@ pub fn Shot.survey(self) -> List<Run> {
     if edge == first { continue }
 
     prove every other in edges { other <= first or edge <= other }
-    runs.push(@run_of(Range { first, last: edge - 1 }))
+    runs.push(@run_of(Range { first, last: edge - 1 }, current))
     first = edge
   }
 
   runs
 }
 
-fn Shot.run_of(self, frames: Range) -> Run {
+fn Shot.run_of(self, frames: Range, current: Map<Int, Size>) -> Run {
+  proved require identical(current, @current_sizes())
   proved require @has_no_edge_within(frames)
   claim result.frames == frames and @is_described_by(result)
 
   wanted = tickets.wanted_render(@tickets, frames.first)
-  Run { frames, state: @state_of(frames.first, wanted), wanted }
+  Run { frames, state: @state_of(frames.first, wanted, current), wanted }
 }
 
 // A number at which a file or a ticket's range begins, or just after one ends.

@@ -28,3 +28,23 @@ test "the widest range is surveyed at once" {
   expect states(Shot { tickets: [ticket(1, "0-999999999999999999")] })
     == "0-999999999999999999 missing"
 }
+
+test "a frame that's redone by itself is compared with the current frames of older renders" {
+  files = Map<Frame, FrameFile>.of_pairs([
+    (1, :rendered(1, 100)),
+    (2, :rendered(2, 10)),
+    (3, :rendered(1, 100)),
+  ])
+  expect states(Shot { tickets: [ticket(1, "1-3"), ticket(2, "2")], files })
+    == "1-1 good, 2-2 suspect, 3-3 good"
+}
+
+test "a frame isn't compared with outdated ones" {
+  files = Map<Frame, FrameFile>.of_pairs([
+    (1, :rendered(1, 100)),
+    (2, :rendered(2, 10)),
+    (3, :rendered(1, 100)),
+  ])
+  expect states(Shot { tickets: [ticket(2, "1-3")], files })
+    == "1-1 outdated, 2-2 good, 3-3 outdated"
+}
