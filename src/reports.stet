@@ -1,0 +1,110 @@
+// What coordinators are told about a shot: its frames by state, what to redo, and whether it's
+// ready.
+import ./ranges { Frame, FrameSet }
+import ./shots { Run, Shot, are_in_order, is_listed }
+import ./tickets { Render, is_covered }
+
+pub data Report {
+  is_ready: Bool,
+  redo: FrameSet,
+  good: FrameSet,
+  missing: FrameSet,
+  outdated: FrameSet,
+  suspect: FrameSet,
+  writing: FrameSet,
+  unticketed: FrameSet,
+  unreadable: FrameSet,
+  wanted: Map<Render, FrameSet>,  // The frames that should come from each render.
+  landed: Map<Render, FrameSet>,  // The finished frames that do come from each render.
+}
+
+pub spec fn is_ready(shot: Shot) -> Bool {
+  not shot.has_doubtful_ticket
+    and (any frame: Frame { is_covered(shot.tickets, frame) })
+    and every frame: Frame {
+      if is_covered(shot.tickets, frame) or shot.files.has(frame) {
+        shot.is_current(frame) and not shot.is_suspect(frame)
+      }
+    }
+}
+
+pub spec fn needs_redo(shot: Shot, frame: Frame) -> Bool {
+  shot.is_missing(frame) or shot.is_outdated(frame) or shot.is_suspect(frame)
+}
+
+pub fn Report.of(shot: Shot) -> Report {
+  claim result.is_ready == is_ready(shot)
+  claim every frame: Frame { result.redo.includes(frame) == needs_redo(shot, frame) }
+
+  // Nobody takes delivery of a shot that has a hole, a half-written frame or a superseded one.
+  claim if result.is_ready {
+    every ticket in shot.tickets {
+      every frame: Frame {
+        if ticket.frames.includes(frame) {
+          shot.files.get(frame) is some(:rendered(render, _)) and render >= ticket.render
+        }
+      }
+    }
+  }
+
+  claim if result.is_ready {
+    every _, file in shot.files { file is :rendered(_, _) }
+  }
+
+  // No machine is sent to a frame that another is writing, or that nobody has asked for.
+  claim every frame: Frame {
+    if result.redo.includes(frame) {
+      shot.files.get(frame) is not some(:writing) and is_covered(shot.tickets, frame)
+    }
+  }
+
+  runs = shot.survey()
+  Report {
+    is_ready: not shot.has_doubtful_ticket
+      and runs.any(run => run.state is :good)
+      and runs.all(run => run.state is :good | :outside),
+    redo: frames_where(runs, run => run.state is :missing | :outdated | :suspect),
+    good: frames_where(runs, run => run.state is :good),
+    missing: frames_where(runs, run => run.state is :missing),
+    outdated: frames_where(runs, run => run.state is :outdated),
+    suspect: frames_where(runs, run => run.state is :suspect),
+    writing: frames_where(runs, run => run.state is :writing),
+    unticketed: frames_where(runs, run => run.state is :unticketed),
+    unreadable: frames_where(runs, run => run.state is :unreadable),
+    wanted: by_render(runs, run => run.wanted),
+    landed: by_render(runs, run => landed_render(shot, run)),
+  }
+}
+
+fn frames_where(runs: [Run], is_chosen: pure fn(Run) -> Bool uses nothing) -> FrameSet {
+  proved require are_in_order(runs)
+  claim every frame: Frame {
+    result.includes(frame) == any run in runs { is_chosen(run) and run.frames.has(frame) }
+  }
+
+  var frames = FrameSet.new()
+  for at, run in runs {
+    invariant every frame: Frame {
+      frames.includes(frame)
+        == any done in runs[..at] { is_chosen(done) and done.frames.has(frame) }
+    }
+
+    if is_chosen(run) { frames.add(run.frames) }
+  }
+
+  frames
+}
+
+fn by_render(runs: [Run], render_of: fn(Run) -> Render?) -> Map<Render, FrameSet> {
+  var groups = Map<Render, FrameSet>()
+  for run in runs {
+    render = render_of(run) else continue
+    groups.get_or_insert(render, FrameSet.new()).add(run.frames)
+  }
+
+  groups
+}
+
+fn landed_render(shot: Shot, run: Run) -> Render? {
+  if shot.files.get(run.frames.first) is some(:rendered(render, _)) { render } else { none }
+}
