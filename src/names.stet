@@ -1,0 +1,54 @@
+// What a file is for, going by its name.
+import ./ranges { Frame }
+
+// The frames' name, with a # for each digit that their numbers are padded to.
+pub type Pattern { prefix: Text, width: Size, suffix: Text }
+
+pub type Role =
+  | ticket
+  | frame(Frame)
+  | draft(Frame)  // A temporary file that will be renamed over the frame.
+
+const draft_endings: List<Text> = [".tmp", ".temp", ".part", ".partial", "~"]
+const digit = ascii_set("0123456789")
+
+pub Pattern is Shown, FromText {
+  misfit = "must be a file name with one run of # for the number, such as shot.####.exr"
+
+  fn text(self) -> Text { @prefix + "#".repeat(@width) + @suffix }
+
+  fn read(text: Str) -> Pattern? {
+    start = try text.find('#')
+    end = text.skip(start, "#")
+    suffix = text[end..]
+    if text.has('/') or suffix.has('#') or is_ticket(text) { return none }
+    if suffix.get(0) is some(next) and next.is_digit() { return none }
+    Pattern { prefix: text[..start], width: end - start, suffix }
+  }
+}
+
+// Returns none for a file that has nothing to do with the shot.
+pub fn Pattern.role_of(self, name: Str) -> Role? {
+  if is_ticket(name) { return :ticket }
+  if @split(name) is some((frame, rest)) {
+    if rest.is_empty() { return :frame(frame) }
+    if draft_endings.any(ending => rest.ends_with(ending)) { return :draft(frame) }
+  }
+
+  (frame, _) = try @split(try name.strip_prefix("."))
+  :draft(frame)
+}
+
+// If the name begins with a frame's name, returns that frame and what follows. The padding has to
+// be exact, so that no two files can be the same frame.
+fn Pattern.split(self, name: Str) -> (Frame, Str)? {
+  numbered = try name.strip_prefix(@prefix)
+  digits = numbered[..numbered.skip(0, digit)]
+  frame = try ranges.parse_frame(digits)
+  if digits != "{frame}".pad_start(@width, '0') { return none }
+  (frame, try numbered[digits.size..].strip_prefix(@suffix))
+}
+
+fn is_ticket(name: Str) -> Bool {
+  name.lower_ascii().ends_with(".ticket") and not name.starts_with(".")
+}

@@ -1,0 +1,47 @@
+fn role(name: Str, pattern: Str = "sh010.####.exr") -> Role? {
+  (Pattern.read(pattern) else panic("not a pattern")).role_of(name)
+}
+
+expect role("sh010.0042.exr") == :frame(42)
+expect role("sh010.0000.exr") == :frame(0)
+expect role("sh010.12345.exr") == :frame(12345)
+expect role("7", "#") == :frame(7)
+expect role("é2007.png", "é2###.png") == :frame(7)
+expect role("relight.ticket") == :ticket
+expect role("R2.TICKET") == :ticket
+
+test "a temporary name is a draft of its frame" {
+  name = each(
+    ".sh010.0042.exr.Xk3p9a",
+    ".sh010.0042.exr",
+    "sh010.0042.exr.812.tmp",
+    "sh010.0042.exr.part",
+    "sh010.0042.exr~",
+  )
+  expect role(name) == :draft(42)
+}
+
+test "other files have no role" {
+  name = each(
+    "",
+    "sh010.42.exr",
+    "sh010.00042.exr",
+    "sh010..exr",
+    "sh010.-001.exr",
+    "sh010.0042.jpg",
+    "sh010.0042.exr.md5",
+    "sh020.0042.exr",
+    "sh010.1000000000000000000.exr",
+    "._r1.ticket",
+    "r1.ticket.tmp",
+  )
+  expect role(name) is none
+}
+
+test "a pattern that can't tell one frame from another file is refused" {
+  expect Pattern.read(each("", "a.exr", "#.#.exr", "a/#.exr", "#1.exr", "#.ticket")) is none
+}
+
+expect "{Pattern.read("a.###.exr") else panic("it's a pattern")}" == "a.###.exr"
+
+test "any name can be looked up" (name: Text) { _ = role("sh010.{name}") }
