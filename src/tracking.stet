@@ -1,0 +1,182 @@
+// Follows each file from being written to being finished, given what the system says about it.
+import io
+import ./names { Role }
+import ./reports
+import ./shots { FrameFile, Shot }
+import ./sizes { SizeRule }
+import ./tickets { Render, Ticket }
+
+// What one look at a file found.
+pub data Look {
+  stat: io.Stat? = none,
+  is_open: Bool? = none,  // Whether a program has it open for writing, if the system can tell.
+  contents: Contents,
+}
+
+pub type Contents =
+  | gone
+  | unread  // It's a draft, or it's open for writing.
+  | unusable(reason: Text)
+  | headerless
+  | rendered(render: Render, size: Size)
+  | ticket(Ticket)
+
+// The latest change that the system reported for a file.
+pub type Event =
+  | created
+  | written
+  | released  // It was closed, removed or renamed, so an earlier write no longer awaits a close.
+
+pub type Phase = writing(check_at: MonotonicTime) | finished
+
+pub data Entry {
+  role: Role,
+  look: Look,
+  phase: Phase,
+  awaits_close: Bool = false,
+  // The ticket that it held when it was last finished, which stands while it's being rewritten.
+  ticket: Ticket? = none,
+}
+
+pub type Tracker {
+  pub readonly settle: Duration,  // How long a file has to stay unchanged to count as finished.
+  pub readonly entries: Map<Text, Entry> = Map(),
+}
+
+pub fn Tracker.new(settle: Duration) -> Tracker { Tracker { settle } }
+
+pub spec fn Tracker.is_writing(self, name: Str) -> Bool {
+  @entries.get(name) is some(entry) and entry.phase is :writing(_)
+}
+
+// Records a look at a file. Any change starts its settling time again. That includes a removal,
+// since many programs overwrite a file by removing it first.
+pub fn Tracker.observe(
+  edit self,
+  name: Str,
+  role: Role,
+  look: Look,
+  event: Event?,
+  now: MonotonicTime,
+) {
+  claim if event is not none { @is_writing(name) }
+  claim if (old @entries).get(name) is some(known) and known.look != look { @is_writing(name) }
+  claim if not (old @entries).has(name) and look.contents is not :gone { @is_writing(name) }
+  claim every other: Text {
+    if (old self).is_writing(other) { @is_writing(other) }
+  }
+
+  if event is none {
+    is_unchanged = if @entries.get(name) is some(known) {
+      known.look == look
+    } else {
+      look.contents is :gone
+    }
+
+    if is_unchanged { return }
+  }
+
+  phase = Phase.writing(now + @settle)
+  edit entry = @entries.get_or_insert(name, Entry { role, look, phase })
+  entry.look = look
+  entry.phase = phase
+  entry.awaits_close = look.contents is not :gone and match event {
+    // A new name that already has contents is a link, and no close will follow.
+    some(:created) => look.stat?.size == 0
+    some(:written) => true
+    some(:released) => false
+    none => entry.awaits_close
+  }
+}
+
+// The system's own answer comes first. Without one, a write stands until its close is reported.
+pub fn Entry.is_open(self) -> Bool { @look.is_open else @awaits_close }
+
+// Finishes a file if its settling time is over and nobody has it open. Observe it just before this.
+pub fn Tracker.finish_if_settled(edit self, name: Str, now: MonotonicTime) {
+  claim if (old @entries).get(name) is some(known) and known.phase is :writing(check_at) {
+    @is_writing(name) == (now < check_at or known.is_open())
+  }
+
+  claim every other: Text {
+    if other != name { @is_writing(other) == (old self).is_writing(other) }
+  }
+
+  edit entry = @entries.get(name) else return
+  :writing(check_at) = entry.phase else return
+  if now < check_at { return }
+  if entry.is_open() {
+    // The close may never be reported, or be reported just before the file stops counting as open.
+    entry.phase = :writing(now + @settle)
+  } else if entry.look.contents is :gone {
+    _ = @entries.swap_remove(name)
+  } else {
+    entry.phase = :finished
+    entry.ticket = if entry.look.contents is :ticket(ticket) { ticket } else { none }
+  }
+}
+
+// After the system has dropped events, the closes that files await may have been among them.
+pub fn Tracker.forget_events(edit self) {
+  for _, edit entry in @entries { entry.awaits_close = false }
+}
+
+pub fn Tracker.names_due(self, now: MonotonicTime) -> List<Text> {
+  @entries.filter_map((name, entry) => {
+    if entry.phase is :writing(check_at) and check_at <= now { copy name } else { none }
+  })
+}
+
+pub fn Tracker.next_check(self) -> MonotonicTime? {
+  @entries.filter_map((_, entry) => if entry.phase is :writing(at) { at } else { none }).min()
+}
+
+spec fn shows_as_writing(shot: Shot, role: Role) -> Bool {
+  match role {
+    :ticket => shot.has_doubtful_ticket
+    :frame(frame) | :draft(frame) => shot.files.get(frame) is some(:writing)
+  }
+}
+
+pub fn Tracker.shot(self, size_rule: SizeRule) -> Shot {
+  claim every _, entry in @entries {
+    if entry.phase is :writing(_) { shows_as_writing(result, entry.role) }
+  }
+
+  // While a file is being written, the shot isn't ready and its frame isn't on the redo list.
+  claim every name: Text {
+    if @is_writing(name) { not reports.is_ready(result) }
+  }
+
+  claim every _, entry in @entries {
+    if entry.phase is :writing(_) and entry.role is :frame(frame) | :draft(frame) {
+      not reports.needs_redo(result, frame)
+    }
+  }
+
+  var shot = Shot { size_rule }
+  for _, entry in @entries {
+    is_writing = entry.phase is :writing(_)
+    match entry.role {
+      :ticket => {
+        if entry.ticket is some(ticket) { shot.tickets.push(ticket) }
+        if is_writing or entry.ticket is none { shot.has_doubtful_ticket = true }
+      }
+      :frame(frame) | :draft(frame) if is_writing => shot.files[frame] = :writing
+      :frame(frame) => if not shot.files.has(frame) {
+        shot.files[frame] = finished_file(entry.look.contents)
+      }
+      :draft(_) => {}  // Its writer has abandoned it.
+    }
+  }
+
+  shot
+}
+
+fn finished_file(contents: Contents) -> FrameFile {
+  match contents {
+    :rendered(render, size) => :rendered(render, size)
+    :headerless => :headerless
+    :gone | :unread | :unusable(_) | :ticket(_) => :unreadable
+  }
+}
