@@ -180,3 +180,29 @@ fn finished_file(contents: Contents) -> FrameFile {
     :gone | :unread | :unusable(_) | :ticket(_) => :unreadable
   }
 }
+
+// Returns the names of the tickets that leave the shot in doubt.
+pub fn Tracker.pending_tickets(self) -> List<Text> {
+  @entries
+    .filter_map((name, entry) => {
+      is_pending = entry.role is :ticket and (entry.phase is :writing(_) or entry.ticket is none)
+      if is_pending { copy name } else { none }
+    })
+    .sorted()
+}
+
+// A finished ticket or frame that can't be used, and why.
+pub data Problem { name: Text, reason: Text }
+
+pub fn Tracker.problems(self) -> List<Problem> {
+  @entries
+    .filter_map((name, entry) => {
+      :unusable(reason) = entry.look.contents else return none
+      if entry.phase is :finished and entry.role is not :draft(_) {
+        Problem { name, reason }
+      } else {
+        none
+      }
+    })
+    .sorted_by(problem => problem.name[..])
+}

@@ -88,8 +88,12 @@ test "a ticket stands while it's being rewritten, but leaves the shot in doubt" 
   tracker.observe("t", :ticket, Look { contents: :ticket(ticket(1, "1-1")) }, none, at(3s))
   expect tracker.shot(SizeRule {})
     == Shot { tickets: [ticket(1, "1-100")], has_doubtful_ticket: true }
+  expect tracker.pending_tickets() == ["t"]
 
   tracker.observe("t", :ticket, Look { contents: :unusable("it's damaged") }, none, at(4s))
+  expect tracker.problems() == []
   tracker.settle_all(6s)
+  expect tracker.problems() == [Problem { name: "t", reason: "it's damaged" }]
+  expect tracker.pending_tickets() == ["t"]
   expect tracker.shot(SizeRule {}) == Shot { has_doubtful_ticket: true }
 }
