@@ -27,6 +27,10 @@ pub Pattern is Shown, FromText {
   }
 }
 
+pub fn Pattern.name_of(self, frame: Frame) -> Text { @prefix + @digits_of(frame) + @suffix }
+
+fn Pattern.digits_of(self, frame: Frame) -> Text { "{frame}".pad_start(@width, '0') }
+
 // Returns none for a file that has nothing to do with the shot.
 pub fn Pattern.role_of(self, name: Str) -> Role? {
   if is_ticket(name) { return :ticket }
@@ -45,7 +49,7 @@ fn Pattern.split(self, name: Str) -> (Frame, Str)? {
   numbered = try name.strip_prefix(@prefix)
   digits = numbered[..numbered.skip(0, digit)]
   frame = try ranges.parse_frame(digits)
-  if digits != "{frame}".pad_start(@width, '0') { return none }
+  if digits != @digits_of(frame) { return none }
   (frame, try numbered[digits.size..].strip_prefix(@suffix))
 }
 

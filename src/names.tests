@@ -45,3 +45,8 @@ test "a pattern that can't tell one frame from another file is refused" {
 expect "{Pattern.read("a.###.exr") else panic("it's a pattern")}" == "a.###.exr"
 
 test "any name can be looked up" (name: Text) { _ = role("sh010.{name}") }
+
+test "a frame's name leads back to it" (frame: Frame) {
+  pattern = Pattern.read("sh010.####.exr") else panic("it's a pattern")
+  expect pattern.role_of(pattern.name_of(frame)) == :frame(frame)
+}

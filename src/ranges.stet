@@ -62,13 +62,21 @@ pub fn FrameSet.add(edit self, added: Range) {
   }
 }
 
-pub fn FrameSet.text(self) -> Text {
-  if @is_empty() { return "none" }
-  @ranges
-    .map(range => {
-      if range.first == range.last { "{range.first}" } else { "{range.first}-{range.last}" }
-    })
-    .join(",")
+pub FrameSet is Shown, FromText {
+  misfit = "must be a list of frames, such as 1001-1004,1010"
+
+  fn read(text: Str) -> FrameSet? {
+    if text == "none" { FrameSet.new() } else { parse(text) }
+  }
+
+  fn text(self) -> Text {
+    if @is_empty() { return "none" }
+    @ranges
+      .map(range => {
+        if range.first == range.last { "{range.first}" } else { "{range.first}-{range.last}" }
+      })
+      .join(",")
+  }
 }
 
 // Reads one or more ranges, which may overlap and come in any order.

@@ -1,0 +1,54 @@
+// Looks at one file in a shot's folder. Others fill that folder, so no link in it is followed.
+import io
+import ./headers
+import ./names { Role }
+import ./tickets
+import ./tracking { Contents, Look }
+
+// Far more than any list of ranges needs. It keeps a misnamed movie from being read whole.
+const max_ticket_bytes = 16 << 20
+
+// Every frame is read at every rescan, and its tag is nearly always within this much of its start.
+const first_read_bytes = 4096
+
+// A file that can't be examined is a fact about the shot, and no reason to stop watching it.
+pub fn look_at(folder: io.Folder, name: Str, role: Role) -> Look {
+  var look = Look { contents: :unread }
+  fill_in(edit look, folder, name, role) catch e {
+    match e {
+      io.Error { reason: :missing, .. } => return Look { contents: :gone }
+      io.Error { reason, .. } => look.contents = :unusable("{reason}")
+      tickets.Problem(problem) => look.contents = :unusable(problem.message)
+    }
+  }
+
+  look
+}
+
+fn fill_in(edit look: Look, folder: io.Folder, name: Str, role: Role) {
+  stat = folder.stat(name) else fail folder.error(name, :missing)
+  look.stat = stat
+  if stat.kind is not :file {
+    look.contents = :unusable("it isn't a regular file")
+    return
+  }
+
+  look.is_open = folder.is_open_for_writing(name)
+  if look.is_open == true { return }
+  look.contents = match role {
+    :ticket => :ticket(tickets.parse(folder.read(name, max_ticket_bytes)))
+    :frame(_) => read_frame(folder.open(name))
+    :draft(_) => :unread
+  }
+}
+
+fn read_frame(file: io.File) -> Contents {
+  size = file.size()
+  for limit in [first_read_bytes, headers.header_bytes] {
+    var header = List.filled(min(size, limit), u8(0))
+    count = file.read_at(0, edit header)
+    if headers.find_render(header[..count]) is some(render) { return :rendered(render, size) }
+  }
+
+  :headerless
+}

@@ -1,0 +1,48 @@
+import file_details
+import system { FakeDisk }
+import ./helpers { ticket }
+
+with Fs, Disk, FileInfo, FileControl = FakeDisk.new()
+
+fn look_in_shot(name: Str, role: Role) -> Look {
+  look_at(io.Folder.open_to_read("shot"), name, role)
+}
+
+fn contents_of(bytes: [u8], role: Role) -> Contents {
+  Fs.files["shot/file"] = bytes
+  look_in_shot("file", role).contents
+}
+
+test "a file is read as its role says" {
+  expect contents_of("[render 3]abc", :frame(1)) == :rendered(3, 13)
+  expect contents_of("", :frame(1)) == :headerless
+  expect contents_of("[render 3]abc", :draft(1)) == :unread
+  expect contents_of("render 3\nframes 1-2", :ticket) == :ticket(ticket(3, "1-2"))
+  expect contents_of("render 3", :ticket) == :unusable("it needs a line such as: frames 1001-1100")
+  expect look_in_shot("other", :frame(1)) == Look { contents: :gone }
+}
+
+test "a tag counts anywhere in the first 64 KiB, and nowhere after" {
+  before = each(4090, 65_526)
+  expect contents_of(" ".repeat(before) + "[render 3]", :frame(1)) == :rendered(3, before + 10)
+  expect contents_of(" ".repeat(65_527) + "[render 3]", :frame(1)) == :headerless
+}
+
+test "a file that's open for writing isn't read" {
+  Fs.files["shot/file"] = copy "[render 3]".bytes
+  _writer = io.open_to_write("shot/file")
+  look = look_in_shot("file", :frame(1))
+  expect look.is_open == true and look.contents == :unread
+}
+
+test "a link or a folder in a frame's place is unusable" {
+  Fs.files["shot/folder/file"] = copy "[render 3]".bytes
+  file_details.make_symlink("folder/file", "shot/link")
+  look = look_in_shot(each("link", "folder"), :frame(1))
+  expect look.contents == :unusable("it isn't a regular file")
+}
+
+test "a frame that can't be read isn't taken for a missing one" {
+  Fs.denied = ["shot/file"]
+  expect contents_of("[render 3]", :frame(1)) == :unusable("access is denied")
+}
