@@ -10,17 +10,20 @@ import ./watcher
 
 // Watches a shot's frames land, and says which to redo and when the shot is ready.
 data Options {
-  folder: cli.File,             // where the tickets and frames land
-  pattern: Pattern,             // the frames' name, such as shot.####.exr
-  settle: Interval = 2s,        // how long a file must stay unchanged to count as finished
-  neighbors: u16 = 10,          // how many frames on each side a frame's size is compared with
+  folder: cli.File,  // where the tickets and frames land
+  pattern: Pattern,  // the frames' name, such as shot.####.exr
+  once: Bool,  // report once, and exit with 0 if the shot is ready and 1 if it isn't
+  rescan: Interval = 10s,  // how often to look for changes that the system didn't report
+  settle: Interval = 2s,  // how long a file must stay unchanged to count as finished
+  neighbors: u16 = 10,  // how many frames on each side a frame's size is compared with
   suspect_below: Percent = 50,  // a frame is suspect under this share of most of their sizes
-  allow_small: FrameSet?,       // frames that are meant to be small, such as 1001-1004,1010
+  allow_small: FrameSet?,  // frames that are meant to be small, such as 1001-1004,1010
 }
 
 Options is cli.Cli {
   folder as "FOLDER"
   pattern as "PATTERN"
+  rescan as "--rescan DURATION"
   settle as "--settle DURATION"
   suspect_below as "--suspect-below PERCENT"
   allow_small as "--allow-small FRAMES"
@@ -34,12 +37,14 @@ fn Options.settings(self) -> watcher.Settings {
     pattern: @pattern,
     size_rule: SizeRule { reach: @neighbors, percent: @suspect_below, exempt },
     settle: @settle,
+    rescan: @rescan,
+    once: @once,
   }
 }
 
 fn main() -> u8 {
   options = cli.read<Options>("framewatch") catch e { return cli.report(e) }
-  is_ready = watcher.check(options.folder.path(), options.settings()) catch e {
+  is_ready = watcher.run(options.folder.path(), options.settings()) catch e {
     return io.report(2, "framewatch: {e}")
   }
 

@@ -1,5 +1,9 @@
 // These tests run the real main on a simulated machine, with simulated time.
-import server/scenarios { CommandResult, run_command, write_file }
+import io
+import tasks
+import server/scenarios {
+  CommandResult, HostProcess, main_host, remove_file, run_command, start_command, write_file,
+}
 
 fn frame_bytes(render: Int, size: Size = 1000) -> Text { "[render {render}]".pad_end(size) }
 
@@ -25,7 +29,7 @@ fn without_times(output: Str) -> List<Text> {
 }
 
 fn check(options: Str = "") -> (Int, List<Text>) {
-  result = run_command("shot f.####.exr {options}")
+  result = run_command("shot f.####.exr --once {options}")
   (result.exit_code, without_times(result.stdout))
 }
 
@@ -87,5 +91,134 @@ test "a wrong command line or a missing folder exits with 2" with scenarios {
       == CommandResult { exit_code: 2, stderr: "framewatch: \"none\": no such file or folder\n" }
     expect run_command("shot f.exr").exit_code == 2
     expect check(each("--settle 0s", "--suspect-below 101", "--allow-small 2-1")) == (2, [])
+  })
+}
+
+// A running watcher, and how many of its lines the test has read.
+type Reader { process: HostProcess, seen: Size = 0 }
+
+// Starts watching the finished shot, and reads as far as its ready notice.
+fn watch(options: Str = "") -> Reader {
+  var reader = Reader { process: start_command("shot f.####.exr {options}") }
+  expect reader.after(3s).last() == "ready 1-9"
+  reader
+}
+
+// Lets the time pass, and returns the lines that are new.
+fn Reader.after(edit self, time: Duration) -> List<Text> {
+  _ = tasks.sleep(time)
+  lines = without_times(@process.stdout())
+  copy lines[replace(edit @seen, lines.size)..]
+}
+
+fn Reader.latest(self, topic: Str) -> Text? {
+  copy without_times(@process.stdout()).last_where(line => line.starts_with("{topic} "))
+}
+
+// Does file operations as another program on the machine would, with their events.
+fn on_farm<R>(f: fn() -> R fails io.Error) -> R {
+  main_host().run_function(() => f() catch e { panic("a file operation failed: {e}") })
+}
+
+// Changes a frame with no event, as another machine does over NFS.
+fn land_unreported(frame: Int, render: Int, size: Size = 1001) {
+  main_host().edit_disk(disk => {
+    disk.files["shot/f.{frame.zero_pad(4)}.exr"] = frame_bytes(render, size).into_bytes()
+  })
+}
+
+test "an overwrite withdraws readiness at once, and isn't redone while it's open" with scenarios {
+  with_shot(() => {
+    var reader = watch()
+    on_farm(() => {
+      file = io.open_to_write("shot/f.0005.exr")
+      file.resize(0)
+      expect reader.after(50ms) == ["withdrawn", "landed render 1: 1-4,6-9", "writing 5"]
+      expect reader.after(5m) == []
+      file.add(frame_bytes(1))
+    })
+
+    expect reader.after(5s) == ["landed render 1: 1-9", "writing none", "ready 1-9"]
+    expect reader.after(1h) == []
+  })
+}
+
+test "a draft withdraws readiness before it's renamed over its frame" with scenarios {
+  with_shot(() => {
+    var reader = watch()
+    on_farm(() => {
+      draft = io.open_to_write("shot/.f.0005.exr.Xk3p9a")
+      expect reader.after(1m) == ["withdrawn", "landed render 1: 1-4,6-9", "writing 5"]
+      draft.add(frame_bytes(1))
+      draft.close()
+      io.rename("shot/.f.0005.exr.Xk3p9a", "shot/f.0005.exr")
+    })
+
+    expect reader.after(5s) == ["landed render 1: 1-9", "writing none", "ready 1-9"]
+  })
+}
+
+test "a new ticket withdraws readiness until its last frame has landed" with scenarios {
+  with_shot(() => {
+    var reader = watch()
+    issue(2, "4-6")
+    expect reader.after(50ms) == ["withdrawn", "pending r2.ticket"]
+    expect reader.after(5s).last() == "redo 4-6"
+    for frame in [6, 4] { land(frame, 2) }
+    expect not reader.after(5s).has("ready 1-9") and reader.latest("redo") == "redo 5"
+
+    // A straggler from the first render overwrites a new frame.
+    land(4, 1)
+    land(5, 2)
+    expect not reader.after(5s).has("ready 1-9") and reader.latest("redo") == "redo 4"
+    land(4, 2)
+    expect reader.after(5s).last() == "ready 1-9"
+  })
+}
+
+test "a removed frame becomes a hole" with scenarios {
+  with_shot(() => {
+    var reader = watch()
+    remove_file("shot/f.0009.exr")
+    expect reader.after(50ms).first() == "withdrawn"
+    expect reader.after(5s) == ["missing 9", "writing none", "redo 9"]
+  })
+}
+
+test "other files and subfolders don't disturb a ready shot" with scenarios {
+  with_shot(() => {
+    var reader = watch()
+    write_file(each("shot/render.log", "shot/f.0005.exr.md5", "shot/old/f.0005.exr"), "")
+    expect reader.after(1m) == []
+  })
+}
+
+test "a rescan finds a change that had no event" with scenarios {
+  with_shot(() => {
+    var reader = watch()
+    land_unreported(5, 0, size: 1000)
+    expect reader.after(5s) == []
+    expect reader.after(5s).first() == "withdrawn"
+    expect reader.after(5s)
+      == ["landed render 0: 5; render 1: 1-4,6-9", "outdated 5", "writing none", "redo 5"]
+  })
+}
+
+test "a ready notice doesn't wait for the next rescan to be true" with scenarios {
+  with_shot(() => {
+    var reader = watch("--rescan 1h")
+    land(5, 1)
+    land_unreported(6, 0)
+    lines = reader.after(1m)
+    expect lines.last() == "redo 6" and not lines.has("ready 1-9")
+  })
+}
+
+test "if the folder is moved away, the notice is withdrawn and the watcher exits" with scenarios {
+  with_shot(() => {
+    var reader = watch()
+    on_farm(() => io.rename("shot", "archived"))
+    expect reader.after(1s) == ["withdrawn"]
+    expect reader.process.exit_code() == 2
   })
 }

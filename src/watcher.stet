@@ -1,7 +1,7 @@
 // The loop that keeps a picture of the folder up to date, and prints what changes in it.
 import io
-import tasks
 import time
+import ./events { Batch, Events }
 import ./looks
 import ./names { Pattern }
 import ./notices { Board, Notice, Status }
@@ -9,36 +9,110 @@ import ./reports { Report }
 import ./sizes { SizeRule }
 import ./tracking { Event, Tracker }
 
-pub data Settings { pattern: Pattern, size_rule: SizeRule, settle: Duration }
+// While frames are landing, the lists are printed no more often than this.
+const report_interval = 1s
 
-type Watcher { folder: io.Folder, settings: Settings, tracker: Tracker, board: Board = Board.new() }
+pub data Settings {
+  pattern: Pattern,
+  size_rule: SizeRule,
+  settle: Duration,
+  rescan: Duration,
+  once: Bool,
+}
 
-// Reports on the shot once, and returns whether it's ready.
-pub fn check(path: Path, settings: Settings) -> Bool {
+type Watcher {
+  path: Path,
+  folder: io.Folder,
+  events: Events,
+  settings: Settings,
+  tracker: Tracker,
+  board: Board = Board.new(),
+}
+
+// Watches until it fails. With `once`, it returns after its first report whether the shot is ready.
+pub fn run(path: Path, settings: Settings) -> Bool {
   var watcher = Watcher {
+    path,
     folder: io.Folder.open_to_read(path),
+    // The watch begins before the first listing, so that nothing can change unseen between the two.
+    events: Events.start(path, settings.pattern),
     settings,
     tracker: Tracker.new(settings.settle),
   }
 
-  watcher.rescan()
-  _ = tasks.sleep(settings.settle)
-  watcher.check_due_files()
-  watcher.rescan()
-  status = watcher.status()
-  print(watcher.board.update(status))
-  status.report.is_ready
+  watcher.follow() catch e {
+    // Nobody is left to withdraw the notice later.
+    if watcher.board.ready is not none { print([:withdrawn]) }
+    fail e
+  }
+
+  watcher.board.ready is not none
+}
+
+fn Watcher.follow(edit self) {
+  // Any file may be in the middle of a write at first, so the first report waits for them to
+  // settle.
+  @rescan()
+  var next_report = Clock.monotonic() + @settings.settle, next_rescan = next_report
+  loop {
+    next_job = min(next_rescan, @tracker.next_check() else next_rescan)
+    batch = @events.wait(next_report, next_job)
+
+    // No file that changes after this moment finishes in this round, so every overwrite is
+    // reported.
+    now = Clock.monotonic()
+    @apply(batch)
+    @check_due_files(now)
+
+    // Writes from other machines may come with no events, so a ready notice takes a fresh rescan.
+    var status = @catch_up()
+    if now >= next_rescan or (status.report.is_ready and @board.ready != status.report.good) {
+      @rescan()
+      next_rescan = Clock.monotonic() + @settings.rescan
+      status = @catch_up()
+    }
+
+    print(@board.update(status))
+    if @settings.once { return }
+
+    // A withdrawal can't wait.
+    next_report = Clock.monotonic() + if status.report.is_ready { 0s } else { report_interval }
+  }
+}
+
+// Takes in the events that came during the work so far, and returns the shot's status after them.
+fn Watcher.catch_up(edit self) -> Status {
+  @apply(@events.catch_up())
+  Status {
+    report: Report.of(@tracker.shot(@settings.size_rule)),
+    pending_tickets: @tracker.pending_tickets(),
+    problems: @tracker.problems(),
+  }
+}
+
+fn Watcher.apply(edit self, batch: Batch) {
+  if batch.has_gap {
+    @tracker.forget_events()
+    @rescan()
+  }
+
+  for name, event in batch.files { @look_at(name, event) }
 }
 
 // Looks at every file that's in the folder or was, so it finds what no event has reported.
 fn Watcher.rescan(edit self) {
+  // The system doesn't report that the path leads to another folder, as when a link is repointed.
+  at_path = io.stat(@path) else fail io.error(@path, :missing)
+  if not (@folder.stat() is some(opened) and opened.is_same_file(at_path)) {
+    fail io.error(@path, :changed)
+  }
+
   var all = Set.of(@folder.list_names())
   all.extend(@tracker.entries.keys())
   for name in all { @look_at(name, none) }
 }
 
-fn Watcher.check_due_files(edit self) {
-  now = Clock.monotonic()
+fn Watcher.check_due_files(edit self, now: MonotonicTime) {
   for name in @tracker.names_due(now) {
     @look_at(name, none)
     @tracker.finish_if_settled(name, now)
@@ -53,14 +127,6 @@ fn Watcher.look_at(edit self, name: Str, event: Event?) {
   // A draft that has gone may have become its frame.
   if role is :draft(frame) and look.contents is :gone {
     @look_at(@settings.pattern.name_of(frame), none)
-  }
-}
-
-fn Watcher.status(self) -> Status {
-  Status {
-    report: Report.of(@tracker.shot(@settings.size_rule)),
-    pending_tickets: @tracker.pending_tickets(),
-    problems: @tracker.problems(),
   }
 }
 

@@ -5,7 +5,7 @@ set -eu
 # check CODE LINE: reports on the shot, and expects that exit code and last line.
 check() {
   code=0
-  "$PROGRAM" shot 'f.##.exr' --settle 100ms > out || code=$?
+  "$PROGRAM" shot 'f.##.exr' --once --settle 100ms > out || code=$?
   if [ "$code" != "$1" ] || [ "$(tail -n 1 out | cut -d ' ' -f 2-)" != "$2" ]; then
     echo "expected exit code $1 and '$2', but got $code and: $(cat out)"
     exit 1

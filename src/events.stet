@@ -1,0 +1,79 @@
+// Collects what inotify reports about the folder, keeping only the latest event for each file.
+import file_watch
+import io
+import system
+import tasks
+import unix
+import ./names { Pattern }
+import ./tracking { Event }
+
+// The queue counts as empty after this long a silence. A busy folder may never have one.
+const silence = 5ms
+const longest_catch_up = 200ms
+
+pub data Batch {
+  files: Map<Text, Event?> = Map(),  // It's none for a file of which only the metadata changed.
+  has_gap: Bool = false,  // The system's queue overflowed, so other files may have changed too.
+}
+
+pub type Events {
+  watch: file_watch.TreeWatch,
+  path: Path,
+  pattern: Pattern,
+  batch: Batch = Batch {},
+}
+
+pub fn Events.start(path: Path, pattern: Pattern) -> Events {
+  Events { watch: file_watch.watch_tree_filtered(path, [], is_subfolder), path, pattern }
+}
+
+fn is_subfolder(_name: [u8], is_folder: Bool) -> Bool { is_folder }
+
+// Returns the changes so far at `latest`, or as soon after `earliest` as there are any.
+pub fn Events.wait(edit self, earliest: MonotonicTime, latest: MonotonicTime) -> Batch {
+  loop {
+    has_news = @batch.has_gap or not @batch.files.is_empty()
+    left = (if has_news { earliest } else { max(earliest, latest) }) - Clock.monotonic()
+    if left <= 0s or not @read(left) { return replace(edit @batch, Batch {}) }
+  }
+}
+
+// Returns the changes that are already in the system's queue.
+pub fn Events.catch_up(edit self) -> Batch {
+  deadline = Clock.monotonic() + longest_catch_up
+  while @read(silence) and Clock.monotonic() < deadline {}
+  replace(edit @batch, Batch {})
+}
+
+// Returns false if nothing came in time.
+fn Events.read(edit self, limit: Duration) -> Bool {
+  changes = tasks.limit_waits(limit, () => @watch.next_skipping(is_subfolder)) else return false
+  for change in changes {
+    if change.kind is :watch_ended { fail io.error(@path, :missing) }
+    @batch.add(change, @pattern)
+  }
+
+  true
+}
+
+fn Batch.add(edit self, change: unix.Change, pattern: Pattern) {
+  if change.kind is :events_lost {
+    // The closes that follow the writes so far may be among the lost events.
+    for _, edit event in @files {
+      if event is not none { event = :released }
+    }
+
+    @has_gap = true
+    return
+  }
+
+  name = system.decode_file_name(change.name)
+  if pattern.role_of(name) is none { return }
+  edit latest = @files.get_or_insert(name, none)
+  match change.kind {
+    :created => latest = :created
+    :written => latest = :written
+    :closed_after_write | :removed | :moved_away | :moved_here => latest = :released
+    :metadata_changed | :unreadable | :events_lost | :watch_ended => {}
+  }
+}

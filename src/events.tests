@@ -1,0 +1,21 @@
+fn batch_of(kinds: [unix.ChangeKind], name: Str = "1.exr") -> Batch {
+  pattern = Pattern.read("#.exr") else panic("it's a pattern")
+  var batch = Batch {}
+  for kind in kinds {
+    batch.add(unix.Change { id: 1, kind, name: name.bytes }, pattern)
+  }
+
+  batch
+}
+
+fn latest(kinds: [unix.ChangeKind]) -> Event? { batch_of(kinds).files["1.exr"] }
+
+expect latest([:removed, :created]) == :created
+expect latest([:created, :written, :metadata_changed]) == :written
+expect latest([:written, :closed_after_write]) == :released
+expect latest([:written, :moved_here]) == :released
+expect latest([:metadata_changed]) is none
+expect latest([:written, :events_lost]) == :released
+expect latest([:events_lost, :written]) == :written
+expect batch_of([:events_lost], "").has_gap
+expect batch_of([:written], "render.log") == Batch {}
