@@ -15,6 +15,7 @@ data Options {
   once: Bool,  // report once, and exit with 0 if the shot is ready and 1 if it isn't
   rescan: Interval = 10s,  // how often to look for changes that the system didn't report
   settle: Interval = 2s,  // how long a file must stay unchanged to count as finished
+  stall: Interval = 10m,  // how long a range may go without progress before it's stalled
   neighbors: u16 = 10,  // how many frames on each side a frame's size is compared with
   suspect_below: Percent = 50,  // a frame is suspect under this share of most of their sizes
   allow_small: FrameSet?,  // frames that are meant to be small, such as 1001-1004,1010
@@ -25,6 +26,7 @@ Options is cli.Cli {
   pattern as "PATTERN"
   rescan as "--rescan DURATION"
   settle as "--settle DURATION"
+  stall as "--stall DURATION"
   suspect_below as "--suspect-below PERCENT"
   allow_small as "--allow-small FRAMES"
 }
@@ -37,6 +39,7 @@ fn Options.settings(self) -> watcher.Settings {
     pattern: @pattern,
     size_rule: SizeRule { reach: @neighbors, percent: @suspect_below, exempt },
     settle: @settle,
+    stall: @stall,
     rescan: @rescan,
     once: @once,
   }

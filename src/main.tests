@@ -222,3 +222,25 @@ test "if the folder is moved away, the notice is withdrawn and the watcher exits
     expect reader.process.exit_code() == 2
   })
 }
+
+test "a range stalls while others go on, and a hung writer is stalled but not redone"
+    with scenarios {
+  with_shot(() => {
+    var reader = watch()
+    issue(2, "1-9")
+    for frame in [1, 5] { land(frame, 2) }
+    _ = reader.after(6m)
+    land(6, 2)
+    expect reader.latest("stalled") is none
+    expect reader.after(5m).last() == "stalled 2-4"
+
+    on_farm(() => {
+      _hung = io.open_to_write("shot/f.0002.exr")
+      _ = reader.after(1m)
+      expect reader.latest("stalled") == "stalled none"
+      _ = reader.after(10m)
+      expect reader.latest("stalled") == "stalled 2-4,7-9"
+      expect reader.latest("redo") == "redo 3-4,7-9"
+    })
+  })
+}

@@ -6,7 +6,12 @@ import ./tickets { Render }
 import ./tracking { Problem }
 
 // All that can be said about a shot at one moment.
-pub data Status { report: Report, pending_tickets: List<Text> = [], problems: List<Problem> = [] }
+pub data Status {
+  report: Report,
+  stalled: FrameSet = FrameSet.new(),
+  pending_tickets: List<Text> = [],
+  problems: List<Problem> = [],
+}
 
 // The lists, in the order that they're printed. An empty one is left out until it has had something
 // in it, unless it's always shown.
@@ -18,6 +23,7 @@ table Topic  | is_always_shown: Bool {
   outdated   | false
   suspect    | false
   writing    | false
+  stalled    | false
   unticketed | false
   unreadable | false
   redo       | true
@@ -96,6 +102,7 @@ fn Status.list(self, topic: Topic) -> Text {
     :outdated => @report.outdated.text()
     :suspect => @report.suspect.text()
     :writing => @report.writing.text()
+    :stalled => @stalled.text()
     :unticketed => @report.unticketed.text()
     :unreadable => @report.unreadable.text()
     :redo => @report.redo.text()

@@ -20,6 +20,13 @@ pub FrameSet is Equal
 
 pub fn FrameSet.new() -> FrameSet { FrameSet {} }
 
+// The ranges may overlap and come in any order.
+pub fn FrameSet.of(ranges: [Range]) -> FrameSet {
+  var frames = FrameSet.new()
+  for range in ranges.sorted_by(range => range.first) { frames.add(range) }
+  frames
+}
+
 pub spec fn FrameSet.includes(self, frame: Int) -> Bool {
   any range in @ranges { range.first <= frame <= range.last }
 }
@@ -79,14 +86,11 @@ pub FrameSet is Shown, FromText {
   }
 }
 
-// Reads one or more ranges, which may overlap and come in any order.
+// Reads one or more ranges, with commas between them.
 pub fn parse(text: Str) -> FrameSet? {
   var ranges = List<Range>()
   for part in text.split(',') { ranges.push(try parse_range(part.trim())) }
-
-  var frames = FrameSet.new()
-  for range in ranges.sorted_by(range => range.first) { frames.add(range) }
-  frames
+  FrameSet.of(ranges)
 }
 
 fn parse_range(text: Str) -> Range? {

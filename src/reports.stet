@@ -14,8 +14,9 @@ pub data Report {
   writing: FrameSet,
   unticketed: FrameSet,
   unreadable: FrameSet,
-  wanted: Map<Render, FrameSet>,  // The frames that should come from each render.
-  landed: Map<Render, FrameSet>,  // The finished frames that do come from each render.
+  wanted: Map<Render, FrameSet>,      // The frames that should come from each render.
+  landed: Map<Render, FrameSet>,      // The finished frames that do come from each render.
+  unfinished: Map<Render, FrameSet>,  // The frames that each render has yet to deliver.
 }
 
 pub spec fn is_ready(shot: Shot) -> Bool {
@@ -73,6 +74,11 @@ pub fn Report.of(shot: Shot) -> Report {
     unreadable: frames_where(runs, run => run.state is :unreadable),
     wanted: by_render(runs, run => run.wanted),
     landed: by_render(runs, run => landed_render(shot, run)),
+    unfinished: by_render(runs, run => if run.state is :missing | :outdated | :writing {
+      run.wanted
+    } else {
+      none
+    }),
   }
 }
 

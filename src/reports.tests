@@ -42,6 +42,7 @@ test "frames that need redoing for different reasons share a range" {
   shot.files[8] = :writing
   report = Report.of(shot)
   expect report.redo.text() == "4-7,9"
+  expect report.unfinished == Map.of_pairs([(3, frame_set("5-9"))])
   expect report.wanted
     == Map.of_pairs([(1, frame_set("1-2")), (2, frame_set("3-4")), (3, frame_set("5-9"))])
   expect report.landed == Map.of_pairs([(1, frame_set("1-2,5-6")), (2, frame_set("3-4"))])

@@ -49,8 +49,8 @@ pub spec fn Tracker.is_writing(self, name: Str) -> Bool {
   @entries.get(name) is some(entry) and entry.phase is :writing(_)
 }
 
-// Records a look at a file. Any change starts its settling time again. That includes a removal,
-// since many programs overwrite a file by removing it first.
+// Records a look at a file, and returns whether it has changed. Any change starts its settling time
+// again. That includes a removal, since many programs overwrite a file by removing it first.
 pub fn Tracker.observe(
   edit self,
   name: Str,
@@ -58,7 +58,7 @@ pub fn Tracker.observe(
   look: Look,
   event: Event?,
   now: MonotonicTime,
-) {
+) -> Bool {
   claim if event is not none { @is_writing(name) }
   claim if (old @entries).get(name) is some(known) and known.look != look { @is_writing(name) }
   claim if not (old @entries).has(name) and look.contents is not :gone { @is_writing(name) }
@@ -73,7 +73,7 @@ pub fn Tracker.observe(
       look.contents is :gone
     }
 
-    if is_unchanged { return }
+    if is_unchanged { return false }
   }
 
   phase = Phase.writing(now + @settle)
@@ -87,6 +87,8 @@ pub fn Tracker.observe(
     some(:released) => false
     none => entry.awaits_close
   }
+
+  true
 }
 
 // The system's own answer comes first. Without one, a write stands until its close is reported.

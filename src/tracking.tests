@@ -22,9 +22,9 @@ fn Tracker.frame_at(edit self, time: Duration) -> FrameFile? {
 
 test "a file is finished once it has been unchanged for the settling time" {
   var tracker = Tracker.new(2s)
-  tracker.observe("f", :frame(7), frame_look(10), none, at(0s))
-  tracker.observe("f", :frame(7), frame_look(20), none, at(1s))
-  tracker.observe("f", :frame(7), frame_look(20), none, at(2s))
+  _ = tracker.observe("f", :frame(7), frame_look(10), none, at(0s))
+  _ = tracker.observe("f", :frame(7), frame_look(20), none, at(1s))
+  _ = tracker.observe("f", :frame(7), frame_look(20), none, at(2s))
   expect tracker.next_check() == at(3s)
   expect tracker.frame_at(2999ms) == :writing
   expect tracker.frame_at(3s) == :rendered(1, 20)
@@ -33,20 +33,20 @@ test "a file is finished once it has been unchanged for the settling time" {
 
 test "a file that's open stays unfinished, however quiet it is" {
   var tracker = Tracker.new(2s)
-  tracker.observe("f", :frame(7), frame_look(10, is_open: true), :released, at(0s))
+  _ = tracker.observe("f", :frame(7), frame_look(10, is_open: true), :released, at(0s))
   expect tracker.frame_at(1h) == :writing
-  tracker.observe("f", :frame(7), frame_look(10), none, at(1h))
+  _ = tracker.observe("f", :frame(7), frame_look(10), none, at(1h))
   expect tracker.frame_at(1h + 2s) == :rendered(1, 10)
 }
 
 test "if the system can't tell what's open, a write or an empty new file awaits its close" {
   (event, size) = each((Event.written, 10), (Event.created, 0))
   var tracker = Tracker.new(2s)
-  tracker.observe("f", :frame(7), frame_look(size, is_open: none), event, at(0s))
-  tracker.observe("f", :frame(7), frame_look(20, is_open: none), none, at(1s))
+  _ = tracker.observe("f", :frame(7), frame_look(size, is_open: none), event, at(0s))
+  _ = tracker.observe("f", :frame(7), frame_look(20, is_open: none), none, at(1s))
   expect tracker.frame_at(1h) == :writing
   if each(true, false) {
-    tracker.observe("f", :frame(7), frame_look(20, is_open: none), :released, at(1h))
+    _ = tracker.observe("f", :frame(7), frame_look(20, is_open: none), :released, at(1h))
   } else {
     tracker.forget_events()
   }
@@ -57,40 +57,43 @@ test "if the system can't tell what's open, a write or an empty new file awaits 
 test "a hard link or a truncation by name awaits no close" {
   (event, is_open) = each<(Event, Bool?)>((:created, none), (:written, false))
   var tracker = Tracker.new(2s)
-  tracker.observe("f", :frame(7), frame_look(10, is_open), event, at(0s))
+  _ = tracker.observe("f", :frame(7), frame_look(10, is_open), event, at(0s))
   expect tracker.frame_at(2s) == :rendered(1, 10)
 }
 
 test "a removed file is forgotten once it has stayed away" {
   var tracker = Tracker.new(2s)
-  tracker.observe("f", :frame(7), frame_look(10), none, at(0s))
+  _ = tracker.observe("f", :frame(7), frame_look(10), none, at(0s))
   tracker.settle_all(2s)
-  tracker.observe("f", :frame(7), gone, each<Event?>(none, :released, :written), at(5s))
+  _ = tracker.observe("f", :frame(7), gone, each<Event?>(none, :released, :written), at(5s))
   expect tracker.frame_at(6s) == :writing
   expect tracker.frame_at(7s) is none and tracker.entries.is_empty()
 }
 
 test "a draft holds back its frame until it's abandoned" {
   var tracker = Tracker.new(2s)
-  if each(true, false) { tracker.observe("d", :draft(7), frame_look(1), none, at(0s)) }
-  tracker.observe("f", :frame(7), frame_look(10), none, at(0s))
-  tracker.observe("d", :draft(7), frame_look(5), none, at(1s))
+  if each(true, false) {
+    _ = tracker.observe("d", :draft(7), frame_look(1), none, at(0s))
+  }
+
+  _ = tracker.observe("f", :frame(7), frame_look(10), none, at(0s))
+  _ = tracker.observe("d", :draft(7), frame_look(5), none, at(1s))
   expect tracker.frame_at(2s) == :writing
   expect tracker.frame_at(3s) == :rendered(1, 10)
 }
 
 test "a ticket stands while it's being rewritten, but leaves the shot in doubt" {
   var tracker = Tracker.new(2s)
-  tracker.observe("t", :ticket, Look { contents: :ticket(ticket(1, "1-100")) }, none, at(0s))
+  _ = tracker.observe("t", :ticket, Look { contents: :ticket(ticket(1, "1-100")) }, none, at(0s))
   tracker.settle_all(2s)
   expect tracker.shot(SizeRule {}) == Shot { tickets: [ticket(1, "1-100")] }
 
-  tracker.observe("t", :ticket, Look { contents: :ticket(ticket(1, "1-1")) }, none, at(3s))
+  _ = tracker.observe("t", :ticket, Look { contents: :ticket(ticket(1, "1-1")) }, none, at(3s))
   expect tracker.shot(SizeRule {})
     == Shot { tickets: [ticket(1, "1-100")], has_doubtful_ticket: true }
   expect tracker.pending_tickets() == ["t"]
 
-  tracker.observe("t", :ticket, Look { contents: :unusable("it's damaged") }, none, at(4s))
+  _ = tracker.observe("t", :ticket, Look { contents: :unusable("it's damaged") }, none, at(4s))
   expect tracker.problems() == []
   tracker.settle_all(6s)
   expect tracker.problems() == [Problem { name: "t", reason: "it's damaged" }]

@@ -7,7 +7,8 @@ import ./names { Pattern }
 import ./notices { Board, Notice, Status }
 import ./reports { Report }
 import ./sizes { SizeRule }
-import ./tracking { Event, Tracker }
+import ./stalls { Activity }
+import ./tracking { Event, Look, Tracker }
 
 // While frames are landing, the lists are printed no more often than this.
 const report_interval = 1s
@@ -16,6 +17,7 @@ pub data Settings {
   pattern: Pattern,
   size_rule: SizeRule,
   settle: Duration,
+  stall: Duration,
   rescan: Duration,
   once: Bool,
 }
@@ -26,6 +28,8 @@ type Watcher {
   events: Events,
   settings: Settings,
   tracker: Tracker,
+  activity: Activity = Activity.new(),
+  has_scanned: Bool = false,
   board: Board = Board.new(),
 }
 
@@ -53,6 +57,7 @@ fn Watcher.follow(edit self) {
   // Any file may be in the middle of a write at first, so the first report waits for them to
   // settle.
   @rescan()
+  @has_scanned = true
   var next_report = Clock.monotonic() + @settings.settle, next_rescan = next_report
   loop {
     next_job = min(next_rescan, @tracker.next_check() else next_rescan)
@@ -83,8 +88,10 @@ fn Watcher.follow(edit self) {
 // Takes in the events that came during the work so far, and returns the shot's status after them.
 fn Watcher.catch_up(edit self) -> Status {
   @apply(@events.catch_up())
+  report = Report.of(@tracker.shot(@settings.size_rule))
   Status {
-    report: Report.of(@tracker.shot(@settings.size_rule)),
+    stalled: @activity.stalled(report.unfinished, Clock.monotonic() - @settings.stall),
+    report,
     pending_tickets: @tracker.pending_tickets(),
     problems: @tracker.problems(),
   }
@@ -122,12 +129,21 @@ fn Watcher.check_due_files(edit self, now: MonotonicTime) {
 fn Watcher.look_at(edit self, name: Str, event: Event?) {
   role = @settings.pattern.role_of(name) else return
   look = looks.look_at(@folder, name, role)
-  @tracker.observe(name, role, look, event, Clock.monotonic())
+  now = Clock.monotonic()
+  if @tracker.observe(name, role, look, event, now) {
+    @activity.note(role, look.contents, if @has_scanned { now } else { now - age(look) })
+  }
 
   // A draft that has gone may have become its frame.
   if role is :draft(frame) and look.contents is :gone {
     @look_at(@settings.pattern.name_of(frame), none)
   }
+}
+
+// Only the first scan goes by a file's own time, since another machine's clock may have set it.
+fn age(look: Look) -> Duration {
+  stat = look.stat else return 0s
+  max(Clock.now() - stat.modified.moment(), 0s)
 }
 
 fn print(notices: [Notice]) {

@@ -17,6 +17,12 @@ printf 'render 1\nframes 1-3\n' > shot/r1.ticket
 echo '[render 1]' > shot/f.01.exr
 check 1 'redo 2-3'
 
+# A stall that began before the program did is found by the files' times.
+if grep stalled out; then exit 1; fi
+touch -d '1 hour ago' shot/*
+check 1 'redo 2-3'
+grep -q 'stalled 2-3$' out
+
 # A frame that's held open isn't redone, though it's empty and was opened before the program began.
 exec 3> shot/f.02.exr
 check 1 'redo 3'
