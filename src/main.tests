@@ -1,6 +1,7 @@
 // These tests run the real main on a simulated machine, with simulated time.
 import io
 import tasks
+import ./helpers { frame_set }
 import server/scenarios {
   CommandResult, HostProcess, main_host, remove_file, run_command, start_command, write_file,
 }
@@ -242,5 +243,73 @@ test "a range stalls while others go on, and a hung writer is stalled but not re
       expect reader.latest("stalled") == "stalled 2-4,7-9"
       expect reader.latest("redo") == "redo 3-4,7-9"
     })
+  })
+}
+
+fn Reader.is_ready(self) -> Bool {
+  lines = without_times(@process.stdout())
+  lines.last_where(line => line == "withdrawn" or line.starts_with("ready ")) == "ready 1-9"
+}
+
+fn Reader.is_redoing(self, frame: Int) -> Bool {
+  list = (@latest("redo") else panic("the first report has a redo list")).trim_prefix("redo ")
+  list != "none" and frame_set(list).has(frame)
+}
+
+type Method = in_place | remove_first | by_draft
+type Third = Int where 0 <= it <= 2
+type Pause = Int where 0 <= it <= 40  // Tenths of a second.
+data Job { slot: Third, is_revised: Bool, method: Method, before: Pause, midway: Pause }
+type Jobs = List<Job> where it.size <= 12
+
+// Each of the three machines has three frames of its own.
+fn frame_of(job: Job, machine: Int) -> Int { 1 + machine + 3 * job.slot }
+
+fn run_machine(reader: Reader, machine: Int, jobs: [Job]) {
+  for job in jobs {
+    frame = frame_of(job, machine)
+    name = "f.{frame.zero_pad(4)}.exr"
+    _ = tasks.sleep(100ms * job.before)
+    on_farm(() => {
+      if job.method is :remove_first { io.remove("shot/{name}") }
+      target = if job.method is :by_draft { "{name}.part" } else { copy name }
+      file = io.open_to_write("shot/{target}")
+      file.resize(0)
+      file.add(frame_bytes(if job.is_revised { 2 } else { 1 }, size: 100))
+      _ = tasks.sleep(50ms)
+      expect not reader.is_ready()
+      _ = tasks.sleep(100ms * job.midway)
+      expect not reader.is_ready()
+      if job.midway > 10 { expect not reader.is_redoing(frame) }
+      file.add(" ".repeat(900))
+      file.close()
+      if job.method is :by_draft { io.rename("shot/{target}", "shot/{name}") }
+    })
+  }
+}
+
+test "with three machines writing at once, the notices keep to the truth" (
+  a: Jobs,
+  b: Jobs,
+  c: Jobs,
+) with scenarios {
+  with_shot(() => {
+    issue(2, "1-9")
+    for frame in 1..=9 { land(frame, 2) }
+    var reader = watch()
+    _ = tasks.all(
+      () => run_machine(reader, 0, a),
+      () => run_machine(reader, 1, b),
+      () => run_machine(reader, 2, c),
+    )
+    _ = reader.after(5s)
+
+    var is_revised = List.filled(10, true)
+    for machine, jobs in [a, b, c] {
+      for job in jobs { is_revised[frame_of(job, machine)] = job.is_revised }
+    }
+
+    for frame in 1..=9 { expect reader.is_redoing(frame) == not is_revised[frame] }
+    expect reader.is_ready() == not is_revised.has(false)
   })
 }

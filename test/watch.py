@@ -1,0 +1,165 @@
+#!/usr/bin/env python3
+"""Runs the built watcher, $PROGRAM, beside real writers. It runs in an empty folder."""
+import mmap
+import os
+import random
+import signal
+import subprocess
+import threading
+import time
+from concurrent.futures import ThreadPoolExecutor
+
+
+class Watcher:
+    """A running watcher, and the latest line that it has printed on each topic."""
+
+    def __init__(self, folder, *options):
+        command = [os.environ["PROGRAM"], folder, "f.####.exr", "--settle", "200ms", *options]
+        self.process = subprocess.Popen(command, stdout=subprocess.PIPE, text=True)
+        self.latest = {}
+        self.ready_notices = 0
+        threading.Thread(target=self.read, daemon=True).start()
+
+    def __enter__(self):
+        return self
+
+    def __exit__(self, *_):
+        self.process.kill()
+        self.process.wait()
+
+    def read(self):
+        for line in self.process.stdout:
+            topic, _, value = line.rstrip("\n").split(" ", 1)[1].partition(" ")
+            if topic == "ready":
+                self.ready_notices += 1
+            if topic == "withdrawn":
+                topic, value = "ready", None
+            self.latest[topic] = value
+
+    def expect(self, **wanted):
+        deadline = time.monotonic() + 60
+        while any(self.latest.get(topic) != value for topic, value in wanted.items()):
+            assert time.monotonic() < deadline, f"expected {wanted}, but got {self.latest}"
+            time.sleep(0.01)
+
+
+def name(folder, frame):
+    return f"{folder}/f.{frame:04}.exr"
+
+
+def picture(render):
+    return f"[render {render}]".encode().ljust(1000)
+
+
+def write(path, contents):
+    with open(path, "wb") as file:
+        file.write(contents)
+
+
+def issue(folder, render, frames):
+    write(f"{folder}/r{render}.ticket", f"render {render}\nframes {frames}\n".encode())
+
+
+def finished_shot(folder, count):
+    os.mkdir(folder)
+    issue(folder, 1, f"1-{count}")
+    for frame in range(1, count + 1):
+        write(name(folder, frame), picture(1))
+
+
+def many_machines_revise_a_shot():
+    def render(frame):
+        path = name("farm", frame)
+        target = path + ".part" if frame % 2 else path
+        with open(target, "wb", buffering=0) as file:
+            file.write(picture(2)[:100])
+            time.sleep(0.02)
+            file.write(picture(2)[100:])
+        os.rename(target, path)
+
+    finished_shot("farm", 1000)
+    with Watcher("farm") as watcher:
+        watcher.expect(ready="1-1000")
+        issue("farm", 2, "101-900")
+        watcher.expect(ready=None, redo="101-900")
+        frames = [frame for frame in range(101, 901) if not 500 <= frame <= 502]
+        random.Random(1).shuffle(frames)
+        with ThreadPoolExecutor(16) as machines:
+            list(machines.map(render, frames))
+        write(name("farm", 500), picture(2)[:100])
+        os.remove(name("farm", 501))
+        watcher.expect(suspect="500", missing="501", outdated="502", writing="none", redo="500-502")
+        assert watcher.ready_notices == 1
+        for frame in (500, 501, 502):
+            render(frame)
+        watcher.expect(ready="1-1000", redo="none")
+
+
+def a_writer_hangs_and_is_killed():
+    finished_shot("hang", 5)
+    with Watcher("hang", "--stall", "1s") as watcher:
+        watcher.expect(ready="1-5")
+        with open(name("hang", 3), "wb") as file:
+            writer = subprocess.Popen(["sleep", "100"], stdout=file)
+        try:
+            watcher.expect(ready=None, writing="3", stalled="3", redo="none")
+        finally:
+            writer.kill()
+            writer.wait()
+        watcher.expect(writing="none", suspect="3", redo="3")
+
+
+def a_write_through_a_mapping_has_no_event():
+    finished_shot("map", 5)
+    with Watcher("map", "--rescan", "200ms") as watcher:
+        watcher.expect(ready="1-5")
+        with open(name("map", 2), "r+b") as file, mmap.mmap(file.fileno(), 0) as mapping:
+            mapping[:] = picture(0)
+            watcher.expect(ready=None, writing="2")
+        watcher.expect(outdated="2", redo="2")
+
+
+def the_event_queue_overflows():
+    finished_shot("flood", 5)
+    with open("/proc/sys/fs/inotify/max_queued_events") as setting:
+        queue_size = int(setting.read())
+    with Watcher("flood", "--rescan", "1h") as watcher:
+        watcher.expect(ready="1-5")
+        watcher.process.send_signal(signal.SIGSTOP)
+        os.waitpid(watcher.process.pid, os.WUNTRACED)
+        with open("flood/a.log", "wb", 0) as a, open("flood/b.log", "wb", 0) as b:
+            for _ in range(queue_size):
+                a.write(b".")
+                b.write(b".")
+        write(name("flood", 4), picture(0))
+        watcher.process.send_signal(signal.SIGCONT)
+        watcher.expect(ready=None, redo="4")
+
+
+def the_path_comes_to_name_another_folder():
+    finished_shot("first", 5)
+    os.mkdir("second")
+    os.symlink("first", "latest")
+    with Watcher("latest", "--rescan", "200ms") as watcher:
+        watcher.expect(ready="1-5")
+        os.symlink("second", "next")
+        os.rename("next", "latest")
+        watcher.expect(ready=None)
+        assert watcher.process.wait(60) == 2
+
+
+def a_shot_is_as_long_as_an_hour_of_film():
+    finished_shot("long", 86_400)
+    with Watcher("long") as watcher:
+        watcher.expect(ready="1-86400")
+        odd_frames = ",".join(str(frame) for frame in range(1, 86_400, 2))
+        issue("long", 2, odd_frames)
+        watcher.expect(ready=None, redo=odd_frames)
+
+
+many_machines_revise_a_shot()
+a_writer_hangs_and_is_killed()
+a_write_through_a_mapping_has_no_event()
+the_event_queue_overflows()
+the_path_comes_to_name_another_folder()
+a_shot_is_as_long_as_an_hour_of_film()
