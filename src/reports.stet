@@ -36,6 +36,11 @@ pub spec fn needs_redo(shot: Shot, frame: Frame) -> Bool {
 pub fn Report.of(shot: Shot) -> Report {
   claim result.is_ready == is_ready(shot)
   claim every frame: Frame { result.redo.includes(frame) == needs_redo(shot, frame) }
+  claim if result.is_ready {
+    every frame: Frame {
+      result.good.includes(frame) == is_covered(shot.tickets, frame)
+    }
+  }
 
   // Nobody takes delivery of a shot that has a hole, a half-written frame or a superseded one.
   claim if result.is_ready {

@@ -59,9 +59,15 @@ pub fn Tracker.observe(
   event: Event?,
   now: MonotonicTime,
 ) -> Bool {
-  claim if event is not none { @is_writing(name) }
-  claim if (old @entries).get(name) is some(known) and known.look != look { @is_writing(name) }
-  claim if not (old @entries).has(name) and look.contents is not :gone { @is_writing(name) }
+  claim if result {
+    @entries.get(name)?.phase == :writing(now + @settle)
+  } else {
+    identical(self, old self)
+  }
+
+  claim if event is not none { result }
+  claim if (old @entries).get(name) is some(known) and known.look != look { result }
+  claim if not (old @entries).has(name) and look.contents is not :gone { result }
   claim every other: Text {
     if (old self).is_writing(other) { @is_writing(other) }
   }
@@ -92,7 +98,11 @@ pub fn Tracker.observe(
 }
 
 // The system's own answer comes first. Without one, a write stands until its close is reported.
-pub fn Entry.is_open(self) -> Bool { @look.is_open else @awaits_close }
+pub fn Entry.is_open(self) -> Bool {
+  claim if @look.is_open == true or (@look.is_open is none and @awaits_close) { result }
+
+  @look.is_open else @awaits_close
+}
 
 // Finishes a file if its settling time is over and nobody has it open. Observe it just before this.
 pub fn Tracker.finish_if_settled(edit self, name: Str, now: MonotonicTime) {
