@@ -1,6 +1,7 @@
 # Notes
 
 ## Open questions about the spec
+- **What do tickets and headers look like?** The spec gives no formats, so README.md defines them. A farm with its own would change `tickets.parse` and `headers.find_render`.
 - **What makes a ticket the newest?** Renders are numbered, and the highest number is the newest. File times aren't used, since machines' clocks differ and a copy changes them.
 - **What about a frame that no ticket accounts for,** because none covers it or its render is newer than all that do? It keeps the shot from being ready, but isn't on the redo list: it isn't outdated, and redoing it could destroy newer work.
 - **Are the frames between two tickets' ranges holes?** No. The shot is the frames that its tickets name, and the ready notice lists them.
@@ -14,3 +15,19 @@
 4. I'm never told to redo a frame that's still being written.
 5. A list of ranges is as short as it can be, and says exactly the frames that it stands for.
 6. The watcher never changes my frames or tickets.
+
+## Other rules
+- Two tickets for one render add up. Removing a ticket cancels it, and the next newest takes over.
+- A ticket counts once it has settled. While one is rewritten, its earlier text stands. A damaged one is left out of the lists.
+- A ticket's name ends in `.ticket`, in any case, and doesn't begin with a dot. One over 16 MiB is a problem, and isn't read.
+- Frame and render numbers aren't negative, and have at most 18 digits.
+- A frame's number has to be padded exactly as the pattern says. Other files, and subfolders, are ignored.
+- A draft is a frame's name with a dot before it and anything after it, or one that goes on to end in `.tmp`, `.temp`, `.part`, `.partial` or `~`. A draft that's closed and has settled is ignored.
+- A removed frame counts as being written until the settling time has passed, since many programs remove a file to overwrite it.
+- A change of a file's modification time counts as a write. A change of its mode or a new hard link to it doesn't.
+- A symbolic link in a frame's place is unreadable, because changes to its target wouldn't be reported.
+- Where the kernel can't say who has a file open, a reported write counts as going on until the file is closed, replaced or removed, or the event queue overflows.
+- A suspect frame isn't stalled, since it has landed. A stall may be reported as much as `--rescan` late. At the start, it's timed from the files' modification times.
+- The first report comes after the settling time. While the shot isn't ready, reports are at least a second apart.
+- If the folder is removed, moved or replaced, a ready notice is withdrawn and the watcher exits with 2. A signal ends it with no further line.
+- Asking the kernel about a file takes a lease for a few microseconds. A writer that opens it just then waits, or gets EAGAIN if it asked for O_NONBLOCK.
