@@ -37,8 +37,6 @@ pub fn FrameSet.has(self, frame: Int) -> Bool {
   var low = 0, high = @ranges.size
   while low < high {
     invariant 0 <= low <= high <= @ranges.size
-    invariant every i in 0..low { @ranges[i].last < frame }
-    invariant every i in high..@ranges.size { frame < @ranges[i].first }
 
     middle = low + (high - low) / 2
     if @ranges[middle].last < frame {

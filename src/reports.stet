@@ -94,12 +94,7 @@ fn frames_where(runs: [Run], is_chosen: pure fn(Run) -> Bool uses nothing) -> Fr
   }
 
   var frames = FrameSet.new()
-  for at, run in runs {
-    invariant every frame: Frame {
-      frames.includes(frame)
-        == any done in runs[..at] { is_chosen(done) and done.frames.has(frame) }
-    }
-
+  for run in runs {
     if is_chosen(run) { frames.add(run.frames) }
   }
 

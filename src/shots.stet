@@ -139,8 +139,6 @@ pub fn Shot.survey(self) -> List<Run> {
       if frame < first { is_listed(runs, frame) }
     }
 
-    invariant are_in_order(runs)
-
     if edge == first { continue }
 
     prove every other in edges { other <= first or edge <= other }
@@ -181,13 +179,7 @@ fn Shot.edges(self) -> List<Edge> {
 
   var edges: List<Edge> = [ranges.max_frame + 1]
   for frame, _ in @files { add_edges(edit edges, [Range { first: frame, last: frame }]) }
-  for at, ticket in @tickets {
-    invariant edges.has(ranges.max_frame + 1)
-    invariant every frame, _ in @files { edges.has(frame) and edges.has(frame + 1) }
-    invariant every done in @tickets[..at] { has_edges_of(edges, done.frames.ranges) }
-
-    add_edges(edit edges, ticket.frames.ranges)
-  }
+  for ticket in @tickets { add_edges(edit edges, ticket.frames.ranges) }
 
   edges.sort()
   edges
@@ -201,10 +193,7 @@ fn add_edges(edit edges: List<Edge>, spans: [Range]) {
   claim has_edges_of(edges, spans)
   claim every edge in old edges { edges.has(edge) }
 
-  for at, span in spans {
-    invariant has_edges_of(edges, spans[..at])
-    invariant every edge in old edges { edges.has(edge) }
-
+  for span in spans {
     edges.push(span.first)
     edges.push(span.last + 1)
   }

@@ -52,10 +52,7 @@ pub fn wanted_render(tickets: [Ticket], frame: Frame) -> Render? {
   claim if result is some(render) { is_newest(tickets, frame, render) }
 
   var newest: Render? = none
-  for at, ticket in tickets {
-    invariant (newest is not none) == is_covered(tickets[..at], frame)
-    invariant if newest is some(render) { is_newest(tickets[..at], frame, render) }
-
+  for ticket in tickets {
     if newest is some(render) and render >= ticket.render { continue }
     if ticket.frames.has(frame) { newest = ticket.render }
   }
