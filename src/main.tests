@@ -313,3 +313,91 @@ test "with three machines writing at once, the notices keep to the truth" (
     expect reader.is_ready() == not is_revised.has(false)
   })
 }
+
+const full_size = 100_000
+const black_size = 500
+
+fn land_all(frames: Str, render: Int, size: Size) {
+  for range in frame_set(frames).ranges {
+    for frame in range.first..=range.last { land(frame, render, size) }
+  }
+}
+
+// Runs a scene on a machine that has frames 1 to 100 of render 1, all finished and at full size.
+fn with_long_shot(scene: fn()) {
+  with_shot(() => {
+    issue(1, "1-100")
+    land_all("1-100", 1, full_size)
+    scene()
+  })
+}
+
+// Like `check`, without the lines that say which render each frame is from.
+fn verdict(options: Str = "") -> (Int, List<Text>) {
+  (code, lines) = check(options)
+  (code, lines.filter(line => not line.starts_with("wanted ") and not line.starts_with("landed ")))
+}
+
+test "a stretch of black frames is suspect until all of it has been written again" with scenarios {
+  with_long_shot(() => {
+    land_all("41-60", 1, black_size)
+    expect verdict() == (1, ["suspect 41-60", "redo 41-60"])
+
+    var reader = Reader { process: start_command("shot f.####.exr") }
+    for frame in 41..=60 {
+      expect not reader.after(5s).has("ready 1-100")
+      expect reader.latest("redo") == if frame < 60 { "redo {frame}-60" } else { "redo 60" }
+      land(frame, 1, full_size)
+    }
+
+    expect reader.after(5s).last() == "ready 1-100"
+  })
+}
+
+test "black frames are suspect when they alternate with full ones" with scenarios {
+  with_long_shot(() => {
+    inner = List.filled_by(49, i => "{3 + 2 * i}").join(",")
+    issue(1, "1-101")
+    land_all("1,{inner},101", 1, black_size)
+    expect verdict() == (1, ["suspect {inner}", "redo {inner}"])
+    land_all(inner, 1, full_size)
+    expect verdict() == (1, ["suspect 1,101", "redo 1,101"])
+  })
+}
+
+test "a stretch has to be under a tenth, or under a lower --suspect-below" with scenarios {
+  with_long_shot(() => {
+    land_all("41-60", 1, 10_000)
+    expect verdict() == (0, ["redo none", "ready 1-100"])
+    land_all("41-60", 1, 9999)
+    expect verdict() == (1, ["suspect 41-60", "redo 41-60"])
+    expect verdict("--suspect-below 5") == (0, ["redo none", "ready 1-100"])
+  })
+}
+
+test "a black stretch can be allowed, but not by --neighbors" with scenarios {
+  with_long_shot(() => {
+    land_all("41-60", 1, black_size)
+    expect verdict("--allow-small 41-50") == (1, ["suspect 51-60", "redo 51-60"])
+    expect verdict("--neighbors 0") == (1, ["suspect 41-60", "redo 41-60"])
+    expect verdict("--suspect-below 0") == (0, ["redo none", "ready 1-100"])
+  })
+}
+
+test "a black stretch is only compared with up-to-date frames, however far away" with scenarios {
+  with_long_shot(() => {
+    land_all("41-60", 1, black_size)
+    issue(2, "61-100")
+    expect verdict() == (1, ["outdated 61-100", "redo 61-100"])
+    land(100, 2, full_size)
+    expect verdict() == (1, ["outdated 61-99", "suspect 41-60", "redo 41-99"])
+  })
+}
+
+test "a stretch that has far larger frames on just one side passes" with scenarios {
+  with_long_shot(() => {
+    (frames, size) = each(("1-20", black_size), ("81-100", black_size), ("50", 5_000_000))
+    land_all(frames, 1, size)
+    expect verdict() == (0, ["redo none", "ready 1-100"])
+  })
+}

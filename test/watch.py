@@ -47,8 +47,8 @@ def name(folder, frame):
     return f"{folder}/f.{frame:04}.exr"
 
 
-def picture(render):
-    return f"[render {render}]".encode().ljust(1000)
+def picture(render, size=1000):
+    return f"[render {render}]".encode().ljust(size)
 
 
 def write(path, contents):
@@ -60,11 +60,11 @@ def issue(folder, render, frames):
     write(f"{folder}/r{render}.ticket", f"render {render}\nframes {frames}\n".encode())
 
 
-def finished_shot(folder, count):
+def finished_shot(folder, count, size=1000):
     os.mkdir(folder)
     issue(folder, 1, f"1-{count}")
     for frame in range(1, count + 1):
-        write(name(folder, frame), picture(1))
+        write(name(folder, frame), picture(1, size))
 
 
 def many_machines_revise_a_shot():
@@ -157,9 +157,19 @@ def a_shot_is_as_long_as_an_hour_of_film():
         watcher.expect(ready=None, redo=odd_frames)
 
 
+def all_but_the_ends_of_a_long_shot_are_black():
+    finished_shot("black", 100_000, size=500)
+    for frame in (1, 100_000):
+        write(name("black", frame), picture(1, size=100_000))
+    with Watcher("black") as watcher:
+        watcher.expect(suspect="2-99999", redo="2-99999")
+        assert watcher.ready_notices == 0
+
+
 many_machines_revise_a_shot()
 a_writer_hangs_and_is_killed()
 a_write_through_a_mapping_has_no_event()
 the_event_queue_overflows()
 the_path_comes_to_name_another_folder()
 a_shot_is_as_long_as_an_hour_of_film()
+all_but_the_ends_of_a_long_shot_are_black()
