@@ -33,6 +33,18 @@ pub spec fn needs_redo(shot: Shot, frame: Frame) -> Bool {
   shot.is_missing(frame) or shot.is_outdated(frame) or shot.is_suspect(frame)
 }
 
+// Whether both frames are current, and the first is under a tenth of the other's size, and under
+// the share that the user chose. It goes by the files, so that it shares no slip with the size
+// rule.
+spec fn is_far_smaller(shot: Shot, frame: Frame, other: Frame) -> Bool {
+  shot.is_current(frame)
+    and shot.is_current(other)
+    and shot.files.get(frame) is some(:rendered(_, size))
+    and shot.files.get(other) is some(:rendered(_, other_size))
+    and size * 10 < other_size
+    and size * 100 < other_size * shot.size_rule.percent
+}
+
 pub fn Report.of(shot: Shot) -> Report {
   claim result.is_ready == is_ready(shot)
   claim every frame: Frame { result.redo.includes(frame) == needs_redo(shot, frame) }
@@ -55,6 +67,16 @@ pub fn Report.of(shot: Shot) -> Report {
 
   claim if result.is_ready {
     every _, file in shot.files { file is :rendered(_, _) }
+  }
+
+  // A black frame between two real pictures is sent back, whatever else lies between them.
+  claim every before: Frame, frame: Frame, after: Frame {
+    if before < frame < after
+        and is_far_smaller(shot, frame, before)
+        and is_far_smaller(shot, frame, after)
+        and not shot.size_rule.exempt.includes(frame) {
+      result.redo.includes(frame) and not result.is_ready
+    }
   }
 
   // No machine is sent to a frame that another is writing, or that nobody has asked for.
