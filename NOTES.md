@@ -15,6 +15,7 @@
 4. I'm never told to redo a frame that's still being written.
 5. A list of ranges is as short as it can be, and says exactly the frames that it stands for.
 6. The watcher never changes my frames or tickets.
+7. A shot is never called ready while an up-to-date frame that I haven't exempted is under a tenth of the size of up-to-date frames on both sides of it, or under `--suspect-below` if that's lower.
 
 ## Other rules
 - Two tickets for one render add up. Removing a ticket cancels it, and the next newest takes over.
@@ -27,6 +28,7 @@
 - A change of a file's modification time counts as a write. A change of its mode or a new hard link to it doesn't.
 - A symbolic link in a frame's place is unreadable, because changes to its target wouldn't be reported.
 - Where the kernel can't say who has a file open, a reported write counts as going on until the file is closed, replaced or removed, or the event queue overflows.
+- An up-to-date frame counts in judging other frames' sizes even if it's exempt, suspect, from another render or beyond a gap between tickets.
 - A suspect frame isn't stalled, since it has landed. A stall may be reported as much as `--rescan` late. At the start, it's timed from the files' modification times.
 - The first report comes after the settling time. While the shot isn't ready, reports are at least a second apart.
 - If the folder is removed, moved or replaced, a ready notice is withdrawn and the watcher exits with 2. A signal ends it with no further line.

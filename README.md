@@ -37,7 +37,7 @@ A **frame** names its render with a tag such as `[render 2]` in its first 64 KiB
 | `wanted`, `landed` | The render that each frame should come from, and the one that it does. |
 | `missing` | A ticket covers it, and there's no file. |
 | `outdated` | It comes from an older render than its newest ticket's. |
-| `suspect` | It has no tag, or it's under half the size of most of the up-to-date frames within 10 of it. See `--suspect-below` and `--neighbors`, and `--allow-small` for a slate or a fade. |
+| `suspect` | It has no tag, or it's too small (see below). |
 | `writing` | It, or a temporary file for it, is open for writing or changed in the last 2 seconds (`--settle`). |
 | `stalled` | A range of missing, outdated or unfinished frames. Neither they, the frame on each side nor their ticket has changed for 10 minutes (`--stall`). |
 | `unticketed` | No ticket covers it, or its render is newer than all that do. |
@@ -47,22 +47,32 @@ A **frame** names its render with a tag such as `[render 2]` in its first 64 KiB
 
 A list that has emptied is printed as `none`.
 
+## Frames that are too small
+Only up-to-date frames are judged by size, and only against each other. A frame is up to date if it's finished and comes from the newest ticket that covers it. It's too small if either of these holds:
+- It's under half the size of most of the up-to-date frames within 10 of it. `--suspect-below` sets the share, and `--neighbors` the distance.
+- It's under a tenth of the size of some up-to-date frame before it, and of some up-to-date frame after it, however far away those are. Exactly a tenth isn't under it. `--neighbors` has no effect on this.
+
+If `--suspect-below` is under 10, that share replaces the tenth, so 0 turns off all judging by size. `--allow-small` exempts frames from both rules.
+
+The watcher doesn't decode pictures, and size can't always tell a bad frame from a dark one:
+- A long small stretch at a shot's very start or end can still pass. So can a stretch that's longer than `--neighbors` and keeps a tenth of the size, and a frame that's cut short but keeps half.
+- An intended dip to black needs `--allow-small`, as a slate may. So do the frames between two far larger ones.
+
 ## Where to run it
 It's best run on the machine that has the disk, as the frames' owner or as root. There inotify reports each write as it happens, and a lease tells whether a file is still open.
 
 On a client of NFS or SMB, the kernel reports neither for other machines' writes. Those are found by a rescan, every 10 seconds (`--rescan`) and before each ready notice, so set `--settle` above the longest pause in a write. It hasn't been tried on a real network mount.
 
-It doesn't decode pictures. A frame that's cut short but keeps half its size passes, and so does a run of small frames that's longer than `--neighbors`.
-
 ## What's proved
 For any tickets and files, as the watcher has recorded them:
 - A shot is ready exactly when some ticket covers a frame, no ticket is in doubt, and every frame that has a ticket or a file is finished, comes from the newest ticket that covers it and isn't suspect.
 - The redo list has exactly the missing, outdated and suspect frames. It never has one that's being written, or that no ticket covers.
-- A frame is too small exactly as the table says.
+- A frame is too small exactly as the two rules above say.
+- An up-to-date frame that isn't exempt, and is under a tenth (or the lower share) of up-to-date frames on both sides of it, is on the redo list, and the shot isn't ready.
 - A file for which a write or any other change is seen counts as being written until its settling time is over and it isn't open. Meanwhile the shot isn't ready.
 - A report yields a withdrawal exactly when the last one was ready and it isn't, and yields a ready notice only if it's ready, and always if the last wasn't.
 - No list has ranges that could be merged, or are out of order.
 
-**Only tested:** reading names, tickets and headers, collecting events, the loop that ties these parts together, turning finished files into that record, finding stalls, the lists other than `redo` and `ready`, and the printed text. The tests include a frame-by-frame model, simulated machines that write at the same time, and real writers that hang, are killed, write through a mapping or overflow the event queue, on shots of up to 86,400 frames.
+**Only tested:** reading options, names, tickets and headers, collecting events, the loop that ties these parts together, turning finished files into that record, finding stalls, the lists other than `redo` and `ready`, and the printed text. The tests include a frame-by-frame model, simulated machines that write at the same time, and real writers that hang, are killed, write through a mapping or overflow the event queue, on shots of up to 100,000 frames.
 
 **Checked at run time:** the program may only read, and only the folder that it's given (package.stet).

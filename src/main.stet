@@ -16,7 +16,7 @@ data Options {
   rescan: Interval = 10s,  // how often to look for changes that the system didn't report
   settle: Interval = 2s,  // how long a file must stay unchanged to count as finished
   stall: Interval = 10m,  // how long a range may go without progress before it's stalled
-  neighbors: u16 = 10,  // how many frames on each side a frame's size is compared with
+  neighbors: u16 = 10,  // how many frames on each side count as a frame's neighbors
   suspect_below: Percent = 50,  // a frame is suspect under this share of most of their sizes
   allow_small: FrameSet?,  // frames that are meant to be small, such as 1001-1004,1010
 }

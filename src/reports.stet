@@ -45,6 +45,12 @@ spec fn is_far_smaller(shot: Shot, frame: Frame, other: Frame) -> Bool {
     and size * 100 < other_size * shot.size_rule.percent
 }
 
+proof fn dip_is_suspect(shot: Shot, before: Frame, frame: Frame, after: Frame) {
+  require before < frame < after, not shot.size_rule.exempt.includes(frame)
+  require is_far_smaller(shot, frame, before), is_far_smaller(shot, frame, after)
+  claim shot.is_suspect(frame)
+}
+
 pub fn Report.of(shot: Shot) -> Report {
   claim result.is_ready == is_ready(shot)
   claim every frame: Frame { result.redo.includes(frame) == needs_redo(shot, frame) }
@@ -77,6 +83,8 @@ pub fn Report.of(shot: Shot) -> Report {
         and not shot.size_rule.exempt.includes(frame) {
       result.redo.includes(frame) and not result.is_ready
     }
+  } by {
+    dip_is_suspect(shot, before, frame, after)
   }
 
   // No machine is sent to a frame that another is writing, or that nobody has asked for.

@@ -63,8 +63,8 @@ pub spec fn Shot.is_in(self, frame: Frame, state: State) -> Bool {
     and (state is :writing) == (@files.get(frame) is some(:writing))
 }
 
-// Only current frames serve as neighbors. An older render may have had other settings, and a frame
-// that's being written hasn't reached its size.
+// Only current frames are compared. An older render may have had other settings, and a frame that's
+// being written hasn't reached its size.
 fn Shot.current_sizes(self) -> Map<Int, Size> {
   claim every frame, size in result {
     0 <= frame <= ranges.max_frame
@@ -79,6 +79,9 @@ fn Shot.current_sizes(self) -> Map<Int, Size> {
 
   var current = Map<Int, Size>()
   for frame, file in @files {
+    // This shows that the map never fills up, which a lemma about `is_suspect` needs.
+    invariant current.size + _rest.size() <= @files.size
+
     if file is :rendered(render, size) and tickets.wanted_render(@tickets, frame) == render {
       current[frame] = size
     }
@@ -87,8 +90,21 @@ fn Shot.current_sizes(self) -> Map<Int, Size> {
   current
 }
 
-fn Shot.state_of(self, frame: Frame, wanted: Render?, current: Map<Int, Size>) -> State {
-  proved require identical(current, @current_sizes())
+// Whether the current frames that are in the set are just the suspect ones.
+spec fn Shot.agrees_with(self, undersized: Set<Int>) -> Bool {
+  every frame: Frame {
+    if @is_current(frame) { undersized.has(frame) == @is_suspect(frame) }
+  }
+}
+
+fn Shot.undersized(self) -> Set<Int> {
+  claim @agrees_with(result)
+
+  @size_rule.undersized(@current_sizes())
+}
+
+fn Shot.state_of(self, frame: Frame, wanted: Render?, undersized: Set<Int>) -> State {
+  proved require @agrees_with(undersized)
   proved require wanted == tickets.wanted_render(@tickets, frame)
   claim @is_in(frame, result)
 
@@ -101,7 +117,7 @@ fn Shot.state_of(self, frame: Frame, wanted: Render?, current: Map<Int, Size>) -
     :headerless => :suspect
     :rendered(render, _) if render < newest => :outdated
     :rendered(render, _) if render > newest => :unticketed
-    :rendered(_, size) if @size_rule.is_undersized(current, frame, size) => :suspect
+    :rendered(_, _) if undersized.has(frame) => :suspect
     :rendered(_, _) => :good
   }
 }
@@ -130,7 +146,7 @@ pub fn Shot.survey(self) -> List<Run> {
   claim are_in_order(result)
 
   edges = @edges()
-  current = @current_sizes()
+  undersized = @undersized()
   var runs = List<Run>(), first: Edge = 0
   for at, edge in edges {
     invariant first == if at == 0 { 0 } else { edges[at - 1] }
@@ -142,20 +158,20 @@ pub fn Shot.survey(self) -> List<Run> {
     if edge == first { continue }
 
     prove every other in edges { other <= first or edge <= other }
-    runs.push(@run_of(Range { first, last: edge - 1 }, current))
+    runs.push(@run_of(Range { first, last: edge - 1 }, undersized))
     first = edge
   }
 
   runs
 }
 
-fn Shot.run_of(self, frames: Range, current: Map<Int, Size>) -> Run {
-  proved require identical(current, @current_sizes())
+fn Shot.run_of(self, frames: Range, undersized: Set<Int>) -> Run {
+  proved require @agrees_with(undersized)
   proved require @has_no_edge_within(frames)
   claim result.frames == frames and @is_described_by(result)
 
   wanted = tickets.wanted_render(@tickets, frames.first)
-  Run { frames, state: @state_of(frames.first, wanted, current), wanted }
+  Run { frames, state: @state_of(frames.first, wanted, undersized), wanted }
 }
 
 // A number at which a file or a ticket's range begins, or just after one ends.

@@ -2,13 +2,9 @@ import ./helpers { frame_set }
 
 // Returns the positions of the undersized frames.
 fn undersized(sizes: [Size], rule: SizeRule = SizeRule {}) -> List<Int> {
-  var by_frame = Map<Int, Size>(), found = List<Int>()
+  var by_frame = Map<Int, Size>()
   for frame, size in sizes { by_frame[frame] = size }
-  for frame, size in sizes {
-    if rule.is_undersized(by_frame, frame, size) { found.push(frame) }
-  }
-
-  found
+  rule.undersized(by_frame).keys().sorted()
 }
 
 fn repeated(count: Size, size: Size) -> List<Size> { List.filled(count, size) }
@@ -29,11 +25,35 @@ test "a cut to a simpler picture isn't suspect" {
   expect undersized(repeated(30, 1000) + repeated(30, 10)) == []
 }
 
-test "a run of bad frames is found if it's no longer than the reach" {
+test "a run of frames at a tenth of the size is found if it's no longer than the reach" {
   good = repeated(30, 1000)
-  expect undersized(good + repeated(10, 1) + good).size == 10
-  expect undersized(good + repeated(11, 1) + good) == []
-  expect undersized(good + repeated(11, 1) + good, SizeRule { reach: 11 }).size == 11
+  expect undersized(good + repeated(10, 100) + good).size == 10
+  expect undersized(good + repeated(11, 100) + good) == []
+  expect undersized(good + repeated(11, 100) + good, SizeRule { reach: 11 }).size == 11
+}
+
+test "a run of frames under a tenth of the size is found however long it is" {
+  good = repeated(30, 1000)
+  length = each(10, 11, 500)
+  expect undersized(good + repeated(length, each(1, 99)) + good)
+    == List.filled_by(length, i => 30 + i)
+}
+
+test "a frame has to be under a tenth of one on each side" {
+  rule = SizeRule { reach: 0 }
+  expect undersized([1000, 99, 991], rule) == [1]
+  expect undersized([1000, 99, 990], rule) == []
+  expect undersized([990, 99, 1000], rule) == []
+}
+
+test "ordinary frames between two huge ones are suspect, even if those are exempt" {
+  sizes = repeated(2, 100) + [9000] + repeated(3, 100) + [9000, 100]
+  expect undersized(sizes, SizeRule { exempt: frame_set("2,6") }) == [3, 4, 5]
+}
+
+test "empty, equal and enormous sizes are judged like any others" {
+  expect undersized([]) == [] and undersized([0, 0, 0]) == []
+  expect undersized([1 << 56, 0, 1 << 56, 1 << 56], SizeRule { reach: 0 }) == [1]
 }
 
 test "the share can be changed, and frames can be exempted" {
