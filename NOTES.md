@@ -32,4 +32,5 @@
 - A suspect frame isn't stalled, since it has landed. A stall may be reported as much as `--rescan` late. At the start, it's timed from the files' modification times.
 - The first report comes after the settling time. While the shot isn't ready, reports are at least a second apart.
 - If the folder is removed, moved or replaced, a ready notice is withdrawn and the watcher exits with 2. A signal ends it with no further line.
-- Asking the kernel about a file takes a lease for a few microseconds. A writer that opens it just then waits, or gets EAGAIN if it asked for O_NONBLOCK.
+- Opening a file for writing counts as starting to overwrite it, even if nothing is written.
+- Asking the kernel about a file takes a lease for a few microseconds, up to four times a second. A writer that opens it just then waits, or gets EAGAIN if it asked for O_NONBLOCK.

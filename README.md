@@ -59,7 +59,9 @@ The watcher doesn't decode pictures, and size can't always tell a bad frame from
 - An intended dip to black needs `--allow-small`, as a slate may. So do the frames between two far larger ones.
 
 ## Where to run it
-It's best run on the machine that has the disk, as the frames' owner or as root. There inotify reports each write as it happens, and a lease tells whether a file is still open.
+It's best run on the machine that has the disk, as the frames' owner or as root. There inotify reports an ordinary write as it happens, and a lease tells whether a file is still open.
+
+inotify doesn't report a write through a mapping, or by a hard link in another folder. For those, the watcher polls each finished file's size, time and lease four times a second. Polling takes a tenth of a core at most, so beyond about 5,000 files a round takes longer: about 5 seconds for 100,000.
 
 On a client of NFS or SMB, the kernel reports neither for other machines' writes. Those are found by a rescan, every 10 seconds (`--rescan`) and before each ready notice, so set `--settle` above the longest pause in a write. It hasn't been tried on a real network mount.
 

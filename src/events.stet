@@ -12,9 +12,11 @@ const silence = 5ms
 const longest_catch_up = 200ms
 
 pub data Batch {
-  files: Map<Text, Event?> = Map(),  // It's none for a file of which only the metadata changed.
+  files: Map<Text, Event?> = Map(),  // It's none for a file that only needs another look.
   has_gap: Bool = false,  // The system's queue overflowed, so other files may have changed too.
 }
+
+pub fn Batch.has_news(self) -> Bool { @has_gap or not @files.is_empty() }
 
 pub type Events {
   watch: file_watch.TreeWatch,
@@ -32,8 +34,7 @@ fn is_subfolder(_name: [u8], is_folder: Bool) -> Bool { is_folder }
 // Returns the changes so far at `latest`, or as soon after `earliest` as there are any.
 pub fn Events.wait(edit self, earliest: MonotonicTime, latest: MonotonicTime) -> Batch {
   loop {
-    has_news = @batch.has_gap or not @batch.files.is_empty()
-    left = (if has_news { earliest } else { max(earliest, latest) }) - Clock.monotonic()
+    left = (if @batch.has_news() { earliest } else { max(earliest, latest) }) - Clock.monotonic()
     if left <= 0s or not @read(left) { return replace(edit @batch, Batch {}) }
   }
 }

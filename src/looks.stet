@@ -25,6 +25,17 @@ pub fn look_at(folder: io.Folder, name: Str, role: Role) -> Look {
   look
 }
 
+// Whether the file has changed or been opened for writing since this look, as far as shows without
+// reading it. On some disks, a write through a mapping leaves its size and time as they were.
+pub fn has_changed(folder: io.Folder, name: Str, since: Look) -> Bool {
+  {
+    folder.stat(name) != since.stat
+      or (since.is_open == false and folder.is_open_for_writing(name) == true)
+  } catch io.Error(_) {
+    since.contents is not :unusable(_)
+  }
+}
+
 fn fill_in(edit look: Look, folder: io.Folder, name: Str, role: Role) {
   stat = folder.stat(name) else fail folder.error(name, :missing)
   look.stat = stat

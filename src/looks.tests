@@ -46,3 +46,22 @@ test "a frame that can't be read isn't taken for a missing one" {
   Fs.denied = ["shot/file"]
   expect contents_of("[render 3]", :frame(1)) == :unusable("access is denied")
 }
+
+test "a file counts as changed once it's opened, resized, removed or denied, and not again after" {
+  Fs.files["shot/file"] = copy "[render 3]".bytes
+  folder = io.Folder.open_to_read("shot")
+  look = look_at(folder, "file", :frame(1))
+  expect not has_changed(folder, "file", look)
+
+  var writer: io.File? = none
+  match each(0..4) {
+    0 => writer = io.open_to_write("shot/file")
+    1 => Fs.files["shot/file"] = copy "[render 3] ".bytes
+    2 => io.remove("shot/file")
+    else => Fs.denied = ["shot/file"]
+  }
+
+  expect has_changed(folder, "file", look)
+  expect not has_changed(folder, "file", look_at(folder, "file", :frame(1)))
+  if take writer is some(file) { file.close() }
+}

@@ -205,11 +205,47 @@ test "a rescan finds a change that had no event" with scenarios {
   })
 }
 
+test "an overwrite that has no event withdraws readiness without a rescan" with scenarios {
+  with_shot(() => {
+    var reader = watch("--rescan 1h")
+    expect reader.after(70ms * each(0..4)) == []
+    land_unreported(each(1, 9), 1)
+    expect reader.after(300ms).first() == "withdrawn"
+  })
+}
+
+// A write through a mapping may show in no other way until the file is closed.
+test "so does opening a frame or a ticket to write it" with scenarios {
+  with_shot(() => {
+    var reader = watch("--rescan 1h")
+    name = each("f.0005.exr", "r1.ticket")
+    on_farm(() => {
+      _mapped = io.open_to_write("shot/{name}")
+      expect reader.after(300ms).first() == "withdrawn"
+      expect reader.after(1m) == []
+    })
+
+    expect reader.after(5s).last() == "ready 1-9"
+  })
+}
+
+test "a frame leaves the redo list when it's opened, though that has no event" with scenarios {
+  with_shot(() => {
+    var reader = watch("--rescan 1h")
+    issue(2, "5")
+    expect reader.after(5s).last() == "redo 5"
+    on_farm(() => {
+      _mapped = io.open_to_write("shot/f.0005.exr")
+      expect reader.after(300ms).last() == "redo none"
+    })
+  })
+}
+
 test "a ready notice doesn't wait for the next rescan to be true" with scenarios {
   with_shot(() => {
     var reader = watch("--rescan 1h")
     land(5, 1)
-    land_unreported(6, 0)
+    land_unreported(6, 0, size: each(1000, 1001))  // At its old size, only reading it finds this.
     lines = reader.after(1m)
     expect lines.last() == "redo 6" and not lines.has("ready 1-9")
   })

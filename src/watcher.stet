@@ -5,6 +5,7 @@ import ./events { Batch, Events }
 import ./looks
 import ./names { Pattern }
 import ./notices { Board, Notice, Status }
+import ./polls { Poller }
 import ./reports { Report }
 import ./sizes { SizeRule }
 import ./stalls { Activity }
@@ -28,6 +29,7 @@ type Watcher {
   events: Events,
   settings: Settings,
   tracker: Tracker,
+  poller: Poller,
   activity: Activity = Activity.new(),
   has_scanned: Bool = false,
   board: Board = Board.new(),
@@ -42,6 +44,7 @@ pub fn run(path: Path, settings: Settings) -> Bool {
     events: Events.start(path, settings.pattern),
     settings,
     tracker: Tracker.new(settings.settle),
+    poller: Poller.new(),
   }
 
   watcher.follow() catch e {
@@ -61,7 +64,7 @@ fn Watcher.follow(edit self) {
   var next_report = Clock.monotonic() + @settings.settle, next_rescan = next_report
   loop {
     next_job = min(next_rescan, @tracker.next_check() else next_rescan)
-    batch = @events.wait(next_report, next_job)
+    batch = @wait(next_report, next_job)
 
     // No file that changes after this moment finishes in this round, so every overwrite is
     // reported.
@@ -82,6 +85,16 @@ fn Watcher.follow(edit self) {
 
     // A withdrawal can't wait.
     next_report = Clock.monotonic() + if status.report.is_ready { 0s } else { report_interval }
+  }
+}
+
+// Returns the changes so far at `latest`, or as soon after `earliest` as an event or a poll shows
+// any.
+fn Watcher.wait(edit self, earliest: MonotonicTime, latest: MonotonicTime) -> Batch {
+  loop {
+    var batch = @events.wait(earliest, min(latest, @poller.next_turn))
+    for name in @poller.poll(@folder, @tracker) { _ = batch.files.get_or_insert(name, none) }
+    if batch.has_news() or Clock.monotonic() >= latest { return batch }
   }
 }
 

@@ -8,6 +8,7 @@ import subprocess
 import threading
 import time
 from concurrent.futures import ThreadPoolExecutor
+from contextlib import ExitStack
 
 
 class Watcher:
@@ -36,8 +37,8 @@ class Watcher:
                 topic, value = "ready", None
             self.latest[topic] = value
 
-    def expect(self, **wanted):
-        deadline = time.monotonic() + 60
+    def expect(self, within=60, **wanted):
+        deadline = time.monotonic() + within
         while any(self.latest.get(topic) != value for topic, value in wanted.items()):
             assert time.monotonic() < deadline, f"expected {wanted}, but got {self.latest}"
             time.sleep(0.01)
@@ -110,13 +111,23 @@ def a_writer_hangs_and_is_killed():
 
 
 def a_write_through_a_mapping_has_no_event():
-    finished_shot("map", 5)
-    with Watcher("map", "--rescan", "200ms") as watcher:
-        watcher.expect(ready="1-5")
+    finished_shot("map", 1000)
+    with Watcher("map", "--rescan", "1h") as watcher:
+        watcher.expect(ready="1-1000")
         with open(name("map", 2), "r+b") as file, mmap.mmap(file.fileno(), 0) as mapping:
             mapping[:] = picture(0)
-            watcher.expect(ready=None, writing="2")
+            watcher.expect(within=5, ready=None, writing="2")
         watcher.expect(outdated="2", redo="2")
+
+
+def nor_has_a_write_by_a_name_in_another_folder():
+    finished_shot("linked", 5)
+    os.link(name("linked", 4), "other-name")
+    with Watcher("linked", "--rescan", "1h") as watcher:
+        watcher.expect(ready="1-5")
+        write("other-name", picture(0))
+        watcher.expect(within=5, ready=None)
+        watcher.expect(outdated="4", redo="4")
 
 
 def the_event_queue_overflows():
@@ -157,6 +168,16 @@ def a_shot_is_as_long_as_an_hour_of_film():
         watcher.expect(ready=None, redo=odd_frames)
 
 
+def a_shot_is_too_long_to_poll_in_one_turn():
+    finished_shot("turns", 20_000)
+    frames = (1, 7000, 13_000, 20_000)
+    with Watcher("turns", "--rescan", "1h") as watcher, ExitStack() as opened:
+        watcher.expect(ready="1-20000")
+        for frame in frames:
+            opened.enter_context(open(name("turns", frame), "r+b"))
+        watcher.expect(ready=None, writing=",".join(map(str, frames)))
+
+
 def all_but_the_ends_of_a_long_shot_are_black():
     finished_shot("black", 100_000, size=500)
     for frame in (1, 100_000):
@@ -169,7 +190,9 @@ def all_but_the_ends_of_a_long_shot_are_black():
 many_machines_revise_a_shot()
 a_writer_hangs_and_is_killed()
 a_write_through_a_mapping_has_no_event()
+nor_has_a_write_by_a_name_in_another_folder()
 the_event_queue_overflows()
 the_path_comes_to_name_another_folder()
 a_shot_is_as_long_as_an_hour_of_film()
+a_shot_is_too_long_to_poll_in_one_turn()
 all_but_the_ends_of_a_long_shot_are_black()
