@@ -1,6 +1,7 @@
 # Notes
 
 ## Open questions about the spec
+- **Should a shot be called ready when the watcher can't tell whether its files are still open?** That's so for another user's files that were there at the start, and on a network mount. Rule 1 can't then hold both ways, nor can 3 and 4 together, since a paused writer's file looks just like a finished one. By default it's called ready with a warning (rule 8), because refusing would leave those users with no notice ever. `--strict` refuses, and could be made the default.
 - **What do tickets and headers look like?** The spec gives no formats, so README.md defines them. A farm with its own would change `tickets.parse` and `headers.find_render`.
 - **What makes a ticket the newest?** Renders are numbered, and the highest number is the newest. File times aren't used, since machines' clocks differ and a copy changes them.
 - **What about a frame that no ticket accounts for,** because none covers it or its render is newer than all that do? It keeps the shot from being ready, but isn't on the redo list: it isn't outdated, and redoing it could destroy newer work.
@@ -16,6 +17,7 @@
 5. A list of ranges is as short as it can be, and says exactly the frames that it stands for.
 6. The watcher never changes my frames or tickets.
 7. A shot is never called ready while an up-to-date frame that I haven't exempted is under a tenth of the size of up-to-date frames on both sides of it, or under `--suspect-below` if that's lower.
+8. If the watcher can't tell that a file has been closed, a ready notice comes with a line that says so. With `--strict`, there's no ready notice.
 
 ## Other rules
 - Two tickets for one render add up. Removing a ticket cancels it, and the next newest takes over.
@@ -27,7 +29,7 @@
 - A removed frame counts as being written until the settling time has passed, since many programs remove a file to overwrite it.
 - A change of a file's modification time counts as a write. A change of its mode or a new hard link to it doesn't.
 - A symbolic link in a frame's place is unreadable, because changes to its target wouldn't be reported.
-- Where the kernel can't say who has a file open, a reported write counts as going on until the file is closed, replaced or removed, or the event queue overflows.
+- Where the kernel can't say who has a file open, a reported write counts as going on until the file is closed, replaced or removed, or the event queue overflows. After an overflow it's unconfirmed. Renaming a file into place counts as closing it. An unconfirmed draft is listed as its frame.
 - An up-to-date frame counts in judging other frames' sizes even if it's exempt, suspect, from another render or beyond a gap between tickets.
 - A suspect frame isn't stalled, since it has landed. A stall may be reported as much as `--rescan` late. At the start, it's timed from the files' modification times.
 - The first report comes after the settling time. While the shot isn't ready, reports are at least a second apart.

@@ -31,7 +31,7 @@ A **frame** names its render with a tag such as `[render 2]` in its first 64 KiB
 ## What it prints
 | Line | Meaning |
 |-|-|
-| `ready` | Every frame in a ticket is finished, comes from the newest ticket that covers it and isn't suspect, and nothing below stands in the way. |
+| `ready` | Every frame in a ticket is finished, comes from the newest ticket that covers it and isn't suspect, and no frame or ticket is `writing`, `unticketed` or `pending`. |
 | `withdrawn` | That's no longer so. |
 | `redo` | The missing, outdated and suspect frames. |
 | `wanted`, `landed` | The render that each frame should come from, and the one that it does. |
@@ -42,6 +42,7 @@ A **frame** names its render with a tag such as `[render 2]` in its first 64 KiB
 | `stalled` | A range of missing, outdated or unfinished frames. Neither they, the frame on each side nor their ticket has changed for 10 minutes (`--stall`). |
 | `unticketed` | No ticket covers it, or its render is newer than all that do. |
 | `unreadable` | The frame can't be read. |
+| `unconfirmed` | The watcher can't tell whether these frames and tickets are still open (see Where to run it). It's printed again with each ready notice that it applies to. |
 | `pending` | These tickets are being written or can't be used. |
 | `problem` | Why a frame or a ticket can't be used. |
 
@@ -63,7 +64,11 @@ It's best run on the machine that has the disk, as the frames' owner or as root.
 
 inotify doesn't report a write through a mapping, or by a hard link in another folder. For those, the watcher polls each finished file's size, time and lease four times a second. Polling takes a tenth of a core at most, so beyond about 5,000 files a round takes longer: about 5 seconds for 100,000.
 
-On a client of NFS or SMB, the kernel reports neither for other machines' writes. Those are found by a rescan, every 10 seconds (`--rescan`) and before each ready notice, so set `--settle` above the longest pause in a write. It hasn't been tried on a real network mount.
+Anyone else is refused a lease, and has to go by the events. So a file that was there at the start, or has changed with no event, looks the same whether it's finished or its writer has paused. Such files are listed as `unconfirmed` until they're seen to be closed or renamed into place, and the first brings a warning on standard error.
+- By default they count as finished once they've settled, so **a shot with unconfirmed files can be called ready while one is half written,** and such a frame can be on the redo list.
+- With `--strict` they count as being written. Use it where a script acts on the ready notice or the exit code.
+
+On a client of NFS or SMB, there are neither leases nor events for other machines' writes, so all their files are unconfirmed, and `--strict` would never call the shot ready. Their changes are found by polling, and by a rescan every 10 seconds (`--rescan`) and before each ready notice, so set `--settle` above the longest pause in a write. It hasn't been tried on a real network mount.
 
 ## What's proved
 For any tickets and files, as the watcher has recorded them:

@@ -61,7 +61,7 @@ fn Batch.add(edit self, change: unix.Change, pattern: Pattern) {
   if change.kind is :events_lost {
     // The closes that follow the writes so far may be among the lost events.
     for _, edit event in @files {
-      if event is not none { event = :released }
+      if event is not none { event = :interrupted }
     }
 
     @has_gap = true

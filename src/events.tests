@@ -15,7 +15,8 @@ expect latest([:created, :written, :metadata_changed]) == :written
 expect latest([:written, :closed_after_write]) == :released
 expect latest([:written, :moved_here]) == :released
 expect latest([:metadata_changed]) is none
-expect latest([:written, :events_lost]) == :released
+expect latest([:written, :events_lost]) == :interrupted
+expect latest([:closed_after_write, :events_lost]) == :interrupted
 expect latest([:events_lost, :written]) == :written
 expect batch_of([:events_lost], "").has_gap
 expect batch_of([:written], "render.log") == Batch {}

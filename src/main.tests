@@ -251,6 +251,52 @@ test "a ready notice doesn't wait for the next rescan to be true" with scenarios
   })
 }
 
+// The files so far are root's, so after this the system won't say whether they're open.
+fn become_coordinator() {
+  main_host().edit_disk(disk => { disk.user = 1000 })
+}
+
+test "another user's frame that has been open since before the start isn't passed in silence"
+    with scenarios {
+  with_shot(() => on_farm(() => {
+    paused = io.open_to_write("shot/f.0005.exr")
+    paused.resize(700)
+    expect verdict() == (1, ["writing 5", "redo none"])
+
+    become_coordinator()
+    expect verdict() == (0, ["unconfirmed 1-9; r1.ticket", "redo none", "ready 1-9"])
+    expect verdict("--strict")
+      == (1, ["pending r1.ticket", "writing 1-9", "unconfirmed 1-9; r1.ticket", "redo none"])
+  }))
+}
+
+test "a strict watcher calls another user's shot ready once it has seen every file closed"
+    with scenarios {
+  with_shot(() => {
+    write_file("shot/f.0005.exr.part", "")
+    become_coordinator()
+    var reader = Reader { process: start_command("shot f.####.exr --strict") }
+    _ = reader.after(1m)
+    on_farm(
+      () => for name in io.list_names("shot") {
+        if not name.ends_with(".part") { io.open_to_write("shot/{name}").close() }
+      }
+    )
+
+    expect not reader.after(1m).has("ready 1-9") and reader.latest("unconfirmed") == "unconfirmed 5"
+    remove_file("shot/f.0005.exr.part")
+    expect reader.after(5s).last() == "ready 1-9"
+    expect reader.process.stderr().count("framewatch: warning: ") == 1
+  })
+}
+
+test "the files' owner gets no warning, and --strict changes nothing" with scenarios {
+  with_shot(() => {
+    result = run_command("shot f.####.exr --once {each("", "--strict")}")
+    expect result.exit_code == 0 and result.stderr == ""
+  })
+}
+
 test "if the folder is moved away, the notice is withdrawn and the watcher exits" with scenarios {
   with_shot(() => {
     var reader = watch()
@@ -328,10 +374,12 @@ test "with three machines writing at once, the notices keep to the truth" (
   a: Jobs,
   b: Jobs,
   c: Jobs,
+  is_owner: Bool,
 ) with scenarios {
   with_shot(() => {
     issue(2, "1-9")
     for frame in 1..=9 { land(frame, 2) }
+    if not is_owner { become_coordinator() }
     var reader = watch()
     _ = tasks.all(
       () => run_machine(reader, 0, a),

@@ -3,30 +3,32 @@ import printf
 import ./ranges { FrameSet }
 import ./reports { Report }
 import ./tickets { Render }
-import ./tracking { Problem }
+import ./tracking { Problem, Unconfirmed }
 
 // All that can be said about a shot at one moment.
 pub data Status {
   report: Report,
   stalled: FrameSet = FrameSet.new(),
   pending_tickets: List<Text> = [],
+  unconfirmed: Unconfirmed = Unconfirmed {},
   problems: List<Problem> = [],
 }
 
 // The lists, in the order that they're printed. An empty one is left out until it has had something
 // in it, unless it's always shown.
-table Topic  | is_always_shown: Bool {
-  wanted     | true
-  landed     | false
-  pending    | false
-  missing    | false
-  outdated   | false
-  suspect    | false
-  writing    | false
-  stalled    | false
-  unticketed | false
-  unreadable | false
-  redo       | true
+table Topic   | is_always_shown: Bool {
+  wanted      | true
+  landed      | false
+  pending     | false
+  missing     | false
+  outdated    | false
+  suspect     | false
+  writing     | false
+  stalled     | false
+  unticketed  | false
+  unreadable  | false
+  unconfirmed | false
+  redo        | true
 }
 
 pub type Notice = withdrawn | detail(Text) | ready(FrameSet)
@@ -57,6 +59,14 @@ pub fn Board.update(edit self, status: Status) -> List<Notice> {
     == (status.report.is_ready and old @ready != status.report.good)
 
   was_ready = copy @ready
+
+  // A ready notice that rests on trust always comes with its warning.
+  if status.report.is_ready
+      and was_ready != status.report.good
+      and not status.unconfirmed.is_empty() {
+    _ = @lists.swap_remove(:unconfirmed)
+  }
+
   var notices = @changed_details(status).map(line => Notice.detail(line))
   if status.report.is_ready {
     if was_ready != status.report.good { notices.push(:ready(status.report.good)) }
@@ -105,6 +115,16 @@ fn Status.list(self, topic: Topic) -> Text {
     :stalled => @stalled.text()
     :unticketed => @report.unticketed.text()
     :unreadable => @report.unreadable.text()
+    :unconfirmed => {
+      frames = @unconfirmed.frames
+      joined(
+        if frames.is_empty() {
+          @unconfirmed.tickets
+        } else {
+          [frames.text()] + @unconfirmed.tickets
+        }
+      )
+    }
     :redo => @report.redo.text()
   }
 }

@@ -51,3 +51,17 @@ test "a file's name can't forge a line" {
   lines = board.say(Shot {}, [Problem { name: "\nready 1-9\r\n.ticket", reason: "it's damaged" }])
   expect lines.all(line => not line.has('\n') and not line.has('\r'))
 }
+
+test "each ready notice that rests on trust comes with the list of what's unconfirmed" {
+  var board = Board.new(), shot = Shot { tickets: [ticket(1, "1")] }
+  unconfirmed = Unconfirmed { tickets: ["a.ticket"] }
+  for _ in 0..2 {
+    shot.files[1] = :writing
+    _ = board.update(Status { report: Report.of(shot), unconfirmed })
+    shot.files[1] = :rendered(1, 9)
+    status = Status { report: Report.of(shot), unconfirmed }
+    expect board.update(status).map(notice => notice.text())
+      == ["landed render 1: 1", "writing none", "unconfirmed a.ticket", "ready 1"]
+    expect board.update(status) == []
+  }
+}

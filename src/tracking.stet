@@ -1,6 +1,7 @@
 // Follows each file from being written to being finished, given what the system says about it.
 import io
 import ./names { Role }
+import ./ranges { FrameSet, Range }
 import ./reports
 import ./shots { FrameFile, Shot }
 import ./sizes { SizeRule }
@@ -25,7 +26,11 @@ pub type Contents =
 pub type Event =
   | created
   | written
-  | released  // It was closed, removed or renamed, so an earlier write no longer awaits a close.
+  | released     // It was closed, removed or renamed, so an earlier write no longer awaits a close.
+  | interrupted  // It changed, and the system has dropped what came after that.
+
+// What the events say of a file's writer. It's unknown if the latest change came with none.
+pub type Writer = unknown | at_work | done
 
 pub type Phase = writing(check_at: MonotonicTime) | finished
 
@@ -33,17 +38,20 @@ pub data Entry {
   role: Role,
   look: Look,
   phase: Phase,
-  awaits_close: Bool = false,
+  writer: Writer = :unknown,
   // The ticket that it held when it was last finished, which stands while it's being rewritten.
   ticket: Ticket? = none,
 }
 
 pub type Tracker {
   pub readonly settle: Duration,  // How long a file has to stay unchanged to count as finished.
+  pub readonly is_strict: Bool,   // Whether an unconfirmed file counts as still being written.
   pub readonly entries: Map<Text, Entry> = Map(),
 }
 
-pub fn Tracker.new(settle: Duration) -> Tracker { Tracker { settle } }
+pub fn Tracker.new(settle: Duration, is_strict: Bool = false) -> Tracker {
+  Tracker { settle, is_strict }
+}
 
 pub spec fn Tracker.is_writing(self, name: Str) -> Bool {
   @entries.get(name) is some(entry) and entry.phase is :writing(_)
@@ -86,38 +94,54 @@ pub fn Tracker.observe(
   edit entry = @entries.get_or_insert(name, Entry { role, look, phase })
   entry.look = look
   entry.phase = phase
-  entry.awaits_close = look.contents is not :gone and match event {
-    // A new name that already has contents is a link, and no close will follow.
-    some(:created) => look.stat?.size == 0
-    some(:written) => true
-    some(:released) => false
-    none => entry.awaits_close
-  }
-
+  entry.writer = writer_after(entry.writer, look, event)
   true
+}
+
+fn writer_after(before: Writer, look: Look, event: Event?) -> Writer {
+  if look.contents is :gone { return :unknown }
+  match event {
+    // A new name that already has contents is a link, and no close will follow.
+    some(:created) => if look.stat?.size == 0 { :at_work } else { :unknown }
+    some(:written) => :at_work
+    some(:released) => :done
+    some(:interrupted) => :unknown
+    none => if before is :at_work { :at_work } else { :unknown }
+  }
 }
 
 // The system's own answer comes first. Without one, a write stands until its close is reported.
 pub fn Entry.is_open(self) -> Bool {
-  claim if @look.is_open == true or (@look.is_open is none and @awaits_close) { result }
+  claim if @look.is_open == true or (@look.is_open is none and @writer is :at_work) { result }
 
-  @look.is_open else @awaits_close
+  @look.is_open else (@writer is :at_work)
+}
+
+// Whether nothing tells this file from one whose writer has paused. That's so of another user's
+// file that was there at the start, and of one that another machine writes over a network.
+fn Entry.is_unconfirmed(self) -> Bool {
+  @look.is_open is none and @writer is :unknown and @look.contents is not :gone | :unusable(_)
+}
+
+fn Tracker.holds_back(self, entry: Entry) -> Bool {
+  entry.is_open() or (@is_strict and entry.is_unconfirmed())
 }
 
 // Finishes a file if its settling time is over and nobody has it open. Observe it just before this.
 pub fn Tracker.finish_if_settled(edit self, name: Str, now: MonotonicTime) {
   claim if (old @entries).get(name) is some(known) and known.phase is :writing(check_at) {
-    @is_writing(name) == (now < check_at or known.is_open())
+    @is_writing(name) == (now < check_at or @holds_back(known))
   }
 
   claim every other: Text {
     if other != name { @is_writing(other) == (old self).is_writing(other) }
   }
 
+  is_held = @entries.get(name) is some(known) and @holds_back(known)
   edit entry = @entries.get(name) else return
   :writing(check_at) = entry.phase else return
   if now < check_at { return }
-  if entry.is_open() {
+  if is_held {
     // The close may never be reported, or be reported just before the file stops counting as open.
     entry.phase = :writing(now + @settle)
   } else if entry.look.contents is :gone {
@@ -130,7 +154,9 @@ pub fn Tracker.finish_if_settled(edit self, name: Str, now: MonotonicTime) {
 
 // After the system has dropped events, the closes that files await may have been among them.
 pub fn Tracker.forget_events(edit self) {
-  for _, edit entry in @entries { entry.awaits_close = false }
+  for _, edit entry in @entries {
+    if entry.writer is :at_work { entry.writer = :unknown }
+  }
 }
 
 pub fn Tracker.names_due(self, now: MonotonicTime) -> List<Text> {
@@ -201,6 +227,26 @@ pub fn Tracker.pending_tickets(self) -> List<Text> {
       if is_pending { copy name } else { none }
     })
     .sorted()
+}
+
+// The files that may still be open, for all that the watcher can tell. A draft stands for its
+// frame.
+pub data Unconfirmed { frames: FrameSet = FrameSet.new(), tickets: List<Text> = [] }
+
+pub fn Unconfirmed.is_empty(self) -> Bool { @frames.is_empty() and @tickets.is_empty() }
+
+// Returns those that are taken to be finished, or with `is_strict`, held back.
+pub fn Tracker.unconfirmed(self) -> Unconfirmed {
+  var frames = List<Range>(), tickets = List<Text>()
+  for name, entry in @entries {
+    if not (entry.is_unconfirmed() and (entry.phase is :finished or @is_strict)) { continue }
+    match entry.role {
+      :ticket => tickets.push(name)
+      :frame(frame) | :draft(frame) => frames.push(Range { first: frame, last: frame })
+    }
+  }
+
+  Unconfirmed { frames: FrameSet.of(frames), tickets: tickets.sorted() }
 }
 
 // A finished ticket or frame that can't be used, and why.

@@ -54,6 +54,33 @@ test "if the system can't tell what's open, a write or an empty new file awaits 
   expect tracker.frame_at(1h + 2s) == :rendered(1, 20)
 }
 
+test "a file is unconfirmed unless the system says it's closed, or its close was the last event" {
+  (is_open, events, is_confirmed) = each<(Bool?, List<Event?>, Bool)>(
+    (false, [none], true),
+    (none, [none], false),
+    (none, [:created], false),
+    (none, [:written, :released], true),
+    (none, [:written, :interrupted], false),
+    (none, [:released, none], false),
+  )
+  is_strict = each(false, true)
+  var tracker = Tracker.new(2s, is_strict)
+  for step, event in events {
+    _ = tracker.observe("f", :frame(7), frame_look(10 + step, is_open), event, at(0s))
+  }
+
+  expect (tracker.frame_at(1h) == :writing) == (is_strict and not is_confirmed)
+  expect tracker.unconfirmed().frames.has(7) == not is_confirmed
+}
+
+test "a removed or unusable file is neither unconfirmed nor held back" {
+  var tracker = Tracker.new(2s, is_strict: true)
+  look = Look { contents: each<Contents>(:gone, :unusable("access is denied")) }
+  _ = tracker.observe("f", :frame(7), look, :interrupted, at(0s))
+  expect tracker.unconfirmed().is_empty()
+  expect tracker.frame_at(2s) != :writing
+}
+
 test "a hard link or a truncation by name awaits no close" {
   (event, is_open) = each<(Event, Bool?)>((:created, none), (:written, false))
   var tracker = Tracker.new(2s)

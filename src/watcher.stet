@@ -14,12 +14,16 @@ import ./tracking { Event, Look, Tracker }
 // While frames are landing, the lists are printed no more often than this.
 const report_interval = 1s
 
+const unconfirmed_warning = "framewatch: warning: can't tell whether the files listed as unconfirmed are still being written. "
+  + "Run it as their owner or as root, on the machine that has the disk."
+
 pub data Settings {
   pattern: Pattern,
   size_rule: SizeRule,
   settle: Duration,
   stall: Duration,
   rescan: Duration,
+  is_strict: Bool,
   once: Bool,
 }
 
@@ -32,6 +36,7 @@ type Watcher {
   poller: Poller,
   activity: Activity = Activity.new(),
   has_scanned: Bool = false,
+  has_warned: Bool = false,
   board: Board = Board.new(),
 }
 
@@ -43,7 +48,7 @@ pub fn run(path: Path, settings: Settings) -> Bool {
     // The watch begins before the first listing, so that nothing can change unseen between the two.
     events: Events.start(path, settings.pattern),
     settings,
-    tracker: Tracker.new(settings.settle),
+    tracker: Tracker.new(settings.settle, settings.is_strict),
     poller: Poller.new(),
   }
 
@@ -80,6 +85,11 @@ fn Watcher.follow(edit self) {
       status = @catch_up()
     }
 
+    if not @has_warned and not status.unconfirmed.is_empty() {
+      io.print_error(unconfirmed_warning)
+      @has_warned = true
+    }
+
     print(@board.update(status))
     if @settings.once { return }
 
@@ -106,6 +116,7 @@ fn Watcher.catch_up(edit self) -> Status {
     stalled: @activity.stalled(report.unfinished, Clock.monotonic() - @settings.stall),
     report,
     pending_tickets: @tracker.pending_tickets(),
+    unconfirmed: @tracker.unconfirmed(),
     problems: @tracker.problems(),
   }
 }

@@ -3,6 +3,7 @@
 import mmap
 import os
 import random
+import shutil
 import signal
 import subprocess
 import threading
@@ -14,8 +15,9 @@ from contextlib import ExitStack
 class Watcher:
     """A running watcher, and the latest line that it has printed on each topic."""
 
-    def __init__(self, folder, *options):
-        command = [os.environ["PROGRAM"], folder, "f.####.exr", "--settle", "200ms", *options]
+    def __init__(self, folder, *options, launcher=()):
+        command = [*launcher, os.environ["PROGRAM"], folder, "f.####.exr", "--settle", "200ms"]
+        command += options
         self.process = subprocess.Popen(command, stdout=subprocess.PIPE, text=True)
         self.latest = {}
         self.ready_notices = 0
@@ -130,6 +132,34 @@ def nor_has_a_write_by_a_name_in_another_folder():
         watcher.expect(outdated="4", redo="4")
 
 
+def another_users_writer_has_paused():
+    """Root is refused a lease on others' files, like anyone else, once it drops CAP_LEASE."""
+    launcher = ["setpriv", "--bounding-set=-lease", "--inh-caps=-lease"]
+    can_drop = shutil.which("setpriv") and subprocess.run([*launcher, "true"]).returncode == 0
+    if os.geteuid() != 0 or not can_drop:
+        print("skipped another_users_writer_has_paused, which needs root and setpriv")
+        return
+
+    finished_shot("theirs", 5)
+    with (
+        open(name("theirs", 3), "wb", buffering=0) as paused,
+        ExitStack() as watchers,
+    ):
+        paused.write(picture(1)[:700])
+        os.chown(paused.fileno(), 4242, 4242)
+        trusting = watchers.enter_context(Watcher("theirs", launcher=launcher))
+        strict = watchers.enter_context(Watcher("theirs", "--strict", launcher=launcher))
+        trusting.expect(unconfirmed="3", ready="1-5")
+        strict.expect(unconfirmed="3", writing="3", redo="none")
+
+        paused.write(picture(1)[700:])
+        trusting.expect(unconfirmed="none", writing="3", ready=None)
+        assert strict.ready_notices == 0
+        paused.close()
+        for watcher in (trusting, strict):
+            watcher.expect(unconfirmed="none", ready="1-5")
+
+
 def the_event_queue_overflows():
     finished_shot("flood", 5)
     with open("/proc/sys/fs/inotify/max_queued_events") as setting:
@@ -191,6 +221,7 @@ many_machines_revise_a_shot()
 a_writer_hangs_and_is_killed()
 a_write_through_a_mapping_has_no_event()
 nor_has_a_write_by_a_name_in_another_folder()
+another_users_writer_has_paused()
 the_event_queue_overflows()
 the_path_comes_to_name_another_folder()
 a_shot_is_as_long_as_an_hour_of_film()
