@@ -22,6 +22,10 @@ pub fn FrameSet.new() -> FrameSet { FrameSet {} }
 
 // The ranges may overlap and come in any order.
 pub fn FrameSet.of(ranges: [Range]) -> FrameSet {
+  claim every frame: Int {
+    result.includes(frame) == any range in ranges { range.first <= frame <= range.last }
+  }
+
   var frames = FrameSet.new()
   for range in ranges.sorted_by(range => range.first) { frames.add(range) }
   frames
@@ -51,7 +55,11 @@ pub fn FrameSet.has(self, frame: Int) -> Bool {
   false
 }
 
-pub fn FrameSet.is_empty(self) -> Bool { @ranges.is_empty() }
+pub fn FrameSet.is_empty(self) -> Bool {
+  claim result == not any frame: Frame { @includes(frame) }
+
+  @ranges.is_empty()
+}
 
 // Adds a range that starts no earlier than those that were added before it.
 pub fn FrameSet.add(edit self, added: Range) {
