@@ -48,13 +48,31 @@ pub type Tracker {
   pub readonly is_strict: Bool,   // Whether an unconfirmed file counts as still being written.
   pub readonly entries: Map<Text, Entry> = Map(),
 }
+  // A finished file is there, nobody has it open, and the ticket that stands is the one it holds.
+  claim every _, entry in @entries {
+    if entry.phase is :finished {
+      entry.look.contents is not :gone
+        and not entry.may_be_open(@is_strict)
+        and entry.ticket == ticket_in(entry.look.contents)
+    }
+  }
+
+spec fn ticket_in(contents: Contents) -> Ticket? {
+  if contents is :ticket(ticket) { ticket } else { none }
+}
 
 pub fn Tracker.new(settle: Duration, is_strict: Bool = false) -> Tracker {
+  claim result.settle == settle and result.is_strict == is_strict and result.entries.is_empty()
+
   Tracker { settle, is_strict }
 }
 
 pub spec fn Tracker.is_writing(self, name: Str) -> Bool {
   @entries.get(name) is some(entry) and entry.phase is :writing(_)
+}
+
+spec fn Tracker.has_same_settings(self, other: Tracker) -> Bool {
+  @settle == other.settle and @is_strict == other.is_strict
 }
 
 // Records a look at a file, and returns whether it has changed. Any change starts its settling time
@@ -73,9 +91,26 @@ pub fn Tracker.observe(
     identical(self, old self)
   }
 
-  claim if event is not none { result }
-  claim if (old @entries).get(name) is some(known) and known.look != look { result }
-  claim if not (old @entries).has(name) and look.contents is not :gone { result }
+  claim result
+    == (event is not none or match (old @entries).get(name) {
+      some(known) => known.look != look
+      none => look.contents is not :gone
+    })
+
+  // The look is what's on record afterward, and a ticket that stood still stands.
+  claim if result or look.contents is not :gone { @entries.get(name)?.look == look }
+  claim if result {
+    @entries.get(name) is some(entry)
+      and entry.role == role
+      and entry.ticket == (old @entries).get(name)?.ticket
+      and entry.writer == writer_after((old @entries).get(name)?.writer else :unknown, look, event)
+  }
+
+  claim @has_same_settings(old self)
+  claim every other: Text {
+    if other != name { @entries.get(other) == (old @entries).get(other) }
+  }
+
   claim every other: Text {
     if (old self).is_writing(other) { @is_writing(other) }
   }
@@ -92,6 +127,7 @@ pub fn Tracker.observe(
 
   phase = Phase.writing(now + @settle)
   edit entry = @entries.get_or_insert(name, Entry { role, look, phase })
+  entry.role = role
   entry.look = look
   entry.phase = phase
   entry.writer = writer_after(entry.writer, look, event)
@@ -99,6 +135,14 @@ pub fn Tracker.observe(
 }
 
 fn writer_after(before: Writer, look: Look, event: Event?) -> Writer {
+  // Only a close counts as one, and it always does. A write awaits it, whatever is seen meanwhile.
+  claim (result is :done) == (look.contents is not :gone and event == :released)
+  claim (result is :at_work)
+    == (look.contents is not :gone
+      and (event == :written
+        or (event == :created and look.stat?.size == 0)
+        or (event is none and before is :at_work)))
+
   if look.contents is :gone { return :unknown }
   match event {
     // A new name that already has contents is a link, and no close will follow.
@@ -112,7 +156,7 @@ fn writer_after(before: Writer, look: Look, event: Event?) -> Writer {
 
 // The system's own answer comes first. Without one, a write stands until its close is reported.
 pub fn Entry.is_open(self) -> Bool {
-  claim if @look.is_open == true or (@look.is_open is none and @writer is :at_work) { result }
+  claim result == (@look.is_open == true or (@look.is_open is none and @writer is :at_work))
 
   @look.is_open else (@writer is :at_work)
 }
@@ -123,25 +167,53 @@ fn Entry.is_unconfirmed(self) -> Bool {
   @look.is_open is none and @writer is :unknown and @look.contents is not :gone | :unusable(_)
 }
 
-fn Tracker.holds_back(self, entry: Entry) -> Bool {
-  entry.is_open() or (@is_strict and entry.is_unconfirmed())
+fn Entry.may_be_open(self, is_strict: Bool) -> Bool {
+  claim if not is_strict { result == @is_open() }
+
+  // A strict watcher lets a usable file go only on the system's word, or after seeing its close.
+  claim if is_strict and @look.contents is not :gone | :unusable(_) {
+    result != (@look.is_open == false or (@look.is_open is none and @writer is :done))
+  }
+
+  claim if @look.contents is :gone | :unusable(_) { result == @is_open() }
+
+  @is_open() or (is_strict and @is_unconfirmed())
 }
 
 // Finishes a file if its settling time is over and nobody has it open. Observe it just before this.
 pub fn Tracker.finish_if_settled(edit self, name: Str, now: MonotonicTime) {
   claim if (old @entries).get(name) is some(known) and known.phase is :writing(check_at) {
-    @is_writing(name) == (now < check_at or @holds_back(known))
+    @is_writing(name) == (now < check_at or known.may_be_open(@is_strict))
   }
 
+  // It's forgotten only once it has stayed away, and what was seen of it is never altered.
+  claim match (old @entries).get(name) {
+    some(known) => match @entries.get(name) {
+      some(entry) => entry.role == known.role
+        and entry.look == known.look
+        and entry.writer == known.writer
+        and if @is_writing(name) { entry.ticket == known.ticket } else { entry.phase is :finished }
+      none => known.look.contents is :gone
+    }
+    none => not @entries.has(name)
+  }
+
+  claim if (old @entries).get(name)?.phase == :finished { identical(self, old self) }
+
+  // A file that's held back is checked again within the settling time.
+  claim if @entries.get(name)?.phase is some(:writing(check_at)) {
+    check_at == now + @settle or (now < check_at and identical(self, old self))
+  }
+
+  claim @has_same_settings(old self)
   claim every other: Text {
-    if other != name { @is_writing(other) == (old self).is_writing(other) }
+    if other != name { @entries.get(other) == (old @entries).get(other) }
   }
 
-  is_held = @entries.get(name) is some(known) and @holds_back(known)
   edit entry = @entries.get(name) else return
   :writing(check_at) = entry.phase else return
   if now < check_at { return }
-  if is_held {
+  if entry.may_be_open(@is_strict) {
     // The close may never be reported, or be reported just before the file stops counting as open.
     entry.phase = :writing(now + @settle)
   } else if entry.look.contents is :gone {
@@ -154,18 +226,37 @@ pub fn Tracker.finish_if_settled(edit self, name: Str, now: MonotonicTime) {
 
 // After the system has dropped events, the closes that files await may have been among them.
 pub fn Tracker.forget_events(edit self) {
+  claim @has_same_settings(old self)
+  claim every name: Text {
+    @entries.get(name) == (old @entries).get(name).map(known => {
+      Entry { ..known, writer: if known.writer is :done { :done } else { :unknown } }
+    })
+  }
+
   for _, edit entry in @entries {
     if entry.writer is :at_work { entry.writer = :unknown }
   }
 }
 
 pub fn Tracker.names_due(self, now: MonotonicTime) -> List<Text> {
+  claim every name: Text {
+    result.has(name) == (@entries.get(name)?.phase is some(:writing(check_at)) and check_at <= now)
+  }
+
   @entries.filter_map((name, entry) => {
     if entry.phase is :writing(check_at) and check_at <= now { copy name } else { none }
   })
 }
 
 pub fn Tracker.next_check(self) -> MonotonicTime? {
+  claim every _, entry in @entries {
+    if entry.phase is :writing(check_at) { result is some(next) and next <= check_at }
+  }
+
+  claim if result is some(next) {
+    any _, entry in @entries { entry.phase == :writing(next) }
+  }
+
   @entries.filter_map((_, entry) => if entry.phase is :writing(at) { at } else { none }).min()
 }
 
