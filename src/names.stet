@@ -33,6 +33,9 @@ fn Pattern.digits_of(self, frame: Frame) -> Text { "{frame}".pad_start(@width, '
 
 // Returns none for a file that has nothing to do with the shot.
 pub fn Pattern.role_of(self, name: Str) -> Role? {
+  // No two files are the same frame.
+  claim if result is some(:frame(frame)) { name == @name_of(frame) }
+
   if is_ticket(name) { return :ticket }
   if @split(name) is some((frame, rest)) {
     if rest.is_empty() { return :frame(frame) }

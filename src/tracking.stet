@@ -1,7 +1,7 @@
 // Follows each file from being written to being finished, given what the system says about it.
 import io
 import ./names { Role }
-import ./ranges { FrameSet, Range }
+import ./ranges { Frame, FrameSet, Range }
 import ./reports
 import ./shots { FrameFile, Shot }
 import ./sizes { SizeRule }
@@ -267,7 +267,75 @@ spec fn shows_as_writing(shot: Shot, role: Role) -> Bool {
   }
 }
 
+spec fn Entry.is_for(self, frame: Frame) -> Bool {
+  @role is :frame(number) | :draft(number) and number == frame
+}
+
+// Whether this is the frame's own file, finished, and holds what `file` says.
+spec fn Entry.has_landed_as(self, frame: Frame, file: FrameFile) -> Bool {
+  @role == :frame(frame) and @phase is :finished and match file {
+    :writing => false
+    :rendered(render, size) => @look.contents == :rendered(render, size)
+    :headerless => @look.contents is :headerless
+    :unreadable => @look.contents is not :rendered(_, _) | :headerless
+  }
+}
+
+spec fn Entry.is_pending_ticket(self) -> Bool {
+  @role is :ticket and (@phase is :writing(_) or @look.contents is not :ticket(_))
+}
+
+// Whether the frame's file is finished, closed, and from this render or a newer one.
+spec fn Tracker.has_delivered(self, frame: Frame, oldest: Render) -> Bool {
+  any _, entry in @entries {
+    entry.role == :frame(frame)
+      and entry.phase is :finished
+      and not entry.may_be_open(@is_strict)
+      and entry.look.contents is :rendered(render, _)
+      and render >= oldest
+  }
+}
+
 pub fn Tracker.shot(self, size_rule: SizeRule) -> Shot {
+  claim result.size_rule == size_rule
+
+  // No ticket is lost or made up.
+  claim every _, entry in @entries {
+    if entry.role is :ticket and entry.ticket is some(ticket) { result.tickets.has(ticket) }
+  }
+
+  claim every ticket in result.tickets {
+    any _, entry in @entries { entry.role is :ticket and entry.ticket == ticket }
+  }
+
+  claim result.has_doubtful_ticket == any _, entry in @entries { entry.is_pending_ticket() }
+
+  // Nor is a frame, and each keeps its render and size. A frame has just one name (names.stet).
+  claim every _, entry in @entries {
+    if entry.role is :frame(frame) { result.files.has(frame) }
+  }
+
+  claim every frame, file in result.files {
+    any _, entry in @entries {
+      if file is :writing {
+        entry.is_for(frame) and entry.phase is :writing(_)
+      } else {
+        entry.has_landed_as(frame, file)
+      }
+    }
+  }
+
+  // Nobody takes delivery of a frame that's older than a ticket in the folder asks for.
+  claim if reports.is_ready(result) {
+    every _, entry in @entries {
+      if entry.role is :ticket {
+        entry.look.contents is :ticket(ticket) and every frame: Frame {
+          if ticket.frames.includes(frame) { @has_delivered(frame, ticket.render) }
+        }
+      }
+    }
+  }
+
   claim every _, entry in @entries {
     if entry.phase is :writing(_) { shows_as_writing(result, entry.role) }
   }
@@ -312,6 +380,10 @@ fn finished_file(contents: Contents) -> FrameFile {
 
 // Returns the names of the tickets that leave the shot in doubt.
 pub fn Tracker.pending_tickets(self) -> List<Text> {
+  claim every name: Text {
+    result.has(name) == (@entries.get(name) is some(entry) and entry.is_pending_ticket())
+  }
+
   @entries
     .filter_map((name, entry) => {
       is_pending = entry.role is :ticket and (entry.phase is :writing(_) or entry.ticket is none)
@@ -326,10 +398,39 @@ pub data Unconfirmed { frames: FrameSet = FrameSet.new(), tickets: List<Text> = 
 
 pub fn Unconfirmed.is_empty(self) -> Bool { @frames.is_empty() and @tickets.is_empty() }
 
+// Whether the file is there to be used, and neither the system nor an event says if it's open.
+spec fn Tracker.warns_of(self, entry: Entry) -> Bool {
+  (entry.phase is :finished or @is_strict)
+    and entry.look.contents is not :gone | :unusable(_)
+    and entry.look.is_open is none
+    and entry.writer is :unknown
+}
+
 // Returns those that are taken to be finished, or with `is_strict`, held back.
 pub fn Tracker.unconfirmed(self) -> Unconfirmed {
+  claim every name: Text {
+    result.tickets.has(name)
+      == (@entries.get(name) is some(entry) and entry.role is :ticket and @warns_of(entry))
+  }
+
+  claim every frame: Frame {
+    result.frames.includes(frame)
+      == any _, entry in @entries { entry.is_for(frame) and @warns_of(entry) }
+  }
+
   var frames = List<Range>(), tickets = List<Text>()
   for name, entry in @entries {
+    invariant every range in frames {
+      range.first == range.last
+        and any _, done in @entries { done.is_for(range.first) and @warns_of(done) }
+    }
+
+    invariant every key, done in @entries {
+      if not _rest.has(key) and @warns_of(done) and done.role is :frame(frame) | :draft(frame) {
+        frames.has(Range { first: frame, last: frame })
+      }
+    }
+
     if not (entry.is_unconfirmed() and (entry.phase is :finished or @is_strict)) { continue }
     match entry.role {
       :ticket => tickets.push(name)
@@ -344,6 +445,14 @@ pub fn Tracker.unconfirmed(self) -> Unconfirmed {
 pub data Problem { name: Text, reason: Text }
 
 pub fn Tracker.problems(self) -> List<Problem> {
+  claim every problem: Problem {
+    result.has(problem)
+      == (@entries.get(problem.name) is some(entry)
+        and entry.phase is :finished
+        and entry.role is not :draft(_)
+        and entry.look.contents == :unusable(problem.reason))
+  }
+
   @entries
     .filter_map((name, entry) => {
       :unusable(reason) = entry.look.contents else return none
