@@ -2,7 +2,7 @@
 // ready.
 import ./ranges { Frame, FrameSet }
 import ./shots { Run, Shot, are_in_order, is_listed }
-import ./tickets { Render, is_covered }
+import ./tickets { Render, is_covered, is_newest }
 
 pub data Report {
   is_ready: Bool,
@@ -31,6 +31,18 @@ pub spec fn is_ready(shot: Shot) -> Bool {
 
 pub spec fn needs_redo(shot: Shot, frame: Frame) -> Bool {
   shot.is_missing(frame) or shot.is_outdated(frame) or shot.is_suspect(frame)
+}
+
+// Whether the render has yet to deliver the frame.
+pub spec fn is_owed(shot: Shot, render: Render, frame: Frame) -> Bool {
+  is_newest(shot.tickets, frame, render)
+    and (shot.is_missing(frame)
+      or shot.is_outdated(frame)
+      or shot.files.get(frame) is some(:writing))
+}
+
+pub spec fn is_under(groups: Map<Render, FrameSet>, render: Render, frame: Frame) -> Bool {
+  groups.get(render) is some(frames) and frames.includes(frame)
 }
 
 // Whether both frames are current, and the first is under a tenth of the other's size, and under
@@ -94,6 +106,34 @@ pub fn Report.of(shot: Shot) -> Report {
     }
   }
 
+  claim every frame: Frame { result.missing.includes(frame) == shot.is_missing(frame) }
+  claim every frame: Frame { result.outdated.includes(frame) == shot.is_outdated(frame) }
+  claim every frame: Frame { result.suspect.includes(frame) == shot.is_suspect(frame) }
+  claim every frame: Frame {
+    result.unticketed.includes(frame) == shot.is_unticketed(frame)
+  }
+
+  claim every frame: Frame {
+    result.unreadable.includes(frame) == shot.is_unreadable(frame)
+  }
+
+  claim every frame: Frame {
+    result.writing.includes(frame) == (shot.files.get(frame) is some(:writing))
+  }
+
+  claim every render: Render, frame: Frame {
+    is_under(result.wanted, render, frame) == is_newest(shot.tickets, frame, render)
+  }
+
+  claim every render: Render, frame: Frame {
+    is_under(result.landed, render, frame)
+      == (shot.files.get(frame) is some(:rendered(actual, _)) and actual == render)
+  }
+
+  claim every render: Render, frame: Frame {
+    is_under(result.unfinished, render, frame) == is_owed(shot, render, frame)
+  }
+
   runs = shot.survey()
   Report {
     is_ready: not shot.has_doubtful_ticket
@@ -131,7 +171,16 @@ fn frames_where(runs: [Run], is_chosen: pure fn(Run) -> Bool uses nothing) -> Fr
   frames
 }
 
-fn by_render(runs: [Run], render_of: fn(Run) -> Render?) -> Map<Render, FrameSet> {
+fn by_render(
+  runs: [Run],
+  render_of: pure fn(Run) -> Render? uses nothing,
+) -> Map<Render, FrameSet> {
+  proved require are_in_order(runs)
+  claim every render: Render, frame: Frame {
+    is_under(result, render, frame)
+      == any run in runs { render_of(run) == render and run.frames.has(frame) }
+  }
+
   var groups = Map<Render, FrameSet>()
   for run in runs {
     render = render_of(run) else continue

@@ -53,6 +53,20 @@ pub spec fn Shot.is_suspect(self, frame: Frame) -> Bool {
   }
 }
 
+pub spec fn Shot.is_unticketed(self, frame: Frame) -> Bool {
+  match @files.get(frame) {
+    none | some(:writing) => false
+    some(:rendered(render, _)) => every ticket in @tickets {
+      if ticket.frames.includes(frame) { ticket.render < render }
+    }
+    some(:unreadable | :headerless) => not is_covered(@tickets, frame)
+  }
+}
+
+pub spec fn Shot.is_unreadable(self, frame: Frame) -> Bool {
+  @files.get(frame) is some(:unreadable) and is_covered(@tickets, frame)
+}
+
 // What each state means.
 pub spec fn Shot.is_in(self, frame: Frame, state: State) -> Bool {
   (state is :outside) == (not is_covered(@tickets, frame) and not @files.has(frame))
@@ -61,6 +75,8 @@ pub spec fn Shot.is_in(self, frame: Frame, state: State) -> Bool {
     and (state is :outdated) == @is_outdated(frame)
     and (state is :suspect) == @is_suspect(frame)
     and (state is :writing) == (@files.get(frame) is some(:writing))
+    and (state is :unticketed) == @is_unticketed(frame)
+    and (state is :unreadable) == @is_unreadable(frame)
 }
 
 // Only current frames are compared. An older render may have had other settings, and a frame that's
@@ -122,10 +138,23 @@ fn Shot.state_of(self, frame: Frame, wanted: Render?, undersized: Set<Int>) -> S
   }
 }
 
-// Whether all the run's frames are in the state that it says.
+// Whether all the run's frames are in the state that it says, are wanted from the render that it
+// says, and have no file unless there's just one.
 pub spec fn Shot.is_described_by(self, run: Run) -> Bool {
   every frame: Frame {
-    if run.frames.has(frame) { @is_in(frame, run.state) }
+    if run.frames.has(frame) {
+      @is_in(frame, run.state)
+        and @is_wanted_from(frame, run.wanted)
+        and (run.frames.first == run.frames.last or not @files.has(frame))
+    }
+  }
+}
+
+spec fn Shot.is_wanted_from(self, frame: Frame, wanted: Render?) -> Bool {
+  if wanted is some(render) {
+    is_newest(@tickets, frame, render)
+  } else {
+    not is_covered(@tickets, frame)
   }
 }
 
