@@ -1,5 +1,5 @@
-import ./helpers { ticket }
-import ./shots { Shot }
+import ./helpers { frame_set, ticket }
+import ./shots { FrameFile, Shot }
 
 fn Board.say(edit self, shot: Shot, problems: [Problem] = []) -> List<Text> {
   @update(Status { report: Report.of(shot), problems }).map(notice => notice.text())
@@ -64,4 +64,41 @@ test "each ready notice that rests on trust comes with the list of what's unconf
       == ["landed render 1: 1", "writing none", "unconfirmed a.ticket", "ready 1"]
     expect board.update(status) == []
   }
+}
+
+test "each list is printed under its own name" {
+  var shot = Shot { tickets: [ticket(2, "1-6")] }
+  for frame, file in [
+    FrameFile.rendered(2, 9),
+    :rendered(1, 9),
+    :headerless,
+    :writing,
+    :unreadable,
+  ] {
+    shot.files[frame + 1] = file
+  }
+
+  shot.files[7] = :rendered(2, 9)
+  status = Status {
+    report: Report.of(shot),
+    stalled: frame_set("4,6"),
+    pending_tickets: ["a.ticket", "b.ticket"],
+    unconfirmed: Unconfirmed { frames: frame_set("1-2"), tickets: ["c.ticket"] },
+  }
+
+  var board = Board.new()
+  expect board.update(status).map(notice => notice.text()) == [
+    "wanted render 2: 1-6",
+    "landed render 1: 2; render 2: 1,7",
+    "pending a.ticket; b.ticket",
+    "missing 6",
+    "outdated 2",
+    "suspect 3",
+    "writing 4",
+    "stalled 4,6",
+    "unticketed 7",
+    "unreadable 5",
+    "unconfirmed 1-2; c.ticket",
+    "redo 2-3,6",
+  ]
 }
