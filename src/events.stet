@@ -58,6 +58,14 @@ fn Events.read(edit self, limit: Duration) -> Bool {
 }
 
 fn Batch.add(edit self, change: unix.Change, pattern: Pattern) {
+  // No file drops out of a batch, and a change to a frame, draft or ticket always puts it there.
+  claim every name, _ in old @files { @files.has(name) }
+  claim @has_gap == (old @has_gap or change.kind is :events_lost)
+  claim if change.kind is not :events_lost
+      and pattern.role_of(system.decode_file_name(change.name)) is not none {
+    @files.has(system.decode_file_name(change.name))
+  }
+
   if change.kind is :events_lost {
     // The closes that follow the writes so far may be among the lost events.
     for _, edit event in @files {

@@ -8,6 +8,9 @@ import ./ranges { FrameSet }
 import ./sizes { Percent, SizeRule }
 import ./watcher
 
+// It never changes a frame, a ticket or any other file.
+claim never uses files except [files.read]
+
 // Watches a shot's frames land, and says which to redo and when the shot is ready.
 data Options {
   folder: cli.File,  // where the tickets and frames land

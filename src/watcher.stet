@@ -62,6 +62,17 @@ pub fn run(path: Path, settings: Settings) -> Bool {
 }
 
 fn Watcher.follow(edit self) {
+  // What's printed is the board's answer to the latest status, and no answer goes unprinted.
+  claim before Board.update(_, status) {
+    last Watcher.catch_up returned latest and identical(latest, status)
+  }
+
+  claim before print(notices) {
+    last Board.update returned answer and identical(answer[..], notices)
+  }
+
+  claim after Board.update returned _ { print called }
+
   // Any file may be in the middle of a write at first, so the first report waits for them to
   // settle.
   @rescan()
@@ -110,6 +121,13 @@ fn Watcher.wait(edit self, earliest: MonotonicTime, latest: MonotonicTime) -> Ba
 
 // Takes in the events that came during the work so far, and returns the shot's status after them.
 fn Watcher.catch_up(edit self) -> Status {
+  claim if succeeds {
+    identical(result.report, Report.of(@tracker.shot(@settings.size_rule)))
+      and result.pending_tickets == @tracker.pending_tickets()
+      and result.unconfirmed == @tracker.unconfirmed()
+      and result.problems == @tracker.problems()
+  }
+
   @apply(@events.catch_up())
   report = Report.of(@tracker.shot(@settings.size_rule))
   Status {
@@ -144,6 +162,9 @@ fn Watcher.rescan(edit self) {
 }
 
 fn Watcher.check_due_files(edit self, now: MonotonicTime) {
+  // No file is finished on the strength of an earlier round's look.
+  claim before Tracker.finish_if_settled(_, name, _) { Watcher.look_at(_, name, _) called }
+
   for name in @tracker.names_due(now) {
     @look_at(name, none)
     @tracker.finish_if_settled(name, now)
@@ -151,6 +172,13 @@ fn Watcher.check_due_files(edit self, now: MonotonicTime) {
 }
 
 fn Watcher.look_at(edit self, name: Str, event: Event?) {
+  claim before Tracker.observe(_, observed, role, look, _, _) {
+    last looks.look_at(_, looked_at, its_role) returned found
+      and looked_at == observed
+      and its_role == role
+      and found == look
+  }
+
   role = @settings.pattern.role_of(name) else return
   look = looks.look_at(@folder, name, role)
   now = Clock.monotonic()
