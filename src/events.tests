@@ -14,6 +14,8 @@ expect latest([:removed, :created]) == :created
 expect latest([:created, :written, :metadata_changed]) == :written
 expect latest([:written, :closed_after_write]) == :released
 expect latest([:written, :moved_here]) == :released
+expect latest([:written, :moved_away]) == :released
+expect latest([:written, :removed]) == :released
 expect latest([:metadata_changed]) is none
 expect latest([:written, :events_lost]) == :interrupted
 expect latest([:closed_after_write, :events_lost]) == :interrupted

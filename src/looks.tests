@@ -28,6 +28,11 @@ test "a tag counts anywhere in the first 64 KiB, and nowhere after" {
   expect contents_of(" ".repeat(65_527) + "[render 3]", :frame(1)) == :headerless
 }
 
+test "a ticket over 16 MiB isn't read" {
+  contents = "render 3\nframes 1-2\n#".pad_end((16 << 20) + 1)
+  expect contents_of(contents, :ticket) is :unusable(_)
+}
+
 test "a file that's open for writing isn't read" {
   Fs.files["shot/file"] = copy "[render 3]".bytes
   _writer = io.open_to_write("shot/file")

@@ -1,6 +1,7 @@
 // These tests run the real main on a simulated machine, with simulated time.
 import io
 import tasks
+import unix { Watch }
 import ./helpers { frame_set }
 import server/scenarios {
   CommandResult, HostProcess, main_host, remove_file, run_command, start_command, write_file,
@@ -121,11 +122,17 @@ fn on_farm<R>(f: fn() -> R fails io.Error) -> R {
   main_host().run_function(() => f() catch e { panic("a file operation failed: {e}") })
 }
 
-// Changes a frame with no event, as another machine does over NFS.
+// Changes a file with no event, as another machine does over NFS.
+fn write_unreported(name: Str, contents: Str) {
+  main_host().edit_disk(disk => { disk.files["shot/{name}"] = copy contents.bytes })
+}
+
 fn land_unreported(frame: Int, render: Int, size: Size = 1001) {
-  main_host().edit_disk(disk => {
-    disk.files["shot/f.{frame.zero_pad(4)}.exr"] = frame_bytes(render, size).into_bytes()
-  })
+  write_unreported("f.{frame.zero_pad(4)}.exr", frame_bytes(render, size))
+}
+
+fn remove_unreported(name: Str) {
+  main_host().edit_disk(disk => { _ = disk.files.swap_remove("shot/{name}") })
 }
 
 test "an overwrite withdraws readiness at once, and isn't redone while it's open" with scenarios {
@@ -251,6 +258,48 @@ test "a ready notice doesn't wait for the next rescan to be true" with scenarios
   })
 }
 
+test "--settle, --rescan and --stall each set their time" with scenarios {
+  with_shot(() => {
+    var reader = Reader {
+      process: start_command("shot f.####.exr --settle 30s --rescan 1m --stall 2m"),
+    }
+
+    expect reader.after(29s) == []
+    expect reader.after(2s).last() == "ready 1-9"
+    land_unreported(5, 0, size: 1000)
+    expect reader.after(58s) == []
+    expect reader.after(2s).first() == "withdrawn"
+    expect reader.after(28s) == []
+    expect reader.after(2s).last() == "redo 5"
+    expect reader.after(88s) == []
+    expect reader.after(1m) == ["stalled 5"]
+  })
+}
+
+test "while frames are landing, reports are a second apart" with scenarios {
+  with_shot(() => {
+    var reader = watch()
+    land(1, 1)
+    expect reader.after(100ms).last() == "writing 1"
+    land(2, 1)
+    expect reader.after(800ms) == []
+    expect reader.after(200ms).last() == "writing 1-2"
+  })
+}
+
+test "a frame isn't redone when its draft becomes it with no event" with scenarios {
+  with_shot(() => {
+    var reader = watch("--rescan 1h")
+    remove_file("shot/f.0009.exr")
+    expect reader.after(5s).last() == "redo 9"
+    write_file("shot/f.0009.exr.part", frame_bytes(1))
+    expect reader.after(1500ms).last() == "redo none"
+    remove_unreported("f.0009.exr.part")
+    land_unreported(9, 1)
+    expect reader.after(10s) == ["landed render 1: 1-9", "writing none", "ready 1-9"]
+  })
+}
+
 // The files so far are root's, so after this the system won't say whether they're open.
 fn become_coordinator() {
   main_host().edit_disk(disk => { disk.user = 1000 })
@@ -294,6 +343,30 @@ test "the files' owner gets no warning, and --strict changes nothing" with scena
   with_shot(() => {
     result = run_command("shot f.####.exr --once {each("", "--strict")}")
     expect result.exit_code == 0 and result.stderr == ""
+  })
+}
+
+test "a ticket whose events were dropped withdraws readiness at once" with scenarios {
+  with_shot(() => {
+    var reader = watch("--rescan 1h")
+    write_unreported("r2.ticket", "render 2\nframes 7\n")
+    on_farm(() => Watch.emit(-1, :events_lost, false, 0, []))
+    expect reader.after(50ms) == ["withdrawn", "pending r2.ticket"]
+  })
+}
+
+test "a close that may have been dropped isn't awaited, and its file is unconfirmed"
+    with scenarios {
+  with_shot(() => {
+    become_coordinator()
+    var reader = watch("--rescan 1h")
+    on_farm(() => {
+      file = io.open_to_write("shot/f.0005.exr")
+      file.add(" ")
+      expect reader.after(1m).has("unconfirmed 1-4,6-9; r1.ticket")
+      Watch.emit(-1, :events_lost, false, 0, [])
+      expect reader.after(5s).last_items(2) == ["unconfirmed 1-9; r1.ticket", "ready 1-9"]
+    })
   })
 }
 

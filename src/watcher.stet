@@ -121,6 +121,7 @@ fn Watcher.wait(edit self, earliest: MonotonicTime, latest: MonotonicTime) -> Ba
 
 // Takes in the events that came during the work so far, and returns the shot's status after them.
 fn Watcher.catch_up(edit self) -> Status {
+  claim before Report.of(_) { Events.catch_up returned _ and Watcher.apply returned _ }
   claim if succeeds {
     identical(result.report, Report.of(@tracker.shot(@settings.size_rule)))
       and result.pending_tickets == @tracker.pending_tickets()

@@ -173,8 +173,9 @@ def the_event_queue_overflows():
                 a.write(b".")
                 b.write(b".")
         write(name("flood", 4), picture(0))
+        issue("flood", 2, "2")  # Polling would find the frame, but not a new file.
         watcher.process.send_signal(signal.SIGCONT)
-        watcher.expect(ready=None, redo="4")
+        watcher.expect(ready=None, redo="2,4")
 
 
 def the_path_comes_to_name_another_folder():
