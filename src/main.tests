@@ -401,10 +401,14 @@ test "a range stalls while others go on, and a hung writer is stalled but not re
   })
 }
 
-fn Reader.is_ready(self) -> Bool {
+// Returns the frames in the latest ready notice, unless it has been withdrawn.
+fn Reader.standing_notice(self) -> FrameSet? {
   lines = without_times(@process.stdout())
-  lines.last_where(line => line == "withdrawn" or line.starts_with("ready ")) == "ready 1-9"
+  latest = try lines.last_where(line => line == "withdrawn" or line.starts_with("ready "))
+  frame_set(try latest.strip_prefix("ready "))
 }
+
+fn Reader.is_ready(self) -> Bool { @standing_notice() == frame_set("1-9") }
 
 fn Reader.is_redoing(self, frame: Int) -> Bool {
   list = (@latest("redo") else panic("the first report has a redo list")).trim_prefix("redo ")
@@ -468,6 +472,133 @@ test "with three machines writing at once, the notices keep to the truth" (
 
     for frame in 1..=9 { expect reader.is_redoing(frame) == not is_revised[frame] }
     expect reader.is_ready() == not is_revised.has(false)
+  })
+}
+
+type Place = Int where 7 <= it <= 10  // The shot's first ticket ends at 9.
+type Revision = Int where 1 <= it <= 3
+
+type Step =
+  | issue(Revision, Place, Place)
+  | cancel(Revision)
+  | damage(Revision)
+  | land(Place, Revision)
+  | land_untagged(Place)
+  | remove(Place)
+  | catch_up  // Every frame lands from the render that it should.
+  | restart
+
+data Move { step: Step, is_reported: Bool, before: Pause }
+type Moves = List<Move> where it.size <= 10
+
+// What's in the folder, judged straight from README.md. A none is a damaged or untagged file.
+type Folder { tickets: Map<Int, (Int, Int)?>, frames: Map<Int, Int?> }
+
+fn Folder.wanted(self, frame: Int) -> Int? {
+  @tickets
+    .filter_map((render, range) => {
+      if range is some((first, last)) and first <= frame <= last { render } else { none }
+    })
+    .max()
+}
+
+fn Folder.needs_redo(self, frame: Int) -> Bool {
+  wanted = @wanted(frame) else return false
+  some(some(render)) = @frames.get(frame) else return true
+  render < wanted
+}
+
+fn Folder.is_ready(self) -> Bool {
+  not @tickets.is_empty()
+    and @tickets.all((_, range) => range is not none)
+    and @frames.all((frame, render) => render is not none and render == @wanted(frame))
+    and List.filled_by(11, frame => frame).all(frame => not @needs_redo(frame))
+}
+
+// Writes a file, or removes it if there are no contents.
+fn put(name: Str, contents: Text?, is_reported: Bool) {
+  match contents {
+    some(text) if is_reported => write_file("shot/{name}", text)
+    some(text) => write_unreported(name, text)
+    none if is_reported => on_farm(() => io.remove("shot/{name}"))
+    none => remove_unreported(name)
+  }
+}
+
+fn Folder.take_step(edit self, step: Step, is_reported: Bool) {
+  match step {
+    :issue(render, a, b) => {
+      @tickets[render] = (min(a, b), max(a, b))
+      put("r{render}.ticket", "render {render}\nframes {min(a, b)}-{max(a, b)}\n", is_reported)
+    }
+    :cancel(render) => {
+      _ = @tickets.swap_remove(render)
+      put("r{render}.ticket", none, is_reported)
+    }
+    :damage(render) => {
+      @tickets[render] = none
+      put("r{render}.ticket", "render {render}\n", is_reported)
+    }
+    :land(frame, render) => {
+      @frames[frame] = render
+      put("f.{frame.zero_pad(4)}.exr", frame_bytes(render), is_reported)
+    }
+    :land_untagged(frame) => {
+      @frames[frame] = none
+      put("f.{frame.zero_pad(4)}.exr", " ".repeat(1000), is_reported)
+    }
+    :remove(frame) => {
+      _ = @frames.swap_remove(frame)
+      put("f.{frame.zero_pad(4)}.exr", none, is_reported)
+    }
+    :catch_up => for frame in 7..=10 {
+      @take_step(
+        if @wanted(frame) is some(render) { :land(frame, render) } else { :remove(frame) },
+        is_reported,
+      )
+    }
+    :restart => {}
+  }
+}
+
+fn Reader.is_told_ready_in(edit self, time: Duration) -> Bool {
+  @after(time).any(line => line.starts_with("ready "))
+}
+
+test "whatever happens to tickets and frames, the notices come to agree with a model" (
+  moves: Moves,
+  is_owner: Bool,
+) with scenarios {
+  with_shot(() => {
+    var folder = Folder {
+      tickets: Map<Int, (Int, Int)?>.of_pairs([(1, (1, 9))]),
+      frames: Map<Int, Int?>.of_pairs(List.filled_by(9, at => (at + 1, some(1)))),
+    }
+
+    if not is_owner { become_coordinator() }
+    var reader = watch()
+    for move in moves {
+      // A ready notice is never given for a folder that isn't, however it came to be so.
+      was_ready = folder.is_ready()
+      if reader.is_told_ready_in(100ms * move.before) { expect was_ready }
+
+      // One may already be on its way when the folder changes.
+      folder.take_step(move.step, move.is_reported)
+      if reader.is_told_ready_in(50ms) { expect was_ready }
+      if move.step is :restart {
+        reader.process.signal(:kill)
+        reader = Reader { process: start_command("shot f.####.exr") }
+      }
+    }
+
+    if reader.is_told_ready_in(15s) { expect folder.is_ready() }
+    for frame in 1..=10 { expect reader.is_redoing(frame) == folder.needs_redo(frame) }
+    expect (reader.standing_notice() is not none) == folder.is_ready()
+    if reader.standing_notice() is some(frames) {
+      for frame in 1..=10 {
+        expect frames.has(frame) == (folder.wanted(frame) is not none)
+      }
+    }
   })
 }
 
