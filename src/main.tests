@@ -584,7 +584,7 @@ test "whatever happens to tickets and frames, the notices come to agree with a m
 
       // One may already be on its way when the folder changes.
       folder.take_step(move.step, move.is_reported)
-      if reader.is_told_ready_in(50ms) { expect was_ready }
+      expect not reader.is_told_ready_in(50ms) or was_ready
       if move.step is :restart {
         reader.process.signal(:kill)
         reader = Reader { process: start_command("shot f.####.exr") }

@@ -396,7 +396,11 @@ pub fn Tracker.pending_tickets(self) -> List<Text> {
 // frame.
 pub data Unconfirmed { frames: FrameSet = FrameSet.new(), tickets: List<Text> = [] }
 
-pub fn Unconfirmed.is_empty(self) -> Bool { @frames.is_empty() and @tickets.is_empty() }
+pub fn Unconfirmed.is_empty(self) -> Bool {
+  claim result == (@tickets.size == 0 and not any frame: Frame { @frames.includes(frame) })
+
+  @frames.is_empty() and @tickets.is_empty()
+}
 
 // Whether the file is there to be used, and neither the system nor an event says if it's open.
 spec fn Tracker.warns_of(self, entry: Entry) -> Bool {

@@ -71,6 +71,7 @@ fn Watcher.follow(edit self) {
     last Board.update returned answer and identical(answer[..], notices)
   }
 
+  claim before Board.update(_, _) { print.calls.size == Board.update.calls.size }
   claim after Board.update returned _ { print called }
 
   // Any file may be in the middle of a write at first, so the first report waits for them to
@@ -178,6 +179,7 @@ fn Watcher.look_at(edit self, name: Str, event: Event?) {
       and looked_at == observed
       and its_role == role
       and found == look
+      and (old @settings).pattern.role_of(observed) == role
   }
 
   role = @settings.pattern.role_of(name) else return
