@@ -38,7 +38,7 @@ A **frame** names its render with a tag such as `[render 2]` in its first 64 KiB
 | `missing` | A ticket covers it, and there's no file. |
 | `outdated` | It comes from an older render than its newest ticket's. |
 | `suspect` | It has no tag, or it's too small (see below). |
-| `writing` | It, or a temporary file for it, is open for writing or changed in the last 2 seconds (`--settle`). |
+| `writing` | It, or a temporary file for it, is open for writing or changed in the last 2 seconds (`--settle`). With `--strict`, it may also be unconfirmed. |
 | `stalled` | A range of missing, outdated or unfinished frames. Neither they, the frame on each side nor their ticket has changed for 10 minutes (`--stall`). |
 | `unticketed` | No ticket covers it, or its render is newer than all that do. |
 | `unreadable` | The frame can't be read. |
@@ -62,24 +62,36 @@ The watcher doesn't decode pictures, and size can't always tell a bad frame from
 ## Where to run it
 It's best run on the machine that has the disk, as the frames' owner or as root. There inotify reports an ordinary write as it happens, and a lease tells whether a file is still open.
 
-inotify doesn't report a write through a mapping, or by a hard link in another folder. For those, the watcher polls each finished file's size, time and lease four times a second. Polling takes a tenth of a core at most, so beyond about 5,000 files a round takes longer: about 5 seconds for 100,000.
+inotify doesn't report a write through a mapping, or by a hard link in another folder. For those, the watcher polls each finished file's size, time and lease four times a second, or once between reports while frames are landing. That takes about 3% of a core for 1,000 files, and is held to a tenth of one, so beyond a few thousand files a round takes longer: about a second for every 15,000 in a ready shot. Without a lease it goes by size and time alone, which a write through a mapping can leave as they were on some file systems, such as tmpfs.
 
-Anyone else is refused a lease, and has to go by the events. So a file that was there at the start, or has changed with no event, looks the same whether it's finished or its writer has paused. Such files are listed as `unconfirmed` until they're seen to be closed or renamed into place, and the first brings a warning on standard error.
+A user who isn't a file's owner or root is refused its lease, and the watcher has to go by the events. So a file that was there at the start, or has changed with no event, looks the same whether it's finished or its writer has paused. Such files are listed as `unconfirmed` until they're seen to be closed or renamed into place, and the first brings a warning on standard error.
 - By default they count as finished once they've settled, so **a shot with unconfirmed files can be called ready while one is half written,** and such a frame can be on the redo list.
 - With `--strict` they count as being written. Use it where a script acts on the ready notice or the exit code.
 
 On a client of NFS or SMB, there are neither leases nor events for other machines' writes, so all their files are unconfirmed, and `--strict` would never call the shot ready. Their changes are found by polling, and by a rescan every 10 seconds (`--rescan`) and before each ready notice, so set `--settle` above the longest pause in a write. It hasn't been tried on a real network mount.
 
 ## What's proved
-For any tickets and files, as the watcher has recorded them:
-- A shot is ready exactly when some ticket covers a frame, no ticket is in doubt, and every frame that has a ticket or a file is finished, comes from the newest ticket that covers it and isn't suspect.
+The proofs start from what the watcher saw when it looked at each file, and end at the notices, before they're turned into text. They hold for any tickets and files.
+
+**The record of the folder**
+- What's recorded of a file is just what the look found, under the frame or ticket that its name stands for, and the other files' records are left alone. Drafts aside, no two names stand for the same frame.
+- A file for which a write or any other change is seen counts as being written, and the shot isn't ready meanwhile. A check finishes it exactly when its settling time is over and it isn't open. It's open exactly when the system says so, or can't say and a write still awaits its close.
+- With `--strict`, a usable file is finished only if the system says that it isn't open, or it was seen to be closed or renamed into place.
+- The shot that's judged has every finished ticket, and every finished frame's render and size unless a draft of it is being written. Nothing is made up, and a ticket stands while it's rewritten.
+
+**The judgment**
+- A shot is ready exactly when some ticket covers a frame, no ticket is in doubt, and every frame that has a ticket or a file is finished, comes from the newest ticket that covers it and isn't suspect. So no frame of a ready shot is older than any ticket on record asks for.
 - The redo list has exactly the missing, outdated and suspect frames. It never has one that's being written, or that no ticket covers.
 - A frame is too small exactly as the two rules above say.
 - An up-to-date frame that isn't exempt, and is under a tenth (or the lower share) of up-to-date frames on both sides of it, is on the redo list, and the shot isn't ready.
-- A file for which a write or any other change is seen counts as being written until its settling time is over and it isn't open. Meanwhile the shot isn't ready.
-- A report yields a withdrawal exactly when the last one was ready and it isn't, and yields a ready notice only if it's ready, and always if the last wasn't.
-- No list has ranges that could be merged, or are out of order.
+- Each of the other lists, and the problems, has exactly the frames or files that it should. For `stalled`, that's given the times of the latest changes and the time to compare them with, and passing those in is only tested.
+- A list made from ranges has exactly their frames, and no ranges that could be merged or are out of order.
 
-**Only tested:** reading options, names, tickets and headers, collecting events, the loop that ties these parts together, turning finished files into that record, finding stalls, the lists other than `redo` and `ready`, and the printed text. The tests include a frame-by-frame model, simulated machines that write at the same time, and real writers that hang, are killed, write through a mapping or overflow the event queue, on shots of up to 100,000 frames.
+**The notices**
+- Each report is worked out from the whole record, and its notices are handed over to be printed before the next.
+- A report yields a withdrawal exactly when the last one was ready and it isn't. It yields a ready notice only if it's ready, and always if the last wasn't. That notice has exactly the frames that the tickets cover, and comes with the `unconfirmed` list unless that's empty.
+- A redo notice has exactly the report's redo list, and comes with the first report and whenever that list changes. The other lists' notices are kept up to date too, but which list goes under which of their names is only tested.
 
-**Checked at run time:** the program may only read, and only the folder that it's given (package.stet).
+**Only tested:** reading options, names, tickets and headers; asking the system about a file; collecting events, polling and rescanning, and so that a change is seen and recorded at all, and how soon; the withdrawal when the watcher fails; and the printed text, including that of ranges. The tests include a frame-by-frame model, a model of the whole folder, simulated machines that write at the same time, and real writers that hang, are killed, write through a mapping or overflow the event queue, on shots of up to 100,000 frames. The real writer whose frame belongs to another user is only tried when the tests run as root.
+
+**Checked by the compiler, and again at run time:** the program may only read files, and only in the folder that it's given (package.stet).
