@@ -370,6 +370,30 @@ test "a close that may have been dropped isn't awaited, and its file is unconfir
   })
 }
 
+// Watches another user's shot with --strict, and has every file closed, so that it's ready.
+fn watch_strictly() -> Reader {
+  become_coordinator()
+  var reader = Reader { process: start_command("shot f.####.exr --strict") }
+  _ = reader.after(3s)
+  on_farm(() => for name in io.list_names("shot") { io.open_to_write("shot/{name}").close() })
+  expect reader.after(5s).last() == "ready 1-9"
+  reader
+}
+
+// The watcher only learns that events were dropped once it has worked through those before them.
+const backlog = 150ms
+
+test "a close doesn't vouch for a later write whose events were dropped" with scenarios {
+  with_shot(() => {
+    var reader = watch_strictly()
+    land(5, 1)
+    land_unreported(5, 1, size: 700)
+    _ = tasks.sleep(backlog)
+    on_farm(() => Watch.emit(-1, :events_lost, false, 0, []))
+    expect not reader.after(1m).has("ready 1-9") and reader.latest("unconfirmed") == "unconfirmed 5"
+  })
+}
+
 test "if the folder is moved away, the notice is withdrawn and the watcher exits" with scenarios {
   with_shot(() => {
     var reader = watch()

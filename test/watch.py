@@ -39,6 +39,10 @@ class Watcher:
                 topic, value = "ready", None
             self.latest[topic] = value
 
+    def stop(self):
+        self.process.send_signal(signal.SIGSTOP)
+        os.waitpid(self.process.pid, os.WUNTRACED)
+
     def expect(self, within=60, **wanted):
         deadline = time.monotonic() + within
         while any(self.latest.get(topic) != value for topic, value in wanted.items()):
@@ -132,14 +136,17 @@ def nor_has_a_write_by_a_name_in_another_folder():
         watcher.expect(outdated="4", redo="4")
 
 
-def another_users_writer_has_paused():
+def as_another_user(test):
     """Root is refused a lease on others' files, like anyone else, once it drops CAP_LEASE."""
     launcher = ["setpriv", "--bounding-set=-lease", "--inh-caps=-lease"]
     can_drop = shutil.which("setpriv") and subprocess.run([*launcher, "true"]).returncode == 0
-    if os.geteuid() != 0 or not can_drop:
-        print("skipped another_users_writer_has_paused, which needs root and setpriv")
-        return
+    if os.geteuid() == 0 and can_drop:
+        test(launcher)
+    else:
+        print(f"skipped {test.__name__}, which needs root and setpriv")
 
+
+def another_users_writer_has_paused(launcher):
     finished_shot("theirs", 5)
     with (
         open(name("theirs", 3), "wb", buffering=0) as paused,
@@ -160,22 +167,41 @@ def another_users_writer_has_paused():
             watcher.expect(unconfirmed="none", ready="1-5")
 
 
-def the_event_queue_overflows():
-    finished_shot("flood", 5)
+def fill_event_queue(folder):
     with open("/proc/sys/fs/inotify/max_queued_events") as setting:
         queue_size = int(setting.read())
+    with open(f"{folder}/a.log", "wb", 0) as a, open(f"{folder}/b.log", "wb", 0) as b:
+        for _ in range(queue_size):
+            a.write(b".")
+            b.write(b".")
+
+
+def the_event_queue_overflows():
+    finished_shot("flood", 5)
     with Watcher("flood", "--rescan", "1h") as watcher:
         watcher.expect(ready="1-5")
-        watcher.process.send_signal(signal.SIGSTOP)
-        os.waitpid(watcher.process.pid, os.WUNTRACED)
-        with open("flood/a.log", "wb", 0) as a, open("flood/b.log", "wb", 0) as b:
-            for _ in range(queue_size):
-                a.write(b".")
-                b.write(b".")
+        watcher.stop()
+        fill_event_queue("flood")
         write(name("flood", 4), picture(0))
         issue("flood", 2, "2")  # Polling would find the frame, but not a new file.
         watcher.process.send_signal(signal.SIGCONT)
         watcher.expect(ready=None, redo="2,4")
+
+
+def a_frame_is_closed_before_an_overflow_and_begun_again_in_it(launcher):
+    finished_shot("reopened", 5)
+    with Watcher("reopened", "--strict", launcher=launcher) as watcher:
+        watcher.expect(ready="1-5")
+        watcher.stop()
+        os.chown(name("reopened", 4), 4242, 4242)
+        write(name("reopened", 4), picture(1))
+        fill_event_queue("reopened")
+        with open(name("reopened", 4), "wb", buffering=0) as paused:
+            paused.write(picture(1)[:700])
+            watcher.process.send_signal(signal.SIGCONT)
+            watcher.expect(within=20, ready=None, unconfirmed="4", writing="4")
+            assert watcher.ready_notices == 1
+        watcher.expect(unconfirmed="none", ready="1-5")
 
 
 def the_path_comes_to_name_another_folder():
@@ -222,8 +248,9 @@ many_machines_revise_a_shot()
 a_writer_hangs_and_is_killed()
 a_write_through_a_mapping_has_no_event()
 nor_has_a_write_by_a_name_in_another_folder()
-another_users_writer_has_paused()
+as_another_user(another_users_writer_has_paused)
 the_event_queue_overflows()
+as_another_user(a_frame_is_closed_before_an_overflow_and_begun_again_in_it)
 the_path_comes_to_name_another_folder()
 a_shot_is_as_long_as_an_hour_of_film()
 a_shot_is_too_long_to_poll_in_one_turn()
