@@ -394,6 +394,55 @@ test "a close doesn't vouch for a later write whose events were dropped" with sc
   })
 }
 
+type Act = begin | begin_in_overflow | finish
+
+table Gap   | time: Duration {
+  at_once   | 0s
+  brief     | 100ms
+  reporting | 900ms
+  settling  | 4s
+}
+
+data Turn { before: Gap, act: Act }
+type Turns = List<Turn> where it.size <= 8
+
+test "with --strict, another user's shot is ready just when its writer has finished" (turns: Turns)
+    with scenarios {
+  with_shot(() => {
+    var reader = watch_strictly(), is_finished = true
+    on_farm(() => {
+      var open: io.File? = none
+      for count, turn in turns {
+        if turn.before.time > 0s {
+          expect not reader.is_told_ready_in(turn.before.time) or is_finished
+        }
+
+        match turn.act {
+          :begin => {
+            file = open.take() else io.open_to_write("shot/f.0005.exr")
+            file.add(" ")
+            open = file
+          }
+          :begin_in_overflow => {
+            land_unreported(5, 1, size: 700 + 10 * count)
+            _ = tasks.sleep(backlog)
+            Watch.emit(-1, :events_lost, false, 0, [])
+          }
+          :finish => {
+            if open.take() is some(file) { file.close() }
+            land(5, 1)
+          }
+        }
+
+        is_finished = turn.act is :finish
+      }
+
+      _ = reader.after(5s)
+      expect reader.is_ready() == is_finished
+    })
+  })
+}
+
 test "if the folder is moved away, the notice is withdrawn and the watcher exits" with scenarios {
   with_shot(() => {
     var reader = watch()
