@@ -29,7 +29,7 @@
 - A removed frame counts as being written until the settling time has passed, since many programs remove a file to overwrite it.
 - A change of a file's modification time counts as a write. A change of its mode or a new hard link to it doesn't.
 - A symbolic link in a frame's place is unreadable, because changes to its target wouldn't be reported.
-- Where the kernel can't say who has a file open, a reported write counts as going on until the file is closed, replaced or removed, or the event queue overflows. After an overflow it's unconfirmed. Renaming a file into place counts as closing it. An unconfirmed draft is listed as its frame.
+- Where the kernel can't say who has a file open, a reported write counts as going on until the file is closed, replaced or removed, or the event queue overflows. After an overflow it's unconfirmed, and so is a file that was closed within the settling time before it. Renaming a file into place counts as closing it. An unconfirmed draft is listed as its frame.
 - An up-to-date frame counts in judging other frames' sizes even if it's exempt, suspect, from another render or beyond a gap between tickets.
 - A suspect frame isn't stalled, since it has landed. A stall may be reported as much as `--rescan` late. At the start, it's timed from the files' modification times.
 - The first report comes after the settling time. While the shot isn't ready, reports are at least a second apart.

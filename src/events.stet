@@ -22,11 +22,12 @@ pub type Events {
   watch: file_watch.TreeWatch,
   path: Path,
   pattern: Pattern,
-  batch: Batch = Batch {},
+  settle: Duration,
+  inbox: Inbox = Inbox {},
 }
 
-pub fn Events.start(path: Path, pattern: Pattern) -> Events {
-  Events { watch: file_watch.watch_tree_filtered(path, [], is_subfolder), path, pattern }
+pub fn Events.start(path: Path, pattern: Pattern, settle: Duration) -> Events {
+  Events { watch: file_watch.watch_tree_filtered(path, [], is_subfolder), path, pattern, settle }
 }
 
 fn is_subfolder(_name: [u8], is_folder: Bool) -> Bool { is_folder }
@@ -34,8 +35,9 @@ fn is_subfolder(_name: [u8], is_folder: Bool) -> Bool { is_folder }
 // Returns the changes so far at `latest`, or as soon after `earliest` as there are any.
 pub fn Events.wait(edit self, earliest: MonotonicTime, latest: MonotonicTime) -> Batch {
   loop {
-    left = (if @batch.has_news() { earliest } else { max(earliest, latest) }) - Clock.monotonic()
-    if left <= 0s or not @read(left) { return replace(edit @batch, Batch {}) }
+    until = if @inbox.batch.has_news() { earliest } else { max(earliest, latest) }
+    left = until - Clock.monotonic()
+    if left <= 0s or not @read(left) { return replace(edit @inbox.batch, Batch {}) }
   }
 }
 
@@ -43,46 +45,69 @@ pub fn Events.wait(edit self, earliest: MonotonicTime, latest: MonotonicTime) ->
 pub fn Events.catch_up(edit self) -> Batch {
   deadline = Clock.monotonic() + longest_catch_up
   while @read(silence) and Clock.monotonic() < deadline {}
-  replace(edit @batch, Batch {})
+  replace(edit @inbox.batch, Batch {})
 }
 
 // Returns false if nothing came in time.
 fn Events.read(edit self, limit: Duration) -> Bool {
-  changes = tasks.limit_waits(limit, () => @watch.next_skipping(is_subfolder)) else return false
+  start = Clock.monotonic()
+  changes = tasks.limit_waits(limit, () => @watch.next_skipping(is_subfolder)) else {
+    @inbox.forget_closes(before: start - @settle)
+    return false
+  }
+
+  now = Clock.monotonic()
   for change in changes {
     if change.kind is :watch_ended { fail io.error(@path, :missing) }
-    @batch.add(change, @pattern)
+    @inbox.add(change, @pattern, now)
   }
 
   true
 }
 
-fn Batch.add(edit self, change: unix.Change, pattern: Pattern) {
+type Inbox {
+  batch: Batch = Batch {},
+  // The files whose latest event is a recent close, and when it was read. A file is looked at some
+  // time after its close, so what's still in the queue can change what that close stands for.
+  closes: Map<Text, MonotonicTime> = Map(),
+}
+
+// Call this only when the queue is empty. The files in the batch have yet to be looked at.
+fn Inbox.forget_closes(edit self, before: MonotonicTime) {
+  @closes.retain((name, read_at) => read_at >= before or @batch.files.has(name))
+}
+
+fn Inbox.add(edit self, change: unix.Change, pattern: Pattern, now: MonotonicTime) {
   // No file drops out of a batch, and a change to a frame, draft or ticket always puts it there.
-  claim every name, _ in old @files { @files.has(name) }
-  claim @has_gap == (old @has_gap or change.kind is :events_lost)
+  claim every name, _ in old @batch.files { @batch.files.has(name) }
+  claim @batch.has_gap == (old @batch.has_gap or change.kind is :events_lost)
   claim if change.kind is not :events_lost
       and pattern.role_of(system.decode_file_name(change.name)) is not none {
-    @files.has(system.decode_file_name(change.name))
+    @batch.files.has(system.decode_file_name(change.name))
   }
 
   if change.kind is :events_lost {
-    // The closes that follow the writes so far may be among the lost events.
-    for _, edit event in @files {
+    // The lost events may include the close of a file that was written, or a write to one that was
+    // closed.
+    for _, edit event in @batch.files {
       if event is not none { event = :interrupted }
     }
 
-    @has_gap = true
+    for name, _ in @closes { @batch.files[name] = :interrupted }
+    @closes.clear()
+    @batch.has_gap = true
     return
   }
 
   name = system.decode_file_name(change.name)
   if pattern.role_of(name) is none { return }
-  edit latest = @files.get_or_insert(name, none)
+  edit latest = @batch.files.get_or_insert(name, none)
   match change.kind {
     :created => latest = :created
     :written => latest = :written
     :closed_after_write | :removed | :moved_away | :moved_here => latest = :released
-    :metadata_changed | :unreadable | :events_lost | :watch_ended => {}
+    :metadata_changed | :unreadable | :events_lost | :watch_ended => return
   }
+
+  if latest == :released { @closes[name] = now } else { _ = @closes.swap_remove(name) }
 }

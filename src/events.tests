@@ -1,11 +1,14 @@
-fn batch_of(kinds: [unix.ChangeKind], name: Str = "1.exr") -> Batch {
+fn Inbox.add_all(edit self, kinds: [unix.ChangeKind], name: Str = "1.exr") {
   pattern = Pattern.read("#.exr") else panic("it's a pattern")
-  var batch = Batch {}
   for kind in kinds {
-    batch.add(unix.Change { id: 1, kind, name: name.bytes }, pattern)
+    @add(unix.Change { id: 1, kind, name: name.bytes }, pattern, Clock.monotonic())
   }
+}
 
-  batch
+fn batch_of(kinds: [unix.ChangeKind], name: Str = "1.exr") -> Batch {
+  var inbox = Inbox {}
+  inbox.add_all(kinds, name)
+  inbox.batch
 }
 
 fn latest(kinds: [unix.ChangeKind]) -> Event? { batch_of(kinds).files["1.exr"] }
@@ -22,3 +25,15 @@ expect latest([:closed_after_write, :events_lost]) == :interrupted
 expect latest([:events_lost, :written]) == :written
 expect batch_of([:events_lost], "").has_gap
 expect batch_of([:written], "render.log") == Batch {}
+
+test "an overflow puts a close in doubt until it's old, looked at, and the queue has emptied" {
+  var inbox = Inbox {}
+  inbox.add_all([:closed_after_write])
+  (is_old, is_looked_at) = (each(false, true), each(false, true))
+  if is_looked_at { inbox.batch = Batch {} }
+  inbox.forget_closes(before: Clock.monotonic() + if is_old { 1ms } else { 0s })
+  inbox.batch = Batch {}
+  inbox.add_all([:events_lost], "")
+  expect inbox.batch.files.keys() == if is_old and is_looked_at { [] } else { ["1.exr"] }
+  expect inbox.batch.files.all((_, event) => event == :interrupted)
+}

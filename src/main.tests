@@ -427,6 +427,7 @@ test "with --strict, another user's shot is ready just when its writer has finis
             land_unreported(5, 1, size: 700 + 10 * count)
             _ = tasks.sleep(backlog)
             Watch.emit(-1, :events_lost, false, 0, [])
+            _ = tasks.sleep(backlog)  // Events are lost until the watcher has started afresh.
           }
           :finish => {
             if open.take() is some(file) { file.close() }
