@@ -1,5 +1,7 @@
 // These tests run the real main on a simulated machine, with simulated time.
+import file_details
 import io
+import system { FileTime }
 import tasks
 import unix { Watch }
 import ./helpers { frame_set }
@@ -391,6 +393,24 @@ test "a close doesn't vouch for a later write whose events were dropped" with sc
     _ = tasks.sleep(backlog)
     on_farm(() => Watch.emit(-1, :events_lost, false, 0, []))
     expect not reader.after(1m).has("ready 1-9") and reader.latest("unconfirmed") == "unconfirmed 5"
+  })
+}
+
+// Gives a frame its source's time, as a copy does last of all. Only its owner may.
+fn set_time(frame: Int, seconds: Int) {
+  time = FileTime.from_seconds(seconds)
+  main_host().edit_disk(disk => { disk.user = 0 })
+  on_farm(() => file_details.set_times("shot/f.{frame.zero_pad(4)}.exr", time, time))
+  become_coordinator()
+}
+
+test "a copy that sets a frame's time after closing it has still closed it" with scenarios {
+  with_shot(() => {
+    var reader = watch_strictly()
+    land(5, 1)
+    _ = tasks.sleep(20ms)
+    set_time(5, 1_000_000_000)
+    expect reader.after(5s).last() == "ready 1-9"
   })
 }
 

@@ -15,8 +15,8 @@ from contextlib import ExitStack
 class Watcher:
     """A running watcher, and the latest line that it has printed on each topic."""
 
-    def __init__(self, folder, *options, launcher=()):
-        command = [*launcher, os.environ["PROGRAM"], folder, "f.####.exr", "--settle", "200ms"]
+    def __init__(self, folder, *options, launcher=(), settle="200ms"):
+        command = [*launcher, os.environ["PROGRAM"], folder, "f.####.exr", "--settle", settle]
         command += options
         self.process = subprocess.Popen(command, stdout=subprocess.PIPE, text=True)
         self.latest = {}
@@ -167,6 +167,19 @@ def another_users_writer_has_paused(launcher):
             watcher.expect(unconfirmed="none", ready="1-5")
 
 
+def a_copy_sets_the_time_after_closing(launcher):
+    finished_shot("copied", 5)
+    with Watcher("copied", "--strict", launcher=launcher, settle="2s") as watcher:
+        watcher.expect(ready="1-5")
+        watcher.stop()
+        os.chown(name("copied", 3), 4242, 4242)
+        write(name("copied", 3), picture(1))
+        watcher.process.send_signal(signal.SIGCONT)
+        watcher.expect(ready=None)
+        os.utime(name("copied", 3), (1e9, 1e9))
+        watcher.expect(within=20, ready="1-5")
+
+
 def fill_event_queue(folder):
     with open("/proc/sys/fs/inotify/max_queued_events") as setting:
         queue_size = int(setting.read())
@@ -249,6 +262,7 @@ a_writer_hangs_and_is_killed()
 a_write_through_a_mapping_has_no_event()
 nor_has_a_write_by_a_name_in_another_folder()
 as_another_user(another_users_writer_has_paused)
+as_another_user(a_copy_sets_the_time_after_closing)
 the_event_queue_overflows()
 as_another_user(a_frame_is_closed_before_an_overflow_and_begun_again_in_it)
 the_path_comes_to_name_another_folder()
