@@ -203,6 +203,16 @@ test "other files and subfolders don't disturb a ready shot" with scenarios {
   })
 }
 
+test "nor does a change of a frame's mode, once it has settled" with scenarios {
+  with_shot(() => {
+    var reader = watch()
+    land(5, 1)
+    while not reader.is_told_ready_in(10ms) {}
+    on_farm(() => file_details.chmod("shot/f.0005.exr", 0o444))
+    expect reader.after(1m) == []
+  })
+}
+
 test "a rescan finds a change that had no event" with scenarios {
   with_shot(() => {
     var reader = watch()
@@ -396,12 +406,16 @@ test "a close doesn't vouch for a later write whose events were dropped" with sc
   })
 }
 
-// Gives a frame its source's time, as a copy does last of all. Only its owner may.
+fn as_owner(f: fn() fails io.Error) {
+  main_host().edit_disk(disk => { disk.user = 0 })
+  on_farm(f)
+  become_coordinator()
+}
+
+// Gives a frame its source's time, as a copy does last of all.
 fn set_time(frame: Int, seconds: Int) {
   time = FileTime.from_seconds(seconds)
-  main_host().edit_disk(disk => { disk.user = 0 })
-  on_farm(() => file_details.set_times("shot/f.{frame.zero_pad(4)}.exr", time, time))
-  become_coordinator()
+  as_owner(() => file_details.set_times("shot/f.{frame.zero_pad(4)}.exr", time, time))
 }
 
 test "a copy that sets a frame's time after closing it has still closed it" with scenarios {
@@ -423,7 +437,11 @@ table Gap   | time: Duration {
   settling  | 4s
 }
 
-data Turn { before: Gap, act: Act }
+// What's done to the file after an act, and how many tenths of a second later.
+type Touch = nothing | time(WithinSettling) | mode(Pause)
+type WithinSettling = Int where 0 <= it <= 19
+
+data Turn { before: Gap, act: Act, then: Touch }
 type Turns = List<Turn> where it.size <= 8
 
 test "with --strict, another user's shot is ready just when its writer has finished" (turns: Turns)
@@ -456,6 +474,17 @@ test "with --strict, another user's shot is ready just when its writer has finis
         }
 
         is_finished = turn.act is :finish
+        match turn.then {
+          :nothing => {}
+          :time(delay) => {
+            expect not reader.is_told_ready_in(100ms * delay) or is_finished
+            set_time(5, 1_000_000_000 + count)
+          }
+          :mode(delay) => {
+            expect not reader.is_told_ready_in(100ms * delay) or is_finished
+            as_owner(() => file_details.chmod("shot/f.0005.exr", 0o664))
+          }
+        }
       }
 
       _ = reader.after(5s)
