@@ -27,7 +27,7 @@
 - A frame's number has to be padded exactly as the pattern says. Other files, and subfolders, are ignored.
 - A draft is a frame's name with a dot before it and anything after it, or one that goes on to end in `.tmp`, `.temp`, `.part`, `.partial` or `~`. A draft that's closed and has settled is ignored.
 - A removed frame counts as being written until the settling time has passed, since many programs remove a file to overwrite it.
-- A change of a file's modification time counts as a write. A change of its mode or a new hard link to it doesn't.
+- A change of a file's modification time counts as a write. A change of its mode or a new hard link to it doesn't. But a change of times or mode within the settling time of a close counts as part of that close, and starts the settling time again.
 - A symbolic link in a frame's place is unreadable, because changes to its target wouldn't be reported.
 - Where the kernel can't say who has a file open, a reported write counts as going on until the file is closed, replaced or removed, or the event queue overflows. After an overflow it's unconfirmed, and so is a file that was closed within the settling time before it. Renaming a file into place counts as closing it. An unconfirmed draft is listed as its frame.
 - An up-to-date frame counts in judging other frames' sizes even if it's exempt, suspect, from another render or beyond a gap between tickets.

@@ -106,7 +106,12 @@ fn Inbox.add(edit self, change: unix.Change, pattern: Pattern, now: MonotonicTim
     :created => latest = :created
     :written => latest = :written
     :closed_after_write | :removed | :moved_away | :moved_here => latest = :released
-    :metadata_changed | :unreadable | :events_lost | :watch_ended => return
+    :metadata_changed => {
+      // A copy closes its file and then sets its time, which mustn't pass for an unreported write.
+      if @closes.has(name) { latest = :released }
+      return
+    }
+    :unreadable | :events_lost | :watch_ended => return
   }
 
   if latest == :released { @closes[name] = now } else { _ = @closes.swap_remove(name) }

@@ -37,3 +37,18 @@ test "an overflow puts a close in doubt until it's old, looked at, and the queue
   expect inbox.batch.files.keys() == if is_old and is_looked_at { [] } else { ["1.exr"] }
   expect inbox.batch.files.all((_, event) => event == :interrupted)
 }
+
+test "a change of metadata repeats a close, if that's still the file's latest event" {
+  (kinds, event) = each<(List<unix.ChangeKind>, Event?)>(
+    ([:written, :closed_after_write], :released),
+    ([:closed_after_write, :metadata_changed], :released),
+    ([:closed_after_write, :written], none),
+    ([:removed, :created], none),
+    ([:closed_after_write, :events_lost], none),
+  )
+  var inbox = Inbox {}
+  inbox.add_all(kinds)
+  inbox.batch = Batch {}
+  inbox.add_all([:metadata_changed])
+  expect inbox.batch.files["1.exr"] == event
+}
