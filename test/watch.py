@@ -1,5 +1,6 @@
 #!/usr/bin/env python3
 """Runs the built watcher, $PROGRAM, beside real writers. It runs in an empty folder."""
+import fcntl
 import mmap
 import os
 import random
@@ -136,6 +137,26 @@ def nor_has_a_write_by_a_name_in_another_folder():
         watcher.expect(outdated="4", redo="4")
 
 
+def take_lease(file):
+    """Holds the file as a file server does for a client, and never lets go, as if that had hung."""
+    signal.signal(signal.SIGIO, lambda *_: None)
+    while True:
+        try:
+            return fcntl.fcntl(file, fcntl.F_SETLEASE, fcntl.F_WRLCK)
+        except BlockingIOError:  # The watcher has it open for a moment.
+            time.sleep(0.001)
+
+
+def a_writer_holds_a_lease():
+    finished_shot("leased", 5)
+    with Watcher("leased") as watcher:
+        watcher.expect(ready="1-5")
+        with open(name("leased", 3), "r+b") as file:
+            take_lease(file)
+            file.truncate(0)
+            watcher.expect(within=10, ready=None, writing="3")
+
+
 def as_another_user(test):
     """Root is refused a lease on others' files, like anyone else, once it drops CAP_LEASE."""
     launcher = ["setpriv", "--bounding-set=-lease", "--inh-caps=-lease"]
@@ -261,6 +282,7 @@ many_machines_revise_a_shot()
 a_writer_hangs_and_is_killed()
 a_write_through_a_mapping_has_no_event()
 nor_has_a_write_by_a_name_in_another_folder()
+a_writer_holds_a_lease()
 as_another_user(another_users_writer_has_paused)
 as_another_user(a_copy_sets_the_time_after_closing)
 the_event_queue_overflows()
