@@ -11,6 +11,7 @@ import threading
 import time
 from concurrent.futures import ThreadPoolExecutor
 from contextlib import ExitStack
+from itertools import product
 
 
 class Watcher:
@@ -157,6 +158,38 @@ def a_writer_holds_a_lease():
             watcher.expect(within=10, ready=None, writing="3")
 
 
+def no_lease_holds_up_a_report(launcher=()):
+    """Whatever is leased, and however the watcher comes to it, it goes on with the other files."""
+
+    def check(number, leased, line, is_first):
+        folder = f"leases{len(launcher)}-{number}"
+        finished_shot(folder, 5)
+        issue(folder, 2, "5")
+        write(name(folder, 5), picture(2))
+        write(name(folder, 3) + ".part", b"")
+        if launcher:
+            os.chown(f"{folder}/{leased}", 4242, 4242)
+        with ExitStack() as stack:
+            if not is_first:
+                watcher = stack.enter_context(Watcher(folder, "--rescan", "1s", launcher=launcher))
+                watcher.expect(ready="1-5")
+            take_lease(stack.enter_context(open(f"{folder}/{leased}", "r+b")))
+            if is_first:
+                watcher = stack.enter_context(Watcher(folder, launcher=launcher))
+            watcher.expect(within=15, ready=None, **line)
+            write(name(folder, 5), picture(1))
+            watcher.expect(within=15, redo="5", **line)
+            assert "problem" not in watcher.latest
+
+    files = {
+        "f.0003.exr": {"writing": "3"},
+        "f.0003.exr.part": {"writing": "3"},
+        "r1.ticket": {"pending": "r1.ticket"},
+    }
+    for number, (leased, is_first) in enumerate(product(files, (False, True))):
+        check(number, leased, files[leased], is_first)
+
+
 def as_another_user(test):
     """Root is refused a lease on others' files, like anyone else, once it drops CAP_LEASE."""
     launcher = ["setpriv", "--bounding-set=-lease", "--inh-caps=-lease"]
@@ -283,6 +316,8 @@ a_writer_hangs_and_is_killed()
 a_write_through_a_mapping_has_no_event()
 nor_has_a_write_by_a_name_in_another_folder()
 a_writer_holds_a_lease()
+no_lease_holds_up_a_report()
+as_another_user(no_lease_holds_up_a_report)
 as_another_user(another_users_writer_has_paused)
 as_another_user(a_copy_sets_the_time_after_closing)
 the_event_queue_overflows()
