@@ -36,3 +36,4 @@
 - If the folder is removed, moved or replaced, a ready notice is withdrawn and the watcher exits with 2. A signal ends it with no further line.
 - Opening a file for writing counts as starting to overwrite it, even if nothing is written.
 - Asking the kernel about a file takes a lease for a few microseconds, up to four times a second. A writer that opens it just then waits, or gets EAGAIN if it asked for O_NONBLOCK.
+- If another program holds a write lease on a file, as a file server may for a client, the watcher's look asks it to let go. If it hasn't in a quarter of a second, the file counts as open for writing.

@@ -1,5 +1,6 @@
 // Looks at one file in a shot's folder. Others fill that folder, so no link in it is followed.
 import io
+import tasks
 import ./headers
 import ./names { Role }
 import ./tickets
@@ -11,12 +12,17 @@ const max_ticket_bytes = 16 << 20
 // Every frame is read at every rescan, and its tag is nearly always within this much of its start.
 const first_read_bytes = 4096
 
+// A file server may hold a lease for a client, and opening the file then waits until that lets go.
+// A live client does so at once. A hung one would hold up every report for most of a minute.
+const lease_patience = 250ms
+
 // A file that can't be examined is a fact about the shot, and no reason to stop watching it.
 pub fn look_at(folder: io.Folder, name: Str, role: Role) -> Look {
   var look = Look { contents: :unread }
   fill_in(edit look, folder, name, role) catch e {
     match e {
       io.Error { reason: :missing, .. } => return Look { contents: :gone }
+      io.Error { reason: :busy, .. } => look.is_open = true  // It's leased to a possible writer.
       io.Error { reason, .. } => look.contents = :unusable("{reason}")
       tickets.Problem(problem) => look.contents = :unusable(problem.message)
     }
@@ -30,7 +36,7 @@ pub fn look_at(folder: io.Folder, name: Str, role: Role) -> Look {
 pub fn has_changed(folder: io.Folder, name: Str, since: Look) -> Bool {
   {
     folder.stat(name) != since.stat
-      or (since.is_open == false and folder.is_open_for_writing(name) == true)
+      or (since.is_open == false and is_open_for_writing(folder, name) == true)
   } catch io.Error(_) {
     since.contents is not :unusable(_)
   }
@@ -44,13 +50,21 @@ fn fill_in(edit look: Look, folder: io.Folder, name: Str, role: Role) {
     return
   }
 
-  look.is_open = folder.is_open_for_writing(name)
+  look.is_open = is_open_for_writing(folder, name)
   if look.is_open == true { return }
   look.contents = match role {
-    :ticket => :ticket(tickets.parse(folder.read(name, max_ticket_bytes)))
-    :frame(_) => read_frame(folder.open(name))
+    :ticket => :ticket(tickets.parse(open(folder, name).read_all(max_ticket_bytes)))
+    :frame(_) => read_frame(open(folder, name))
     :draft(_) => :unread
   }
+}
+
+fn is_open_for_writing(folder: io.Folder, name: Str) -> Bool? {
+  tasks.limit_waits(lease_patience, () => folder.is_open_for_writing(name))
+}
+
+fn open(folder: io.Folder, name: Str) -> io.File {
+  tasks.limit_waits(lease_patience, () => folder.open(name))
 }
 
 fn read_frame(file: io.File) -> Contents {

@@ -40,6 +40,14 @@ test "a file that's open for writing isn't read" {
   expect look.is_open == true and look.contents == :unread
 }
 
+test "a file that's too busy to open counts as open for writing" {
+  Fs.files["shot/file"] = copy "[render 3]".bytes
+  folder = io.Folder.open_to_read("shot")
+  Disk.open.answer_next(:failed(:busy))
+  look = look_at(folder, "file", each(Role.ticket, Role.frame(1)))
+  expect look.is_open == true and look.contents == :unread
+}
+
 test "a link or a folder in a frame's place is unusable" {
   Fs.files["shot/folder/file"] = copy "[render 3]".bytes
   file_details.make_symlink("folder/file", "shot/link")

@@ -13,6 +13,9 @@ from concurrent.futures import ThreadPoolExecutor
 from contextlib import ExitStack
 from itertools import product
 
+# The kernel sends this to ask for a lease back.
+signal.signal(signal.SIGIO, lambda *_: None)
+
 
 class Watcher:
     """A running watcher, and the latest line that it has printed on each topic."""
@@ -140,7 +143,6 @@ def nor_has_a_write_by_a_name_in_another_folder():
 
 def take_lease(file):
     """Holds the file as a file server does for a client, and never lets go, as if that had hung."""
-    signal.signal(signal.SIGIO, lambda *_: None)
     while True:
         try:
             return fcntl.fcntl(file, fcntl.F_SETLEASE, fcntl.F_WRLCK)
@@ -160,9 +162,15 @@ def a_writer_holds_a_lease():
 
 def no_lease_holds_up_a_report(launcher=()):
     """Whatever is leased, and however the watcher comes to it, it goes on with the other files."""
+    files = {
+        "f.0003.exr": {"writing": "3"},
+        "f.0003.exr.part": {"writing": "3"},
+        "r1.ticket": {"pending": "r1.ticket"},
+    }
 
-    def check(number, leased, line, is_first):
-        folder = f"leases{len(launcher)}-{number}"
+    def check(leased, is_first):
+        folder = f"leases-{bool(launcher)}-{leased}-{is_first}"
+        line = files[leased]
         finished_shot(folder, 5)
         issue(folder, 2, "5")
         write(name(folder, 5), picture(2))
@@ -181,13 +189,20 @@ def no_lease_holds_up_a_report(launcher=()):
             watcher.expect(within=15, redo="5", **line)
             assert "problem" not in watcher.latest
 
-    files = {
-        "f.0003.exr": {"writing": "3"},
-        "f.0003.exr.part": {"writing": "3"},
-        "r1.ticket": {"pending": "r1.ticket"},
-    }
-    for number, (leased, is_first) in enumerate(product(files, (False, True))):
-        check(number, leased, files[leased], is_first)
+    with ThreadPoolExecutor(6) as cases:
+        list(cases.map(lambda case: check(*case), product(files, (False, True))))
+
+
+def a_reader_gives_its_lease_back():
+    finished_shot("viewed", 5)
+    with Watcher("viewed") as watcher, open(name("viewed", 3), "rb") as file:
+        watcher.expect(ready="1-5")
+        take_lease(file)
+        while fcntl.fcntl(file, fcntl.F_GETLEASE) == fcntl.F_WRLCK:
+            time.sleep(0.001)
+        fcntl.fcntl(file, fcntl.F_SETLEASE, fcntl.F_UNLCK)
+        time.sleep(1)
+        assert "writing" not in watcher.latest
 
 
 def as_another_user(test):
@@ -316,6 +331,7 @@ a_writer_hangs_and_is_killed()
 a_write_through_a_mapping_has_no_event()
 nor_has_a_write_by_a_name_in_another_folder()
 a_writer_holds_a_lease()
+a_reader_gives_its_lease_back()
 no_lease_holds_up_a_report()
 as_another_user(no_lease_holds_up_a_report)
 as_another_user(another_users_writer_has_paused)
