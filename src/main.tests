@@ -468,8 +468,10 @@ test "with --strict, another user's shot is ready just when its writer has finis
             _ = tasks.sleep(backlog)  // Events are lost until the watcher has started afresh.
           }
           :finish => {
-            if open.take() is some(file) { file.close() }
-            land(5, 1)
+            // Not by `land`, whose events the simulator may put after those of a later write.
+            file = open.take() else io.open_to_write("shot/f.0005.exr")
+            file.resize(1000)
+            file.close()
           }
         }
 
