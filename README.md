@@ -50,7 +50,7 @@ A list that has emptied is printed as `none`.
 
 ## Frames that are too small
 Only up-to-date frames are judged by size, and only against each other. A frame is up to date if it's finished and comes from the newest ticket that covers it. It's too small if either of these holds:
-- It's under half the size of most of the up-to-date frames within 10 of it. `--suspect-below` sets the share, and `--neighbors` the distance.
+- It's under half the size of most of the up-to-date frames within 10 of it. `--suspect-below` sets the share, and `--neighbors` the distance. A distance in the tens of thousands slows every report, to several seconds for 10,000 frames.
 - It's under a tenth of the size of some up-to-date frame before it, and of some up-to-date frame after it, however far away those are. Exactly a tenth isn't under it. `--neighbors` has no effect on this.
 
 If `--suspect-below` is under 10, that share replaces the tenth, so 0 turns off all judging by size. `--allow-small` exempts frames from both rules.
@@ -60,13 +60,15 @@ The watcher doesn't decode pictures, and size can't always tell a bad frame from
 - An intended dip to black needs `--allow-small`, as a slate may. So do the frames between two far larger ones.
 
 ## Where to run it
-It's best run on the machine that has the disk, as the frames' owner or as root. There inotify reports an ordinary write as it happens, and a lease tells whether a file is still open.
+It's best run on the machine that has the disk, as the frames' owner or as root. There inotify reports an ordinary write as it happens, and a lease tells whether a file is still open. A withdrawal may have to wait for a rescan to end, which takes about a second for 100,000 frames.
 
 inotify doesn't report a write through a mapping, or by a hard link in another folder. For those, the watcher polls each finished file's size, time and lease four times a second, or once between reports while frames are landing. That takes about 3% of a core for 1,000 files, and is held to a tenth of one, so beyond a few thousand files a round takes longer: about a second for every 15,000 in a ready shot. Without a lease it goes by size and time alone, which a write through a mapping can leave as they were on some file systems, such as tmpfs.
 
 A user who isn't a file's owner or root is refused its lease, and the watcher has to go by the events. So a file that was there at the start, or has changed with no event, looks the same whether it's finished or its writer has paused. Such files are listed as `unconfirmed` until they're seen to be closed or renamed into place, and the first brings a warning on standard error.
 - By default they count as finished once they've settled, so **a shot with unconfirmed files can be called ready while one is half written,** and such a frame can be on the redo list.
 - With `--strict` they count as being written. Use it where a script acts on the ready notice or the exit code.
+- Either way, one close or rename is trusted. **If a second writer still has the file open and has paused, the shot can be called ready with no warning.** Nor is a write through a mapping always seen before its close. Only a lease rules these out.
+- A file whose times are changed later than `--settle` after its close is unconfirmed again.
 
 On a client of NFS or SMB, there are neither leases nor events for other machines' writes, so all their files are unconfirmed, and `--strict` would never call the shot ready. Their changes are found by polling, and by a rescan every 10 seconds (`--rescan`) and before each ready notice, so set `--settle` above the longest pause in a write. It hasn't been tried on a real network mount.
 
@@ -76,7 +78,7 @@ The proofs start from what the watcher saw when it looked at each file, and end 
 **The record of the folder**
 - What's recorded of a file is just what the look found, under the frame or ticket that its name stands for, and the other files' records are left alone. Drafts aside, no two names stand for the same frame.
 - A file for which a write or any other change is seen counts as being written, and the shot isn't ready meanwhile. A check finishes it exactly when its settling time is over and it isn't open. It's open exactly when the system says so, or can't say and a write still awaits its close.
-- With `--strict`, a usable file is finished only if the system says that it isn't open, or it was seen to be closed or renamed into place.
+- With `--strict`, a usable file is finished only if the system says that it isn't open, or it was seen to be closed or renamed into place. That may have been by just one of its writers.
 - The shot that's judged has every finished ticket, and every finished frame's render and size unless a draft of it is being written. Nothing is made up, and a ticket stands while it's rewritten.
 
 **The judgment**
@@ -90,8 +92,8 @@ The proofs start from what the watcher saw when it looked at each file, and end 
 **The notices**
 - Each report is worked out from the whole record, and its notices are handed over to be printed before the next.
 - A report yields a withdrawal exactly when the last one was ready and it isn't. It yields a ready notice only if it's ready, and always if the last wasn't. That notice has exactly the frames that the tickets cover, and comes with the `unconfirmed` list unless that's empty.
-- A redo notice has exactly the report's redo list, and comes with the first report and whenever that list changes. The other lists' notices are kept up to date too, but which list goes under which of their names is only tested.
+- A redo notice has exactly the report's redo list, and comes with the first report and whenever that list changes. The other lists' notices are kept up to date too. Which list goes under which of their names, and that every problem gets a notice, are only tested.
 
-**Only tested:** reading options, names, tickets and headers; asking the system about a file; collecting events, polling and rescanning, and so that a change is seen and recorded at all, and how soon; the withdrawal when the watcher fails; and the printed text, including that of ranges. The tests include a frame-by-frame model, a model of the whole folder, simulated machines that write at the same time, and real writers that hang, are killed, write through a mapping or overflow the event queue, on shots of up to 100,000 frames. The real writer whose frame belongs to another user is only tried when the tests run as root.
+**Only tested:** reading options and passing them on, `--strict` included; reading names, tickets and headers; asking the system about a file; collecting events, polling and rescanning, and so that a change is seen and recorded at all, how soon, and whether it counts as a close; the withdrawal when the watcher fails; the exit code; and the printed text, including that of ranges. The tests include a frame-by-frame model, a model of the whole folder, simulated machines that write at the same time, and real writers that hang, are killed, hold a lease, write through a mapping or overflow the event queue, on shots of up to 100,000 frames. The real writers whose frames belong to another user are only tried when the tests run as root.
 
 **Checked by the compiler, and again at run time:** the program may only read files, and only in the folder that it's given (package.stet).
