@@ -393,14 +393,20 @@ fn watch_strictly() -> Reader {
 }
 
 // The watcher only learns that events were dropped once it has worked through those before them.
-const backlog = 150ms
+// The simulated queue is read all at once, so this keeps it from being found empty meanwhile.
+fn work_through_backlog() {
+  for _ in 0..50 {
+    write_file("shot/render.log", "")
+    _ = tasks.sleep(3ms)
+  }
+}
 
 test "a close doesn't vouch for a later write whose events were dropped" with scenarios {
   with_shot(() => {
     var reader = watch_strictly()
     land(5, 1)
     land_unreported(5, 1, size: 700)
-    _ = tasks.sleep(backlog)
+    work_through_backlog()
     on_farm(() => Watch.emit(-1, :events_lost, false, 0, []))
     expect not reader.after(1m).has("ready 1-9") and reader.latest("unconfirmed") == "unconfirmed 5"
   })
@@ -463,9 +469,9 @@ test "with --strict, another user's shot is ready just when its writer has finis
           }
           :begin_in_overflow => {
             land_unreported(5, 1, size: 700 + 10 * count)
-            _ = tasks.sleep(backlog)
+            work_through_backlog()
             Watch.emit(-1, :events_lost, false, 0, [])
-            _ = tasks.sleep(backlog)  // Events are lost until the watcher has started afresh.
+            _ = tasks.sleep(150ms)  // Events are lost until the watcher has started afresh.
           }
           :finish => {
             // Not by `land`, whose events the simulator may put after those of a later write.
