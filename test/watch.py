@@ -7,76 +7,15 @@ import random
 import shutil
 import signal
 import subprocess
-import threading
 import time
 from concurrent.futures import ThreadPoolExecutor
 from contextlib import ExitStack
 from itertools import product
 
+from farm import Watcher, finished_shot, issue, name, picture, write
+
 # The kernel sends this to ask for a lease back.
 signal.signal(signal.SIGIO, lambda *_: None)
-
-
-class Watcher:
-    """A running watcher, and the latest line that it has printed on each topic."""
-
-    def __init__(self, folder, *options, launcher=(), settle="200ms"):
-        command = [*launcher, os.environ["PROGRAM"], folder, "f.####.exr", "--settle", settle]
-        command += options
-        self.process = subprocess.Popen(command, stdout=subprocess.PIPE, text=True)
-        self.latest = {}
-        self.ready_notices = 0
-        threading.Thread(target=self.read, daemon=True).start()
-
-    def __enter__(self):
-        return self
-
-    def __exit__(self, *_):
-        self.process.kill()
-        self.process.wait()
-
-    def read(self):
-        for line in self.process.stdout:
-            topic, _, value = line.rstrip("\n").split(" ", 1)[1].partition(" ")
-            if topic == "ready":
-                self.ready_notices += 1
-            if topic == "withdrawn":
-                topic, value = "ready", None
-            self.latest[topic] = value
-
-    def stop(self):
-        self.process.send_signal(signal.SIGSTOP)
-        os.waitpid(self.process.pid, os.WUNTRACED)
-
-    def expect(self, within=60, **wanted):
-        deadline = time.monotonic() + within
-        while any(self.latest.get(topic) != value for topic, value in wanted.items()):
-            assert time.monotonic() < deadline, f"expected {wanted}, but got {self.latest}"
-            time.sleep(0.01)
-
-
-def name(folder, frame):
-    return f"{folder}/f.{frame:04}.exr"
-
-
-def picture(render, size=1000):
-    return f"[render {render}]".encode().ljust(size)
-
-
-def write(path, contents):
-    with open(path, "wb") as file:
-        file.write(contents)
-
-
-def issue(folder, render, frames):
-    write(f"{folder}/r{render}.ticket", f"render {render}\nframes {frames}\n".encode())
-
-
-def finished_shot(folder, count, size=1000):
-    os.mkdir(folder)
-    issue(folder, 1, f"1-{count}")
-    for frame in range(1, count + 1):
-        write(name(folder, frame), picture(1, size))
 
 
 def many_machines_revise_a_shot():
@@ -298,34 +237,6 @@ def the_path_comes_to_name_another_folder():
         assert watcher.process.wait(60) == 2
 
 
-def a_shot_is_as_long_as_an_hour_of_film():
-    finished_shot("long", 86_400)
-    with Watcher("long") as watcher:
-        watcher.expect(ready="1-86400")
-        odd_frames = ",".join(str(frame) for frame in range(1, 86_400, 2))
-        issue("long", 2, odd_frames)
-        watcher.expect(ready=None, redo=odd_frames)
-
-
-def a_shot_is_too_long_to_poll_in_one_turn():
-    finished_shot("turns", 20_000)
-    frames = (1, 7000, 13_000, 20_000)
-    with Watcher("turns", "--rescan", "1h") as watcher, ExitStack() as opened:
-        watcher.expect(ready="1-20000")
-        for frame in frames:
-            opened.enter_context(open(name("turns", frame), "r+b"))
-        watcher.expect(ready=None, writing=",".join(map(str, frames)))
-
-
-def all_but_the_ends_of_a_long_shot_are_black():
-    finished_shot("black", 100_000, size=500)
-    for frame in (1, 100_000):
-        write(name("black", frame), picture(1, size=100_000))
-    with Watcher("black") as watcher:
-        watcher.expect(suspect="2-99999", redo="2-99999")
-        assert watcher.ready_notices == 0
-
-
 many_machines_revise_a_shot()
 a_writer_hangs_and_is_killed()
 a_write_through_a_mapping_has_no_event()
@@ -339,6 +250,3 @@ as_another_user(a_copy_sets_the_time_after_closing)
 the_event_queue_overflows()
 as_another_user(a_frame_is_closed_before_an_overflow_and_begun_again_in_it)
 the_path_comes_to_name_another_folder()
-a_shot_is_as_long_as_an_hour_of_film()
-a_shot_is_too_long_to_poll_in_one_turn()
-all_but_the_ends_of_a_long_shot_are_black()

@@ -1,0 +1,38 @@
+#!/usr/bin/env python3
+"""Runs the built watcher, $PROGRAM, on the longest shots. It runs in an empty folder."""
+from contextlib import ExitStack
+
+from farm import Watcher, finished_shot, issue, name, picture, write
+
+
+def a_shot_is_as_long_as_an_hour_of_film():
+    finished_shot("long", 86_400)
+    with Watcher("long") as watcher:
+        watcher.expect(ready="1-86400")
+        odd_frames = ",".join(str(frame) for frame in range(1, 86_400, 2))
+        issue("long", 2, odd_frames)
+        watcher.expect(ready=None, redo=odd_frames)
+
+
+def a_shot_is_too_long_to_poll_in_one_turn():
+    finished_shot("turns", 20_000)
+    frames = (1, 7000, 13_000, 20_000)
+    with Watcher("turns", "--rescan", "1h") as watcher, ExitStack() as opened:
+        watcher.expect(ready="1-20000")
+        for frame in frames:
+            opened.enter_context(open(name("turns", frame), "r+b"))
+        watcher.expect(ready=None, writing=",".join(map(str, frames)))
+
+
+def all_but_the_ends_of_a_long_shot_are_black():
+    finished_shot("black", 100_000, size=500)
+    for frame in (1, 100_000):
+        write(name("black", frame), picture(1, size=100_000))
+    with Watcher("black") as watcher:
+        watcher.expect(suspect="2-99999", redo="2-99999")
+        assert watcher.ready_notices == 0
+
+
+a_shot_is_as_long_as_an_hour_of_film()
+a_shot_is_too_long_to_poll_in_one_turn()
+all_but_the_ends_of_a_long_shot_are_black()
