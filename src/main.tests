@@ -351,6 +351,91 @@ test "a strict watcher calls another user's shot ready once it has seen every fi
   })
 }
 
+// Acts as root, who then owns any new file, whoever the watcher runs as.
+fn as_owner<R>(f: fn() -> R fails io.Error) -> R {
+  user = main_host().edit_disk(disk => replace(edit disk.user, 0))
+  result = on_farm(f)
+  main_host().edit_disk(disk => { disk.user = user })
+  result
+}
+
+// Runs a scene with a watcher that began on an empty folder. Frames 1 to 5 are asked for after
+// that, and all but frame 3 have landed.
+fn with_new_shot(options: Str, is_owner: Bool, scene: fn(edit Reader)) {
+  scenarios.run(main, autostart: false, files: [("shot/notes.txt", "")], () => {
+    if not is_owner { become_coordinator() }
+    var reader = Reader { process: start_command("shot f.####.exr {options}") }
+    _ = reader.after(3s)
+    as_owner(() => {
+      issue(1, "1-5")
+      for frame in [1, 2, 4, 5] { land(frame, 1) }
+    })
+
+    scene(edit reader)
+  })
+}
+
+// Expects the next lines to be those for a new shot whose files may all still be open.
+fn Reader.expect_unconfirmed(edit self, is_strict: Bool) {
+  lines = @after(1m)
+  expect @process.stderr().count("framewatch: warning: ") == 1
+  if is_strict {
+    expect @latest("ready") is none
+    expect @latest("writing") == "writing 1-5" and @latest("pending") == "pending r1.ticket"
+    expect @latest("unconfirmed") == "unconfirmed 1-5; r1.ticket"
+  } else {
+    expect lines.last_items(2) == ["unconfirmed 1-5; r1.ticket", "ready 1-5"]
+  }
+}
+
+test "another user's files are unconfirmed, though each was seen to be closed" with scenarios {
+  is_strict = each(true, false)
+  with_new_shot(if is_strict { "--strict" } else { "" }, is_owner: false, (edit reader) => {
+    as_owner(() => land(3, 1))
+    reader.expect_unconfirmed(is_strict)
+  })
+}
+
+// Returns frame 3's file, half written and still open, after a close or a rename of it.
+fn pause_on_frame_3(is_renamed: Bool) -> io.File {
+  name = if is_renamed { "f.0003.exr.tmp" } else { "f.0003.exr" }
+  paused = as_owner(() => io.open_to_write("shot/{name}"))
+  paused.add(frame_bytes(1, size: 600))
+  if is_renamed {
+    io.rename("shot/{name}", "shot/f.0003.exr")
+  } else {
+    second = io.open_to_write("shot/f.0003.exr")
+    second.write_at(0, frame_bytes(1))
+    second.close()
+  }
+
+  paused
+}
+
+test "one writer's close, or a rename, doesn't vouch for another user's frame" with scenarios {
+  is_strict = each(true, false)
+  with_new_shot(if is_strict { "--strict" } else { "" }, is_owner: false, (edit reader) => {
+    on_farm(() => {
+      _paused = pause_on_frame_3(is_renamed: each(false, true))
+      reader.expect_unconfirmed(is_strict)
+    })
+  })
+}
+
+test "the owner's watcher waits for a frame's last writer" with scenarios {
+  with_new_shot(each("", "--strict"), is_owner: true, (edit reader) => {
+    on_farm(() => {
+      paused = pause_on_frame_3(is_renamed: each(false, true))
+      _ = reader.after(1m)
+      expect reader.latest("writing") == "writing 3" and reader.latest("ready") is none
+      paused.close()
+    })
+
+    expect reader.after(5s).last() == "ready 1-5"
+    expect reader.latest("unconfirmed") is none and reader.process.stderr() == ""
+  })
+}
+
 test "the files' owner gets no warning, and --strict changes nothing" with scenarios {
   with_shot(() => {
     result = run_command("shot f.####.exr --once {each("", "--strict")}")
@@ -410,12 +495,6 @@ test "a close doesn't vouch for a later write whose events were dropped" with sc
     on_farm(() => Watch.emit(-1, :events_lost, false, 0, []))
     expect not reader.after(1m).has("ready 1-9") and reader.latest("unconfirmed") == "unconfirmed 5"
   })
-}
-
-fn as_owner(f: fn() fails io.Error) {
-  main_host().edit_disk(disk => { disk.user = 0 })
-  on_farm(f)
-  become_coordinator()
 }
 
 // Gives a frame its source's time, as a copy does last of all.

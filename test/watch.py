@@ -175,6 +175,43 @@ def another_users_writer_has_paused(launcher):
             watcher.expect(unconfirmed="none", ready="1-5")
 
 
+def one_writer_is_left_after_a_close_or_a_rename(launcher):
+    def check(is_renamed):
+        folder = f"left-{is_renamed}"
+        os.mkdir(folder)
+        with ExitStack() as stack:
+            trusting, strict, *owners = (
+                stack.enter_context(Watcher(folder, *options, launcher=how))
+                for how, options in product((launcher, ()), ((), ("--strict",)))
+            )
+            for watcher in (trusting, strict, *owners):
+                watcher.expect(wanted="none")
+
+            third = name(folder, 3)
+            paused = stack.enter_context(open(third + ".tmp" if is_renamed else third, "wb", 0))
+            os.chown(paused.fileno(), 4242, 4242)
+            paused.write(picture(1)[:600])
+            if is_renamed:
+                os.rename(paused.name, third)
+            else:
+                write(third, picture(1))
+            for frame in (1, 2, 4, 5):
+                write(name(folder, frame), picture(1))
+            issue(folder, 1, "1-5")
+
+            trusting.expect(within=15, unconfirmed="3", ready="1-5")
+            for watcher in (strict, *owners):
+                watcher.expect(wanted="render 1: 1-5", writing="3")
+                assert watcher.ready_notices == 0
+            paused.close()
+            for owner in owners:
+                owner.expect(ready="1-5", unconfirmed=None)
+            assert strict.ready_notices == 0
+
+    with ThreadPoolExecutor(2) as cases:
+        list(cases.map(check, (False, True)))
+
+
 def a_copy_sets_the_time_after_closing(launcher):
     finished_shot("copied", 5)
     with Watcher("copied", "--strict", launcher=launcher, settle="2s") as watcher:
@@ -246,6 +283,7 @@ a_reader_gives_its_lease_back()
 no_lease_holds_up_a_report()
 as_another_user(no_lease_holds_up_a_report)
 as_another_user(another_users_writer_has_paused)
+as_another_user(one_writer_is_left_after_a_close_or_a_rename)
 as_another_user(a_copy_sets_the_time_after_closing)
 the_event_queue_overflows()
 as_another_user(a_frame_is_closed_before_an_overflow_and_begun_again_in_it)
