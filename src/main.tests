@@ -580,6 +580,64 @@ test "with --strict, another user's shot is ready just when its writer has finis
   })
 }
 
+type Machine = Int where 0 <= it <= 1
+
+type Deed =
+  | write(Machine)  // It opens the frame first, unless it has it open.
+  | rename_while_open(Machine)
+  | close(Machine)
+  | set_time
+  | set_mode
+  | overflow
+
+type Deeds = List<(Deed, Gap)> where it.size <= 8
+
+test "whatever two writers do to a frame, a ready notice is sure or says that it isn't" (
+  deeds: Deeds,
+  is_owner: Bool,
+  is_strict: Bool,
+) with scenarios {
+  with_new_shot(if is_strict { "--strict" } else { "" }, is_owner, (edit reader) => {
+    as_owner(() => land(3, 1))
+    _ = reader.after(5s)
+    path: Path = "shot/f.0003.exr"
+    var open = Map<Machine, io.File>()
+    for count, (deed, gap) in deeds {
+      as_owner(() => match deed {
+        :write(machine) => open.get_or_insert_by(machine, () => io.open_to_write(path)).add(" ")
+        :rename_while_open(machine) => {
+          open.clear()  // The file that's replaced is no longer the frame.
+          draft = io.open_to_write("{path}.tmp")
+          draft.add(frame_bytes(1, size: 600))
+          io.rename("{path}.tmp", path)
+          open[machine] = draft
+        }
+        :close(machine) => _ = open.swap_remove(machine)
+        :set_time => {
+          time = FileTime.from_seconds(1_000_000_000 + count)
+          file_details.set_times(path, time, time)
+        }
+        :set_mode => file_details.chmod(path, 0o664)
+        :overflow => Watch.emit(-1, :events_lost, false, 0, [])
+      })
+
+      if deed is :overflow { _ = tasks.sleep(150ms) }  // The watcher has to start afresh.
+      if gap is :at_once { continue }
+      _ = reader.after(gap.time)
+      if reader.standing_notice() is none { continue }
+      if is_owner {
+        expect open.is_empty() and reader.latest("unconfirmed") is none
+      } else {
+        expect not is_strict and reader.latest("unconfirmed") == "unconfirmed 1-5; r1.ticket"
+      }
+    }
+
+    on_farm(() => open.clear())
+    _ = reader.after(5s)
+    expect (reader.standing_notice() is not none) == (is_owner or not is_strict)
+  })
+}
+
 test "if the folder is moved away, the notice is withdrawn and the watcher exits" with scenarios {
   with_shot(() => {
     var reader = watch()

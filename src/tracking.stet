@@ -410,6 +410,24 @@ spec fn Tracker.warns_of(self, entry: Entry) -> Bool {
     and entry.writer is :unknown
 }
 
+spec fn Unconfirmed.names(self, name: Text, role: Role) -> Bool {
+  match role {
+    :ticket => @tickets.has(name)
+    :frame(frame) | :draft(frame) => @frames.includes(frame)
+  }
+}
+
+// Nobody takes delivery unwarned of a usable file that a writer may still have open. Only the
+// system knows of every writer.
+pub proof fn ready_is_sure_or_says_so(tracker: Tracker, size_rule: SizeRule) {
+  require reports.is_ready(tracker.shot(size_rule))
+  claim every name, entry in tracker.entries {
+    entry.look.is_open == false
+      or entry.look.contents is :unusable(_)
+      or (not tracker.is_strict and tracker.unconfirmed().names(name, entry.role))
+  }
+}
+
 // Returns those that are taken to be finished, or with `is_strict`, held back.
 pub fn Tracker.unconfirmed(self) -> Unconfirmed {
   claim every name: Text {
