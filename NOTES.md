@@ -1,8 +1,7 @@
 # Notes
 
 ## Open questions about the spec
-- **Should a shot be called ready when the watcher can't tell whether its files are still open?** That's so for another user's files that were there at the start, and on a network mount. Rule 1 can't then hold both ways, nor can 3 and 4 together, since a paused writer's file looks just like a finished one. By default it's called ready with a warning (rule 8), because refusing would leave those users with no notice ever. `--strict` refuses, and could be made the default.
-- **Is one close, or a rename, enough to trust another user's file?** It's taken to be, even with `--strict`, since the events don't say how many have a file open. So if two machines write one frame and one pauses while the other closes it, or a draft is renamed into place while it's open, the shot can be called ready with no warning, until the next write. The alternative is for `--strict` to trust only a lease, and so to work only for the owner or root.
+- **Should a shot be called ready when the watcher can't tell whether its files are still open?** That's so for another user's files, and on a network mount. Rule 1 can't then hold both ways, nor can 3 and 4 together, since a paused writer's file looks just like a finished one. By default it's called ready with a warning (rule 8), because refusing would leave those users with no notice ever. `--strict` refuses, and could be made the default.
 - **Should the watcher take leases at all?** They're the only sure sign that a file is closed, but they can get in a writer's way (see the last rules).
 - **Should a frame be checked for being whole?** Only its tag and size are. So a frame whose writer was killed past halfway is called ready, and so is a long black stretch at either end of a shot. A length or an end mark in each frame would catch the first.
 - **What do tickets and headers look like?** The spec gives no formats, so README.md defines them. A farm with its own would change `tickets.parse` and `headers.find_render`. A ticket has no end mark, so one that's cut short within its list of frames is believed.
@@ -21,7 +20,7 @@
 5. A list of ranges is as short as it can be, and says exactly the frames that it stands for.
 6. The watcher never changes my frames or tickets.
 7. A shot is never called ready while an up-to-date frame that I haven't exempted is under a tenth of the size of up-to-date frames on both sides of it, or under `--suspect-below` if that's lower.
-8. If neither the kernel nor an event says that a file has been closed, a ready notice comes with a line that says so. With `--strict`, there's no ready notice.
+8. If the watcher can't tell that every writer has closed a file, a ready notice comes with a line that says so. With `--strict`, there's no ready notice.
 
 ## Other rules
 - Two tickets for one render add up. Removing a ticket cancels it, and the next newest takes over.
@@ -32,9 +31,9 @@
 - A frame's number has to be padded exactly as the pattern says. Other files, and subfolders, are ignored, but a subfolder that's named like a frame or a ticket is a problem.
 - A draft is a frame's name with a dot before it and anything after it, or one that goes on to end in `.tmp`, `.temp`, `.part`, `.partial` or `~`. A draft that's closed and has settled is ignored.
 - A removed frame counts as being written until the settling time has passed, since many programs remove a file to overwrite it.
-- A change of a file's modification time counts as a write. A change of its mode or a new hard link to it doesn't. But a change of times or mode within the settling time of a close counts as part of that close, and starts the settling time again.
+- A change of a file's modification time counts as a write. A change of its mode or a new hard link to it doesn't.
 - A symbolic link in a frame's place is unreadable, because changes to its target wouldn't be reported.
-- Where the kernel can't say who has a file open, a reported write counts as going on until the file is closed, replaced or removed, or the event queue overflows. Setting just its modification time, as `touch -c -m` does, is reported as a write. After an overflow it's unconfirmed, and so is a file that was closed within the settling time before it. Renaming a file into place counts as closing it. An unconfirmed draft is listed as its frame.
+- Where the kernel can't say who has a file open, a reported write counts as going on until the file is closed, replaced or removed, or the event queue overflows. Setting just its modification time, as `touch -c -m` does, is reported as a write. After any of those it's unconfirmed. An unconfirmed draft is listed as its frame.
 - An up-to-date frame counts in judging other frames' sizes even if it's exempt, suspect, from another render or beyond a gap between tickets.
 - A suspect frame isn't stalled, since it has landed. A stall may be reported as much as `--rescan` late. At the start, it's timed from the files' modification times.
 - The first report comes after the settling time. While the shot isn't ready, reports are at least a second apart.

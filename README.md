@@ -64,13 +64,11 @@ It's best run on the machine that has the disk, as the frames' owner or as root.
 
 inotify doesn't report a write through a mapping, or by a hard link in another folder. For those, the watcher polls each finished file's size, time and lease four times a second, or once between reports while frames are landing. That takes about 3% of a core for 1,000 files, and is held to a tenth of one, so beyond a few thousand files a round takes longer: about a second for every 15,000 in a ready shot. Without a lease it goes by size and time alone, which a write through a mapping can leave as they were on some file systems, such as tmpfs.
 
-A user who isn't a file's owner or root is refused its lease, and the watcher has to go by the events. So a file that was there at the start, or has changed with no event, looks the same whether it's finished or its writer has paused. Such files are listed as `unconfirmed` until they're seen to be closed or renamed into place, and the first brings a warning on standard error.
+A user who isn't a file's owner or root is refused its lease. A write that inotify reports then counts as going on until a close. But events don't say how many writers a file has, so even one that was seen to be closed or renamed into place may still be open. Every usable frame, draft and ticket without a lease is listed as `unconfirmed` once it has stopped being written, and the first brings a warning on standard error.
 - By default they count as finished once they've settled, so **a shot with unconfirmed files can be called ready while one is half written,** and such a frame can be on the redo list.
-- With `--strict` they count as being written. Use it where a script acts on the ready notice or the exit code.
-- Either way, one close or rename is trusted. **If a second writer still has the file open and has paused, the shot can be called ready with no warning.** Nor is a write through a mapping always seen before its close. Only a lease rules these out.
-- A file whose times are changed later than `--settle` after its close is unconfirmed again.
+- With `--strict` they count as being written, so **it says ready only where it's given leases:** as the files' owner or as root, on the machine that has the disk. Use it where a script acts on the ready notice or the exit code.
 
-On a client of NFS or SMB, there are neither leases nor events for other machines' writes, so all their files are unconfirmed, and `--strict` would never call the shot ready. Their changes are found by polling, and by a rescan every 10 seconds (`--rescan`) and before each ready notice, so set `--settle` above the longest pause in a write. It hasn't been tried on a real network mount.
+On a client of NFS or SMB, there are neither leases nor events for other machines' writes, so all files are unconfirmed, and `--strict` never calls the shot ready. Other machines' changes are found by polling, and by a rescan every 10 seconds (`--rescan`) and before each ready notice, so set `--settle` above the longest pause in a write. It hasn't been tried on a real network mount.
 
 ## What's proved
 The proofs start from what the watcher saw when it looked at each file, and end at the notices, before they're turned into text. They hold for any tickets and files.
@@ -78,7 +76,7 @@ The proofs start from what the watcher saw when it looked at each file, and end 
 **The record of the folder**
 - What's recorded of a file is just what the look found, under the frame or ticket that its name stands for, and the other files' records are left alone. Drafts aside, no two names stand for the same frame.
 - A file for which a write or any other change is seen counts as being written, and the shot isn't ready meanwhile. A check finishes it exactly when its settling time is over and it isn't open. It's open exactly when the system says so, or can't say and a write still awaits its close.
-- With `--strict`, a usable file is finished only if the system says that it isn't open, or it was seen to be closed or renamed into place. That may have been by just one of its writers.
+- When a shot is ready, the system said of each usable frame, draft and ticket that nobody has it open for writing, or else that file is on the `unconfirmed` list. With `--strict`, the system said so of them all.
 - The shot that's judged has every finished ticket, and every finished frame's render and size unless a draft of it is being written. Nothing is made up, and a ticket stands while it's rewritten.
 
 **The judgment**
@@ -94,6 +92,6 @@ The proofs start from what the watcher saw when it looked at each file, and end 
 - A report yields a withdrawal exactly when the last one was ready and it isn't. It yields a ready notice only if it's ready, and always if the last wasn't. That notice has exactly the frames that the tickets cover, and comes with the `unconfirmed` list unless that's empty.
 - A redo notice has exactly the report's redo list, and comes with the first report and whenever that list changes. The other lists' notices are kept up to date too. Which list goes under which of their names, and that every problem gets a notice, are only tested.
 
-**Only tested:** reading options and passing them on, `--strict` included; reading names, tickets and headers; asking the system about a file; collecting events, polling and rescanning, and so that a change is seen and recorded at all, how soon, and whether it counts as a close; the withdrawal when the watcher fails; the exit code; and the printed text, including that of ranges. The tests include a frame-by-frame model, a model of the whole folder, simulated machines that write at the same time, and real writers that hang, are killed, hold a lease, write through a mapping or overflow the event queue, on shots of up to 100,000 frames. The real writers whose frames belong to another user are only tried when the tests run as root.
+**Only tested:** reading options and passing them on, `--strict` included; reading names, tickets and headers; asking the system about a file; collecting events, polling and rescanning, and so that a change is seen and recorded at all, how soon, and whether it counts as a close; the withdrawal when the watcher fails; the exit code; and the printed text, including that of ranges. The tests include a frame-by-frame model, a model of the whole folder, simulated machines that write at the same time, and real writers that hang, are killed, share a frame, hold a lease, write through a mapping or overflow the event queue, on shots of up to 100,000 frames. The real writers whose frames belong to another user are only tried when the tests run as root.
 
 **Checked by the compiler, and again at run time:** the program may only read files, and only in the folder that it's given (package.stet).

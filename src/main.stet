@@ -16,7 +16,7 @@ data Options {
   folder: cli.File,  // where the tickets and frames land
   pattern: Pattern,  // the frames' name, such as shot.####.exr
   once: Bool,  // report once, and exit with 0 if the shot is ready and 1 if it isn't
-  strict: Bool,  // count a file as being written unless it's known to have been closed
+  strict: Bool,  // say ready only if given leases: as the files' owner or root, on a local disk
   rescan: Interval = 10s,  // how often to look for changes that the system didn't report
   settle: Interval = 2s,  // how long a file must stay unchanged to count as finished
   stall: Interval = 10m,  // how long a range may go without progress before it's stalled

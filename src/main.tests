@@ -331,19 +331,15 @@ test "another user's frame that has been open since before the start isn't passe
   }))
 }
 
-test "a strict watcher calls another user's shot ready once it has seen every file closed"
-    with scenarios {
+test "a strict watcher is held back by another user's draft until it's removed" with scenarios {
   with_shot(() => {
+    on_farm(
+      () => for name in io.list_names("shot") { file_details.chown("shot/{name}", 1000, none) }
+    )
+
     write_file("shot/f.0005.exr.part", "")
     become_coordinator()
     var reader = Reader { process: start_command("shot f.####.exr --strict") }
-    _ = reader.after(1m)
-    on_farm(
-      () => for name in io.list_names("shot") {
-        if not name.ends_with(".part") { io.open_to_write("shot/{name}").close() }
-      }
-    )
-
     expect not reader.after(1m).has("ready 1-9") and reader.latest("unconfirmed") == "unconfirmed 5"
     remove_file("shot/f.0005.exr.part")
     expect reader.after(5s).last() == "ready 1-9"
@@ -467,117 +463,11 @@ test "a close that may have been dropped isn't awaited, and its file is unconfir
   })
 }
 
-// Watches another user's shot with --strict, and has every file closed, so that it's ready.
-fn watch_strictly() -> Reader {
-  become_coordinator()
-  var reader = Reader { process: start_command("shot f.####.exr --strict") }
-  _ = reader.after(3s)
-  on_farm(() => for name in io.list_names("shot") { io.open_to_write("shot/{name}").close() })
-  expect reader.after(5s).last() == "ready 1-9"
-  reader
-}
-
-// The watcher only learns that events were dropped once it has worked through those before them.
-// The simulated queue is read all at once, so this keeps it from being found empty meanwhile.
-fn work_through_backlog() {
-  for _ in 0..50 {
-    write_file("shot/render.log", "")
-    _ = tasks.sleep(3ms)
-  }
-}
-
-test "a close doesn't vouch for a later write whose events were dropped" with scenarios {
-  with_shot(() => {
-    var reader = watch_strictly()
-    land(5, 1)
-    land_unreported(5, 1, size: 700)
-    work_through_backlog()
-    on_farm(() => Watch.emit(-1, :events_lost, false, 0, []))
-    expect not reader.after(1m).has("ready 1-9") and reader.latest("unconfirmed") == "unconfirmed 5"
-  })
-}
-
-// Gives a frame its source's time, as a copy does last of all.
-fn set_time(frame: Int, seconds: Int) {
-  time = FileTime.from_seconds(seconds)
-  as_owner(() => file_details.set_times("shot/f.{frame.zero_pad(4)}.exr", time, time))
-}
-
-test "a copy that sets a frame's time after closing it has still closed it" with scenarios {
-  with_shot(() => {
-    var reader = watch_strictly()
-    land(5, 1)
-    _ = tasks.sleep(20ms)
-    set_time(5, 1_000_000_000)
-    expect reader.after(5s).last() == "ready 1-9"
-  })
-}
-
-type Act = begin | begin_in_overflow | finish
-
 table Gap   | time: Duration {
   at_once   | 0s
   brief     | 100ms
   reporting | 900ms
   settling  | 4s
-}
-
-// What's done to the file after an act, and how many tenths of a second later.
-type Touch = nothing | time(WithinSettling) | mode(Pause)
-type WithinSettling = Int where 0 <= it <= 19
-
-data Turn { before: Gap, act: Act, then: Touch }
-type Turns = List<Turn> where it.size <= 8
-
-test "with --strict, another user's shot is ready just when its writer has finished" (turns: Turns)
-    with scenarios {
-  with_shot(() => {
-    var reader = watch_strictly(), is_finished = true
-    on_farm(() => {
-      var open: io.File? = none
-      for count, turn in turns {
-        if turn.before.time > 0s {
-          expect not reader.is_told_ready_in(turn.before.time) or is_finished
-        }
-
-        match turn.act {
-          :begin => {
-            file = open.take() else io.open_to_write("shot/f.0005.exr")
-            file.add(" ")
-            open = file
-          }
-          :begin_in_overflow => {
-            land_unreported(5, 1, size: 700 + 10 * count)
-            work_through_backlog()
-            Watch.emit(-1, :events_lost, false, 0, [])
-            _ = tasks.sleep(150ms)  // Events are lost until the watcher has started afresh.
-          }
-          :finish => {
-            // Not by `land`, whose events the simulator may put after those of a later write.
-            file = open.take() else io.open_to_write("shot/f.0005.exr")
-            file.resize(1000)
-            file.close()
-          }
-        }
-
-        is_finished = turn.act is :finish
-        match turn.then {
-          :nothing => {}
-          :time(delay) => {
-            expect not reader.is_told_ready_in(100ms * delay) or is_finished
-            set_time(5, 1_000_000_000 + count)
-          }
-          :mode(delay) => {
-            expect not reader.is_told_ready_in(100ms * delay) or is_finished
-            as_owner(() => file_details.chmod("shot/f.0005.exr", 0o664))
-          }
-        }
-      }
-
-      _ = reader.after(5s)
-      expect reader.is_ready() == is_finished
-    })
-  })
 }
 
 type Machine = Int where 0 <= it <= 1

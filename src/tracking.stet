@@ -26,11 +26,9 @@ pub type Contents =
 pub type Event =
   | created
   | written
-  | released     // It was closed, removed or renamed, so an earlier write no longer awaits a close.
-  | interrupted  // It changed, and the system has dropped what came after that.
-
-// What the events say of a file's writer. It's unknown if the latest change came with none.
-pub type Writer = unknown | at_work | done
+  // It was closed, removed or renamed, or the system has dropped what came next. So an earlier
+  // write no longer awaits a close, though another writer may still have the file open.
+  | released
 
 pub type Phase = writing(check_at: MonotonicTime) | finished
 
@@ -38,7 +36,7 @@ pub data Entry {
   role: Role,
   look: Look,
   phase: Phase,
-  writer: Writer = :unknown,
+  awaits_close: Bool = false,  // Whether a write has been reported, and no close since.
   // The ticket that it held when it was last finished, which stands while it's being rewritten.
   ticket: Ticket? = none,
 }
@@ -103,7 +101,8 @@ pub fn Tracker.observe(
     @entries.get(name) is some(entry)
       and entry.role == role
       and entry.ticket == (old @entries).get(name)?.ticket
-      and entry.writer == writer_after((old @entries).get(name)?.writer else :unknown, look, event)
+      and entry.awaits_close
+        == awaits_close_after((old @entries).get(name)?.awaits_close else false, look, event)
   }
 
   claim @has_same_settings(old self)
@@ -130,49 +129,47 @@ pub fn Tracker.observe(
   entry.role = role
   entry.look = look
   entry.phase = phase
-  entry.writer = writer_after(entry.writer, look, event)
+  entry.awaits_close = awaits_close_after(entry.awaits_close, look, event)
   true
 }
 
-fn writer_after(before: Writer, look: Look, event: Event?) -> Writer {
-  // Only a close counts as one, and it always does. A write awaits it, whatever is seen meanwhile.
-  claim (result is :done) == (look.contents is not :gone and event == :released)
-  claim (result is :at_work)
+fn awaits_close_after(before: Bool, look: Look, event: Event?) -> Bool {
+  // A write awaits its close, whatever is seen meanwhile.
+  claim result
     == (look.contents is not :gone
       and (event == :written
         or (event == :created and look.stat?.size == 0)
-        or (event is none and before is :at_work)))
+        or (event is none and before)))
 
-  if look.contents is :gone { return :unknown }
+  if look.contents is :gone { return false }
   match event {
     // A new name that already has contents is a link, and no close will follow.
-    some(:created) => if look.stat?.size == 0 { :at_work } else { :unknown }
-    some(:written) => :at_work
-    some(:released) => :done
-    some(:interrupted) => :unknown
-    none => if before is :at_work { :at_work } else { :unknown }
+    some(:created) => look.stat?.size == 0
+    some(:written) => true
+    some(:released) => false
+    none => before
   }
 }
 
 // The system's own answer comes first. Without one, a write stands until its close is reported.
 pub fn Entry.is_open(self) -> Bool {
-  claim result == (@look.is_open == true or (@look.is_open is none and @writer is :at_work))
+  claim result == (@look.is_open == true or (@look.is_open is none and @awaits_close))
 
-  @look.is_open else (@writer is :at_work)
+  @look.is_open else @awaits_close
 }
 
 // Whether nothing tells this file from one whose writer has paused. That's so of another user's
-// file that was there at the start, and of one that another machine writes over a network.
+// file, and of one on a network mount. A close doesn't tell, since events don't count the writers.
 fn Entry.is_unconfirmed(self) -> Bool {
-  @look.is_open is none and @writer is :unknown and @look.contents is not :gone | :unusable(_)
+  @look.is_open is none and not @awaits_close and @look.contents is not :gone | :unusable(_)
 }
 
 fn Entry.may_be_open(self, is_strict: Bool) -> Bool {
   claim if not is_strict { result == @is_open() }
 
-  // A strict watcher lets a usable file go only on the system's word, or after seeing its close.
+  // A strict watcher lets a usable file go only on the system's word.
   claim if is_strict and @look.contents is not :gone | :unusable(_) {
-    result != (@look.is_open == false or (@look.is_open is none and @writer is :done))
+    result == (@look.is_open != false)
   }
 
   claim if @look.contents is :gone | :unusable(_) { result == @is_open() }
@@ -191,7 +188,7 @@ pub fn Tracker.finish_if_settled(edit self, name: Str, now: MonotonicTime) {
     some(known) => match @entries.get(name) {
       some(entry) => entry.role == known.role
         and entry.look == known.look
-        and entry.writer == known.writer
+        and entry.awaits_close == known.awaits_close
         and if @is_writing(name) { entry.ticket == known.ticket } else { entry.phase is :finished }
       none => known.look.contents is :gone
     }
@@ -228,14 +225,11 @@ pub fn Tracker.finish_if_settled(edit self, name: Str, now: MonotonicTime) {
 pub fn Tracker.forget_events(edit self) {
   claim @has_same_settings(old self)
   claim every name: Text {
-    @entries.get(name) == (old @entries).get(name).map(known => {
-      Entry { ..known, writer: if known.writer is :done { :done } else { :unknown } }
-    })
+    @entries.get(name)
+      == (old @entries).get(name).map(known => { Entry { ..known, awaits_close: false } })
   }
 
-  for _, edit entry in @entries {
-    if entry.writer is :at_work { entry.writer = :unknown }
-  }
+  for _, edit entry in @entries { entry.awaits_close = false }
 }
 
 pub fn Tracker.names_due(self, now: MonotonicTime) -> List<Text> {
@@ -402,12 +396,13 @@ pub fn Unconfirmed.is_empty(self) -> Bool {
   @frames.is_empty() and @tickets.is_empty()
 }
 
-// Whether the file is there to be used, and neither the system nor an event says if it's open.
+// Whether the file is there to be used, the system won't say if it's open, and no write to it
+// awaits a close.
 spec fn Tracker.warns_of(self, entry: Entry) -> Bool {
   (entry.phase is :finished or @is_strict)
     and entry.look.contents is not :gone | :unusable(_)
     and entry.look.is_open is none
-    and entry.writer is :unknown
+    and not entry.awaits_close
 }
 
 spec fn Unconfirmed.names(self, name: Text, role: Role) -> Bool {

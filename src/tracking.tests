@@ -54,13 +54,12 @@ test "if the system can't tell what's open, a write or an empty new file awaits 
   expect tracker.frame_at(1h + 2s) == :rendered(1, 20)
 }
 
-test "a file is unconfirmed unless the system says it's closed, or its close was the last event" {
+test "a file is unconfirmed unless the system says it's closed, whatever the events say" {
   (is_open, events, is_confirmed) = each<(Bool?, List<Event?>, Bool)>(
     (false, [none], true),
     (none, [none], false),
     (none, [:created], false),
-    (none, [:written, :released], true),
-    (none, [:written, :interrupted], false),
+    (none, [:written, :released], false),
     (none, [:released, none], false),
   )
   is_strict = each(false, true)
@@ -76,7 +75,7 @@ test "a file is unconfirmed unless the system says it's closed, or its close was
 test "a removed or unusable file is neither unconfirmed nor held back" {
   var tracker = Tracker.new(2s, is_strict: true)
   look = Look { contents: each<Contents>(:gone, :unusable("access is denied")) }
-  _ = tracker.observe("f", :frame(7), look, :interrupted, at(0s))
+  _ = tracker.observe("f", :frame(7), look, :released, at(0s))
   expect tracker.unconfirmed().is_empty()
   expect tracker.frame_at(2s) != :writing
 }

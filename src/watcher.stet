@@ -46,7 +46,7 @@ pub fn run(path: Path, settings: Settings) -> Bool {
     path,
     folder: io.Folder.open_to_read(path),
     // The watch begins before the first listing, so that nothing can change unseen between the two.
-    events: Events.start(path, settings.pattern, settings.settle),
+    events: Events.start(path, settings.pattern),
     settings,
     tracker: Tracker.new(settings.settle, settings.is_strict),
     poller: Poller.new(),

@@ -171,8 +171,9 @@ def another_users_writer_has_paused(launcher):
         trusting.expect(unconfirmed="none", writing="3", ready=None)
         assert strict.ready_notices == 0
         paused.close()
-        for watcher in (trusting, strict):
-            watcher.expect(unconfirmed="none", ready="1-5")
+        trusting.expect(unconfirmed="3", ready="1-5")
+        strict.expect(unconfirmed="3", writing="3")
+        assert strict.ready_notices == 0
 
 
 def one_writer_is_left_after_a_close_or_a_rename(launcher):
@@ -212,19 +213,6 @@ def one_writer_is_left_after_a_close_or_a_rename(launcher):
         list(cases.map(check, (False, True)))
 
 
-def a_copy_sets_the_time_after_closing(launcher):
-    finished_shot("copied", 5)
-    with Watcher("copied", "--strict", launcher=launcher, settle="2s") as watcher:
-        watcher.expect(ready="1-5")
-        watcher.stop()
-        os.chown(name("copied", 3), 4242, 4242)
-        write(name("copied", 3), picture(1))
-        watcher.process.send_signal(signal.SIGCONT)
-        watcher.expect(ready=None)
-        os.utime(name("copied", 3), (1e9, 1e9))
-        watcher.expect(within=20, ready="1-5")
-
-
 def fill_event_queue(folder):
     with open("/proc/sys/fs/inotify/max_queued_events") as setting:
         queue_size = int(setting.read())
@@ -259,7 +247,6 @@ def a_frame_is_closed_before_an_overflow_and_begun_again_in_it(launcher):
             watcher.process.send_signal(signal.SIGCONT)
             watcher.expect(within=20, ready=None, unconfirmed="4", writing="4")
             assert watcher.ready_notices == 1
-        watcher.expect(unconfirmed="none", ready="1-5")
 
 
 def the_path_comes_to_name_another_folder():
@@ -284,7 +271,6 @@ no_lease_holds_up_a_report()
 as_another_user(no_lease_holds_up_a_report)
 as_another_user(another_users_writer_has_paused)
 as_another_user(one_writer_is_left_after_a_close_or_a_rename)
-as_another_user(a_copy_sets_the_time_after_closing)
 the_event_queue_overflows()
 as_another_user(a_frame_is_closed_before_an_overflow_and_begun_again_in_it)
 the_path_comes_to_name_another_folder()
