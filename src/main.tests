@@ -168,6 +168,40 @@ test "a draft withdraws readiness before it's renamed over its frame" with scena
   })
 }
 
+test "so does one that keeps the frame's extension" with scenarios {
+  with_shot(() => {
+    var reader = watch()
+    on_farm(() => {
+      draft = io.open_to_write("shot/f.0003.tmp.exr")
+      expect reader.after(1m) == ["withdrawn", "landed render 1: 1-2,4-9", "writing 3"]
+      draft.add(frame_bytes(1))
+      draft.close()
+      io.rename("shot/f.0003.tmp.exr", "shot/f.0003.exr")
+    })
+
+    expect reader.after(5s) == ["landed render 1: 1-9", "writing none", "ready 1-9"]
+  })
+}
+
+test "a missing frame isn't redone until such a draft is closed" with scenarios {
+  name = each("f.0003.tmp.exr", "f.0003.a1b2c3d4.temp.exr", "f.0003_part.exr", "f.0003.partial.exr")
+  with_shot(() => on_farm(() => {
+    io.remove("shot/f.0003.exr")
+    draft = io.open_to_write("shot/{name}")
+    expect verdict() == (1, ["writing 3", "redo none"])
+    draft.close()
+    expect verdict() == (1, ["missing 3", "redo 3"])
+  }))
+}
+
+test "files that only look like drafts may be open in a ready shot" with scenarios {
+  with_shot(() => on_farm(() => {
+    names = ["f.0003.depth.exr", "f.0003.rampart.exr", "f.003.tmp.exr", "f.0003.tmp.png"]
+    _open = names.map(name => io.open_to_write("shot/{name}"))
+    expect verdict() == (0, ["redo none", "ready 1-9"])
+  }))
+}
+
 test "a new ticket withdraws readiness until its last frame has landed" with scenarios {
   with_shot(() => {
     var reader = watch()

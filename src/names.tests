@@ -21,6 +21,9 @@ test "a temporary name is a draft of its frame" {
   expect role(name) == :draft(42)
 }
 
+expect role("sh.0003.beauty.tmp.exr", "sh.####.beauty.exr") == :draft(3)
+expect role("sh.0003.tmp.beauty.exr", "sh.####.beauty.exr") is none
+
 test "other files have no role" {
   name = each(
     "",
