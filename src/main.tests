@@ -607,7 +607,7 @@ fn Reader.is_redoing(self, frame: Int) -> Bool {
   list != "none" and frame_set(list).has(frame)
 }
 
-type Method = in_place | remove_first | by_draft
+type Method = in_place | remove_first | by_draft | by_draft_with_extension
 type Third = Int where 0 <= it <= 2
 type Pause = Int where 0 <= it <= 40  // Tenths of a second.
 data Job { slot: Third, is_revised: Bool, method: Method, before: Pause, midway: Pause }
@@ -623,7 +623,12 @@ fn run_machine(reader: Reader, machine: Int, jobs: [Job]) {
     _ = tasks.sleep(100ms * job.before)
     on_farm(() => {
       if job.method is :remove_first { io.remove("shot/{name}") }
-      target = if job.method is :by_draft { "{name}.part" } else { copy name }
+      target = match job.method {
+        :in_place | :remove_first => copy name
+        :by_draft => "{name}.part"
+        :by_draft_with_extension => name.replace(".exr", ".m{machine}_temp.exr")
+      }
+
       file = io.open_to_write("shot/{target}")
       file.resize(0)
       file.add(frame_bytes(if job.is_revised { 2 } else { 1 }, size: 100))
@@ -634,7 +639,7 @@ fn run_machine(reader: Reader, machine: Int, jobs: [Job]) {
       if job.midway > 10 { expect not reader.is_redoing(frame) }
       file.add(" ".repeat(900))
       file.close()
-      if job.method is :by_draft { io.rename("shot/{target}", "shot/{name}") }
+      if target != name { io.rename("shot/{target}", "shot/{name}") }
     })
   }
 }

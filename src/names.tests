@@ -24,6 +24,50 @@ test "a temporary name is a draft of its frame" {
 expect role("sh.0003.beauty.tmp.exr", "sh.####.beauty.exr") == :draft(3)
 expect role("sh.0003.tmp.beauty.exr", "sh.####.beauty.exr") is none
 
+// A pattern, as the parts before its number, after it, and from its extension on.
+table Shape | start: Str | stem: Str | extension: Str {
+  plain     | "sh."      | ""        | ".exr"
+  layered   | "sh.v2."   | ".beauty" | ".exr"
+  joined    | ""         | "_"       | ".tif"
+  marked    | "sh."      | ".tmp"    | ".part"
+}
+
+table Mark {
+  tmp
+  temp
+  part
+  partial
+}
+
+fn Shape.role_with(self, number: Str, text: Str) -> Role? {
+  role("{@start}{number}{@stem}{text}{@extension}", "{@start}####{@stem}{@extension}")
+}
+
+test "text before the extension makes a draft, if it ends in a separator and a mark" (
+  shape: Shape,
+  frame: Frame,
+  text: Text,
+  mark: Mark,
+) {
+  number = frame.zero_pad(4)
+  ending = each(".", "_") + mark.name
+
+  // A digit just after the number is part of it.
+  is_renumbered = shape.stem == "" and text.get(0) is some('0'..='9')
+  expect (shape.role_with(number, text + ending) == :draft(frame)) == not is_renumbered
+  expect shape.role_with("0{number}", ending) is none
+}
+
+test "and no other text there does" (shape: Shape, frame: Frame, text: Text, mark: Mark) {
+  if shape is :marked { return }  // Its extension alone can make a draft.
+  word = mark.name
+  near_miss = each(word, "{text}-{word}", "{text}.x{word}", "{text}.{word}s", "{text}.{word}.")
+  expect shape.role_with(frame.zero_pad(4), near_miss) is none
+}
+
+// With no dot after the number, there's no extension.
+expect role(each("sh.0003.tmp.exr", "sh.0003_tmp", "sh_tmp.0003"), "sh.####") is none
+
 test "other files have no role" {
   name = each(
     "",
