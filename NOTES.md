@@ -5,7 +5,7 @@
 - **Should the watcher take leases at all?** They're the only sure sign that a file is closed, but they can get in a writer's way (see the last rules).
 - **Should a frame be checked for being whole?** Only its tag and size are. So a frame whose writer was killed past halfway is called ready, and so is a long black stretch at either end of a shot. A length or an end mark in each frame would catch the first.
 - **What do tickets and headers look like?** The spec gives no formats, so README.md defines them. A farm with its own would change `tickets.parse` and `headers.find_render`. A ticket has no end mark, so one that's cut short within its list of frames is believed.
-- **What are the farm's temporary files called?** Only the drafts below are known. A frame that's being written as `f.0003.tmp.exr`, or is reserved by an empty file that's closed, is on the redo list.
+- **What are the farm's temporary files called?** Only the drafts in README.md are known. A frame that's reserved by an empty file that's closed is on the redo list.
 - **What makes a ticket the newest?** Renders are numbered, and the highest number is the newest. File times aren't used, since machines' clocks differ and a copy changes them.
 - **What about a frame that no ticket accounts for,** because none covers it or its render is newer than all that do? It keeps the shot from being ready, but isn't on the redo list: it isn't outdated, and redoing it could destroy newer work.
 - **Are the frames between two tickets' ranges holes?** No. The shot is the frames that its tickets name, and the ready notice lists them.
@@ -14,9 +14,9 @@
 
 ## Rules that must always hold
 1. I'm told that a shot is ready only when every frame is finished and comes from the newest ticket that covers it, and I am told once that's so and nothing is suspect.
-2. When someone starts to overwrite a frame of a ready shot, the notice is withdrawn.
+2. When someone starts to overwrite a frame of a ready shot, under its own name or a draft's, the notice is withdrawn.
 3. The redo list has every missing, outdated and suspect frame, and no other.
-4. I'm never told to redo a frame that's still being written.
+4. I'm never told to redo a frame that's still being written, under its own name or a draft's.
 5. A list of ranges is as short as it can be, and says exactly the frames that it stands for.
 6. The watcher never changes my frames or tickets.
 7. A shot is never called ready while an up-to-date frame that I haven't exempted is under a tenth of the size of up-to-date frames on both sides of it, or under `--suspect-below` if that's lower.
@@ -29,7 +29,7 @@
 - Frame and render numbers aren't negative, and have at most 18 digits.
 - If a frame has several tags, the first counts.
 - A frame's number has to be padded exactly as the pattern says. Other files, and subfolders, are ignored, but a subfolder that's named like a frame or a ticket is a problem.
-- A draft is a frame's name with a dot before it and anything after it, or one that goes on to end in `.tmp`, `.temp`, `.part`, `.partial` or `~`. A draft that's closed and has settled is ignored.
+- A draft that's closed and has settled is ignored.
 - A removed frame counts as being written until the settling time has passed, since many programs remove a file to overwrite it.
 - A change of a file's modification time counts as a write. A change of its mode or a new hard link to it doesn't.
 - A symbolic link in a frame's place is unreadable, because changes to its target wouldn't be reported.

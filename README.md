@@ -28,6 +28,16 @@ A **ticket** is a file named `ANYTHING.ticket`, with a `render` line and a `fram
 
 A **frame** names its render with a tag such as `[render 2]` in its first 64 KiB. Put that in an uncompressed comment or text attribute of the image's header.
 
+A **draft** is a temporary file for a frame. While one is being written, so is its frame. For the frame `sh.0003.exr`, these names count:
+
+| The frame's name with | Such as |
+|-|-|
+| a dot before it, and anything or nothing after it | `.sh.0003.exr.Xk3p9a` |
+| text after it that ends in `.tmp`, `.temp`, `.part`, `.partial` or `~` | `sh.0003.exr.tmp`, `sh.0003.exr.812.part` |
+| text just before its extension that ends in `.` or `_` and then `tmp`, `temp`, `part` or `partial` | `sh.0003.tmp.exr`, `sh.0003_part.exr`, `sh.0003.a1b2c3d4.temp.exr` |
+
+The extension begins at the last dot after the frame number, and with no such dot the last row doesn't apply. The number is the whole run of digits, and has to be padded exactly. **Any other name is ignored,** so a frame that's being written under one can be on the redo list, or in a ready shot.
+
 ## What it prints
 | Line | Meaning |
 |-|-|
@@ -38,7 +48,7 @@ A **frame** names its render with a tag such as `[render 2]` in its first 64 KiB
 | `missing` | A ticket covers it, and there's no file. |
 | `outdated` | It comes from an older render than its newest ticket's. |
 | `suspect` | It has no tag, or it's too small (see below). |
-| `writing` | It, or a temporary file for it, is open for writing or changed in the last 2 seconds (`--settle`). With `--strict`, it may also be unconfirmed. |
+| `writing` | It, or a draft of it, is open for writing or changed in the last 2 seconds (`--settle`). With `--strict`, it may also be unconfirmed. |
 | `stalled` | A range of missing, outdated or unfinished frames. Neither they, the frame on each side nor their ticket has changed for 10 minutes (`--stall`). |
 | `unticketed` | No ticket covers it, or its render is newer than all that do. |
 | `unreadable` | The frame can't be read. |

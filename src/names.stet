@@ -10,6 +10,7 @@ pub type Role =
   | draft(Frame)  // A temporary file that will be renamed over the frame.
 
 const draft_endings: List<Text> = [".tmp", ".temp", ".part", ".partial", "~"]
+const draft_marks: List<Text> = ["tmp", "temp", "part", "partial"]
 const digit = ascii_set("0123456789")
 
 pub Pattern is Shown, FromText {
@@ -38,22 +39,35 @@ pub fn Pattern.role_of(self, name: Str) -> Role? {
 
   if is_ticket(name) { return :ticket }
   if @split(name) is some((frame, rest)) {
-    if rest.is_empty() { return :frame(frame) }
-    if draft_endings.any(ending => rest.ends_with(ending)) { return :draft(frame) }
+    if rest == @suffix { return :frame(frame) }
+    if @has_draft_ending(rest) or @has_draft_mark(rest) { return :draft(frame) }
   }
 
-  (frame, _) = try @split(try name.strip_prefix("."))
-  :draft(frame)
+  (frame, rest) = try @split(try name.strip_prefix("."))
+  if rest.starts_with(@suffix) { :draft(frame) } else { none }
 }
 
-// If the name begins with a frame's name, returns that frame and what follows. The padding has to
-// be exact, so that no two files can be the same frame.
+// If the name begins as a frame's does, returns that frame and what follows its number. The padding
+// has to be exact, so that no two files can be the same frame.
 fn Pattern.split(self, name: Str) -> (Frame, Str)? {
   numbered = try name.strip_prefix(@prefix)
   digits = numbered[..numbered.skip(0, digit)]
   frame = try ranges.parse_frame(digits)
   if digits != @digits_of(frame) { return none }
-  (frame, try numbered[digits.size..].strip_prefix(@suffix))
+  (frame, numbered[digits.size..])
+}
+
+// Whether what follows the number goes on past the suffix, as .exr.part does.
+fn Pattern.has_draft_ending(self, rest: Str) -> Bool {
+  added = rest.strip_prefix(@suffix) else return false
+  draft_endings.any(ending => added.ends_with(ending))
+}
+
+// Whether what follows the number is the suffix with a mark before its extension, as .tmp.exr is.
+fn Pattern.has_draft_mark(self, rest: Str) -> Bool {
+  dot = @suffix.find_last('.') else return false
+  added = rest.strip_prefix(@suffix[..dot])?.strip_suffix(@suffix[dot..]) else return false
+  draft_marks.any(mark => added.ends_with(".{mark}") or added.ends_with("_{mark}"))
 }
 
 fn is_ticket(name: Str) -> Bool {
