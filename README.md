@@ -54,7 +54,7 @@ The extension begins at the last dot after the frame number, and with no such do
 | `unreadable` | The frame can't be read. |
 | `unconfirmed` | The watcher can't tell whether these frames and tickets are still open (see Where to run it). It's printed again with each ready notice that it applies to. |
 | `pending` | These tickets are being written or can't be used. |
-| `problem` | Why a frame or a ticket can't be used. |
+| `problem` | Why a frame or a ticket can't be used. Each problem gets one line, when it arises. |
 
 A list that has emptied is printed as `none`.
 
@@ -100,7 +100,8 @@ The proofs start from what the watcher saw when it looked at each file, and end 
 **The notices**
 - Each report is worked out from the whole record, and its notices are handed over to be printed before the next.
 - A report yields a withdrawal exactly when the last one was ready and it isn't. It yields a ready notice only if it's ready, and always if the last wasn't. That notice has exactly the frames that the tickets cover, and comes with the `unconfirmed` list unless that's empty.
-- A redo notice has exactly the report's redo list, and comes with the first report and whenever that list changes. The other lists' notices are kept up to date too. Which list goes under which of their names, and that every problem gets a notice, are only tested.
+- A redo notice has exactly the report's redo list, and comes with the first report and whenever that list changes. The other lists' notices are kept up to date too. Which list goes under which of their names is only tested.
+- A report yields a notice for exactly those of its problems that the last report didn't have.
 
 **Only tested:** reading options and passing them on, `--strict` included; reading names, tickets and headers; asking the system about a file; collecting events, polling and rescanning, and so that a change is seen and recorded at all, how soon, and whether it counts as a close; the withdrawal when the watcher fails; the exit code; and the printed text, including that of ranges. The tests include a frame-by-frame model, a model of the whole folder, simulated machines that write at the same time, and real writers that hang, are killed, share a frame, hold a lease, write through a mapping or overflow the event queue, on shots of up to 100,000 frames. The real writers whose frames belong to another user are only tried when the tests run as root.
 

@@ -220,6 +220,17 @@ test "a new ticket withdraws readiness until its last frame has landed" with sce
   })
 }
 
+test "a second problem gets its line, and the first isn't repeated" with scenarios {
+  with_shot(() => {
+    var reader = watch()
+    write_file("shot/b.ticket", "render 2\n")
+    expect reader.after(5s).last() == "problem b.ticket: it needs a line such as: frames 1001-1100"
+    write_file("shot/c.ticket", "frames 1-5\n")
+    expect reader.after(1m)
+      == ["pending b.ticket; c.ticket", "problem c.ticket: it needs a line such as: render 12"]
+  })
+}
+
 test "a removed frame becomes a hole" with scenarios {
   with_shot(() => {
     var reader = watch()

@@ -95,6 +95,14 @@ pub fn Board.update(edit self, status: Status) -> List<Notice> {
 
   claim every notice in result { status.bears_out(notice) }
 
+  // A problem is told just when it arises, whatever others there are.
+  claim every problem: Problem {
+    result.has(:problem(problem))
+      == (status.problems.has(problem) and not (old @problems).has(problem))
+  }
+
+  claim every problem: Problem { @problems.has(problem) == status.problems.has(problem) }
+
   // Every list is right afterward, and the board records none that the reader wasn't given.
   claim every topic: Topic {
     status.agrees_with(topic, @lists.get(topic))
