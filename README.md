@@ -74,7 +74,7 @@ It's best run on the machine that has the disk, as the frames' owner or as root.
 
 inotify doesn't report a write through a mapping, or by a hard link in another folder. For those, the watcher polls each finished file's size, time and lease four times a second, or once between reports while frames are landing. That takes about 3% of a core for 1,000 files, and is held to a tenth of one, so beyond a few thousand files a round takes longer: about a second for every 15,000 in a ready shot. Without a lease it goes by size and time alone, which a write through a mapping can leave as they were on some file systems, such as tmpfs.
 
-A user who isn't a file's owner or root is refused its lease. A write that inotify reports then counts as going on until a close. But events don't say how many writers a file has, so even one that was seen to be closed or renamed into place may still be open. Every usable frame, draft and ticket without a lease is listed as `unconfirmed` once it has stopped being written, and the first brings a warning on standard error.
+A user who isn't a file's owner or root is refused its lease. A write that inotify reports then counts as going on until a close. But events don't say how many writers a file has, so even one that was seen to be closed or renamed into place may still be open. So apart from such a write, every usable frame, draft and ticket without a lease is listed as `unconfirmed`, and the first brings a warning on standard error.
 - By default they count as finished once they've settled, so **a shot with unconfirmed files can be called ready while one is half written,** and such a frame can be on the redo list.
 - With `--strict` they count as being written, so **it says ready only where it's given leases:** as the files' owner or as root, on the machine that has the disk. Use it where a script acts on the ready notice or the exit code.
 
