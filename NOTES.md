@@ -1,7 +1,7 @@
 # Notes
 
 ## Open questions about the spec
-- **Can the text in a draft's name begin with a digit, just after the frame number?** It's taken not to, since `sh.12345.tmp.exr` would then be a draft of both 12345 and 1234. So `sh.00037f.tmp.exr` isn't a draft of frame 3, and is ignored.
+None.
 
 ## Rules that must always hold
 1. I'm told that a shot is ready only when every frame is finished and comes from the newest ticket that covers it, and I am told once that's so and nothing is suspect.
@@ -12,6 +12,8 @@
 6. The watcher never changes my frames or tickets.
 7. A shot is never called ready while an up-to-date frame that I haven't exempted is under a tenth of the size of up-to-date frames on both sides of it, or under `--suspect-below` if that's lower.
 8. If the watcher can't tell that every writer has closed a file, a ready notice comes with a line that says so. With `--strict`, there's no ready notice.
+9. With `--layers`, I'm told that a shot is ready only when, in every layer, every frame is finished, isn't suspect and comes from the newest ticket that covers it in that layer. Starting to overwrite any layer withdraws the notice. Rules 3, 4 and 7 hold of each layer.
+10. One layer's files, tickets and exemptions never change another layer's redo list.
 
 An unconfirmed file looks just like a finished one, so rules 1, 3 and 4 can't all hold of it. By default it's taken to be finished, under rule 8, because refusing would leave those users with no notice ever. `--strict` is an option, and takes it to be still being written.
 
@@ -20,13 +22,18 @@ An unconfirmed file looks just like a finished one, so rules 1, 3 and 4 can't al
 - The shot is the frames that its tickets name, so those between two tickets' ranges aren't holes.
 - An unticketed frame isn't on the redo list: it isn't outdated, and redoing it could destroy newer work.
 - A frame whose writer has hung is still being written. It's reported as stalled, and is judged once its writer closes it or dies.
-- Frames and tickets have no end mark. Only a frame's tag and size are checked, and a ticket that's cut short within its list of frames is believed.
+- Frames and tickets have no end mark. Only a frame's tag and size are checked, and a ticket that's cut short within its list of frames is believed. So is one that's cut short just before its `layers` line, which then covers every layer.
 - An empty frame that's closed is suspect, even if it only reserves the name, since a crash leaves the same.
 - Two tickets for one render add up. Removing a ticket cancels it, and the next newest takes over.
 - A ticket counts once it has settled. While one is rewritten, its earlier text stands. A damaged one is left out of the lists.
 - A ticket's name ends in `.ticket`, in any case, and doesn't begin with a dot. One over 16 MiB is a problem, and isn't read.
 - Frame and render numbers aren't negative, and have at most 18 digits.
 - If a frame has several tags, the first counts.
+- A digit just after a frame's number is part of it. So `sh.12345.tmp.exr` is frame 12345's draft, and `sh.00037f.tmp.exr` is ignored.
+- If a name is a draft in two layers whose names are equally long, the one that's listed first gets it.
+- Spaces are allowed around the names in a ticket's `layers` line and the parts of `--allow-small`, but not in `--layers`. An empty name or part is refused in all three.
+- A ticket that names several unlisted layers gets one problem, which gives them all.
+- A change to a ticket puts off a stall only in the layers that the ticket covers.
 - A frame's number has to be padded exactly as the pattern says. Other files, and subfolders, are ignored, but a subfolder that's named like a frame or a ticket is a problem.
 - A draft that's closed and has settled is ignored, but for being listed as its frame if it's unconfirmed. With `--strict`, that holds its frame back until it's removed. A draft that isn't a regular file, or gives an error when it's examined, is never unconfirmed.
 - A removed frame counts as being written until the settling time has passed, since many programs remove a file to overwrite it.
