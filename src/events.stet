@@ -4,7 +4,7 @@ import io
 import system
 import tasks
 import unix
-import ./names { Pattern }
+import ./names { Naming }
 import ./tracking { Event }
 
 // The queue counts as empty after this long a silence. A busy folder may never have one.
@@ -18,15 +18,10 @@ pub data Batch {
 
 pub fn Batch.has_news(self) -> Bool { @has_gap or not @files.is_empty() }
 
-pub type Events {
-  watch: file_watch.TreeWatch,
-  path: Path,
-  pattern: Pattern,
-  batch: Batch = Batch {},
-}
+pub type Events { watch: file_watch.TreeWatch, path: Path, naming: Naming, batch: Batch = Batch {} }
 
-pub fn Events.start(path: Path, pattern: Pattern) -> Events {
-  Events { watch: file_watch.watch_tree_filtered(path, [], is_subfolder), path, pattern }
+pub fn Events.start(path: Path, naming: Naming) -> Events {
+  Events { watch: file_watch.watch_tree_filtered(path, [], is_subfolder), path, naming }
 }
 
 fn is_subfolder(_name: [u8], is_folder: Bool) -> Bool { is_folder }
@@ -52,18 +47,18 @@ fn Events.read(edit self, limit: Duration) -> Bool {
   changes = tasks.limit_waits(limit, () => @watch.next_skipping(is_subfolder)) else return false
   for change in changes {
     if change.kind is :watch_ended { fail io.error(@path, :missing) }
-    @batch.add(change, @pattern)
+    @batch.add(change, @naming)
   }
 
   true
 }
 
-fn Batch.add(edit self, change: unix.Change, pattern: Pattern) {
+fn Batch.add(edit self, change: unix.Change, naming: Naming) {
   // No file drops out of a batch, and a change to a frame, draft or ticket always puts it there.
   claim every name, _ in old @files { @files.has(name) }
   claim @has_gap == (old @has_gap or change.kind is :events_lost)
   claim if change.kind is not :events_lost
-      and pattern.role_of(system.decode_file_name(change.name)) is not none {
+      and naming.role_of(system.decode_file_name(change.name)) is not none {
     @files.has(system.decode_file_name(change.name))
   }
 
@@ -78,7 +73,7 @@ fn Batch.add(edit self, change: unix.Change, pattern: Pattern) {
   }
 
   name = system.decode_file_name(change.name)
-  if pattern.role_of(name) is none { return }
+  if naming.role_of(name) is none { return }
   edit latest = @files.get_or_insert(name, none)
   match change.kind {
     :created => latest = :created

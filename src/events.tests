@@ -1,8 +1,10 @@
+import ./helpers { naming_of }
+
 fn batch_of(kinds: [unix.ChangeKind], name: Str = "1.exr") -> Batch {
-  pattern = Pattern.read("#.exr") else panic("it's a pattern")
+  naming = naming_of("#.exr")
   var batch = Batch {}
   for kind in kinds {
-    batch.add(unix.Change { id: 1, kind, name: name.bytes }, pattern)
+    batch.add(unix.Change { id: 1, kind, name: name.bytes }, naming)
   }
 
   batch

@@ -54,8 +54,8 @@ fn fill_in(edit look: Look, folder: io.Folder, name: Str, role: Role) {
   if look.is_open == true { return }
   look.contents = match role {
     :ticket => :ticket(tickets.parse(open(folder, name).read_all(max_ticket_bytes)))
-    :frame(_) => read_frame(open(folder, name))
-    :draft(_) => :unread
+    :frame(_, _) => read_frame(open(folder, name))
+    :draft(_, _) => :unread
   }
 }
 

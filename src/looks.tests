@@ -14,18 +14,18 @@ fn contents_of(bytes: [u8], role: Role) -> Contents {
 }
 
 test "a file is read as its role says" {
-  expect contents_of("[render 3]abc", :frame(1)) == :rendered(3, 13)
-  expect contents_of("", :frame(1)) == :headerless
-  expect contents_of("[render 3]abc", :draft(1)) == :unread
+  expect contents_of("[render 3]abc", :frame(0, 1)) == :rendered(3, 13)
+  expect contents_of("", :frame(0, 1)) == :headerless
+  expect contents_of("[render 3]abc", :draft(0, 1)) == :unread
   expect contents_of("render 3\nframes 1-2", :ticket) == :ticket(ticket(3, "1-2"))
   expect contents_of("render 3", :ticket) == :unusable("it needs a line such as: frames 1001-1100")
-  expect look_in_shot("other", :frame(1)) == Look { contents: :gone }
+  expect look_in_shot("other", :frame(0, 1)) == Look { contents: :gone }
 }
 
 test "a tag counts anywhere in the first 64 KiB, and nowhere after" {
   before = each(4090, 65_526)
-  expect contents_of(" ".repeat(before) + "[render 3]", :frame(1)) == :rendered(3, before + 10)
-  expect contents_of(" ".repeat(65_527) + "[render 3]", :frame(1)) == :headerless
+  expect contents_of(" ".repeat(before) + "[render 3]", :frame(0, 1)) == :rendered(3, before + 10)
+  expect contents_of(" ".repeat(65_527) + "[render 3]", :frame(0, 1)) == :headerless
 }
 
 test "a ticket over 16 MiB isn't read" {
@@ -36,7 +36,7 @@ test "a ticket over 16 MiB isn't read" {
 test "a file that's open for writing isn't read" {
   Fs.files["shot/file"] = copy "[render 3]".bytes
   _writer = io.open_to_write("shot/file")
-  look = look_in_shot("file", :frame(1))
+  look = look_in_shot("file", :frame(0, 1))
   expect look.is_open == true and look.contents == :unread
 }
 
@@ -44,26 +44,26 @@ test "a file that's too busy to open counts as open for writing" {
   Fs.files["shot/file"] = copy "[render 3]".bytes
   folder = io.Folder.open_to_read("shot")
   Disk.open.answer_next(:failed(:busy))
-  look = look_at(folder, "file", each(Role.ticket, Role.frame(1)))
+  look = look_at(folder, "file", each(Role.ticket, Role.frame(0, 1)))
   expect look.is_open == true and look.contents == :unread
 }
 
 test "a link or a folder in a frame's place is unusable" {
   Fs.files["shot/folder/file"] = copy "[render 3]".bytes
   file_details.make_symlink("folder/file", "shot/link")
-  look = look_in_shot(each("link", "folder"), :frame(1))
+  look = look_in_shot(each("link", "folder"), :frame(0, 1))
   expect look.contents == :unusable("it isn't a regular file")
 }
 
 test "a frame that can't be read isn't taken for a missing one" {
   Fs.denied = ["shot/file"]
-  expect contents_of("[render 3]", :frame(1)) == :unusable("access is denied")
+  expect contents_of("[render 3]", :frame(0, 1)) == :unusable("access is denied")
 }
 
 test "a file counts as changed once it's opened, resized, removed or denied, and not again after" {
   Fs.files["shot/file"] = copy "[render 3]".bytes
   folder = io.Folder.open_to_read("shot")
-  look = look_at(folder, "file", :frame(1))
+  look = look_at(folder, "file", :frame(0, 1))
   expect not has_changed(folder, "file", look)
 
   var writer: io.File? = none
@@ -75,6 +75,6 @@ test "a file counts as changed once it's opened, resized, removed or denied, and
   }
 
   expect has_changed(folder, "file", look)
-  expect not has_changed(folder, "file", look_at(folder, "file", :frame(1)))
+  expect not has_changed(folder, "file", look_at(folder, "file", :frame(0, 1)))
   if take writer is some(file) { file.close() }
 }

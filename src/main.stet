@@ -3,7 +3,8 @@
 // Follows the frames of one shot as they land in FOLDER, and says what to redo and when it's ready.
 import cli
 import io
-import ./names { Pattern }
+import ./layers { Layers }
+import ./names { Naming, Pattern }
 import ./ranges { FrameSet }
 import ./sizes { Percent, SizeRule }
 import ./watcher
@@ -40,7 +41,7 @@ type Interval = Duration where it > 0s, "must be more than 0s"
 fn Options.settings(self) -> watcher.Settings {
   exempt = @allow_small else FrameSet.new()
   watcher.Settings {
-    pattern: @pattern,
+    naming: Naming(@pattern, Layers.unnamed()),
     size_rule: SizeRule { reach: @neighbors, percent: @suspect_below, exempt },
     settle: @settle,
     stall: @stall,
@@ -52,7 +53,8 @@ fn Options.settings(self) -> watcher.Settings {
 
 fn main() -> u8 {
   options = cli.read<Options>("framewatch") catch e { return cli.report(e) }
-  is_ready = watcher.run(options.folder.path(), options.settings()) catch e {
+  settings = options.settings() catch e { return cli.report(cli.invalid("framewatch", e.message)) }
+  is_ready = watcher.run(options.folder.path(), settings) catch e {
     return io.report(2, "framewatch: {e}")
   }
 

@@ -1,19 +1,21 @@
 // Finds the ranges of unfinished frames that nobody seems to be working on.
+import ./layers { Layer }
 import ./names { Role }
 import ./ranges { Frame, FrameSet, Range }
 import ./tickets { Render }
 import ./tracking { Contents }
 
-// When each frame, and each render's ticket, last changed.
+// When each of one layer's frames, and each render's ticket, last changed.
 pub type Activity {
+  pub readonly layer: Layer,
   frames: Map<Frame, MonotonicTime> = Map(),
   renders: Map<Render, MonotonicTime> = Map(),
 }
 
-pub fn Activity.new() -> Activity {
-  claim result.frames.is_empty() and result.renders.is_empty()
+pub fn Activity.new(layer: Layer) -> Activity {
+  claim result.layer == layer and result.frames.is_empty() and result.renders.is_empty()
 
-  Activity {}
+  Activity { layer }
 }
 
 spec fn later(known: MonotonicTime?, time: MonotonicTime) -> MonotonicTime? {
@@ -21,9 +23,10 @@ spec fn later(known: MonotonicTime?, time: MonotonicTime) -> MonotonicTime? {
 }
 
 pub fn Activity.note(edit self, role: Role, contents: Contents, time: MonotonicTime) {
+  claim @layer == old @layer
   claim every frame: Frame {
     @frames.get(frame)
-      == if role == :frame(frame) or role == :draft(frame) {
+      == if role == :frame(@layer, frame) or role == :draft(@layer, frame) {
         later((old @frames).get(frame), time)
       } else {
         (old @frames).get(frame)
@@ -40,7 +43,9 @@ pub fn Activity.note(edit self, role: Role, contents: Contents, time: MonotonicT
   }
 
   match role {
-    :frame(frame) | :draft(frame) => keep_latest(edit @frames.get_or_insert(frame, time), time)
+    :frame(layer, frame) | :draft(layer, frame) => if layer == @layer {
+      keep_latest(edit @frames.get_or_insert(frame, time), time)
+    }
     :ticket => if contents is :ticket(ticket) {
       keep_latest(edit @renders.get_or_insert(ticket.render, time), time)
     }

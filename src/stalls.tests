@@ -18,22 +18,28 @@ test "a change in a range or beside it keeps just that range alive, until it's o
     (52, "11-30,41-50"),
     (21, "41-50"),
   )
-  var activity = Activity.new()
-  activity.note(each(Role.frame(frame), Role.draft(frame)), :gone, at(5m))
+  var activity = Activity.new(0)
+  activity.note(each(Role.frame(0, frame), Role.draft(0, frame)), :gone, at(5m))
   expect stalled_since(activity, 4m) == stalled
   expect stalled_since(activity, 5m) == "11-30,41-50"
 }
 
 test "a new ticket gives its own ranges time to start" {
-  var activity = Activity.new()
+  var activity = Activity.new(0)
   activity.note(:ticket, :ticket(ticket(2, "21-30")), at(5m))
   expect stalled_since(activity, 4m) == "11-20,41-50"
   expect stalled_since(activity, 5m) == "11-30,41-50"
 }
 
 test "an old draft doesn't hide a later change to its frame" {
-  var activity = Activity.new()
-  activity.note(:frame(45), :unread, at(5m))
-  activity.note(:draft(45), :unread, at(1m))
+  var activity = Activity.new(0)
+  activity.note(:frame(0, 45), :unread, at(5m))
+  activity.note(:draft(0, 45), :unread, at(1m))
   expect stalled_since(activity, 4m) == "11-30"
+}
+
+test "work on another layer keeps no range alive" {
+  var activity = Activity.new(0)
+  activity.note(each(Role.frame(1, 45), Role.draft(1, 45)), :unread, at(5m))
+  expect stalled_since(activity, 4m) == "11-30,41-50"
 }

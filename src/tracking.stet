@@ -1,5 +1,6 @@
 // Follows each file from being written to being finished, given what the system says about it.
 import io
+import ./layers { Layer }
 import ./names { Role }
 import ./ranges { Frame, FrameSet, Range }
 import ./reports
@@ -254,20 +255,28 @@ pub fn Tracker.next_check(self) -> MonotonicTime? {
   @entries.filter_map((_, entry) => if entry.phase is :writing(at) { at } else { none }).min()
 }
 
-spec fn shows_as_writing(shot: Shot, role: Role) -> Bool {
-  match role {
-    :ticket => shot.has_doubtful_ticket
-    :frame(frame) | :draft(frame) => shot.files.get(frame) is some(:writing)
+// Whether the file has a say in the layer's readiness. Every ticket has, since it may be pending.
+spec fn Entry.bears_on(self, layer: Layer) -> Bool {
+  match @role {
+    :ticket => true
+    :frame(its, _) | :draft(its, _) => its == layer
   }
 }
 
-spec fn Entry.is_for(self, frame: Frame) -> Bool {
-  @role is :frame(number) | :draft(number) and number == frame
+spec fn shows_as_writing(shot: Shot, role: Role) -> Bool {
+  match role {
+    :ticket => shot.has_doubtful_ticket
+    :frame(_, frame) | :draft(_, frame) => shot.files.get(frame) is some(:writing)
+  }
+}
+
+spec fn Entry.is_for(self, layer: Layer, frame: Frame) -> Bool {
+  @role == :frame(layer, frame) or @role == :draft(layer, frame)
 }
 
 // Whether this is the frame's own file, finished, and holds what `file` says.
-spec fn Entry.has_landed_as(self, frame: Frame, file: FrameFile) -> Bool {
-  @role == :frame(frame) and @phase is :finished and match file {
+spec fn Entry.has_landed_as(self, layer: Layer, frame: Frame, file: FrameFile) -> Bool {
+  @role == :frame(layer, frame) and @phase is :finished and match file {
     :writing => false
     :rendered(render, size) => @look.contents == :rendered(render, size)
     :headerless => @look.contents is :headerless
@@ -280,9 +289,9 @@ spec fn Entry.is_pending_ticket(self) -> Bool {
 }
 
 // Whether the frame's file is finished, closed, and from this render or a newer one.
-spec fn Tracker.has_delivered(self, frame: Frame, oldest: Render) -> Bool {
+spec fn Tracker.has_delivered(self, layer: Layer, frame: Frame, oldest: Render) -> Bool {
   any _, entry in @entries {
-    entry.role == :frame(frame)
+    entry.role == :frame(layer, frame)
       and entry.phase is :finished
       and not entry.may_be_open(@is_strict)
       and entry.look.contents is :rendered(render, _)
@@ -290,7 +299,8 @@ spec fn Tracker.has_delivered(self, frame: Frame, oldest: Render) -> Bool {
   }
 }
 
-pub fn Tracker.shot(self, size_rule: SizeRule) -> Shot {
+// Returns one layer, as a shot of its own.
+pub fn Tracker.shot(self, layer: Layer, size_rule: SizeRule) -> Shot {
   claim result.size_rule == size_rule
 
   // No ticket is lost or made up.
@@ -306,15 +316,15 @@ pub fn Tracker.shot(self, size_rule: SizeRule) -> Shot {
 
   // Nor is a frame, and each keeps its render and size. A frame has just one name (names.stet).
   claim every _, entry in @entries {
-    if entry.role is :frame(frame) { result.files.has(frame) }
+    if entry.role is :frame(its, frame) and its == layer { result.files.has(frame) }
   }
 
   claim every frame, file in result.files {
     any _, entry in @entries {
       if file is :writing {
-        entry.is_for(frame) and entry.phase is :writing(_)
+        entry.is_for(layer, frame) and entry.phase is :writing(_)
       } else {
-        entry.has_landed_as(frame, file)
+        entry.has_landed_as(layer, frame, file)
       }
     }
   }
@@ -324,23 +334,25 @@ pub fn Tracker.shot(self, size_rule: SizeRule) -> Shot {
     every _, entry in @entries {
       if entry.role is :ticket {
         entry.look.contents is :ticket(ticket) and every frame: Frame {
-          if ticket.frames.includes(frame) { @has_delivered(frame, ticket.render) }
+          if ticket.frames.includes(frame) { @has_delivered(layer, frame, ticket.render) }
         }
       }
     }
   }
 
   claim every _, entry in @entries {
-    if entry.phase is :writing(_) { shows_as_writing(result, entry.role) }
+    if entry.phase is :writing(_) and entry.bears_on(layer) { shows_as_writing(result, entry.role) }
   }
 
-  // While a file is being written, the shot isn't ready and its frame isn't on the redo list.
+  // While a file is being written, its layer isn't ready and its frame isn't on the redo list.
   claim every name: Text {
-    if @is_writing(name) { not reports.is_ready(result) }
+    if @is_writing(name) and @entries[name].bears_on(layer) { not reports.is_ready(result) }
   }
 
   claim every _, entry in @entries {
-    if entry.phase is :writing(_) and entry.role is :frame(frame) | :draft(frame) {
+    if entry.phase is :writing(_)
+        and entry.role is :frame(its, frame) | :draft(its, frame)
+        and its == layer {
       not reports.needs_redo(result, frame)
     }
   }
@@ -353,11 +365,12 @@ pub fn Tracker.shot(self, size_rule: SizeRule) -> Shot {
         if entry.ticket is some(ticket) { shot.tickets.push(ticket) }
         if is_writing or entry.ticket is none { shot.has_doubtful_ticket = true }
       }
-      :frame(frame) | :draft(frame) if is_writing => shot.files[frame] = :writing
-      :frame(frame) => if not shot.files.has(frame) {
+      :frame(other, _) | :draft(other, _) if other != layer => {}
+      :frame(_, frame) | :draft(_, frame) if is_writing => shot.files[frame] = :writing
+      :frame(_, frame) => if not shot.files.has(frame) {
         shot.files[frame] = finished_file(entry.look.contents)
       }
-      :draft(_) => {}  // Its writer has abandoned it.
+      :draft(_, _) => {}  // Its writer has abandoned it.
     }
   }
 
@@ -408,23 +421,25 @@ spec fn Tracker.warns_of(self, entry: Entry) -> Bool {
 spec fn Unconfirmed.names(self, name: Text, role: Role) -> Bool {
   match role {
     :ticket => @tickets.has(name)
-    :frame(frame) | :draft(frame) => @frames.includes(frame)
+    :frame(_, frame) | :draft(_, frame) => @frames.includes(frame)
   }
 }
 
 // Nobody takes delivery unwarned of a usable file that a writer may still have open. Only the
 // system knows of every writer.
-pub proof fn ready_is_sure_or_says_so(tracker: Tracker, size_rule: SizeRule) {
-  require reports.is_ready(tracker.shot(size_rule))
+pub proof fn ready_is_sure_or_says_so(tracker: Tracker, layer: Layer, size_rule: SizeRule) {
+  require reports.is_ready(tracker.shot(layer, size_rule))
   claim every name, entry in tracker.entries {
-    entry.look.is_open == false
+    not entry.bears_on(layer)
+      or entry.look.is_open == false
       or entry.look.contents is :unusable(_)
-      or (not tracker.is_strict and tracker.unconfirmed().names(name, entry.role))
+      or (not tracker.is_strict and tracker.unconfirmed(layer).names(name, entry.role))
   }
 }
 
-// Returns those that are taken to be finished, or with `is_strict`, held back.
-pub fn Tracker.unconfirmed(self) -> Unconfirmed {
+// Returns the tickets and the layer's frames that are taken to be finished, or with `is_strict`,
+// held back.
+pub fn Tracker.unconfirmed(self, layer: Layer) -> Unconfirmed {
   claim every name: Text {
     result.tickets.has(name)
       == (@entries.get(name) is some(entry) and entry.role is :ticket and @warns_of(entry))
@@ -432,18 +447,21 @@ pub fn Tracker.unconfirmed(self) -> Unconfirmed {
 
   claim every frame: Frame {
     result.frames.includes(frame)
-      == any _, entry in @entries { entry.is_for(frame) and @warns_of(entry) }
+      == any _, entry in @entries { entry.is_for(layer, frame) and @warns_of(entry) }
   }
 
   var frames = List<Range>(), tickets = List<Text>()
   for name, entry in @entries {
     invariant every range in frames {
       range.first == range.last
-        and any _, done in @entries { done.is_for(range.first) and @warns_of(done) }
+        and any _, done in @entries { done.is_for(layer, range.first) and @warns_of(done) }
     }
 
     invariant every key, done in @entries {
-      if not _rest.has(key) and @warns_of(done) and done.role is :frame(frame) | :draft(frame) {
+      if not _rest.has(key)
+          and @warns_of(done)
+          and done.role is :frame(its, frame) | :draft(its, frame)
+          and its == layer {
         frames.has(Range { first: frame, last: frame })
       }
     }
@@ -451,7 +469,9 @@ pub fn Tracker.unconfirmed(self) -> Unconfirmed {
     if not (entry.is_unconfirmed() and (entry.phase is :finished or @is_strict)) { continue }
     match entry.role {
       :ticket => tickets.push(name)
-      :frame(frame) | :draft(frame) => frames.push(Range { first: frame, last: frame })
+      :frame(its, frame) | :draft(its, frame) => if its == layer {
+        frames.push(Range { first: frame, last: frame })
+      }
     }
   }
 
@@ -466,14 +486,14 @@ pub fn Tracker.problems(self) -> List<Problem> {
     result.has(problem)
       == (@entries.get(problem.name) is some(entry)
         and entry.phase is :finished
-        and entry.role is not :draft(_)
+        and entry.role is not :draft(_, _)
         and entry.look.contents == :unusable(problem.reason))
   }
 
   @entries
     .filter_map((name, entry) => {
       :unusable(reason) = entry.look.contents else return none
-      if entry.phase is :finished and entry.role is not :draft(_) {
+      if entry.phase is :finished and entry.role is not :draft(_, _) {
         Problem { name, reason }
       } else {
         none

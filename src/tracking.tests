@@ -17,14 +17,14 @@ fn Tracker.settle_all(edit self, time: Duration) {
 // Returns what frame 7 is taken for once all the files that are due by this time have been checked.
 fn Tracker.frame_at(edit self, time: Duration) -> FrameFile? {
   @settle_all(time)
-  @shot(SizeRule {}).files.get(7)
+  @shot(0, SizeRule {}).files.get(7)
 }
 
 test "a file is finished once it has been unchanged for the settling time" {
   var tracker = Tracker.new(2s)
-  _ = tracker.observe("f", :frame(7), frame_look(10), none, at(0s))
-  _ = tracker.observe("f", :frame(7), frame_look(20), none, at(1s))
-  _ = tracker.observe("f", :frame(7), frame_look(20), none, at(2s))
+  _ = tracker.observe("f", :frame(0, 7), frame_look(10), none, at(0s))
+  _ = tracker.observe("f", :frame(0, 7), frame_look(20), none, at(1s))
+  _ = tracker.observe("f", :frame(0, 7), frame_look(20), none, at(2s))
   expect tracker.next_check() == at(3s)
   expect tracker.frame_at(2999ms) == :writing
   expect tracker.frame_at(3s) == :rendered(1, 20)
@@ -33,20 +33,20 @@ test "a file is finished once it has been unchanged for the settling time" {
 
 test "a file that's open stays unfinished, however quiet it is" {
   var tracker = Tracker.new(2s)
-  _ = tracker.observe("f", :frame(7), frame_look(10, is_open: true), :released, at(0s))
+  _ = tracker.observe("f", :frame(0, 7), frame_look(10, is_open: true), :released, at(0s))
   expect tracker.frame_at(1h) == :writing
-  _ = tracker.observe("f", :frame(7), frame_look(10), none, at(1h))
+  _ = tracker.observe("f", :frame(0, 7), frame_look(10), none, at(1h))
   expect tracker.frame_at(1h + 2s) == :rendered(1, 10)
 }
 
 test "if the system can't tell what's open, a write or an empty new file awaits its close" {
   (event, size) = each((Event.written, 10), (Event.created, 0))
   var tracker = Tracker.new(2s)
-  _ = tracker.observe("f", :frame(7), frame_look(size, is_open: none), event, at(0s))
-  _ = tracker.observe("f", :frame(7), frame_look(20, is_open: none), none, at(1s))
+  _ = tracker.observe("f", :frame(0, 7), frame_look(size, is_open: none), event, at(0s))
+  _ = tracker.observe("f", :frame(0, 7), frame_look(20, is_open: none), none, at(1s))
   expect tracker.frame_at(1h) == :writing
   if each(true, false) {
-    _ = tracker.observe("f", :frame(7), frame_look(20, is_open: none), :released, at(1h))
+    _ = tracker.observe("f", :frame(0, 7), frame_look(20, is_open: none), :released, at(1h))
   } else {
     tracker.forget_events()
   }
@@ -65,33 +65,33 @@ test "a file is unconfirmed unless the system says it's closed, whatever the eve
   is_strict = each(false, true)
   var tracker = Tracker.new(2s, is_strict)
   for step, event in events {
-    _ = tracker.observe("f", :frame(7), frame_look(10 + step, is_open), event, at(0s))
+    _ = tracker.observe("f", :frame(0, 7), frame_look(10 + step, is_open), event, at(0s))
   }
 
   expect (tracker.frame_at(1h) == :writing) == (is_strict and not is_confirmed)
-  expect tracker.unconfirmed().frames.has(7) == not is_confirmed
+  expect tracker.unconfirmed(0).frames.has(7) == not is_confirmed
 }
 
 test "a removed or unusable file is neither unconfirmed nor held back" {
   var tracker = Tracker.new(2s, is_strict: true)
   look = Look { contents: each<Contents>(:gone, :unusable("access is denied")) }
-  _ = tracker.observe("f", :frame(7), look, :released, at(0s))
-  expect tracker.unconfirmed().is_empty()
+  _ = tracker.observe("f", :frame(0, 7), look, :released, at(0s))
+  expect tracker.unconfirmed(0).is_empty()
   expect tracker.frame_at(2s) != :writing
 }
 
 test "a hard link or a truncation by name awaits no close" {
   (event, is_open) = each<(Event, Bool?)>((:created, none), (:written, false))
   var tracker = Tracker.new(2s)
-  _ = tracker.observe("f", :frame(7), frame_look(10, is_open), event, at(0s))
+  _ = tracker.observe("f", :frame(0, 7), frame_look(10, is_open), event, at(0s))
   expect tracker.frame_at(2s) == :rendered(1, 10)
 }
 
 test "a removed file is forgotten once it has stayed away" {
   var tracker = Tracker.new(2s)
-  _ = tracker.observe("f", :frame(7), frame_look(10), none, at(0s))
+  _ = tracker.observe("f", :frame(0, 7), frame_look(10), none, at(0s))
   tracker.settle_all(2s)
-  _ = tracker.observe("f", :frame(7), gone, each<Event?>(none, :released, :written), at(5s))
+  _ = tracker.observe("f", :frame(0, 7), gone, each<Event?>(none, :released, :written), at(5s))
   expect tracker.frame_at(6s) == :writing
   expect tracker.frame_at(7s) is none and tracker.entries.is_empty()
 }
@@ -99,11 +99,11 @@ test "a removed file is forgotten once it has stayed away" {
 test "a draft holds back its frame until it's abandoned" {
   var tracker = Tracker.new(2s)
   if each(true, false) {
-    _ = tracker.observe("d", :draft(7), frame_look(1), none, at(0s))
+    _ = tracker.observe("d", :draft(0, 7), frame_look(1), none, at(0s))
   }
 
-  _ = tracker.observe("f", :frame(7), frame_look(10), none, at(0s))
-  _ = tracker.observe("d", :draft(7), frame_look(5), none, at(1s))
+  _ = tracker.observe("f", :frame(0, 7), frame_look(10), none, at(0s))
+  _ = tracker.observe("d", :draft(0, 7), frame_look(5), none, at(1s))
   expect tracker.frame_at(2s) == :writing
   expect tracker.frame_at(3s) == :rendered(1, 10)
 }
@@ -112,10 +112,10 @@ test "a ticket stands while it's being rewritten, but leaves the shot in doubt" 
   var tracker = Tracker.new(2s)
   _ = tracker.observe("t", :ticket, Look { contents: :ticket(ticket(1, "1-100")) }, none, at(0s))
   tracker.settle_all(2s)
-  expect tracker.shot(SizeRule {}) == Shot { tickets: [ticket(1, "1-100")] }
+  expect tracker.shot(0, SizeRule {}) == Shot { tickets: [ticket(1, "1-100")] }
 
   _ = tracker.observe("t", :ticket, Look { contents: :ticket(ticket(1, "1-1")) }, none, at(3s))
-  expect tracker.shot(SizeRule {})
+  expect tracker.shot(0, SizeRule {})
     == Shot { tickets: [ticket(1, "1-100")], has_doubtful_ticket: true }
   expect tracker.pending_tickets() == ["t"]
 
@@ -124,5 +124,16 @@ test "a ticket stands while it's being rewritten, but leaves the shot in doubt" 
   tracker.settle_all(6s)
   expect tracker.problems() == [Problem { name: "t", reason: "it's damaged" }]
   expect tracker.pending_tickets() == ["t"]
-  expect tracker.shot(SizeRule {}) == Shot { has_doubtful_ticket: true }
+  expect tracker.shot(0, SizeRule {}) == Shot { has_doubtful_ticket: true }
+}
+
+test "a file counts only in its own layer" {
+  var tracker = Tracker.new(2s)
+  _ = tracker.observe("a", :frame(0, 7), frame_look(10), none, at(0s))
+  _ = tracker.observe("b", :frame(1, 7), frame_look(20, is_open: none), none, at(0s))
+  _ = tracker.observe("d", :draft(2, 7), frame_look(5), none, at(1s))
+  tracker.settle_all(2s)
+  expect [0, 1, 2, 3].map(layer => copy tracker.shot(layer, SizeRule {}).files.get(7))
+    == [:rendered(1, 10), :rendered(1, 20), :writing, none]
+  expect [0, 1, 2].map(layer => tracker.unconfirmed(layer).frames.has(7)) == [false, true, false]
 }

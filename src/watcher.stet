@@ -3,7 +3,7 @@ import io
 import time
 import ./events { Batch, Events }
 import ./looks
-import ./names { Pattern }
+import ./names { Naming }
 import ./notices { Board, Notice, Status }
 import ./polls { Poller }
 import ./reports { Report }
@@ -18,7 +18,7 @@ const unconfirmed_warning = "framewatch: warning: can't tell whether the files l
   + "Run it as their owner or as root, on the machine that has the disk."
 
 pub data Settings {
-  pattern: Pattern,
+  naming: Naming,
   size_rule: SizeRule,
   settle: Duration,
   stall: Duration,
@@ -34,7 +34,7 @@ type Watcher {
   settings: Settings,
   tracker: Tracker,
   poller: Poller,
-  activity: Activity = Activity.new(),
+  activity: Activity = Activity.new(0),
   has_scanned: Bool = false,
   has_warned: Bool = false,
   board: Board = Board.new(),
@@ -46,7 +46,7 @@ pub fn run(path: Path, settings: Settings) -> Bool {
     path,
     folder: io.Folder.open_to_read(path),
     // The watch begins before the first listing, so that nothing can change unseen between the two.
-    events: Events.start(path, settings.pattern),
+    events: Events.start(path, settings.naming),
     settings,
     tracker: Tracker.new(settings.settle, settings.is_strict),
     poller: Poller.new(),
@@ -124,19 +124,19 @@ fn Watcher.wait(edit self, earliest: MonotonicTime, latest: MonotonicTime) -> Ba
 fn Watcher.catch_up(edit self) -> Status {
   claim before Report.of(_) { Events.catch_up returned _ and Watcher.apply returned _ }
   claim if succeeds {
-    identical(result.report, Report.of(@tracker.shot(@settings.size_rule)))
+    identical(result.report, Report.of(@tracker.shot(0, @settings.size_rule)))
       and result.pending_tickets == @tracker.pending_tickets()
-      and result.unconfirmed == @tracker.unconfirmed()
+      and result.unconfirmed == @tracker.unconfirmed(0)
       and result.problems == @tracker.problems()
   }
 
   @apply(@events.catch_up())
-  report = Report.of(@tracker.shot(@settings.size_rule))
+  report = Report.of(@tracker.shot(0, @settings.size_rule))
   Status {
     stalled: @activity.stalled(report.unfinished, Clock.monotonic() - @settings.stall),
     report,
     pending_tickets: @tracker.pending_tickets(),
-    unconfirmed: @tracker.unconfirmed(),
+    unconfirmed: @tracker.unconfirmed(0),
     problems: @tracker.problems(),
   }
 }
@@ -179,10 +179,10 @@ fn Watcher.look_at(edit self, name: Str, event: Event?) {
       and looked_at == observed
       and its_role == role
       and found == look
-      and (old @settings).pattern.role_of(observed) == role
+      and (old @settings).naming.role_of(observed) == role
   }
 
-  role = @settings.pattern.role_of(name) else return
+  role = @settings.naming.role_of(name) else return
   look = looks.look_at(@folder, name, role)
   now = Clock.monotonic()
   if @tracker.observe(name, role, look, event, now) {
@@ -190,8 +190,8 @@ fn Watcher.look_at(edit self, name: Str, event: Event?) {
   }
 
   // A draft that has gone may have become its frame.
-  if role is :draft(frame) and look.contents is :gone {
-    @look_at(@settings.pattern.name_of(frame), none)
+  if role is :draft(layer, frame) and look.contents is :gone {
+    @look_at(@settings.naming.name_of(layer, frame), none)
   }
 }
 
