@@ -42,7 +42,7 @@ fn Options.settings(self) -> watcher.Settings {
   exempt = @allow_small else FrameSet.new()
   watcher.Settings {
     naming: Naming(@pattern, Layers.unnamed()),
-    size_rule: SizeRule { reach: @neighbors, percent: @suspect_below, exempt },
+    size_rules: [SizeRule { reach: @neighbors, percent: @suspect_below, exempt }],
     settle: @settle,
     stall: @stall,
     rescan: @rescan,

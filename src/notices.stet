@@ -1,25 +1,48 @@
 // The lines that coordinators read. Each is printed when what it says has changed.
 import printf
+import ./layers { Layer, Layers }
 import ./ranges { FrameSet }
 import ./reports { Report }
 import ./tickets { Render }
-import ./tracking { Problem, Unconfirmed }
+import ./tracking { Problem }
+
+pub data LayerStatus {
+  report: Report,
+  stalled: FrameSet = FrameSet.new(),
+  unconfirmed: FrameSet = FrameSet.new(),
+}
 
 // All that can be said about a shot at one moment.
 pub data Status {
-  report: Report,
-  stalled: FrameSet = FrameSet.new(),
+  layers: Layers = Layers.unnamed(),
+  by_layer: List<LayerStatus>,
   pending_tickets: List<Text> = [],
-  unconfirmed: Unconfirmed = Unconfirmed {},
+  unconfirmed_tickets: List<Text> = [],
   problems: List<Problem> = [],
+} where by_layer.size == layers.count()
+
+// Returns the shot's frames if it's ready.
+pub fn Status.ready(self) -> FrameSet? {
+  claim (result is not none) == every layer in @by_layer { layer.report.is_ready }
+  claim if result is some(frames) {
+    every frame: Int {
+      frames.includes(frame) == any layer in @by_layer { layer.report.good.includes(frame) }
+    }
+  }
+
+  if @by_layer.any(layer => not layer.report.is_ready) { return none }
+  FrameSet.union(@by_layer.map(layer => layer.report.good))
 }
 
-// The lists, in the order that they're printed. An empty one is left out until it has had something
-// in it, unless it's always shown.
+pub fn Status.has_unconfirmed(self) -> Bool {
+  not @unconfirmed_tickets.is_empty() or @by_layer.any(layer => not layer.unconfirmed.is_empty())
+}
+
+// A layer's lists, in the order that they're printed. An empty list is left out until it has had
+// something in it, unless it's always shown.
 pub table Topic | is_always_shown: Bool {
   wanted        | true
   landed        | false
-  pending       | false
   missing       | false
   outdated      | false
   suspect       | false
@@ -31,20 +54,24 @@ pub table Topic | is_always_shown: Bool {
   redo          | true
 }
 
+// Which list a line gives: one of the whole shot's, or one of a layer's.
+pub type Heading = pending | unconfirmed | waiting | layer(Layer, Topic)
+
 pub type Listing =
   | frames(FrameSet)
   | by_render(Map<Render, FrameSet>)
   | names(List<Text>)
-  | files(Unconfirmed)
+  | files(frames: FrameSet, tickets: List<Text>)
+  | layers(List<Layer>)
 
-pub type Notice = withdrawn | problem(Problem) | list(Topic, Listing) | ready(FrameSet)
+pub type Notice = withdrawn | problem(Problem) | list(Heading, Listing) | ready(FrameSet)
 
-pub fn Notice.text(self) -> Text {
+pub fn Notice.text(self, layers: Layers) -> Text {
   // Anyone can choose a file's name, and a line break in one mustn't forge a notice.
   printf.replace_control_chars(match self {
     :withdrawn => "withdrawn"
     :problem(problem) => "problem {problem.name}: {problem.reason}"
-    :list(topic, listing) => "{topic.name} {listing.text()}"
+    :list(heading, listing) => "{heading.text(layers)} {listing.text(layers)}"
     :ready(frames) => "ready {frames.text()}"
   })
 }
@@ -52,7 +79,7 @@ pub fn Notice.text(self) -> Text {
 // What has been said so far.
 pub type Board {
   pub readonly ready: FrameSet? = none,  // The frames in the ready notice, while it stands.
-  lists: Map<Topic, Listing> = Map(),
+  lists: Map<Heading, Listing> = Map(),
   problems: Set<Problem> = Set(),
 }
 
@@ -62,38 +89,56 @@ pub fn Board.new() -> Board {
   Board {}
 }
 
+// Whether the shot has this list. Without named layers, its one layer has the unconfirmed tickets.
+spec fn Status.has(self, heading: Heading) -> Bool {
+  match heading {
+    :pending => true
+    :unconfirmed | :waiting => @layers.are_named()
+    :layer(layer, _) => layer < @by_layer.size
+  }
+}
+
 // Whether the notice is true of the status.
 spec fn Status.bears_out(self, notice: Notice) -> Bool {
   match notice {
-    :withdrawn => not @report.is_ready
+    :withdrawn => @ready() is none
     :problem(problem) => @problems.has(problem)
-    :list(topic, listing) => listing == @list(topic)
-    :ready(frames) => @report.is_ready and frames == @report.good
+    :list(heading, listing) => @has(heading) and listing == @list(heading)
+    :ready(frames) => @ready() == frames
   }
 }
 
 // Whether a reader who was last told `shown` has the right list. One who has been told nothing
 // takes it to be empty.
-spec fn Status.agrees_with(self, topic: Topic, shown: Listing?) -> Bool {
-  if shown is some(listing) {
-    listing == @list(topic)
-  } else {
-    @list(topic).is_empty() and not topic.is_always_shown
-  }
+spec fn Status.agrees_with(self, heading: Heading, shown: Listing?) -> Bool {
+  not @has(heading)
+    or if shown is some(listing) {
+      listing == @list(heading)
+    } else {
+      @list(heading).is_empty() and not heading.is_always_shown()
+    }
 }
 
-spec fn has_list(notices: [Notice], topic: Topic) -> Bool {
-  any notice in notices { notice is :list(listed, _) and listed == topic }
+spec fn has_list(notices: [Notice], heading: Heading) -> Bool {
+  any notice in notices { notice is :list(listed, _) and listed == heading }
 }
 
 // Returns the notices that bring a reader up to date.
 pub fn Board.update(edit self, status: Status) -> List<Notice> {
-  claim @ready == if status.report.is_ready { some(status.report.good) } else { none }
-  claim result.has(:withdrawn) == (old @ready is not none and not status.report.is_ready)
+  claim @ready == status.ready()
+  claim result.has(:withdrawn) == (old @ready is not none and status.ready() is none)
   claim result.any(notice => notice is :ready(_))
-    == (status.report.is_ready and old @ready != status.report.good)
+    == (status.ready() is not none and old @ready != status.ready())
 
   claim every notice in result { status.bears_out(notice) }
+
+  // No script is set going while one layer isn't ready, and no earlier notice stands meanwhile.
+  claim every layer in status.by_layer {
+    if not layer.report.is_ready {
+      not result.any(notice => notice is :ready(_))
+        and (old @ready is none or result.has(:withdrawn))
+    }
+  }
 
   // A problem is told just when it arises, whatever others there are.
   claim every problem: Problem {
@@ -104,65 +149,125 @@ pub fn Board.update(edit self, status: Status) -> List<Notice> {
   claim every problem: Problem { @problems.has(problem) == status.problems.has(problem) }
 
   // Every list is right afterward, and the board records none that the reader wasn't given.
-  claim every topic: Topic {
-    status.agrees_with(topic, @lists.get(topic))
-      and (has_list(result, topic) or @lists.get(topic) == (old @lists).get(topic))
+  claim every heading: Heading {
+    status.agrees_with(heading, @lists.get(heading))
+      and (has_list(result, heading) or @lists.get(heading) == (old @lists).get(heading))
   }
 
-  // Nobody is sent to redo any frames but the report's, or left with an earlier list.
+  // Nobody is sent to redo any frames but those in the layer's report, or left with an earlier
+  // list.
   claim every notice in result {
-    if notice is :list(:redo, listing) { listing == :frames(status.report.redo) }
+    if notice is :list(:layer(layer, :redo), listing) {
+      layer < status.by_layer.size and listing == :frames(status.by_layer[layer].report.redo)
+    }
   }
 
-  claim has_list(result, :redo) == ((old @lists).get(:redo) != :frames(status.report.redo))
-
-  // A ready notice that rests on trust always comes with its warning.
-  claim if result.any(notice => notice is :ready(_)) and not status.unconfirmed.is_empty() {
-    has_list(result, :unconfirmed)
+  claim every layer in 0..status.by_layer.size {
+    has_list(result, :layer(layer, :redo))
+      == ((old @lists).get(:layer(layer, :redo)) != :frames(status.by_layer[layer].report.redo))
   }
 
-  is_newly_ready = status.report.is_ready and @ready != status.report.good
+  // A ready notice that rests on trust always comes with its warnings.
+  claim if result.any(notice => notice is :ready(_)) {
+    every layer in 0..status.by_layer.size {
+      status.by_layer[layer].unconfirmed.is_empty() or has_list(result, :layer(layer, :unconfirmed))
+    }
+  }
+
+  claim if result.any(notice => notice is :ready(_)) and not status.unconfirmed_tickets.is_empty() {
+    has_list(result, if status.layers.are_named() { :unconfirmed } else { :layer(0, :unconfirmed) })
+  }
+
+  ready = status.ready()
+  is_newly_ready = ready is not none and @ready != ready
   var notices = List<Notice>()
-  if @ready is not none and not status.report.is_ready { notices.push(:withdrawn) }
+  if @ready is not none and ready is none { notices.push(:withdrawn) }
   for problem in status.problems {
     if not @problems.has(problem) { notices.push(:problem(problem)) }
   }
 
-  notices.append(@update_lists(status, is_newly_ready and not status.unconfirmed.is_empty()))
-  if is_newly_ready { notices.push(:ready(status.report.good)) }
-  @ready = if status.report.is_ready { status.report.good } else { none }
+  notices.append(@update_lists(status, is_newly_ready))
+  if is_newly_ready and ready is some(frames) { notices.push(:ready(frames)) }
+  @ready = ready
   @problems = Set.of(status.problems)
   notices
 }
 
-fn Board.update_lists(edit self, status: Status, repeats_warning: Bool) -> List<Notice> {
+fn Board.update_lists(edit self, status: Status, repeats_warnings: Bool) -> List<Notice> {
   claim every notice in result { notice is :list(_, _) and status.bears_out(notice) }
-  claim every topic: Topic {
-    has_list(result, topic) == (old self).is_news(status, topic, repeats_warning)
+  claim every heading: Heading {
+    has_list(result, heading)
+      == (status.has(heading) and (old self).is_news(status, heading, repeats_warnings))
   }
 
-  claim every topic: Topic {
-    @lists.get(topic)
-      == if has_list(result, topic) { some(status.list(topic)) } else { (old @lists).get(topic) }
+  claim every heading: Heading {
+    @lists.get(heading)
+      == if has_list(result, heading) {
+        some(status.list(heading))
+      } else {
+        (old @lists).get(heading)
+      }
   }
 
-  topics = Topic.all.filter(topic => @is_news(status, topic, repeats_warning))
-  for topic in topics { @lists[topic] = status.list(topic) }
-  topics.map(topic => Notice.list(topic, status.list(topic)))
+  headings = status.headings().filter(heading => @is_news(status, heading, repeats_warnings))
+  for heading in headings { @lists[heading] = status.list(heading) }
+  headings.map(heading => Notice.list(heading, status.list(heading)))
 }
 
-fn Board.is_news(self, status: Status, topic: Topic, repeats_warning: Bool) -> Bool {
-  if topic is :unconfirmed and repeats_warning { return true }
-  listing = status.list(topic)
-  shown = @lists.get(topic) else return topic.is_always_shown or not listing.is_empty()
+fn Board.is_news(self, status: Status, heading: Heading, repeats_warnings: Bool) -> Bool {
+  listing = status.list(heading)
+  is_warning = heading is :unconfirmed | :layer(_, :unconfirmed) and not listing.is_empty()
+  if is_warning and repeats_warnings { return true }
+  shown = @lists.get(heading) else return heading.is_always_shown() or not listing.is_empty()
   listing != shown
 }
 
-fn Status.list(self, topic: Topic) -> Listing {
+// Returns the shot's lists in the order that they're printed.
+fn Status.headings(self) -> List<Heading> {
+  claim every heading: Heading { result.has(heading) == @has(heading) }
+
+  var headings = List<Heading>()
+  for layer in 0..@by_layer.size {
+    headings.append(Topic.all.map(topic => Heading.layer(layer, topic)))
+  }
+
+  if @layers.are_named() {
+    headings = [:pending, :unconfirmed] + headings + [:waiting]
+  } else {
+    headings.insert(Int(Topic.missing), :pending)
+  }
+
+  headings
+}
+
+fn Status.list(self, heading: Heading) -> Listing {
+  match heading {
+    :pending => :names(@pending_tickets)
+    :unconfirmed => :names(@unconfirmed_tickets)
+    :waiting => :layers(@waiting())
+    :layer(layer, :unconfirmed) if not @layers.are_named() =>
+      :files(@by_layer[layer].unconfirmed, @unconfirmed_tickets)
+    :layer(layer, topic) => @by_layer[layer].list(topic)
+  }
+}
+
+fn Status.waiting(self) -> List<Layer> {
+  claim every layer: Layer {
+    result.has(layer) == (layer < @by_layer.size and not @by_layer[layer].report.is_ready)
+  }
+
+  var waiting = List<Layer>()
+  for layer, status in @by_layer {
+    if not status.report.is_ready { waiting.push(layer) }
+  }
+
+  waiting
+}
+
+fn LayerStatus.list(self, topic: Topic) -> Listing {
   match topic {
     :wanted => :by_render(@report.wanted)
     :landed => :by_render(@report.landed)
-    :pending => :names(@pending_tickets)
     :missing => :frames(@report.missing)
     :outdated => :frames(@report.outdated)
     :suspect => :frames(@report.suspect)
@@ -170,8 +275,20 @@ fn Status.list(self, topic: Topic) -> Listing {
     :stalled => :frames(@stalled)
     :unticketed => :frames(@report.unticketed)
     :unreadable => :frames(@report.unreadable)
-    :unconfirmed => :files(@unconfirmed)
+    :unconfirmed => :frames(@unconfirmed)
     :redo => :frames(@report.redo)
+  }
+}
+
+fn Heading.is_always_shown(self) -> Bool { self is :layer(_, topic) and topic.is_always_shown }
+
+fn Heading.text(self, layers: Layers) -> Text {
+  match self {
+    :pending => "pending"
+    :unconfirmed => "unconfirmed"
+    :waiting => "waiting"
+    :layer(layer, topic) if layers.are_named() => "layer {layers.names[layer]}: {topic.name}"
+    :layer(_, topic) => topic.name
   }
 }
 
@@ -180,19 +297,21 @@ fn Listing.is_empty(self) -> Bool {
     :frames(frames) => frames.is_empty()
     :by_render(groups) => groups.is_empty()
     :names(names) => names.is_empty()
-    :files(files) => files.is_empty()
+    :files(frames, tickets) => frames.is_empty() and tickets.is_empty()
+    :layers(listed) => listed.is_empty()
   }
 }
 
-fn Listing.text(self) -> Text {
+fn Listing.text(self, layers: Layers) -> Text {
   if @is_empty() { return "none" }
   parts = match self {
     :frames(frames) => return frames.text()
     :by_render(groups) =>
       groups.keys().sorted().map(render => "render {render}: {groups[render].text()}")
     :names(names) => copy names
-    :files(files) if files.frames.is_empty() => copy files.tickets
-    :files(files) => [files.frames.text()] + files.tickets
+    :files(frames, tickets) if frames.is_empty() => copy tickets
+    :files(frames, tickets) => [frames.text()] + tickets
+    :layers(listed) => return listed.map(layer => layers.names[layer][..]).join(",")
   }
 
   parts.join("; ")

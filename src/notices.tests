@@ -1,8 +1,14 @@
-import ./helpers { frame_set, ticket }
+import ./helpers { frame_set, layers_of, ticket }
 import ./shots { FrameFile, Shot }
 
+fn Board.tell(edit self, status: Status) -> List<Text> {
+  @update(status).map(notice => notice.text(status.layers))
+}
+
+fn judged(shot: Shot) -> LayerStatus { LayerStatus { report: Report.of(shot) } }
+
 fn Board.say(edit self, shot: Shot, problems: [Problem] = []) -> List<Text> {
-  @update(Status { report: Report.of(shot), problems }).map(notice => notice.text())
+  @tell(Status { by_layer: [judged(shot)], problems })
 }
 
 test "only what has changed is said, and a withdrawal comes first" {
@@ -54,13 +60,13 @@ test "a file's name can't forge a line" {
 
 test "each ready notice that rests on trust comes with the list of what's unconfirmed" {
   var board = Board.new(), shot = Shot { tickets: [ticket(1, "1")] }
-  unconfirmed = Unconfirmed { tickets: ["a.ticket"] }
+  unconfirmed_tickets: List<Text> = ["a.ticket"]
   for _ in 0..2 {
     shot.files[1] = :writing
-    _ = board.update(Status { report: Report.of(shot), unconfirmed })
+    _ = board.update(Status { by_layer: [judged(shot)], unconfirmed_tickets })
     shot.files[1] = :rendered(1, 9)
-    status = Status { report: Report.of(shot), unconfirmed }
-    expect board.update(status).map(notice => notice.text())
+    status = Status { by_layer: [judged(shot)], unconfirmed_tickets }
+    expect board.tell(status)
       == ["landed render 1: 1", "writing none", "unconfirmed a.ticket", "ready 1"]
     expect board.update(status) == []
   }
@@ -80,14 +86,19 @@ test "each list is printed under its own name" {
 
   shot.files[7] = :rendered(2, 9)
   status = Status {
-    report: Report.of(shot),
-    stalled: frame_set("4,6"),
+    by_layer: [
+      LayerStatus {
+        report: Report.of(shot),
+        stalled: frame_set("4,6"),
+        unconfirmed: frame_set("1-2"),
+      },
+    ],
     pending_tickets: ["a.ticket", "b.ticket"],
-    unconfirmed: Unconfirmed { frames: frame_set("1-2"), tickets: ["c.ticket"] },
+    unconfirmed_tickets: ["c.ticket"],
   }
 
   var board = Board.new()
-  expect board.update(status).map(notice => notice.text()) == [
+  expect board.tell(status) == [
     "wanted render 2: 1-6",
     "landed render 1: 2; render 2: 1,7",
     "pending a.ticket; b.ticket",
@@ -100,5 +111,33 @@ test "each list is printed under its own name" {
     "unreadable 5",
     "unconfirmed 1-2; c.ticket",
     "redo 2-3,6",
+  ]
+}
+
+test "the whole shot's lines come around those of its layers, which are in the order given" {
+  fx = judged(Shot { tickets: [ticket(1, "1")], files: Map.of_pairs([(1, :rendered(1, 9))]) })
+  depth = judged(Shot { tickets: [ticket(1, "3")], files: Map.of_pairs([(3, :rendered(1, 9))]) })
+  var board = Board.new()
+  var status = Status { layers: layers_of("fx,depth"), by_layer: [fx, depth] }
+  expect board.tell(status).last_items(2) == ["layer depth: redo none", "ready 1,3"]
+
+  status.by_layer = [
+    LayerStatus { ..judged(Shot {}), unconfirmed: frame_set("2") },
+    judged(Shot {}),
+  ]
+  status.problems = [Problem { name: "a.ticket", reason: "it's damaged" }]
+  status.pending_tickets = ["a.ticket"]
+  status.unconfirmed_tickets = ["b.ticket"]
+  expect board.tell(status) == [
+    "withdrawn",
+    "problem a.ticket: it's damaged",
+    "pending a.ticket",
+    "unconfirmed b.ticket",
+    "layer fx: wanted none",
+    "layer fx: landed none",
+    "layer fx: unconfirmed 2",
+    "layer depth: wanted none",
+    "layer depth: landed none",
+    "waiting fx,depth",
   ]
 }

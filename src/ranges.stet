@@ -31,6 +31,14 @@ pub fn FrameSet.of(ranges: [Range]) -> FrameSet {
   frames
 }
 
+pub fn FrameSet.union(sets: [FrameSet]) -> FrameSet {
+  claim every frame: Int {
+    result.includes(frame) == any set in sets { set.includes(frame) }
+  }
+
+  FrameSet.of(sets.flat_map(set => set.ranges))
+}
+
 pub spec fn FrameSet.includes(self, frame: Int) -> Bool {
   any range in @ranges { range.first <= frame <= range.last }
 }

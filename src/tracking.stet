@@ -399,16 +399,6 @@ pub fn Tracker.pending_tickets(self) -> List<Text> {
     .sorted()
 }
 
-// The files that may still be open, for all that the watcher can tell. A draft stands for its
-// frame.
-pub data Unconfirmed { frames: FrameSet = FrameSet.new(), tickets: List<Text> = [] }
-
-pub fn Unconfirmed.is_empty(self) -> Bool {
-  claim result == (@tickets.size == 0 and not any frame: Frame { @frames.includes(frame) })
-
-  @frames.is_empty() and @tickets.is_empty()
-}
-
 // Whether the file is there to be used, the system won't say if it's open, and no write to it
 // awaits a close.
 spec fn Tracker.warns_of(self, entry: Entry) -> Bool {
@@ -416,13 +406,6 @@ spec fn Tracker.warns_of(self, entry: Entry) -> Bool {
     and entry.look.contents is not :gone | :unusable(_)
     and entry.look.is_open is none
     and not entry.awaits_close
-}
-
-spec fn Unconfirmed.names(self, name: Text, role: Role) -> Bool {
-  match role {
-    :ticket => @tickets.has(name)
-    :frame(_, frame) | :draft(_, frame) => @frames.includes(frame)
-  }
 }
 
 // Nobody takes delivery unwarned of a usable file that a writer may still have open. Only the
@@ -433,25 +416,40 @@ pub proof fn ready_is_sure_or_says_so(tracker: Tracker, layer: Layer, size_rule:
     not entry.bears_on(layer)
       or entry.look.is_open == false
       or entry.look.contents is :unusable(_)
-      or (not tracker.is_strict and tracker.unconfirmed(layer).names(name, entry.role))
+      or (not tracker.is_strict and match entry.role {
+        :ticket => tracker.unconfirmed_tickets().has(name)
+        :frame(_, frame) | :draft(_, frame) => tracker.unconfirmed_frames(layer).includes(frame)
+      })
   }
 }
 
-// Returns the tickets and the layer's frames that are taken to be finished, or with `is_strict`,
-// held back.
-pub fn Tracker.unconfirmed(self, layer: Layer) -> Unconfirmed {
+// Whether the file may still be open, and is taken to be finished, or with `is_strict`, held back.
+fn Tracker.lists_as_unconfirmed(self, entry: Entry) -> Bool {
+  entry.is_unconfirmed() and (entry.phase is :finished or @is_strict)
+}
+
+pub fn Tracker.unconfirmed_tickets(self) -> List<Text> {
   claim every name: Text {
-    result.tickets.has(name)
+    result.has(name)
       == (@entries.get(name) is some(entry) and entry.role is :ticket and @warns_of(entry))
   }
 
+  @entries
+    .filter_map((name, entry) => {
+      if entry.role is :ticket and @lists_as_unconfirmed(entry) { copy name } else { none }
+    })
+    .sorted()
+}
+
+// A draft stands for its frame.
+pub fn Tracker.unconfirmed_frames(self, layer: Layer) -> FrameSet {
   claim every frame: Frame {
-    result.frames.includes(frame)
+    result.includes(frame)
       == any _, entry in @entries { entry.is_for(layer, frame) and @warns_of(entry) }
   }
 
-  var frames = List<Range>(), tickets = List<Text>()
-  for name, entry in @entries {
+  var frames = List<Range>()
+  for _, entry in @entries {
     invariant every range in frames {
       range.first == range.last
         and any _, done in @entries { done.is_for(layer, range.first) and @warns_of(done) }
@@ -466,16 +464,13 @@ pub fn Tracker.unconfirmed(self, layer: Layer) -> Unconfirmed {
       }
     }
 
-    if not (entry.is_unconfirmed() and (entry.phase is :finished or @is_strict)) { continue }
-    match entry.role {
-      :ticket => tickets.push(name)
-      :frame(its, frame) | :draft(its, frame) => if its == layer {
-        frames.push(Range { first: frame, last: frame })
-      }
+    :frame(its, frame) | :draft(its, frame) = entry.role else continue
+    if its == layer and @lists_as_unconfirmed(entry) {
+      frames.push(Range { first: frame, last: frame })
     }
   }
 
-  Unconfirmed { frames: FrameSet.of(frames), tickets: tickets.sorted() }
+  FrameSet.of(frames)
 }
 
 // A finished ticket or frame that can't be used, and why.

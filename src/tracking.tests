@@ -69,14 +69,14 @@ test "a file is unconfirmed unless the system says it's closed, whatever the eve
   }
 
   expect (tracker.frame_at(1h) == :writing) == (is_strict and not is_confirmed)
-  expect tracker.unconfirmed(0).frames.has(7) == not is_confirmed
+  expect tracker.unconfirmed_frames(0).has(7) == not is_confirmed
 }
 
 test "a removed or unusable file is neither unconfirmed nor held back" {
   var tracker = Tracker.new(2s, is_strict: true)
   look = Look { contents: each<Contents>(:gone, :unusable("access is denied")) }
   _ = tracker.observe("f", :frame(0, 7), look, :released, at(0s))
-  expect tracker.unconfirmed(0).is_empty()
+  expect tracker.unconfirmed_frames(0).is_empty() and tracker.unconfirmed_tickets() == []
   expect tracker.frame_at(2s) != :writing
 }
 
@@ -135,5 +135,5 @@ test "a file counts only in its own layer" {
   tracker.settle_all(2s)
   expect [0, 1, 2, 3].map(layer => copy tracker.shot(layer, SizeRule {}).files.get(7))
     == [:rendered(1, 10), :rendered(1, 20), :writing, none]
-  expect [0, 1, 2].map(layer => tracker.unconfirmed(layer).frames.has(7)) == [false, true, false]
+  expect [0, 1, 2].map(layer => tracker.unconfirmed_frames(layer).has(7)) == [false, true, false]
 }

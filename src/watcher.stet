@@ -2,9 +2,10 @@
 import io
 import time
 import ./events { Batch, Events }
+import ./layers { Layer, Layers }
 import ./looks
 import ./names { Naming }
-import ./notices { Board, Notice, Status }
+import ./notices { Board, LayerStatus, Notice, Status }
 import ./polls { Poller }
 import ./reports { Report }
 import ./sizes { SizeRule }
@@ -19,13 +20,13 @@ const unconfirmed_warning = "framewatch: warning: can't tell whether the files l
 
 pub data Settings {
   naming: Naming,
-  size_rule: SizeRule,
+  size_rules: List<SizeRule>,  // One for each layer.
   settle: Duration,
   stall: Duration,
   rescan: Duration,
   is_strict: Bool,
   once: Bool,
-}
+} where size_rules.size == naming.layers.count()
 
 type Watcher {
   path: Path,
@@ -34,7 +35,7 @@ type Watcher {
   settings: Settings,
   tracker: Tracker,
   poller: Poller,
-  activity: Activity = Activity.new(0),
+  activities: List<Activity>,  // One for each layer.
   has_scanned: Bool = false,
   has_warned: Bool = false,
   board: Board = Board.new(),
@@ -50,11 +51,12 @@ pub fn run(path: Path, settings: Settings) -> Bool {
     settings,
     tracker: Tracker.new(settings.settle, settings.is_strict),
     poller: Poller.new(),
+    activities: List.filled_by(settings.naming.layers.count(), layer => Activity.new(layer)),
   }
 
   watcher.follow() catch e {
     // Nobody is left to withdraw the notice later.
-    if watcher.board.ready is not none { print([:withdrawn]) }
+    if watcher.board.ready is not none { print([:withdrawn], settings.naming.layers) }
     fail e
   }
 
@@ -67,7 +69,7 @@ fn Watcher.follow(edit self) {
     last Watcher.catch_up returned latest and identical(latest, status)
   }
 
-  claim before print(notices) {
+  claim before print(notices, _) {
     last Board.update returned answer and identical(answer[..], notices)
   }
 
@@ -91,22 +93,22 @@ fn Watcher.follow(edit self) {
 
     // Writes from other machines may come with no events, so a ready notice takes a fresh rescan.
     var status = @catch_up()
-    if now >= next_rescan or (status.report.is_ready and @board.ready != status.report.good) {
+    if now >= next_rescan or (status.ready() is some(frames) and @board.ready != frames) {
       @rescan()
       next_rescan = Clock.monotonic() + @settings.rescan
       status = @catch_up()
     }
 
-    if not @has_warned and not status.unconfirmed.is_empty() {
+    if not @has_warned and status.has_unconfirmed() {
       io.print_error(unconfirmed_warning)
       @has_warned = true
     }
 
-    print(@board.update(status))
+    print(@board.update(status), status.layers)
     if @settings.once { return }
 
     // A withdrawal can't wait.
-    next_report = Clock.monotonic() + if status.report.is_ready { 0s } else { report_interval }
+    next_report = Clock.monotonic() + if @board.ready is not none { 0s } else { report_interval }
   }
 }
 
@@ -122,22 +124,44 @@ fn Watcher.wait(edit self, earliest: MonotonicTime, latest: MonotonicTime) -> Ba
 
 // Takes in the events that came during the work so far, and returns the shot's status after them.
 fn Watcher.catch_up(edit self) -> Status {
-  claim before Report.of(_) { Events.catch_up returned _ and Watcher.apply returned _ }
-  claim if succeeds {
-    identical(result.report, Report.of(@tracker.shot(0, @settings.size_rule)))
-      and result.pending_tickets == @tracker.pending_tickets()
-      and result.unconfirmed == @tracker.unconfirmed(0)
-      and result.problems == @tracker.problems()
-  }
+  claim before Watcher.status(_, _) { Events.catch_up returned _ and Watcher.apply returned _ }
+  claim if succeeds { @is_described_by(result) }
 
   @apply(@events.catch_up())
-  report = Report.of(@tracker.shot(0, @settings.size_rule))
+  @status(Clock.monotonic() - @settings.stall)
+}
+
+// Whether the status has every layer, each judged from the whole record by its own size rule.
+spec fn Watcher.is_described_by(self, status: Status) -> Bool {
+  status.layers == @settings.naming.layers
+    and status.pending_tickets == @tracker.pending_tickets()
+    and status.unconfirmed_tickets == @tracker.unconfirmed_tickets()
+    and status.problems == @tracker.problems()
+    and every layer in 0..status.by_layer.size {
+      identical(
+        status.by_layer[layer].report,
+        Report.of(@tracker.shot(layer, @settings.size_rules[layer])),
+      ) and status.by_layer[layer].unconfirmed == @tracker.unconfirmed_frames(layer)
+    }
+}
+
+fn Watcher.status(self, stalled_since: MonotonicTime) -> Status {
+  layers = @settings.naming.layers
   Status {
-    stalled: @activity.stalled(report.unfinished, Clock.monotonic() - @settings.stall),
-    report,
+    layers,
+    by_layer: List.filled_by(layers.count(), layer => @layer_status(layer, stalled_since)),
     pending_tickets: @tracker.pending_tickets(),
-    unconfirmed: @tracker.unconfirmed(0),
+    unconfirmed_tickets: @tracker.unconfirmed_tickets(),
     problems: @tracker.problems(),
+  }
+}
+
+fn Watcher.layer_status(self, layer: Layer, stalled_since: MonotonicTime) -> LayerStatus {
+  report = Report.of(@tracker.shot(layer, @settings.size_rules[layer]))
+  LayerStatus {
+    stalled: @activities[layer].stalled(report.unfinished, stalled_since),
+    report,
+    unconfirmed: @tracker.unconfirmed_frames(layer),
   }
 }
 
@@ -186,7 +210,8 @@ fn Watcher.look_at(edit self, name: Str, event: Event?) {
   look = looks.look_at(@folder, name, role)
   now = Clock.monotonic()
   if @tracker.observe(name, role, look, event, now) {
-    @activity.note(role, look.contents, if @has_scanned { now } else { now - age(look) })
+    changed = if @has_scanned { now } else { now - age(look) }
+    for edit activity in @activities { activity.note(role, look.contents, changed) }
   }
 
   // A draft that has gone may have become its frame.
@@ -201,8 +226,8 @@ fn age(look: Look) -> Duration {
   max(Clock.now() - stat.modified.moment(), 0s)
 }
 
-fn print(notices: [Notice]) {
+fn print(notices: [Notice], layers: Layers) {
   if notices.is_empty() { return }
   stamp = time.format_ms(Clock.now())
-  io.write_stdout(notices.map(notice => "{stamp} {notice.text()}\n").join(""))
+  io.write_stdout(notices.map(notice => "{stamp} {notice.text(layers)}\n").join(""))
 }
