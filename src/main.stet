@@ -15,7 +15,8 @@ claim never uses files except [files.read]
 // Watches a shot's frames land, and says which to redo and when the shot is ready.
 data Options {
   folder: cli.File,  // where the tickets and frames land
-  pattern: Pattern,  // the frames' name, such as shot.####.exr
+  pattern: Pattern,  // the frames' name, such as shot.####.exr or shot.{layer}.####.exr
+  layers: Layers?,  // the names that {layer} stands for, such as beauty,depth
   once: Bool,  // report once, and exit with 0 if the shot is ready and 1 if it isn't
   strict: Bool,  // say ready only if given leases: as the files' owner or root, on a local disk
   rescan: Interval = 10s,  // how often to look for changes that the system didn't report
@@ -29,6 +30,7 @@ data Options {
 Options is cli.Cli {
   folder as "FOLDER"
   pattern as "PATTERN"
+  layers as "--layers NAMES"
   rescan as "--rescan DURATION"
   settle as "--settle DURATION"
   stall as "--stall DURATION"
@@ -40,9 +42,14 @@ type Interval = Duration where it > 0s, "must be more than 0s"
 
 fn Options.settings(self) -> watcher.Settings {
   exempt = @allow_small else FrameSet.new()
+  layers = @layers else Layers.unnamed()
   watcher.Settings {
-    naming: Naming(@pattern, Layers.unnamed()),
-    size_rules: [SizeRule { reach: @neighbors, percent: @suspect_below, exempt }],
+    naming: Naming(@pattern, layers),
+    size_rules: List.filled(layers.count(), SizeRule {
+      reach: @neighbors,
+      percent: @suspect_below,
+      exempt,
+    }),
     settle: @settle,
     stall: @stall,
     rescan: @rescan,

@@ -897,3 +897,179 @@ test "a stretch that has far larger frames on just one side passes" with scenari
     expect verdict() == (0, ["redo none", "ready 1-100"])
   })
 }
+
+const layered = `shot sh.{layer}.####.exr --layers beauty,depth`
+
+fn layer_file(layer: Str, frame: Int) -> Text { "sh.{layer}.{frame.zero_pad(4)}.exr" }
+
+fn whole_frame(layer: Str, render: Int = 1) -> Text {
+  frame_bytes(render, if layer == "beauty" { 50_000 } else { 1000 })
+}
+
+fn land_in(layer: Str, frame: Int, render: Int = 1) {
+  write_file("shot/{layer_file(layer, frame)}", whole_frame(layer, render))
+}
+
+// Runs a scene on a machine that has frames 1 to 5 of beauty and depth, all finished.
+fn with_layers(scene: fn()) {
+  scenarios.run(
+    main,
+    autostart: false,
+    files: [("shot/a.ticket", "render 1\nframes 1-5\n")],
+    () => {
+      for layer in ["beauty", "depth"] {
+        for frame in 1..=5 { land_in(layer, frame) }
+      }
+
+      scene()
+    },
+  )
+}
+
+fn check_layers(options: Str = "", command: Str = layered) -> (Int, List<Text>) {
+  result = run_command("{command} --once {options}")
+  (result.exit_code, without_times(result.stdout))
+}
+
+fn watch_layers(options: Str = "") -> Reader {
+  var reader = Reader { process: start_command("{layered} {options}") }
+  expect reader.after(3s).last() == "ready 1-5"
+  reader
+}
+
+fn lines_of(layer: Str, lists: [Str]) -> List<Text> { lists.map(list => "layer {layer}: {list}") }
+
+fn finished(layer: Str) -> List<Text> {
+  lines_of(layer, ["wanted render 1: 1-5", "landed render 1: 1-5", "redo none"])
+}
+
+test "a shot is ready when all its layers are, whatever an unlisted one is doing" with scenarios {
+  with_layers(() => on_farm(() => {
+    _unlisted = if each(false, true) { some(io.open_to_write("shot/sh.fx.0003.exr")) } else { none }
+    expect check_layers()
+      == (
+        0,
+        [
+          "layer beauty: wanted render 1: 1-5",
+          "layer beauty: landed render 1: 1-5",
+          "layer beauty: redo none",
+          "layer depth: wanted render 1: 1-5",
+          "layer depth: landed render 1: 1-5",
+          "layer depth: redo none",
+          "ready 1-5",
+        ],
+      )
+  }))
+}
+
+test "a layer that has no files holds the shot back" with scenarios {
+  with_layers(() => {
+    for frame in 1..=5 { remove_file("shot/{layer_file("depth", frame)}") }
+    depth = lines_of("depth", ["wanted render 1: 1-5", "missing 1-5", "redo 1-5"])
+    expect check_layers() == (1, finished("beauty") + depth + ["waiting depth"])
+  })
+}
+
+test "an overwrite in any layer withdraws readiness, just once" with scenarios {
+  with_layers(() => {
+    var reader = watch_layers()
+    on_farm(() => {
+      held = io.open_to_write("shot/sh.depth.0003.exr")
+      held.resize(0)
+      expect reader.after(50ms) == [
+        "withdrawn",
+        "layer depth: landed render 1: 1-2,4-5",
+        "layer depth: writing 3",
+        "waiting depth",
+      ]
+
+      io.remove("shot/sh.beauty.0003.exr")
+      expect reader.after(5s)
+        == lines_of("beauty", ["landed render 1: 1-2,4-5", "writing 3"])
+          + ["waiting beauty,depth"]
+          + lines_of("beauty", ["missing 3", "writing none", "redo 3"])
+      held.add(whole_frame("depth"))
+    })
+
+    land_in("beauty", 3)
+    expect reader.after(5s).last_items(2) == ["waiting none", "ready 1-5"]
+    expect reader.process.stdout().count("withdrawn") == 1
+    expect reader.process.stdout().count("layer depth: redo") == 1
+  })
+}
+
+test "a layer's frame or draft isn't taken for the draft of one with a shorter name"
+    with scenarios {
+  name = each("sh.0003.depth_part.exr", "sh.0003.depth_part.tmp.exr")
+  (list, writer) = each(("depth,depth_part", "depth_part"), ("depth", "depth"))
+  with_layers(() => on_farm(() => {
+    for layer in ["depth", "depth_part"] {
+      for frame in 1..=5 {
+        write_file("shot/sh.000{frame}.{layer}.exr", whole_frame(layer))
+      }
+    }
+
+    _held = io.open_to_write("shot/{name}")
+    (code, lines) = check_layers("--layers {list}", `shot sh.####.{layer}.exr`)
+    expect lines.filter(line => line.contains("writing")) == ["layer {writer}: writing 3"]
+    expect code == 1 and lines.last() == "waiting {writer}"
+  }))
+}
+
+test "a layer's frame isn't redone when its draft becomes it with no event" with scenarios {
+  with_layers(() => {
+    var reader = watch_layers("--rescan 1h")
+    remove_file("shot/sh.depth.0005.exr")
+    expect reader.after(5s).last() == "layer depth: redo 5"
+    write_file("shot/sh.depth.0005.exr.part", whole_frame("depth"))
+    expect reader.after(1500ms).last() == "layer depth: redo none"
+    remove_unreported("sh.depth.0005.exr.part")
+    write_unreported("sh.depth.0005.exr", whole_frame("depth"))
+    expect reader.after(10s)
+      == lines_of("depth", ["landed render 1: 1-5", "writing none"]) + ["waiting none", "ready 1-5"]
+  })
+}
+
+test "without leases, every unconfirmed list comes with each ready notice" with scenarios {
+  with_layers(() => {
+    become_coordinator()
+    var reader = Reader { process: start_command(layered) }
+    lists = ["wanted render 1: 1-5", "landed render 1: 1-5", "unconfirmed 1-5", "redo none"]
+    expect reader.after(3s)
+      == ["unconfirmed a.ticket"]
+        + lines_of("beauty", lists)
+        + lines_of("depth", lists)
+        + ["ready 1-5"]
+
+    as_owner(() => land_in("depth", 3))
+    expect reader.after(1500ms).first() == "withdrawn"
+    expect reader.after(5s) == [
+      "unconfirmed a.ticket",
+      "layer beauty: unconfirmed 1-5",
+      "layer depth: landed render 1: 1-5",
+      "layer depth: writing none",
+      "layer depth: unconfirmed 1-5",
+      "waiting none",
+      "ready 1-5",
+    ]
+    expect reader.process.stderr().count("framewatch: warning: ") == 1
+
+    (code, lines) = check_layers("--strict")
+    expect code == 1 and lines.last() == "waiting beauty,depth" and not lines.has("ready 1-5")
+  })
+}
+
+test "layers and a pattern that don't go together exit with 2" with scenarios {
+  (command, message) = each(
+    ("sh.####.exr --layers beauty,depth", `PATTERN must have {layer} once`),
+    (`sh.{layer}####.exr --layers beauty,depth`, "something besides digits"),
+    (`sh.####.{layer} --layers beauty,ticket`, "each layer's name put in"),
+    (`sh.{layer}.####.exr`, "needs --layers"),
+    (`sh.{layer}.####.exr --layers beauty,beauty`, "--layers must be"),
+    (`sh.{layer}.####.exr --layers none`, "--layers must be"),
+  )
+  with_layers(() => {
+    result = run_command("shot {command} --once")
+    expect result.exit_code == 2 and result.stdout == "" and result.stderr.contains(message)
+  })
+}
