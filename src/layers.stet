@@ -13,6 +13,8 @@ pub fn Layers.are_named(self) -> Bool { not @names.is_empty() }
 
 pub fn Layers.count(self) -> Size { max(@names.size, 1) }
 
+pub fn Layers.find(self, name: Str) -> Layer? { @names.find_where(listed => listed == name) }
+
 pub Layers is Shown, FromText {
   misfit = "must be a list of different names, such as beauty,depth. "
     + "Each is a letter and then letters, digits or _, and isn't none"

@@ -2,6 +2,7 @@
 import io
 import tasks
 import ./headers
+import ./layers { Layers }
 import ./names { Role }
 import ./tickets
 import ./tracking { Contents, Look }
@@ -17,14 +18,15 @@ const first_read_bytes = 4096
 const lease_patience = 250ms
 
 // A file that can't be examined is a fact about the shot, and no reason to stop watching it.
-pub fn look_at(folder: io.Folder, name: Str, role: Role) -> Look {
+pub fn look_at(folder: io.Folder, name: Str, role: Role, layers: Layers) -> Look {
   var look = Look { contents: :unread }
-  fill_in(edit look, folder, name, role) catch e {
+  fill_in(edit look, folder, name, role, layers) catch e {
     match e {
       io.Error { reason: :missing, .. } => return Look { contents: :gone }
       io.Error { reason: :busy, .. } => look.is_open = true  // It's leased to a possible writer.
       io.Error { reason, .. } => look.contents = :unusable("{reason}")
       tickets.Problem(problem) => look.contents = :unusable(problem.message)
+      tickets.UnlistedLayers(unlisted) => look.contents = :unusable(unlisted.message())
     }
   }
 
@@ -42,7 +44,7 @@ pub fn has_changed(folder: io.Folder, name: Str, since: Look) -> Bool {
   }
 }
 
-fn fill_in(edit look: Look, folder: io.Folder, name: Str, role: Role) {
+fn fill_in(edit look: Look, folder: io.Folder, name: Str, role: Role, layers: Layers) {
   stat = folder.stat(name) else fail folder.error(name, :missing)
   look.stat = stat
   if stat.kind is not :file {
@@ -53,7 +55,7 @@ fn fill_in(edit look: Look, folder: io.Folder, name: Str, role: Role) {
   look.is_open = is_open_for_writing(folder, name)
   if look.is_open == true { return }
   look.contents = match role {
-    :ticket => :ticket(tickets.parse(open(folder, name).read_all(max_ticket_bytes)))
+    :ticket => :ticket(tickets.parse(open(folder, name).read_all(max_ticket_bytes), layers))
     :frame(_, _) => read_frame(open(folder, name))
     :draft(_, _) => :unread
   }

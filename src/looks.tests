@@ -5,7 +5,7 @@ import ./helpers { ticket }
 with Fs, Disk, FileInfo, FileControl = FakeDisk.new()
 
 fn look_in_shot(name: Str, role: Role) -> Look {
-  look_at(io.Folder.open_to_read("shot"), name, role)
+  look_at(io.Folder.open_to_read("shot"), name, role, Layers.unnamed())
 }
 
 fn contents_of(bytes: [u8], role: Role) -> Contents {
@@ -44,7 +44,7 @@ test "a file that's too busy to open counts as open for writing" {
   Fs.files["shot/file"] = copy "[render 3]".bytes
   folder = io.Folder.open_to_read("shot")
   Disk.open.answer_next(:failed(:busy))
-  look = look_at(folder, "file", each(Role.ticket, Role.frame(0, 1)))
+  look = look_at(folder, "file", each(Role.ticket, Role.frame(0, 1)), Layers.unnamed())
   expect look.is_open == true and look.contents == :unread
 }
 
@@ -63,7 +63,7 @@ test "a frame that can't be read isn't taken for a missing one" {
 test "a file counts as changed once it's opened, resized, removed or denied, and not again after" {
   Fs.files["shot/file"] = copy "[render 3]".bytes
   folder = io.Folder.open_to_read("shot")
-  look = look_at(folder, "file", :frame(0, 1))
+  look = look_in_shot("file", :frame(0, 1))
   expect not has_changed(folder, "file", look)
 
   var writer: io.File? = none
@@ -75,6 +75,6 @@ test "a file counts as changed once it's opened, resized, removed or denied, and
   }
 
   expect has_changed(folder, "file", look)
-  expect not has_changed(folder, "file", look_at(folder, "file", :frame(0, 1)))
+  expect not has_changed(folder, "file", look_in_shot("file", :frame(0, 1)))
   if take writer is some(file) { file.close() }
 }

@@ -1073,3 +1073,77 @@ test "layers and a pattern that don't go together exit with 2" with scenarios {
     expect result.exit_code == 2 and result.stdout == "" and result.stderr.contains(message)
   })
 }
+
+test "a ticket for one layer leaves the others' frames alone" with scenarios {
+  with_layers(() => {
+    write_file("shot/b.ticket", "render 2\nframes 2-4\nlayers beauty\n")
+    land_in("beauty", 2, render: 2)
+    beauty = lines_of("beauty", [
+      "wanted render 1: 1,5; render 2: 2-4",
+      "landed render 1: 1,3-5; render 2: 2",
+      "outdated 3-4",
+      "redo 3-4",
+    ])
+    expect check_layers() == (1, beauty + finished("depth") + ["waiting beauty"])
+
+    for frame in [3, 4] { land_in("beauty", frame, render: 2) }
+    expect check_layers().1.last() == "ready 1-5"
+
+    land_in("depth", 2, render: 2)
+    expect layers_verdict()
+      == (
+        1,
+        [
+          "layer beauty: redo none",
+          "layer depth: unticketed 2",
+          "layer depth: redo none",
+          "waiting depth",
+        ],
+      )
+  })
+}
+
+// Like `check_layers`, without the lines that say which render each frame is from.
+fn layers_verdict(options: Str = "") -> (Int, List<Text>) {
+  (code, lines) = check_layers(options)
+  (code, lines.filter(line => not line.contains(": wanted ") and not line.contains(": landed ")))
+}
+
+test "a layer needs a ticket, and stalls while the others are worked on" with scenarios {
+  with_layers(() => {
+    first_ticket = "render 1\nframes 1-5\nlayers beauty, depth\n"
+    write_file("shot/a.ticket", first_ticket)
+    var reader = Reader { process: start_command("{layered},fx --stall 5s") }
+    expect reader.after(3s).last_items(3)
+      == ["layer fx: wanted none", "layer fx: redo none", "waiting fx"]
+
+    write_file("shot/fx.ticket", "render 1\nframes 4-7\nlayers fx\n")
+    expect reader.after(4s).has("layer fx: redo 4-7") and reader.latest("layer fx: stalled") is none
+    for _ in 0..4 {
+      land_in("beauty", 4)
+      write_file("shot/a.ticket", first_ticket)
+      _ = reader.after(1s)
+    }
+
+    expect reader.latest("layer fx: stalled") == "layer fx: stalled 4-7"
+    for frame in 4..=7 { land_in("fx", frame) }
+    expect reader.after(5s).last() == "ready 1-7"
+  })
+}
+
+test "a misspelled layer is one problem, and holds back every layer" with scenarios {
+  with_layers(() => {
+    write_file("shot/b.ticket", "render 2\nframes 1-5\nlayers beauty,dpeth\n")
+    problem: List<Text> = ["problem b.ticket: --layers doesn't list dpeth", "pending b.ticket"]
+    expect check_layers()
+      == (1, problem + finished("beauty") + finished("depth") + ["waiting beauty,depth"])
+  })
+}
+
+test "without --layers, a ticket can't have a layers line" with scenarios {
+  with_shot(() => {
+    write_file("shot/r2.ticket", "render 2\nframes 1\nlayers beauty\n")
+    problem = "problem r2.ticket: each line has to begin with render, frames or #"
+    expect verdict() == (1, [problem, "pending r2.ticket", "redo none"])
+  })
+}

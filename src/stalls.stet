@@ -35,18 +35,21 @@ pub fn Activity.note(edit self, role: Role, contents: Contents, time: MonotonicT
 
   claim every render: Render {
     @renders.get(render)
-      == if role is :ticket and contents is :ticket(ticket) and ticket.render == render {
-        later((old @renders).get(render), time)
-      } else {
-        (old @renders).get(render)
-      }
+      == if role is :ticket
+          and contents is :ticket(ticket)
+          and ticket.applies_to(@layer)
+          and ticket.render == render {
+            later((old @renders).get(render), time)
+          } else {
+            (old @renders).get(render)
+          }
   }
 
   match role {
     :frame(layer, frame) | :draft(layer, frame) => if layer == @layer {
       keep_latest(edit @frames.get_or_insert(frame, time), time)
     }
-    :ticket => if contents is :ticket(ticket) {
+    :ticket => if contents is :ticket(ticket) and ticket.applies_to(@layer) {
       keep_latest(edit @renders.get_or_insert(ticket.render, time), time)
     }
   }

@@ -1,4 +1,5 @@
 import ./helpers { frame_set, ticket }
+import ./tickets { Ticket }
 
 fn at(time: Duration) -> MonotonicTime { Clock.monotonic() + time }
 
@@ -41,5 +42,6 @@ test "an old draft doesn't hide a later change to its frame" {
 test "work on another layer keeps no range alive" {
   var activity = Activity.new(0)
   activity.note(each(Role.frame(1, 45), Role.draft(1, 45)), :unread, at(5m))
+  activity.note(:ticket, :ticket(Ticket { ..ticket(2, "21-30"), layers: [1] }), at(5m))
   expect stalled_since(activity, 4m) == "11-30,41-50"
 }

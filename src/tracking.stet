@@ -303,13 +303,16 @@ spec fn Tracker.has_delivered(self, layer: Layer, frame: Frame, oldest: Render) 
 pub fn Tracker.shot(self, layer: Layer, size_rule: SizeRule) -> Shot {
   claim result.size_rule == size_rule
 
-  // No ticket is lost or made up.
+  // None of the layer's tickets is lost or made up, and no other layer's gets in.
   claim every _, entry in @entries {
-    if entry.role is :ticket and entry.ticket is some(ticket) { result.tickets.has(ticket) }
+    if entry.role is :ticket and entry.ticket is some(ticket) and ticket.applies_to(layer) {
+      result.tickets.has(ticket)
+    }
   }
 
   claim every ticket in result.tickets {
-    any _, entry in @entries { entry.role is :ticket and entry.ticket == ticket }
+    ticket.applies_to(layer)
+      and any _, entry in @entries { entry.role is :ticket and entry.ticket == ticket }
   }
 
   claim result.has_doubtful_ticket == any _, entry in @entries { entry.is_pending_ticket() }
@@ -334,7 +337,9 @@ pub fn Tracker.shot(self, layer: Layer, size_rule: SizeRule) -> Shot {
     every _, entry in @entries {
       if entry.role is :ticket {
         entry.look.contents is :ticket(ticket) and every frame: Frame {
-          if ticket.frames.includes(frame) { @has_delivered(layer, frame, ticket.render) }
+          if ticket.applies_to(layer) and ticket.frames.includes(frame) {
+            @has_delivered(layer, frame, ticket.render)
+          }
         }
       }
     }
@@ -362,7 +367,7 @@ pub fn Tracker.shot(self, layer: Layer, size_rule: SizeRule) -> Shot {
     is_writing = entry.phase is :writing(_)
     match entry.role {
       :ticket => {
-        if entry.ticket is some(ticket) { shot.tickets.push(ticket) }
+        if entry.ticket is some(ticket) and ticket.applies_to(layer) { shot.tickets.push(ticket) }
         if is_writing or entry.ticket is none { shot.has_doubtful_ticket = true }
       }
       :frame(other, _) | :draft(other, _) if other != layer => {}

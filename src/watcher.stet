@@ -199,15 +199,16 @@ fn Watcher.check_due_files(edit self, now: MonotonicTime) {
 
 fn Watcher.look_at(edit self, name: Str, event: Event?) {
   claim before Tracker.observe(_, observed, role, look, _, _) {
-    last looks.look_at(_, looked_at, its_role) returned found
+    last looks.look_at(_, looked_at, its_role, its_layers) returned found
       and looked_at == observed
       and its_role == role
+      and its_layers == (old @settings).naming.layers
       and found == look
       and (old @settings).naming.role_of(observed) == role
   }
 
   role = @settings.naming.role_of(name) else return
-  look = looks.look_at(@folder, name, role)
+  look = looks.look_at(@folder, name, role, @settings.naming.layers)
   now = Clock.monotonic()
   if @tracker.observe(name, role, look, event, now) {
     changed = if @has_scanned { now } else { now - age(look) }
