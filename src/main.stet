@@ -3,9 +3,9 @@
 // Follows the frames of one shot as they land in FOLDER, and says what to redo and when it's ready.
 import cli
 import io
+import ./exemptions
 import ./layers { Layers }
 import ./names { Naming, Pattern }
-import ./ranges { FrameSet }
 import ./sizes { Percent, SizeRule }
 import ./watcher
 
@@ -24,7 +24,8 @@ data Options {
   stall: Interval = 10m,  // how long a range may go without progress before it's stalled
   neighbors: u16 = 10,  // how many frames on each side count as a frame's neighbors
   suspect_below: Percent = 50,  // a frame is suspect under this share of most of their sizes
-  allow_small: FrameSet?,  // frames that are meant to be small, such as 1001-1004,1010
+  // frames that are meant to be small, such as 1001-1004,1010 or 1001;matte:1020-1040
+  allow_small: Text?,
 }
 
 Options is cli.Cli {
@@ -41,14 +42,17 @@ Options is cli.Cli {
 type Interval = Duration where it > 0s, "must be more than 0s"
 
 fn Options.settings(self) -> watcher.Settings {
-  exempt = @allow_small else FrameSet.new()
   layers = @layers else Layers.unnamed()
+  naming = Naming(@pattern, layers)
+  exempt = exemptions.parse(@allow_small else "none", layers)
   watcher.Settings {
-    naming: Naming(@pattern, layers),
-    size_rules: List.filled(layers.count(), SizeRule {
-      reach: @neighbors,
-      percent: @suspect_below,
-      exempt,
+    naming,
+    size_rules: List.filled_by(layers.count(), layer => {
+      SizeRule {
+        reach: @neighbors,
+        percent: @suspect_below,
+        exempt: exemptions.frames_in(layer, exempt),
+      }
     }),
     settle: @settle,
     stall: @stall,
@@ -60,7 +64,15 @@ fn Options.settings(self) -> watcher.Settings {
 
 fn main() -> u8 {
   options = cli.read<Options>("framewatch") catch e { return cli.report(e) }
-  settings = options.settings() catch e { return cli.report(cli.invalid("framewatch", e.message)) }
+  settings = options.settings() catch e {
+    message = match e {
+      names.Misfit(misfit) => misfit.message
+      exemptions.Problem(problem) => problem.message
+    }
+
+    return cli.report(cli.invalid("framewatch", message))
+  }
+
   is_ready = watcher.run(options.folder.path(), settings) catch e {
     return io.report(2, "framewatch: {e}")
   }

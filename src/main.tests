@@ -5,6 +5,7 @@ import system { FileTime }
 import tasks
 import unix { Watch }
 import ./helpers { frame_set }
+import ./ranges { FrameSet }
 import server/scenarios {
   CommandResult, HostProcess, main_host, remove_file, run_command, start_command, write_file,
 }
@@ -1059,7 +1060,7 @@ test "without leases, every unconfirmed list comes with each ready notice" with 
   })
 }
 
-test "layers and a pattern that don't go together exit with 2" with scenarios {
+test "layers, a pattern and exemptions that don't go together exit with 2" with scenarios {
   (command, message) = each(
     ("sh.####.exr --layers beauty,depth", `PATTERN must have {layer} once`),
     (`sh.{layer}####.exr --layers beauty,depth`, "something besides digits"),
@@ -1067,6 +1068,8 @@ test "layers and a pattern that don't go together exit with 2" with scenarios {
     (`sh.{layer}.####.exr`, "needs --layers"),
     (`sh.{layer}.####.exr --layers beauty,beauty`, "--layers must be"),
     (`sh.{layer}.####.exr --layers none`, "--layers must be"),
+    (`sh.{layer}.####.exr --layers beauty,depth --allow-small fx:3`, "--layers doesn't list"),
+    ("sh.####.exr --allow-small '3;4'", "--allow-small must be a list of frames"),
   )
   with_layers(() => {
     result = run_command("shot {command} --once")
@@ -1145,5 +1148,19 @@ test "without --layers, a ticket can't have a layers line" with scenarios {
     write_file("shot/r2.ticket", "render 2\nframes 1\nlayers beauty\n")
     problem = "problem r2.ticket: each line has to begin with render, frames or #"
     expect verdict() == (1, [problem, "pending r2.ticket", "redo none"])
+  })
+}
+
+test "sizes are compared, and frames exempted, within a layer" with scenarios {
+  with_layers(() => {
+    write_file("shot/sh.beauty.0003.exr", frame_bytes(1, size: 2000))
+    write_file("shot/sh.depth.0003.exr", frame_bytes(1, size: 50))
+    beauty = lines_of("beauty", ["suspect 3", "redo 3"])
+    depth = lines_of("depth", ["suspect 3", "redo 3"])
+    expect layers_verdict() == (1, beauty + depth + ["waiting beauty,depth"])
+    expect layers_verdict("--allow-small depth:3")
+      == (1, beauty + ["layer depth: redo none", "waiting beauty"])
+    expect layers_verdict("--allow-small {each("3", "'beauty:3;depth:2-3'")}")
+      == (0, ["layer beauty: redo none", "layer depth: redo none", "ready 1-5"])
   })
 }
