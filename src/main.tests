@@ -628,6 +628,15 @@ type Jobs = List<Job> where it.size <= 12
 // Each of the three machines has three frames of its own.
 fn frame_of(job: Job, machine: Int) -> Int { 1 + machine + 3 * job.slot }
 
+// Returns the name that the machine writes under.
+fn Method.target(self, name: Str, machine: Int) -> Text {
+  match self {
+    :in_place | :remove_first => copy name
+    :by_draft => "{name}.part"
+    :by_draft_with_extension => name.replace(".exr", ".m{machine}_temp.exr")
+  }
+}
+
 fn run_machine(reader: Reader, machine: Int, jobs: [Job]) {
   for job in jobs {
     frame = frame_of(job, machine)
@@ -635,12 +644,7 @@ fn run_machine(reader: Reader, machine: Int, jobs: [Job]) {
     _ = tasks.sleep(100ms * job.before)
     on_farm(() => {
       if job.method is :remove_first { io.remove("shot/{name}") }
-      target = match job.method {
-        :in_place | :remove_first => copy name
-        :by_draft => "{name}.part"
-        :by_draft_with_extension => name.replace(".exr", ".m{machine}_temp.exr")
-      }
-
+      target = job.method.target(name, machine)
       file = io.open_to_write("shot/{target}")
       file.resize(0)
       file.add(frame_bytes(if job.is_revised { 2 } else { 1 }, size: 100))
@@ -1162,5 +1166,156 @@ test "sizes are compared, and frames exempted, within a layer" with scenarios {
       == (1, beauty + ["layer depth: redo none", "waiting beauty"])
     expect layers_verdict("--allow-small {each("3", "'beauty:3;depth:2-3'")}")
       == (0, ["layer beauty: redo none", "layer depth: redo none", "ready 1-5"])
+  })
+}
+
+table Part {
+  beauty
+  depth
+}
+
+// A ticket's layers line, and the layers that it then covers. With none, the ticket is a problem.
+table Scope  | line: Str              | parts: List<Part> {
+  unsaid     | ""                     | [:beauty, :depth]
+  both       | "layers depth, beauty" | [:beauty, :depth]
+  beauty     | "layers beauty"        | [:beauty]
+  depth      | "layers depth,depth"   | [:depth]
+  misspelled | "layers beauty,dpeth"  | []
+}
+
+type Spot = Int where 4 <= it <= 6  // The layered shot's first ticket ends at 5.
+type Relight = Int where 2 <= it <= 3
+
+type LayerStep =
+  | issue(Relight, Scope, Spot, Spot)
+  | cancel(Relight)
+  | land(Part, Spot, Revision)
+  | remove(Part, Spot)
+  | catch_up(Part)  // Every frame of the layer lands from the render that it should.
+
+data LayerMove { step: LayerStep, is_reported: Bool, before: Pause }
+type LayerMoves = List<LayerMove> where it.size <= 10
+
+// Each layer is modeled as a folder of its own, with its own files and the tickets that cover it.
+fn take_layer_step(edit folders: List<Folder>, step: LayerStep, is_reported: Bool) {
+  match step {
+    :issue(render, scope, a, b) => {
+      (first, last) = (min(a, b), max(a, b))
+      for part in Part.all {
+        edit tickets = folders[Int(part)].tickets
+        _ = tickets.swap_remove(render)
+        if scope.parts.has(part) { tickets[render] = (first, last) }
+        if scope.parts.is_empty() { tickets[render] = none }
+      }
+
+      put("r{render}.ticket", "render {render}\nframes {first}-{last}\n{scope.line}", is_reported)
+    }
+    :cancel(render) => {
+      for edit folder in folders { _ = folder.tickets.swap_remove(render) }
+      put("r{render}.ticket", none, is_reported)
+    }
+    :land(part, frame, render) => {
+      folders[Int(part)].frames[frame] = render
+      put(layer_file(part.name, frame), whole_frame(part.name, render), is_reported)
+    }
+    :remove(part, frame) => {
+      _ = folders[Int(part)].frames.swap_remove(frame)
+      put(layer_file(part.name, frame), none, is_reported)
+    }
+    :catch_up(part) => for frame in 4..=6 {
+      wanted = folders[Int(part)].wanted(frame)
+      take_layer_step(
+        edit folders,
+        if wanted is some(render) { :land(part, frame, render) } else { :remove(part, frame) },
+        is_reported,
+      )
+    }
+  }
+}
+
+fn Reader.is_redoing_in(self, part: Part, frame: Int) -> Bool {
+  heading = "layer {part.name}: redo"
+  line = @latest(heading) else panic("the first report has each layer's redo list")
+  list = line.trim_prefix("{heading} ")
+  list != "none" and frame_set(list).has(frame)
+}
+
+test "whatever happens in each layer, the notices come to agree with a model" (
+  moves: LayerMoves,
+  is_owner: Bool,
+) with scenarios {
+  with_layers(() => {
+    var folders = List.filled(2, Folder {
+      tickets: Map<Int, (Int, Int)?>.of_pairs([(1, (1, 5))]),
+      frames: Map<Int, Int?>.of_pairs(List.filled_by(5, at => (at + 1, some(1)))),
+    })
+
+    if not is_owner { become_coordinator() }
+    var reader = watch_layers()
+    for move in moves {
+      was_ready = folders.all(folder => folder.is_ready())
+      if reader.is_told_ready_in(100ms * move.before) { expect was_ready }
+      take_layer_step(edit folders, move.step, move.is_reported)
+      expect not reader.is_told_ready_in(50ms) or was_ready
+    }
+
+    _ = reader.after(15s)
+    for part in Part.all {
+      for frame in 1..=6 {
+        expect reader.is_redoing_in(part, frame) == folders[Int(part)].needs_redo(frame)
+      }
+    }
+
+    waiting = Part.all.filter(part => not folders[Int(part)].is_ready()).map(part => part.name)
+    expect (reader.latest("waiting") else "waiting none")
+      == if waiting.is_empty() { "waiting none" } else { "waiting {waiting.join(",")}" }
+    expect (reader.standing_notice() is not none) == waiting.is_empty()
+    if reader.standing_notice() is some(frames) {
+      for frame in 1..=6 {
+        expect frames.has(frame) == folders.any(folder => folder.wanted(frame) is not none)
+      }
+    }
+  })
+}
+
+// Rewrites the frames of one layer. Each comes out either whole or black.
+fn run_layer(reader: Reader, part: Part, jobs: [Job]) {
+  for job in jobs {
+    name = layer_file(part.name, 1 + job.slot)
+    _ = tasks.sleep(100ms * job.before)
+    on_farm(() => {
+      if job.method is :remove_first { io.remove("shot/{name}") }
+      target = job.method.target(name, Int(part))
+      file = io.open_to_write("shot/{target}")
+      file.resize(0)
+      file.add(frame_bytes(1, size: 20))
+      _ = tasks.sleep(50ms + 100ms * job.midway)
+      expect reader.standing_notice() is none
+      if job.midway > 10 { expect not reader.is_redoing_in(part, 1 + job.slot) }
+      if job.is_revised { file.write_at(0, whole_frame(part.name)) }
+      file.close()
+      if target != name { io.rename("shot/{target}", "shot/{name}") }
+    })
+  }
+}
+
+test "with both layers being written at once, each is judged as it would be alone" (
+  beauty: Jobs,
+  depth: Jobs,
+) with scenarios {
+  with_layers(() => {
+    var reader = watch_layers("--allow-small depth:2")
+    _ = tasks.all(() => run_layer(reader, :beauty, beauty), () => run_layer(reader, :depth, depth))
+    _ = reader.after(5s)
+
+    var is_ready = true
+    for (layer, options) in [("beauty", ""), ("depth", "--allow-small 2")] {
+      (code, alone) = check_layers(options, "shot sh.{layer}.####.exr")
+      redo = alone.first_where(line => line.starts_with("redo ")) else panic("it's always shown")
+      expect reader.latest("layer {layer}: redo") == "layer {layer}: {redo}"
+      if code != 0 { is_ready = false }
+    }
+
+    expect (reader.standing_notice() is not none) == is_ready
   })
 }
