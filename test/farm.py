@@ -7,10 +7,14 @@ import time
 
 
 class Watcher:
-    """A running watcher, and the latest line that it has printed on each topic."""
+    """A running watcher, and the latest line that it has printed on each topic.
 
-    def __init__(self, folder, *options, launcher=(), settle="200ms"):
-        command = [*launcher, os.environ["PROGRAM"], folder, "f.####.exr", "--settle", settle]
+    A layer's topics go by names such as depth_redo.
+    """
+
+    def __init__(self, folder, *options, launcher=(), settle="200ms", layers=()):
+        naming = ["f.####.{layer}.exr", "--layers", ",".join(layers)] if layers else ["f.####.exr"]
+        command = [*launcher, os.environ["PROGRAM"], folder, *naming, "--settle", settle]
         command += options
         self.process = subprocess.Popen(command, stdout=subprocess.PIPE, text=True)
         self.latest = {}
@@ -27,6 +31,9 @@ class Watcher:
     def read(self):
         for line in self.process.stdout:
             topic, _, value = line.rstrip("\n").split(" ", 1)[1].partition(" ")
+            if topic == "layer":
+                layer, _, rest = value.partition(": ")
+                topic, _, value = f"{layer}_{rest}".partition(" ")
             if topic == "ready":
                 self.ready_notices += 1
             if topic == "withdrawn":
@@ -44,8 +51,8 @@ class Watcher:
             time.sleep(0.01)
 
 
-def name(folder, frame):
-    return f"{folder}/f.{frame:04}.exr"
+def name(folder, frame, layer=None):
+    return f"{folder}/f.{frame:04}.{layer}.exr" if layer else f"{folder}/f.{frame:04}.exr"
 
 
 def picture(render, size=1000):
@@ -61,8 +68,9 @@ def issue(folder, render, frames):
     write(f"{folder}/r{render}.ticket", f"render {render}\nframes {frames}\n".encode())
 
 
-def finished_shot(folder, count, size=1000):
+def finished_shot(folder, count, size=1000, layers=(None,)):
     os.mkdir(folder)
     issue(folder, 1, f"1-{count}")
     for frame in range(1, count + 1):
-        write(name(folder, frame), picture(1, size))
+        for layer in layers:
+            write(name(folder, frame, layer), picture(1, size))

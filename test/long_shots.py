@@ -33,6 +33,19 @@ def all_but_the_ends_of_a_long_shot_are_black():
         assert watcher.ready_notices == 0
 
 
+def a_long_shot_has_four_layers():
+    layers = ("beauty", "depth", "depth_part", "fx")
+    finished_shot("layers", 25_000, layers=layers)
+    with Watcher("layers", "--rescan", "1h", layers=layers) as watcher:
+        watcher.expect(ready="1-25000")
+        # Only polling finds this.
+        with open(name("layers", 20_000, "depth_part"), "r+b"):
+            watcher.expect(ready=None, depth_part_writing="20000", waiting="depth_part")
+        write("layers/relight.ticket", b"render 2\nframes 2-25000\nlayers beauty\n")
+        watcher.expect(beauty_redo="2-25000", waiting="beauty", depth_redo="none", fx_redo="none")
+
+
 a_shot_is_as_long_as_an_hour_of_film()
 a_shot_is_too_long_to_poll_in_one_turn()
 all_but_the_ends_of_a_long_shot_are_black()
+a_long_shot_has_four_layers()

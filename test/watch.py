@@ -213,6 +213,19 @@ def one_writer_is_left_after_a_close_or_a_rename(launcher):
         list(cases.map(check, (False, True)))
 
 
+def only_one_layer_is_another_users(launcher):
+    layers = ("beauty", "depth")
+    finished_shot("mixed", 5, layers=layers)
+    os.chown(name("mixed", 3, "depth"), 4242, 4242)
+    with (
+        Watcher("mixed", launcher=launcher, layers=layers) as trusting,
+        Watcher("mixed", "--strict", launcher=launcher, layers=layers) as strict,
+    ):
+        trusting.expect(ready="1-5", depth_unconfirmed="3", beauty_unconfirmed=None)
+        strict.expect(waiting="depth", depth_writing="3", depth_unconfirmed="3")
+        assert strict.ready_notices == 0
+
+
 def fill_event_queue(folder):
     with open("/proc/sys/fs/inotify/max_queued_events") as setting:
         queue_size = int(setting.read())
@@ -271,6 +284,7 @@ no_lease_holds_up_a_report()
 as_another_user(no_lease_holds_up_a_report)
 as_another_user(another_users_writer_has_paused)
 as_another_user(one_writer_is_left_after_a_close_or_a_rename)
+as_another_user(only_one_layer_is_another_users)
 the_event_queue_overflows()
 as_another_user(a_frame_is_closed_before_an_overflow_and_begun_again_in_it)
 the_path_comes_to_name_another_folder()
