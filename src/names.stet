@@ -60,6 +60,18 @@ pub fn Naming.new(pattern: Pattern, layers: Layers) -> Naming {
 
 pub fn Naming.name_of(self, layer: Layer, frame: Frame) -> Text { @patterns[layer].name_of(frame) }
 
+// Whether the layer has no better right to the name than `winner`. A frame beats a draft, and then
+// the longest layer name wins.
+spec fn Naming.yields_to(self, name: Str, layer: Layer, winner: Role?) -> Bool {
+  role = @patterns[layer].role_of(name, layer) else return true
+  match winner {
+    some(:frame(_, _)) => true
+    some(:draft(its, _)) => role is :draft(_, _)
+      and (its == layer or @layers.names[its].size >= @layers.names[layer].size)
+    some(:ticket) | none => false
+  }
+}
+
 // Returns none for a file that has nothing to do with the shot.
 pub fn Naming.role_of(self, name: Str) -> Role? {
   claim if result is some(:frame(layer, _) | :draft(layer, _)) { layer < @layers.count() }
@@ -67,9 +79,18 @@ pub fn Naming.role_of(self, name: Str) -> Role? {
   // No two files are the same frame of a layer.
   claim if result is some(:frame(layer, frame)) { name == @name_of(layer, frame) }
 
+  claim if result is some(:frame(layer, _) | :draft(layer, _)) {
+    result == @patterns[layer].role_of(name, layer)
+  }
+
+  claim is_ticket(name) or every layer in 0..@patterns.size { @yields_to(name, layer, result) }
+
   if is_ticket(name) { return :ticket }
   var draft: Role? = none
   for layer, pattern in @patterns {
+    invariant draft is not some(:frame(_, _))
+    invariant every done in 0..layer { @yields_to(name, done, draft) }
+
     role = pattern.role_of(name, layer) else continue
 
     // A layer's name is set apart from the number, so no name is a frame in two layers.

@@ -167,6 +167,15 @@ pub fn Board.update(edit self, status: Status) -> List<Notice> {
       == ((old @lists).get(:layer(layer, :redo)) != :frames(status.by_layer[layer].report.redo))
   }
 
+  claim every notice in result {
+    if notice is :list(:waiting, listing) {
+      listing is :layers(waiting) and every layer: Layer {
+        waiting.has(layer)
+          == (layer < status.by_layer.size and not status.by_layer[layer].report.is_ready)
+      }
+    }
+  }
+
   // A ready notice that rests on trust always comes with its warnings.
   claim if result.any(notice => notice is :ready(_)) {
     every layer in 0..status.by_layer.size {

@@ -106,6 +106,18 @@ fn Shot.current_sizes(self) -> Map<Int, Size> {
   current
 }
 
+// The order of a shot's tickets and files plays no part in what's suspect.
+pub proof fn is_suspect_in_both(a: Shot, b: Shot, frame: Frame) {
+  require a.size_rule == b.size_rule
+  require every other: Frame { a.files.get(other) == b.files.get(other) }
+  require every ticket in a.tickets { b.tickets.has(ticket) }
+  require every ticket in b.tickets { a.tickets.has(ticket) }
+  claim a.is_suspect(frame) == b.is_suspect(frame)
+
+  prove every other: Frame { a.is_current(other) == b.is_current(other) }
+  prove every other: Int { a.current_sizes().get(other) == b.current_sizes().get(other) }
+}
+
 // Whether the current frames that are in the set are just the suspect ones.
 spec fn Shot.agrees_with(self, undersized: Set<Int>) -> Bool {
   every frame: Frame {

@@ -256,7 +256,7 @@ pub fn Tracker.next_check(self) -> MonotonicTime? {
 }
 
 // Whether the file has a say in the layer's readiness. Every ticket has, since it may be pending.
-spec fn Entry.bears_on(self, layer: Layer) -> Bool {
+pub spec fn Entry.bears_on(self, layer: Layer) -> Bool {
   match @role {
     :ticket => true
     :frame(its, _) | :draft(its, _) => its == layer
@@ -380,6 +380,44 @@ pub fn Tracker.shot(self, layer: Layer, size_rule: SizeRule) -> Shot {
   }
 
   shot
+}
+
+// Whether it's one of the layer's files, or a ticket whose standing text covers the layer.
+spec fn Entry.belongs_to(self, layer: Layer) -> Bool {
+  match @role {
+    :ticket => @ticket is some(ticket) and ticket.applies_to(layer)
+    :frame(its, _) | :draft(its, _) => its == layer
+  }
+}
+
+spec fn Tracker.has_layer_of(self, other: Tracker, layer: Layer) -> Bool {
+  every name, entry in other.entries {
+    if entry.belongs_to(layer) { @entries.get(name) == entry }
+  }
+}
+
+// Naming.role_of sees to this.
+spec fn Tracker.has_one_name_per_frame(self) -> Bool {
+  every name, entry in @entries {
+    every other_name, other in @entries {
+      if entry.role is :frame(_, _) and entry.role == other.role { name == other_name }
+    }
+  }
+}
+
+// Nobody is sent to redo a frame, or spared it, because of another layer's files or tickets.
+pub proof fn layers_are_independent(
+  a: Tracker,
+  b: Tracker,
+  layer: Layer,
+  size_rule: SizeRule,
+  frame: Frame,
+) {
+  require a.has_layer_of(b, layer), b.has_layer_of(a, layer), a.has_one_name_per_frame()
+  claim reports.needs_redo(a.shot(layer, size_rule), frame)
+    == reports.needs_redo(b.shot(layer, size_rule), frame)
+
+  shots.is_suspect_in_both(a.shot(layer, size_rule), b.shot(layer, size_rule), frame)
 }
 
 fn finished_file(contents: Contents) -> FrameFile {

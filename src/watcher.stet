@@ -127,6 +127,15 @@ fn Watcher.catch_up(edit self) -> Status {
   claim before Watcher.status(_, _) { Events.catch_up returned _ and Watcher.apply returned _ }
   claim if succeeds { @is_described_by(result) }
 
+  // Nobody takes delivery while a ticket, or a file of any layer, is being written.
+  claim if succeeds and result.ready() is not none {
+    every layer in 0..@settings.naming.layers.count() {
+      every _, entry in @tracker.entries {
+        if entry.bears_on(layer) { entry.phase is :finished }
+      }
+    }
+  }
+
   @apply(@events.catch_up())
   @status(Clock.monotonic() - @settings.stall)
 }
