@@ -1,7 +1,7 @@
 // The lines that coordinators read. Each is printed when what it says has changed.
 import printf
 import ./layers { Layer, Layers }
-import ./ranges { FrameSet }
+import ./ranges { Frame, FrameSet }
 import ./reports { Report }
 import ./tickets { Render }
 import ./tracking { Problem }
@@ -35,6 +35,10 @@ pub fn Status.ready(self) -> FrameSet? {
 }
 
 pub fn Status.has_unconfirmed(self) -> Bool {
+  claim result
+    == (@unconfirmed_tickets.size > 0
+      or any layer in @by_layer { not layer.unconfirmed.is_empty() })
+
   not @unconfirmed_tickets.is_empty() or @by_layer.any(layer => not layer.unconfirmed.is_empty())
 }
 
@@ -302,6 +306,10 @@ fn Heading.text(self, layers: Layers) -> Text {
 }
 
 fn Listing.is_empty(self) -> Bool {
+  claim if self is :files(frames, tickets) {
+    result == (tickets.size == 0 and not any frame: Frame { frames.includes(frame) })
+  }
+
   match self {
     :frames(frames) => frames.is_empty()
     :by_render(groups) => groups.is_empty()
