@@ -24,7 +24,7 @@ That prints these lines, each after the time:
 With `--once` it exits with 0 if the shot is ready, 1 if it isn't and 2 for an error. Without, it keeps watching, and prints a line again whenever it changes. `--help` lists the options.
 
 ## Tickets and frames
-A **ticket** is a file named `ANYTHING.ticket`, with a `render` line and a `frames` line, and any comments on lines that begin with `#`. A higher render number is newer. `frames` takes a list such as `4-5,7-8`, so a redo list can be pasted in.
+A **ticket** is a file named `ANYTHING.ticket`, with a `render` line, a `frames` line, perhaps a `layers` line (see Layers), and any comments on lines that begin with `#`. A higher render number is newer. `frames` takes a list such as `4-5,7-8`, so a redo list can be pasted in.
 
 A **frame** names its render with a tag such as `[render 2]` in its first 64 KiB. Put that in an uncompressed comment or text attribute of the image's header.
 
@@ -54,9 +54,37 @@ The extension begins at the last dot after the frame number, and with no such do
 | `unreadable` | The frame can't be read. |
 | `unconfirmed` | The watcher can't tell whether these frames and tickets are still open (see Where to run it). It's printed again with each ready notice that it applies to. |
 | `pending` | These tickets are being written or can't be used. |
+| `waiting` | With `--layers`, the layers that aren't ready. |
 | `problem` | Why a frame or a ticket can't be used. Each problem gets one line, when it arises. |
 
 A list that has emptied is printed as `none`.
+
+## Layers
+If a shot lands as layers in one folder, put `{layer}` in the pattern and name them with `--layers`. Here only the beauty is relit:
+
+    mkdir layered
+    printf 'render 1\nframes 1-3\n' > layered/first.ticket
+    for n in 1 2 3; do echo '[render 1]' > layered/sh.beauty.000$n.exr; done
+    for n in 1 2 3; do echo '[render 1]' > layered/sh.depth.000$n.exr; done
+    printf 'render 2\nframes 2-3\nlayers beauty\n' > layered/relight.ticket
+    out/framewatch layered 'sh.{layer}.####.exr' --layers beauty,depth --once
+
+That prints:
+
+    layer beauty: wanted render 1: 1; render 2: 2-3
+    layer beauty: landed render 1: 1-3
+    layer beauty: outdated 2-3
+    layer beauty: redo 2-3
+    layer depth: wanted render 1: 1-3
+    layer depth: landed render 1: 1-3
+    layer depth: redo none
+    waiting beauty
+
+- **Names.** A name is an ASCII letter and then any letters, digits or `_`. Case matters, and it can't be `none` or be listed twice. The pattern has `{layer}` once, with something besides digits between it and the `#`s. Files that fit no listed layer are ignored. If a file's name fits several, being a frame beats being a draft, and then the longest layer name wins.
+- **Tickets.** A ticket with a line such as `layers beauty, depth` covers just those layers, and one without covers them all. An empty or second `layers` line is a problem. So is a name that isn't in `--layers`, and any such line without that option.
+- **Judging.** Each layer is judged as a shot of its own, sizes and stalls included, from its own files and the tickets that cover it. The shot is ready when every layer is. A layer that no ticket covers holds it back, and a pending ticket holds back every layer.
+- **Small frames.** `--allow-small '1001;matte:1020-1040'` exempts 1001 in every layer, and 1020 to 1040 in the matte too.
+- **What's printed.** First come the whole shot's `withdrawn`, `problem`, `pending` and `unconfirmed` tickets. Then come each layer's other lists, in the order of `--layers`, then `waiting`, and last `ready`, with the frames that are covered in any layer. A single layer never gets `ready` or `withdrawn`, and the exit code goes by the whole shot.
 
 ## Frames that are too small
 Only up-to-date frames are judged by size, and only against each other. A frame is up to date if it's finished and comes from the newest ticket that covers it. It's too small if either of these holds:
@@ -81,10 +109,10 @@ A user who isn't a file's owner or root is refused its lease. A write that inoti
 On a client of NFS or SMB, there are neither leases nor events for other machines' writes, so all files are unconfirmed, and `--strict` never calls the shot ready. Other machines' changes are found by polling, and by a rescan every 10 seconds (`--rescan`) and before each ready notice, so set `--settle` above the longest pause in a write. It hasn't been tried on a real network mount.
 
 ## What's proved
-The proofs start from what the watcher saw when it looked at each file, and end at the notices, before they're turned into text. They hold for any tickets and files.
+The proofs start from what the watcher saw when it looked at each file, and end at the notices, before they're turned into text. They hold for any tickets and files. With `--layers`, what the record and the judgment say of a shot holds of each layer.
 
 **The record of the folder**
-- What's recorded of a file is just what the look found, under the frame or ticket that its name stands for, and the other files' records are left alone. Drafts aside, no two names stand for the same frame.
+- What's recorded of a file is just what the look found, under the frame or ticket that its name stands for, and the other files' records are left alone. Drafts aside, no two names stand for the same frame of a layer.
 - A file for which a write or any other change is seen counts as being written, and the shot isn't ready meanwhile. A check finishes it exactly when its settling time is over and it isn't open. It's open exactly when the system says so, or can't say and a write still awaits its close.
 - When a shot is ready, the system said of each usable frame, draft and ticket that nobody has it open for writing, or else that file is on the `unconfirmed` list. With `--strict`, the system said so of them all.
 - The shot that's judged has every finished ticket, and every finished frame's render and size unless a draft of it is being written. Nothing is made up, and a ticket stands while it's rewritten.
@@ -97,12 +125,19 @@ The proofs start from what the watcher saw when it looked at each file, and end 
 - Each of the other lists, and the problems, has exactly the frames or files that it should. For `stalled`, that's given the times of the latest changes and the time to compare them with, and passing those in is only tested.
 - A list made from ranges has exactly their frames, and no ranges that could be merged or are out of order.
 
+**Layers**
+- A name that isn't a ticket's, and fits several layers, goes to one in which it's a frame, or else to one with the longest name.
+- A layer is judged from just its own files and the tickets that cover it, though any pending ticket holds it back. Two records that differ only in other layers' files and tickets give it the same redo list.
+- A layer's exempt frames are exactly those in the parts of `--allow-small` that name it or name no layer. Handing each layer its own is only tested.
+- Only a layer's own files, and the tickets that cover it, count as its latest changes for `stalled`.
+- The whole shot is ready exactly when every listed layer is, and so not while a ticket or any layer's file is being written. `waiting` has exactly the layers that aren't ready.
+
 **The notices**
 - Each report is worked out from the whole record, and its notices are handed over to be printed before the next.
-- A report yields a withdrawal exactly when the last one was ready and it isn't. It yields a ready notice only if it's ready, and always if the last wasn't. That notice has exactly the frames that the tickets cover, and comes with the `unconfirmed` list unless that's empty.
-- A redo notice has exactly the report's redo list, and comes with the first report and whenever that list changes. The other lists' notices are kept up to date too. Which list goes under which of their names is only tested.
+- A report yields a withdrawal exactly when the last one was ready and it isn't. It yields a ready notice only if it's ready, and always if the last wasn't. That notice has exactly the frames that the tickets cover in any layer, and comes with each `unconfirmed` list that isn't empty.
+- A redo notice has exactly its layer's redo list, and comes with the first report and whenever that list changes. The other lists' notices are kept up to date too. Which list goes under which of their names is only tested, and so is the order of the lines.
 - A report yields a notice for exactly those of its problems that the last report didn't have.
 
-**Only tested:** reading options and passing them on, `--strict` included; reading names, tickets and headers; asking the system about a file; collecting events, polling and rescanning, and so that a change is seen and recorded at all, how soon, and whether it counts as a close; the withdrawal when the watcher fails; the exit code; and the printed text, including that of ranges. The tests include a frame-by-frame model, a model of the whole folder, simulated machines that write at the same time, and real writers that hang, are killed, share a frame, hold a lease, write through a mapping or overflow the event queue, on shots of up to 100,000 frames. The real writers whose frames belong to another user are only tried when the tests run as root.
+**Only tested:** reading options and passing them on, `--strict` included; making each layer's pattern; reading names, tickets and headers, a ticket's `layers` line included; asking the system about a file; collecting events, polling and rescanning, and so that a change is seen and recorded at all, how soon, and whether it counts as a close; the withdrawal when the watcher fails; the exit code; and the printed text, including that of ranges. The tests include a frame-by-frame model, a model of the whole folder with and without layers, simulated machines that write at the same time, and real writers that hang, are killed, share a frame, hold a lease, write through a mapping or overflow the event queue, on shots of up to 100,000 frames. The real writers whose frames belong to another user are only tried when the tests run as root.
 
 **Checked by the compiler, and again at run time:** the program may only read files, and only in the folder that it's given (package.stet).
