@@ -1,7 +1,7 @@
 # Notes
 
 ## Open questions about the spec
-None.
+- Should the `--shot-redo` line have a frame that one layer needs redone while another layer of it is still being written? The ticket says that one layer is enough, but doesn't name rule 4, and a job that renders every layer afresh would write over the file that's being written. So rule 4 stands, and the frame is left off that line until the writing ends. It stays on its own layer's list.
 
 ## Rules that must always hold
 1. I'm told that a shot is ready only when every frame is finished and comes from the newest ticket that covers it, and I am told once that's so and nothing is suspect.
@@ -14,13 +14,15 @@ None.
 8. If the watcher can't tell that every writer has closed a file, a ready notice comes with a line that says so. With `--strict`, there's no ready notice.
 9. With `--layers`, I'm told that a shot is ready only when, in every layer, every frame is finished, isn't suspect and comes from the newest ticket that covers it in that layer. Starting to overwrite any layer withdraws the notice. Rules 3, 4 and 7 hold of each layer.
 10. One layer's files, tickets and exemptions never change another layer's redo list.
+11. The shot's redo line, from `--shot-redo`, never has a frame that no layer needs redone. It has every frame on any layer's redo list, except that by rule 4 it has none that's being written in any layer.
+12. `--shot-redo` changes no other line, and never the exit code.
 
 An unconfirmed file looks just like a finished one, so rules 1, 3 and 4 can't all hold of it. By default it's taken to be finished, under rule 8, because refusing would leave those users with no notice ever. `--strict` is an option, and takes it to be still being written.
 
 ## Other rules
 - File times play no part in which ticket is the newest, since machines' clocks differ and a copy changes them.
 - The shot is the frames that its tickets name, so those between two tickets' ranges aren't holes.
-- An unticketed frame isn't on the redo list: it isn't outdated, and redoing it could destroy newer work.
+- An unticketed frame isn't on the redo list: it isn't outdated, and redoing it could destroy newer work. But being unticketed or unreadable in one layer doesn't keep a frame off the shot's redo line if another layer needs it redone.
 - A frame whose writer has hung is still being written. It's reported as stalled, and is judged once its writer closes it or dies.
 - Frames and tickets have no end mark. Only a frame's tag and size are checked, and a ticket that's cut short within its list of frames is believed. So is one that's cut short just before its `layers` line, which then covers every layer.
 - An empty frame that's closed is suspect, even if it only reserves the name, since a crash leaves the same.
