@@ -39,6 +39,27 @@ pub fn FrameSet.union(sets: [FrameSet]) -> FrameSet {
   FrameSet.of(sets.flat_map(set => set.ranges))
 }
 
+pub fn FrameSet.without(self, removed: FrameSet) -> FrameSet {
+  claim every frame: Int {
+    result.includes(frame) == (@includes(frame) and not removed.includes(frame))
+  }
+
+  FrameSet.union([@complement(), removed]).complement()
+}
+
+fn FrameSet.complement(self) -> FrameSet {
+  claim every frame: Frame { result.includes(frame) == not @includes(frame) }
+
+  var gaps = FrameSet.new(), first = 0
+  for range in @ranges {
+    if first < range.first { gaps.add(Range { first, last: range.first - 1 }) }
+    first = range.last + 1
+  }
+
+  if first <= max_frame { gaps.add(Range { first, last: max_frame }) }
+  gaps
+}
+
 pub spec fn FrameSet.includes(self, frame: Int) -> Bool {
   any range in @ranges { range.first <= frame <= range.last }
 }

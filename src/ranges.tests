@@ -25,3 +25,28 @@ test "a list reads back as the frames that it names" (first: Small, others: List
   for frame in 0..=30 { expect frames.has(frame) == named.has(frame) }
   expect parse(frames.text()) == frames
 }
+
+fn left_of(text: Str, removed: Str) -> Text? {
+  (try FrameSet.read(text)).without(try FrameSet.read(removed)).text()
+}
+
+expect left_of("1-10", "none") == "1-10"
+expect left_of("none", "1-10") == "none"
+expect left_of("1-10", "1,4-5,10-12") == "2-3,6-9"
+expect left_of("0-2,4,6-8", "2-6") == "0-1,7-8"
+expect left_of("0-999999999999999999", "7") == "0-6,8-999999999999999999"
+expect left_of("0-999999999999999999", "0,999999999999999999") == "1-999999999999999998"
+
+fn spanning(ends: [(Small, Small)]) -> FrameSet {
+  FrameSet.of(ends.map(((a, b)) => Range { first: min(a, b), last: max(a, b) }))
+}
+
+test "taking frames out of a list leaves just the others" (
+  listed: List<(Small, Small)>,
+  removed: List<(Small, Small)>,
+) {
+  left = spanning(listed).without(spanning(removed))
+  for frame in 0..=31 {
+    expect left.has(frame) == (spanning(listed).has(frame) and not spanning(removed).has(frame))
+  }
+}
