@@ -17,6 +17,7 @@ data Options {
   folder: cli.File,  // where the tickets and frames land
   pattern: Pattern,  // the frames' name, such as shot.####.exr or shot.{layer}.####.exr
   layers: Layers?,  // the names that {layer} stands for, such as beauty,depth
+  shot_redo: Bool,  // with --layers, also print one redo list for the whole shot
   once: Bool,  // report once, and exit with 0 if the shot is ready and 1 if it isn't
   strict: Bool,  // say ready only if given leases: as the files' owner or root, on a local disk
   rescan: Interval = 10s,  // how often to look for changes that the system didn't report
@@ -58,6 +59,7 @@ fn Options.settings(self) -> watcher.Settings {
     stall: @stall,
     rescan: @rescan,
     is_strict: @strict,
+    shows_shot_redo: @shot_redo,
     once: @once,
   }
 }

@@ -1319,3 +1319,130 @@ test "with both layers being written at once, each is judged as it would be alon
     expect (reader.standing_notice() is not none) == is_ready
   })
 }
+
+// Runs a scene on a machine that has frames 1 to 10 of beauty and depth, but for those listed.
+fn with_holes(beauty: [Int], depth: [Int], scene: fn()) {
+  with_layers(() => {
+    write_file("shot/a.ticket", "render 1\nframes 1-10\n")
+    for frame in 1..=10 {
+      land_sized("beauty", frame)
+      land_sized("depth", frame)
+    }
+
+    for frame in beauty { remove_file("shot/{layer_file("beauty", frame)}") }
+    for frame in depth { remove_file("shot/{layer_file("depth", frame)}") }
+    scene()
+  })
+}
+
+fn land_sized(layer: Str, frame: Int, size: Size = 1000) {
+  write_file("shot/{layer_file(layer, frame)}", frame_bytes(1, size))
+}
+
+fn shot_redos(lines: [Text]) -> List<Text> { lines.filter(line => line.starts_with("redo ")) }
+
+fn watch_shot_redo(first_list: Str) -> Reader {
+  var reader = Reader { process: start_command("{layered} --shot-redo") }
+  expect shot_redos(reader.after(3s)) == ["redo {first_list}"]
+  reader
+}
+
+test "--shot-redo adds one line that merges the layers' redo lists" with scenarios {
+  with_holes([2, 3, 8], [3, 4, 5, 10], () => {
+    lists: List<Text> = [
+      "layer beauty: wanted render 1: 1-10",
+      "layer beauty: landed render 1: 1,4-7,9-10",
+      "layer beauty: missing 2-3,8",
+      "layer beauty: redo 2-3,8",
+      "layer depth: wanted render 1: 1-10",
+      "layer depth: landed render 1: 1-2,6-9",
+      "layer depth: missing 3-5,10",
+      "layer depth: redo 3-5,10",
+    ]
+    expect check_layers("--shot-redo") == (1, lists + ["redo 2-5,8,10", "waiting beauty,depth"])
+    expect check_layers() == (1, lists + ["waiting beauty,depth"])
+  })
+}
+
+test "the shot's redo line is in the first report, even if it's empty" with scenarios {
+  with_holes([], [], () => {
+    (code, lines) = check_layers("--shot-redo")
+    expect code == 0
+    expect lines.last_items(3) == ["layer depth: redo none", "redo none", "ready 1-10"]
+  })
+}
+
+test "the shot's redo line has outdated and suspect frames, unless they're exempt" with scenarios {
+  with_holes([], [], () => {
+    write_file("shot/b.ticket", "render 2\nframes 1-2\nlayers beauty\n")
+    land_sized("depth", 3, size: 50)
+    expect check_layers("--shot-redo").1.filter(line => line.contains("redo"))
+      == ["layer beauty: redo 1-2", "layer depth: redo 3", "redo 1-3"]
+    expect shot_redos(check_layers("--shot-redo --allow-small depth:3").1) == ["redo 1-2"]
+  })
+}
+
+test "one layer's ticket puts a frame on the shot's redo line, and no ticket doesn't"
+    with scenarios {
+  with_holes([], [], () => {
+    write_file("shot/b.ticket", "render 1\nframes 11-12\nlayers depth\n")
+    land_sized("beauty", 20)
+    (_, lines) = check_layers("--shot-redo")
+    expect lines.has("layer beauty: unticketed 20") and lines.has("layer beauty: redo none")
+    expect shot_redos(lines) == ["redo 11-12"]
+
+    land_sized("beauty", 11)
+    expect shot_redos(check_layers("--shot-redo").1) == ["redo 11-12"]
+  })
+}
+
+test "the shot's redo line shrinks as frames land" with scenarios {
+  with_holes([2], [4], () => {
+    var reader = watch_shot_redo("2,4")
+    land_sized("beauty", 2)
+    expect shot_redos(reader.after(5s)) == ["redo 4"]
+    land_sized("depth", 4)
+    lines = reader.after(1m)
+    expect shot_redos(lines) == ["redo none"]
+    expect lines.last_items(2) == ["waiting none", "ready 1-10"]
+  })
+}
+
+test "the shot's redo line isn't repeated when only a layer's list changes" with scenarios {
+  with_holes([2, 3, 4], [], () => {
+    var reader = watch_shot_redo("2-4")
+    write_file("shot/b.ticket", "render 2\nframes 3\nlayers depth\n")
+    expect reader.after(1m).filter(line => line.contains("redo")) == ["layer depth: redo 3"]
+  })
+}
+
+test "without --layers, --shot-redo changes nothing" with scenarios {
+  with_holes([2], [], () => {
+    expect check_layers(each("", "--shot-redo"), "shot sh.beauty.####.exr")
+      == (1, ["wanted render 1: 1-10", "landed render 1: 1,3-10", "missing 2", "redo 2"])
+  })
+}
+
+test "a frame is off the shot's redo line while another layer of it is being written"
+    with scenarios {
+  name = each("sh.depth.0003.exr", "sh.depth.0003.tmp.exr")
+  with_holes([2, 3, 4], [], () => {
+    var reader = watch_shot_redo("2-4")
+    on_farm(() => {
+      _held = io.open_to_write("shot/{name}")
+      expect reader.after(1m)
+        == lines_of("depth", ["landed render 1: 1-2,4-10", "writing 3"])
+          + ["redo 2,4", "waiting beauty,depth"]
+      expect layers_verdict("--shot-redo").1.filter(line => line.contains("redo"))
+        == ["layer beauty: redo 2-4", "layer depth: redo none", "redo 2,4"]
+    })
+
+    expect shot_redos(reader.after(5s)) == ["redo 2-4"]
+  })
+}
+
+test "--help lists --shot-redo" with scenarios {
+  with_shot(() => {
+    expect run_command("--help").stdout.contains("  --shot-redo  ")
+  })
+}

@@ -19,6 +19,7 @@ pub data Status {
   pending_tickets: List<Text> = [],
   unconfirmed_tickets: List<Text> = [],
   problems: List<Problem> = [],
+  shows_shot_redo: Bool = false,  // Whether named layers also get one redo list between them.
 } where by_layer.size == layers.count()
 
 // Returns the shot's frames if it's ready.
@@ -59,7 +60,7 @@ pub table Topic | is_always_shown: Bool {
 }
 
 // Which list a line gives: one of the whole shot's, or one of a layer's.
-pub type Heading = pending | unconfirmed | waiting | layer(Layer, Topic)
+pub type Heading = pending | unconfirmed | redo | waiting | layer(Layer, Topic)
 
 pub type Listing =
   | frames(FrameSet)
@@ -98,6 +99,7 @@ spec fn Status.has(self, heading: Heading) -> Bool {
   match heading {
     :pending => true
     :unconfirmed | :waiting => @layers.are_named()
+    :redo => @layers.are_named() and @shows_shot_redo
     :layer(layer, _) => layer < @by_layer.size
   }
 }
@@ -245,6 +247,7 @@ fn Status.headings(self) -> List<Heading> {
   }
 
   if @layers.are_named() {
+    if @shows_shot_redo { headings.push(:redo) }
     headings = [:pending, :unconfirmed] + headings + [:waiting]
   } else {
     headings.insert(Int(Topic.missing), :pending)
@@ -257,11 +260,19 @@ fn Status.list(self, heading: Heading) -> Listing {
   match heading {
     :pending => :names(@pending_tickets)
     :unconfirmed => :names(@unconfirmed_tickets)
+    :redo => :frames(@shot_redo())
     :waiting => :layers(@waiting())
     :layer(layer, :unconfirmed) if not @layers.are_named() =>
       :files(@by_layer[layer].unconfirmed, @unconfirmed_tickets)
     :layer(layer, topic) => @by_layer[layer].list(topic)
   }
+}
+
+// A job that's given this list renders every layer afresh, so a frame is left off while any layer
+// of it is being written.
+fn Status.shot_redo(self) -> FrameSet {
+  needed = FrameSet.union(@by_layer.map(layer => layer.report.redo))
+  needed.without(FrameSet.union(@by_layer.map(layer => layer.report.writing)))
 }
 
 fn Status.waiting(self) -> List<Layer> {
@@ -293,12 +304,15 @@ fn LayerStatus.list(self, topic: Topic) -> Listing {
   }
 }
 
-fn Heading.is_always_shown(self) -> Bool { self is :layer(_, topic) and topic.is_always_shown }
+fn Heading.is_always_shown(self) -> Bool {
+  self is :redo or (self is :layer(_, topic) and topic.is_always_shown)
+}
 
 fn Heading.text(self, layers: Layers) -> Text {
   match self {
     :pending => "pending"
     :unconfirmed => "unconfirmed"
+    :redo => "redo"
     :waiting => "waiting"
     :layer(layer, topic) if layers.are_named() => "layer {layers.names[layer]}: {topic.name}"
     :layer(_, topic) => topic.name

@@ -25,6 +25,7 @@ pub data Settings {
   stall: Duration,
   rescan: Duration,
   is_strict: Bool,
+  shows_shot_redo: Bool,
   once: Bool,
 } where size_rules.size == naming.layers.count()
 
@@ -162,6 +163,7 @@ fn Watcher.status(self, stalled_since: MonotonicTime) -> Status {
     pending_tickets: @tracker.pending_tickets(),
     unconfirmed_tickets: @tracker.unconfirmed_tickets(),
     problems: @tracker.problems(),
+    shows_shot_redo: @settings.shows_shot_redo,
   }
 }
 
