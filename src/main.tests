@@ -1243,6 +1243,7 @@ fn Reader.is_redoing_in(self, part: Part, frame: Int) -> Bool {
 test "whatever happens in each layer, the notices come to agree with a model" (
   moves: LayerMoves,
   is_owner: Bool,
+  shows_shot_redo: Bool,
 ) with scenarios {
   with_layers(() => {
     var folders = List.filled(2, Folder {
@@ -1251,7 +1252,7 @@ test "whatever happens in each layer, the notices come to agree with a model" (
     })
 
     if not is_owner { become_coordinator() }
-    var reader = watch_layers()
+    var reader = watch_layers(if shows_shot_redo { "--shot-redo" } else { "" })
     for move in moves {
       was_ready = folders.all(folder => folder.is_ready())
       if reader.is_told_ready_in(100ms * move.before) { expect was_ready }
@@ -1263,6 +1264,13 @@ test "whatever happens in each layer, the notices come to agree with a model" (
     for part in Part.all {
       for frame in 1..=6 {
         expect reader.is_redoing_in(part, frame) == folders[Int(part)].needs_redo(frame)
+      }
+    }
+
+    expect (reader.latest("redo") is not none) == shows_shot_redo
+    if shows_shot_redo {
+      for frame in 1..=6 {
+        expect reader.is_redoing(frame) == folders.any(folder => folder.needs_redo(frame))
       }
     }
 
@@ -1291,7 +1299,11 @@ fn run_layer(reader: Reader, part: Part, jobs: [Job]) {
       file.add(frame_bytes(1, size: 20))
       _ = tasks.sleep(50ms + 100ms * job.midway)
       expect reader.standing_notice() is none
-      if job.midway > 10 { expect not reader.is_redoing_in(part, 1 + job.slot) }
+      if job.midway > 10 {
+        expect not reader.is_redoing_in(part, 1 + job.slot)
+        if reader.latest("redo") is not none { expect not reader.is_redoing(1 + job.slot) }
+      }
+
       if job.is_revised { file.write_at(0, whole_frame(part.name)) }
       file.close()
       if target != name { io.rename("shot/{target}", "shot/{name}") }
@@ -1302,9 +1314,11 @@ fn run_layer(reader: Reader, part: Part, jobs: [Job]) {
 test "with both layers being written at once, each is judged as it would be alone" (
   beauty: Jobs,
   depth: Jobs,
+  shows_shot_redo: Bool,
 ) with scenarios {
   with_layers(() => {
-    var reader = watch_layers("--allow-small depth:2")
+    option = if shows_shot_redo { "--shot-redo" } else { "" }
+    var reader = watch_layers("--allow-small depth:2 {option}")
     _ = tasks.all(() => run_layer(reader, :beauty, beauty), () => run_layer(reader, :depth, depth))
     _ = reader.after(5s)
 
@@ -1317,6 +1331,11 @@ test "with both layers being written at once, each is judged as it would be alon
     }
 
     expect (reader.standing_notice() is not none) == is_ready
+    if shows_shot_redo {
+      for frame in 1..=5 {
+        expect reader.is_redoing(frame) == Part.all.any(part => reader.is_redoing_in(part, frame))
+      }
+    }
   })
 }
 

@@ -141,3 +141,62 @@ test "the whole shot's lines come around those of its layers, which are in the o
     "waiting fx,depth",
   ]
 }
+
+table Condition | file: FrameFile? | needs_redo: Bool {
+  good          | :rendered(2, 9)  | false
+  missing       | none             | true
+  outdated      | :rendered(1, 9)  | true
+  suspect       | :headerless      | true
+  writing       | :writing         | false
+  unticketed    | :rendered(3, 9)  | false
+  unreadable    | :unreadable      | false
+}
+
+type Third = Int where 0 <= it <= 2
+data Change { layer: Third, frame: Third, condition: Condition }
+
+fn judged_from(conditions: [Condition]) -> LayerStatus {
+  var shot = Shot { tickets: [ticket(2, "0-2")] }
+  for frame, condition in conditions {
+    if condition.file is some(file) { shot.files[frame] = file }
+  }
+
+  judged(shot)
+}
+
+test "the shot's redo line agrees with a model, and every other line stays as it was" (
+  reports: List<List<Change>>,
+) {
+  var conditions = List.filled(3, List.filled(3, Condition.good))
+  var plain = Board.new(), merged = Board.new(), shown: List<Int>? = none
+  for changes in reports {
+    for change in changes { conditions[change.layer][change.frame] = change.condition }
+    status = Status {
+      layers: layers_of("beauty,depth,fx"),
+      by_layer: conditions.map(layer => judged_from(layer)),
+    }
+
+    var lines = plain.tell(status)
+    frames: List<Int> = [0, 1, 2].filter(frame => {
+      conditions.any(layer => layer[frame].needs_redo)
+        and not conditions.any(layer => layer[frame] is :writing)
+    })
+
+    if shown != frames {
+      list = if frames.is_empty() {
+        "none"
+      } else {
+        frame_set(frames.map(frame => "{frame}").join(",")).text()
+      }
+
+      lines.insert(
+        lines.count(line => line.starts_with("layer ") or line == "withdrawn"),
+        "redo {list}",
+      )
+      shown = frames
+    }
+
+    expect merged.tell(Status { ..status, shows_shot_redo: true }) == lines
+    expect merged.ready == plain.ready
+  }
+}

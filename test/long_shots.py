@@ -45,7 +45,23 @@ def a_long_shot_has_four_layers():
         watcher.expect(beauty_redo="2-25000", waiting="beauty", depth_redo="none", fx_redo="none")
 
 
+def two_long_lists_interleave_into_one():
+    layers = ("beauty", "depth")
+    finished_shot("merged", 10_000, layers=layers)
+    with Watcher("merged", "--shot-redo", layers=layers) as watcher:
+        watcher.expect(ready="1-10000", redo="none")
+        for layer, first in zip(layers, (1, 2)):
+            frames = ",".join(str(frame) for frame in range(first, 100_001, 2))
+            write(f"merged/{layer}.ticket", f"render 2\nframes {frames}\nlayers {layer}\n".encode())
+        watcher.expect(ready=None, redo="1-100000")
+        # Only the beauty needs this frame redone, but a job would write over its depth too.
+        with open(name("merged", 5001, "depth"), "r+b"):
+            watcher.expect(depth_writing="5001", redo="1-5000,5002-100000")
+        watcher.expect(redo="1-100000")
+
+
 a_shot_is_as_long_as_an_hour_of_film()
 a_shot_is_too_long_to_poll_in_one_turn()
 all_but_the_ends_of_a_long_shot_are_black()
 a_long_shot_has_four_layers()
+two_long_lists_interleave_into_one()
