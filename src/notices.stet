@@ -173,6 +173,25 @@ pub fn Board.update(edit self, status: Status) -> List<Notice> {
       == ((old @lists).get(:layer(layer, :redo)) != :frames(status.by_layer[layer].report.redo))
   }
 
+  // The shot's redo line comes just when it's asked for, and is the first or has changed.
+  claim has_list(result, :redo)
+    == (status.shows_shot_redo
+      and status.layers.are_named()
+      and (old @lists).get(:redo) != :frames(status.shot_redo()))
+
+  // No job is sent to a frame that no layer needs redone, or that a machine is writing in any
+  // layer.
+  claim every notice in result {
+    if notice is :list(:redo, listing) {
+      listing is :frames(frames) and every frame: Frame {
+        if frames.includes(frame) {
+          (any layer in status.by_layer { layer.report.redo.includes(frame) })
+            and every layer in status.by_layer { not layer.report.writing.includes(frame) }
+        }
+      }
+    }
+  }
+
   claim every notice in result {
     if notice is :list(:waiting, listing) {
       listing is :layers(waiting) and every layer: Layer {
@@ -206,6 +225,15 @@ pub fn Board.update(edit self, status: Status) -> List<Notice> {
   @ready = ready
   @problems = Set.of(status.problems)
   notices
+}
+
+// Asking for the shot's redo line changes neither whether the shot is ready nor any other list.
+pub proof fn shot_redo_changes_nothing_else(status: Status, heading: Heading) {
+  require heading is not :redo, status.has(heading)
+
+  spec flipped = Status { ..status, shows_shot_redo: not status.shows_shot_redo }
+  claim flipped.ready() == status.ready()
+  claim flipped.has(heading) and flipped.list(heading) == status.list(heading)
 }
 
 fn Board.update_lists(edit self, status: Status, repeats_warnings: Bool) -> List<Notice> {
@@ -271,6 +299,12 @@ fn Status.list(self, heading: Heading) -> Listing {
 // A job that's given this list renders every layer afresh, so a frame is left off while any layer
 // of it is being written.
 fn Status.shot_redo(self) -> FrameSet {
+  claim every frame: Frame {
+    result.includes(frame)
+      == ((any layer in @by_layer { layer.report.redo.includes(frame) })
+        and not any layer in @by_layer { layer.report.writing.includes(frame) })
+  }
+
   needed = FrameSet.union(@by_layer.map(layer => layer.report.redo))
   needed.without(FrameSet.union(@by_layer.map(layer => layer.report.writing)))
 }

@@ -147,6 +147,7 @@ spec fn Watcher.is_described_by(self, status: Status) -> Bool {
     and status.pending_tickets == @tracker.pending_tickets()
     and status.unconfirmed_tickets == @tracker.unconfirmed_tickets()
     and status.problems == @tracker.problems()
+    and status.shows_shot_redo == @settings.shows_shot_redo
     and every layer in 0..status.by_layer.size {
       identical(
         status.by_layer[layer].report,
