@@ -43,7 +43,7 @@ The extension begins at the last dot after the frame number, and with no such do
 |-|-|
 | `ready` | Every frame in a ticket is finished, comes from the newest ticket that covers it and isn't suspect, and no frame or ticket is `writing`, `unticketed` or `pending`. |
 | `withdrawn` | That's no longer so. |
-| `redo` | The missing, outdated and suspect frames. |
+| `redo` | The missing, outdated and suspect frames. With `--layers`, each layer has its own, and `--shot-redo` adds one for the whole shot. |
 | `wanted`, `landed` | The render that each frame should come from, and the one that it does. |
 | `missing` | A ticket covers it, and there's no file. |
 | `outdated` | It comes from an older render than its newest ticket's. |
@@ -67,7 +67,7 @@ If a shot lands as layers in one folder, put `{layer}` in the pattern and name t
     for n in 1 2 3; do echo '[render 1]' > layered/sh.beauty.000$n.exr; done
     for n in 1 2 3; do echo '[render 1]' > layered/sh.depth.000$n.exr; done
     printf 'render 2\nframes 2-3\nlayers beauty\n' > layered/relight.ticket
-    out/framewatch layered 'sh.{layer}.####.exr' --layers beauty,depth --once
+    out/framewatch layered 'sh.{layer}.####.exr' --layers beauty,depth --shot-redo --once
 
 That prints:
 
@@ -78,13 +78,15 @@ That prints:
     layer depth: wanted render 1: 1-3
     layer depth: landed render 1: 1-3
     layer depth: redo none
+    redo 2-3
     waiting beauty
 
 - **Names.** A name is an ASCII letter and then any letters, digits or `_`. Case matters, and it can't be `none` or be listed twice. The pattern has `{layer}` once, with something besides digits between it and the `#`s. Files that fit no listed layer are ignored. If a file's name fits several, being a frame beats being a draft, and then the longest layer name wins.
 - **Tickets.** A ticket with a line such as `layers beauty, depth` covers just those layers, and one without covers them all. An empty or second `layers` line is a problem. So is a name that isn't in `--layers`, and any such line without that option.
 - **Judging.** Each layer is judged as a shot of its own, sizes and stalls included, from its own files and the tickets that cover it. The shot is ready when every layer is. A layer that no ticket covers holds it back, and a pending ticket holds back every layer.
 - **Small frames.** `--allow-small '1001;matte:1020-1040'` exempts 1001 in every layer, and 1020 to 1040 in the matte too.
-- **What's printed.** First come the whole shot's `withdrawn`, `problem`, `pending` and `unconfirmed` tickets. Then come each layer's other lists, in the order of `--layers`, then `waiting`, and last `ready`, with the frames that are covered in any layer. A single layer never gets `ready` or `withdrawn`, and the exit code goes by the whole shot.
+- **One redo list.** The plain `redo` line comes from `--shot-redo`, and is for jobs that render every layer of a frame afresh. It has the frames that are on any layer's redo list, even if they're good or unticketed in the rest. But **a frame is left off while it's `writing` in any layer,** since the job would write over that file. The line is in the first report, and then whenever it changes. Without `--layers`, the option changes nothing.
+- **What's printed.** First come the whole shot's `withdrawn`, `problem`, `pending` and `unconfirmed` tickets. Then come each layer's other lists, in the order of `--layers`, then the shot's `redo` if it's asked for, then `waiting`, and last `ready`, with the frames that are covered in any layer. A single layer never gets `ready` or `withdrawn`, and the exit code goes by the whole shot.
 
 ## Frames that are too small
 Only up-to-date frames are judged by size, and only against each other. A frame is up to date if it's finished and comes from the newest ticket that covers it. It's too small if either of these holds:
@@ -135,7 +137,9 @@ The proofs start from what the watcher saw when it looked at each file, and end 
 **The notices**
 - Each report is worked out from the whole record, and its notices are handed over to be printed before the next.
 - A report yields a withdrawal exactly when the last one was ready and it isn't. It yields a ready notice only if it's ready, and always if the last wasn't. That notice has exactly the frames that the tickets cover in any layer, and comes with each `unconfirmed` list that isn't empty.
-- A redo notice has exactly its layer's redo list, and comes with the first report and whenever that list changes. The other lists' notices are kept up to date too. Which list goes under which of their names is only tested, and so is the order of the lines.
+- A layer's redo notice has exactly its redo list, and comes with the first report and whenever that list changes. The other lists' notices are kept up to date too. Which list goes under which of their names is only tested, and so is the order of the lines.
+- The shot's redo notice has exactly the frames that are on some layer's redo list and aren't being written in any layer. It comes only with both `--layers` and `--shot-redo`, and then just with the first report and whenever it changes.
+- For the same judgment of the layers, `--shot-redo` changes neither whether the shot is ready nor what's in any other list. That the other printed lines and the exit code stay the same is only tested.
 - A report yields a notice for exactly those of its problems that the last report didn't have.
 
 **Only tested:** reading options and passing them on, `--strict` included; making each layer's pattern; reading names, tickets and headers, a ticket's `layers` line included; asking the system about a file; collecting events, polling and rescanning, and so that a change is seen and recorded at all, how soon, and whether it counts as a close; the withdrawal when the watcher fails; the exit code; and the printed text, including that of ranges. The tests include a frame-by-frame model, a model of the whole folder with and without layers, simulated machines that write at the same time, and real writers that hang, are killed, share a frame, hold a lease, write through a mapping or overflow the event queue, on shots of up to 100,000 frames. The real writers whose frames belong to another user are only tried when the tests run as root.
