@@ -111,37 +111,49 @@ A user who isn't a file's owner or root is refused its lease. A write that inoti
 On a client of NFS or SMB, there are neither leases nor events for other machines' writes, so all files are unconfirmed, and `--strict` never calls the shot ready. Other machines' changes are found by polling, and by a rescan every 10 seconds (`--rescan`) and before each ready notice, so set `--settle` above the longest pause in a write. It hasn't been tried on a real network mount.
 
 ## What's proved
-The proofs start from what the watcher saw when it looked at each file, and end at the notices, before they're turned into text. They hold for any tickets and files. With `--layers`, what the record and the judgment say of a shot holds of each layer.
+The proofs are about what the watcher concludes from what it has seen, for any tickets and files. **That it sees a change, and reports it in good time, is only tested,** like the other jobs listed at the end. With `--layers`, the rules for files and frames hold of each layer.
 
-**The record of the folder**
-- What's recorded of a file is just what the look found, under the frame or ticket that its name stands for, and the other files' records are left alone. Drafts aside, no two names stand for the same frame of a layer.
-- A file for which a write or any other change is seen counts as being written, and the shot isn't ready meanwhile. A check finishes it exactly when its settling time is over and it isn't open. It's open exactly when the system says so, or can't say and a write still awaits its close.
-- When a shot is ready, the system said of each usable frame, draft and ticket that nobody has it open for writing, or else that file is on the `unconfirmed` list. With `--strict`, the system said so of them all.
-- The shot that's judged has every finished ticket, and every finished frame's render and size unless a draft of it is being written. Nothing is made up, and a ticket stands while it's rewritten.
+**Files**
+- What's found in a file is recorded under the frame or ticket that its name stands for, and changes no other file's record. Drafts aside, no two names stand for the same frame of a layer.
+- A file that's seen to change counts as being written, and the shot isn't ready meanwhile. When it's next checked, it counts as finished exactly if it has settled, isn't open and, with `--strict`, isn't unconfirmed.
+- A file counts as open exactly when the system says so, or can't say and has reported a write with no close since.
+- When a shot is ready, each usable frame, draft and ticket is either closed, on the system's word, or `unconfirmed`. With `--strict`, they're all closed.
+- Every finished ticket is taken into account, and so is every finished frame's render and size, unless a draft of it is being written. Nothing is made up. While a ticket is rewritten, its earlier text stands.
 
-**The judgment**
-- A shot is ready exactly when some ticket covers a frame, no ticket is in doubt, and every frame that has a ticket or a file is finished, comes from the newest ticket that covers it and isn't suspect. So no frame of a ready shot is older than any ticket on record asks for.
-- The redo list has exactly the missing, outdated and suspect frames. It never has one that's being written, or that no ticket covers.
-- A frame is too small exactly as the two rules above say.
-- An up-to-date frame that isn't exempt, and is under a tenth (or the lower share) of up-to-date frames on both sides of it, is on the redo list, and the shot isn't ready.
-- Each of the other lists, and the problems, has exactly the frames or files that it should. For `stalled`, that's given the times of the latest changes and the time to compare them with, and passing those in is only tested.
-- A list made from ranges has exactly their frames, and no ranges that could be merged or are out of order.
+**Frames**
+- A shot is ready exactly when some ticket covers a frame, no ticket is `pending`, and every frame that has a ticket or a file is finished, comes from the newest ticket that covers it and isn't suspect. So no frame of a ready shot is older than any of its tickets asks for.
+- The redo list has exactly the missing, outdated and suspect frames. It never has one that counts as being written, or that no ticket covers.
+- A frame is too small exactly as the two rules under "Frames that are too small" say.
+- An up-to-date frame that's under a tenth of the size of up-to-date frames on both sides of it is on the redo list, and the shot isn't ready. That's unless it's exempt, or passes a lower `--suspect-below`.
+- The problems, and each other list but `stalled`, have exactly the frames or files that "What it prints" says.
+- `stalled` is proved to follow a different rule from the one given there: a change to **any** ticket for the same render puts off a stall, even if that ticket doesn't cover the range (see REVIEWS.md).
+- A list's ranges have exactly its frames, are in order, and can't be merged any further.
 
 **Layers**
-- A name that isn't a ticket's, and fits several layers, goes to one in which it's a frame, or else to one with the longest name.
-- A layer is judged from just its own files and the tickets that cover it, though any pending ticket holds it back. Two records that differ only in other layers' files and tickets give it the same redo list.
-- A layer's exempt frames are exactly those in the parts of `--allow-small` that name it or name no layer. Handing each layer its own is only tested.
-- Only a layer's own files, and the tickets that cover it, count as its latest changes for `stalled`.
-- The whole shot is ready exactly when every listed layer is, and so not while a ticket or any layer's file is being written. `waiting` has exactly the layers that aren't ready.
+- If a file isn't a ticket and its name fits several layers, it goes to a layer in which it's a frame, or else to the one with the longest name.
+- A layer is judged from just its own files and the tickets that cover it, though any pending ticket holds it back. Other layers' files and tickets never change its redo list, or put off its stalls.
+- A layer's exempt frames are exactly those in the parts of `--allow-small` that name it or name no layer.
+- The whole shot is ready exactly when every listed layer is, and so not while a ticket or any layer's file is being written.
 
-**The notices**
-- Each report is worked out from the whole record, and its notices are handed over to be printed before the next.
-- A report yields a withdrawal exactly when the last one was ready and it isn't. It yields a ready notice only if it's ready, and always if the last wasn't. That notice has exactly the frames that the tickets cover in any layer, and comes with each `unconfirmed` list that isn't empty.
-- A layer's redo notice has exactly its redo list, and comes with the first report and whenever that list changes. The other lists' notices are kept up to date too. Which list goes under which of their names is only tested, and so is the order of the lines.
-- The shot's redo notice has exactly the frames that are on some layer's redo list and aren't being written in any layer. It comes only with both `--layers` and `--shot-redo`, and then just with the first report and whenever it changes.
-- For the same judgment of the layers, `--shot-redo` changes neither whether the shot is ready nor what's in any other list. That the other printed lines and the exit code stay the same is only tested.
-- A report yields a notice for exactly those of its problems that the last report didn't have.
+**Reports**
+- Each report goes by all that has been recorded so far, and is sent to be printed before the next.
+- A report has `withdrawn` exactly when the shot was ready at the last report, and no longer is.
+- A report has `ready` only if the shot is ready, and always if it has become so since the last. That line has exactly the frames that the tickets cover in any layer, and comes with an `unconfirmed` line if any file is unconfirmed.
+- A layer's `redo` line has exactly its redo list. It comes in the first report, and whenever that list changes.
+- The shot's `redo` line, from `--layers` with `--shot-redo`, has exactly the frames that are on some layer's redo list and aren't being written in any layer. It comes in the first report, and then just when it changes.
+- A `waiting` line has exactly the layers that aren't ready. It and the other lines are given again when they change.
+- Given the same verdict on each layer, `--shot-redo` changes neither whether the shot is ready nor any other list.
+- A report has a `problem` line for exactly those problems that are new since the last.
 
-**Only tested:** reading options and passing them on, `--strict` included; making each layer's pattern; reading names, tickets and headers, a ticket's `layers` line included; asking the system about a file; collecting events, polling and rescanning, and so that a change is seen and recorded at all, how soon, and whether it counts as a close; the withdrawal when the watcher fails; the exit code; and the printed text, including that of ranges. The tests include a frame-by-frame model, a model of the whole folder with and without layers, simulated machines that write at the same time, and real writers that hang, are killed, share a frame, hold a lease, write through a mapping or overflow the event queue, on shots of up to 100,000 frames. The real writers whose frames belong to another user are only tried when the tests run as root.
+**Only tested**
+- Reading the options and passing them on, including `--strict` and each layer's pattern and exemptions.
+- Reading names, tickets and headers, and asking the system about a file.
+- Noticing a change or a close, checking a file again once it has settled, and making a report: both that these happen, and how soon.
+- The times that `stalled` goes by.
+- Putting the right list on each line other than `redo`, `waiting` and `ready`. So what's on the `unconfirmed` line is only tested.
+- The lines' text and order, the exit code, and that `--shot-redo` changes neither the other lines nor the exit code.
+- The withdrawal when the watcher fails.
+
+The tests include a frame-by-frame model, a model of the whole folder with and without layers, simulated machines that write at the same time, and real writers that hang, are killed, share a frame, hold a lease, write through a mapping or overflow the event queue, on shots of up to 100,000 frames. The real writers whose frames belong to another user are only tried when the tests run as root.
 
 **Checked by the compiler, and again at run time:** the program may only read files, and only in the folder that it's given (package.stet).
