@@ -1,9 +1,13 @@
 """What the scripts share: a running watcher, $PROGRAM, and ways to write a shot for it."""
+import fcntl
 import os
 import signal
 import subprocess
 import threading
 import time
+
+# The kernel sends this to ask for a lease back.
+signal.signal(signal.SIGIO, lambda *_: None)
 
 
 class Watcher:
@@ -17,6 +21,7 @@ class Watcher:
         command = [*launcher, os.environ["PROGRAM"], folder, *naming, "--settle", settle]
         command += options
         self.process = subprocess.Popen(command, stdout=subprocess.PIPE, text=True)
+        self.lines = []
         self.latest = {}
         self.ready_notices = 0
         threading.Thread(target=self.read, daemon=True).start()
@@ -30,7 +35,8 @@ class Watcher:
 
     def read(self):
         for line in self.process.stdout:
-            topic, _, value = line.rstrip("\n").split(" ", 1)[1].partition(" ")
+            self.lines.append(line.rstrip("\n").split(" ", 1)[1])
+            topic, _, value = self.lines[-1].partition(" ")
             if topic == "layer":
                 layer, _, rest = value.partition(": ")
                 topic, _, value = f"{layer}_{rest}".partition(" ")
@@ -74,3 +80,12 @@ def finished_shot(folder, count, size=1000, layers=(None,)):
     for frame in range(1, count + 1):
         for layer in layers:
             write(name(folder, frame, layer), picture(1, size))
+
+
+def take_lease(file):
+    """Holds the file as a file server does for a client."""
+    while True:
+        try:
+            return fcntl.fcntl(file, fcntl.F_SETLEASE, fcntl.F_WRLCK)
+        except BlockingIOError:  # The watcher has it open for a moment.
+            time.sleep(0.001)

@@ -12,10 +12,7 @@ from concurrent.futures import ThreadPoolExecutor
 from contextlib import ExitStack
 from itertools import product
 
-from farm import Watcher, finished_shot, issue, name, picture, write
-
-# The kernel sends this to ask for a lease back.
-signal.signal(signal.SIGIO, lambda *_: None)
+from farm import Watcher, finished_shot, issue, name, picture, take_lease, write
 
 
 def many_machines_revise_a_shot():
@@ -78,15 +75,6 @@ def nor_has_a_write_by_a_name_in_another_folder():
         write("other-name", picture(0))
         watcher.expect(within=5, ready=None)
         watcher.expect(outdated="4", redo="4")
-
-
-def take_lease(file):
-    """Holds the file as a file server does for a client, and never lets go, as if that had hung."""
-    while True:
-        try:
-            return fcntl.fcntl(file, fcntl.F_SETLEASE, fcntl.F_WRLCK)
-        except BlockingIOError:  # The watcher has it open for a moment.
-            time.sleep(0.001)
 
 
 def a_writer_holds_a_lease():
