@@ -1,61 +1,11 @@
 #!/usr/bin/env python3
 """Runs the built watcher, $PROGRAM, beside a holder of many leases. It runs in an empty folder."""
-import fcntl
-import math
 import os
-import resource
-import signal
 import subprocess
-import threading
 import time
 
-from farm import Watcher, finished_shot, name, picture, take_lease
-
-_, most_files = resource.getrlimit(resource.RLIMIT_NOFILE)
-resource.setrlimit(resource.RLIMIT_NOFILE, (most_files, most_files))
-
-# The holder polls its leases, and needs no signal for each.
-signal.signal(signal.SIGIO, signal.SIG_IGN)
-
-NEVER = math.inf
-
-
-class Holder:
-    """A file server that leases the files, and lets each go `delay` seconds after it's asked to."""
-
-    def __init__(self, paths, delay):
-        self.files = [open(path, "rb") for path in paths]
-        self.delay = delay
-        self.is_done = threading.Event()
-        self.thread = threading.Thread(target=self.serve, daemon=True)
-
-    def __enter__(self):
-        self.due = {}
-        self.thread.start()
-        for file in self.files:
-            take_lease(file)
-            self.due[file] = None
-        return self
-
-    def __exit__(self, *_):
-        self.is_done.set()
-        self.thread.join()
-        for file in self.files:
-            file.close()
-
-    def serve(self):
-        while not self.is_done.wait(0.005):
-            for file, due in list(self.due.items()):
-                if due is None:
-                    if fcntl.fcntl(file, fcntl.F_GETLEASE) != fcntl.F_WRLCK:
-                        self.due[file] = time.monotonic() + self.delay
-                elif due <= time.monotonic():
-                    fcntl.fcntl(file, fcntl.F_SETLEASE, fcntl.F_UNLCK)
-                    del self.due[file]
-
-
-def frames(folder, count):
-    return [name(folder, frame) for frame in range(1, count + 1)]
+from farm import Watcher, finished_shot, name, picture
+from holder import NEVER, Holder, frames
 
 
 def once(folder, *options, within):
@@ -96,6 +46,16 @@ def a_frame_is_removed_while_the_holder_hangs():
             watcher.expect(within=6, writing="1-200", redo="230")
 
 
+def a_file_that_is_held_for_over_a_quarter_of_a_second_is_being_written():
+    finished_shot("slow", 5)
+    with Watcher("slow", "--rescan", "1h", settle="1s") as watcher:
+        watcher.expect(ready="1-5")
+        with Holder(frames("slow", 3), delay=0.45):
+            watcher.expect(within=5, ready=None)
+            watcher.expect(within=10, ready="1-5", writing="none")
+
+
 a_frame_is_overwritten_while_most_are_leased()
 one_report_is_made_while_most_frames_are_leased()
 a_frame_is_removed_while_the_holder_hangs()
+a_file_that_is_held_for_over_a_quarter_of_a_second_is_being_written()

@@ -1,0 +1,55 @@
+"""A program that holds write leases on many files, as a file server may."""
+import fcntl
+import math
+import resource
+import signal
+import threading
+import time
+
+from farm import name, take_lease
+
+_, most_files = resource.getrlimit(resource.RLIMIT_NOFILE)
+resource.setrlimit(resource.RLIMIT_NOFILE, (most_files, most_files))
+
+# The holder polls its leases, and needs no signal for each.
+signal.signal(signal.SIGIO, signal.SIG_IGN)
+
+NEVER = math.inf
+
+
+class Holder:
+    """A file server that leases the files, and lets each go `delay` seconds after it's asked to."""
+
+    def __init__(self, paths, delay):
+        self.files = [open(path, "rb") for path in paths]
+        self.delay = delay
+        self.is_done = threading.Event()
+        self.thread = threading.Thread(target=self.serve, daemon=True)
+
+    def __enter__(self):
+        self.due = {}
+        self.thread.start()
+        for file in self.files:
+            take_lease(file)
+            self.due[file] = None
+        return self
+
+    def __exit__(self, *_):
+        self.is_done.set()
+        self.thread.join()
+        for file in self.files:
+            file.close()
+
+    def serve(self):
+        while not self.is_done.wait(0.005):
+            for file, due in list(self.due.items()):
+                if due is None:
+                    if fcntl.fcntl(file, fcntl.F_GETLEASE) != fcntl.F_WRLCK:
+                        self.due[file] = time.monotonic() + self.delay
+                elif due <= time.monotonic():
+                    fcntl.fcntl(file, fcntl.F_SETLEASE, fcntl.F_UNLCK)
+                    del self.due[file]
+
+
+def frames(folder, count):
+    return [name(folder, frame) for frame in range(1, count + 1)]
