@@ -16,6 +16,7 @@
 10. One layer's files, tickets and exemptions never change another layer's redo list.
 11. The shot's redo line, from `--shot-redo`, never has a frame that no layer needs redone. It has every frame on any layer's redo list, except that by rule 4 it has none that's being written in any layer.
 12. `--shot-redo` changes no other line, and never the exit code.
+13. Leases on other frames never keep a ready notice standing once an overwrite has begun.
 
 An unconfirmed file looks just like a finished one, so rules 1, 3 and 4 can't all hold of it. By default it's taken to be finished, under rule 8, because refusing would leave those users with no notice ever. `--strict` is an option, and takes it to be still being written.
 
@@ -48,4 +49,4 @@ An unconfirmed file looks just like a finished one, so rules 1, 3 and 4 can't al
 - If the folder is removed, moved or replaced, a ready notice is withdrawn and the watcher exits with 2. A signal ends it with no further line.
 - Where the kernel can say who has a file open, opening it for writing counts as starting to overwrite it, even if nothing is written.
 - Only a lease shows that a file is closed, so asking the kernel about a file takes one for a few microseconds, up to four times a second. A writer that opens it just then waits, or gets EAGAIN if it asked for O_NONBLOCK. If the watcher is suspended just then, as by Ctrl-Z, that file's writer waits until the kernel breaks the lease, which is 45 seconds by default.
-- If another program holds a write lease on a file, as a file server may for a client, the watcher's look asks it to let go. If it hasn't in a quarter of a second, the file counts as open for writing.
+- If another program holds a write lease on a file, as a file server may for a client, the watcher's look asks it to let go. If it hasn't in a quarter of a second, the file counts as open for writing. All the holders are asked before any is waited for, so however many files are leased, every line comes within about a second of when it would with none.

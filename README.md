@@ -102,6 +102,8 @@ The watcher doesn't decode pictures, and size can't always tell a bad frame from
 ## Where to run it
 It's best run on the machine that has the disk, as the frames' owner or as root. There inotify reports an ordinary write as it happens, and a lease tells whether a file is still open. A withdrawal may have to wait for a rescan to end, which takes about a second for 100,000 frames.
 
+If a file server holds leases on files, the watcher asks it to let go of them all, and then waits a quarter of a second at most. A file that's held for longer counts as being written. However many are leased, a line comes within about a second of when it would with none.
+
 inotify doesn't report a write through a mapping, or by a hard link in another folder. For those, the watcher polls each finished file's size, time and lease four times a second, or once between reports while frames are landing. That takes about 3% of a core for 1,000 files, and is held to a tenth of one, so beyond a few thousand files a round takes longer: about a second for every 15,000 in a ready shot. Without a lease it goes by size and time alone, which a write through a mapping can leave as they were on some file systems, such as tmpfs.
 
 A user who isn't a file's owner or root is refused its lease. A write that inotify reports then counts as going on until a close. But events don't say how many writers a file has, so even one that was seen to be closed or renamed into place may still be open. So apart from such a write, every usable frame, draft and ticket without a lease is listed as `unconfirmed`, and the first brings a warning on standard error.
@@ -154,6 +156,6 @@ The proofs are about what the watcher concludes from what it has seen, for any t
 - The lines' text and order, the exit code, and that `--shot-redo` changes neither the other lines nor the exit code.
 - The withdrawal when the watcher fails.
 
-The tests include a frame-by-frame model, a model of the whole folder with and without layers, simulated machines that write at the same time, and real writers that hang, are killed, share a frame, hold a lease, write through a mapping or overflow the event queue, on shots of up to 100,000 frames. The real writers whose frames belong to another user are only tried when the tests run as root.
+The tests include a frame-by-frame model, a model of the whole folder with and without layers, simulated machines that write at the same time, and real writers that hang, are killed, share a frame, hold hundreds of leases, write through a mapping or overflow the event queue, on shots of up to 100,000 frames. The real writers whose frames belong to another user are only tried when the tests run as root.
 
 **Checked by the compiler, and again at run time:** the program may only read files, and only in the folder that it's given (package.stet).

@@ -3,6 +3,7 @@ import io
 import tasks
 import ./headers
 import ./layers { Layers }
+import ./leases { Leases }
 import ./names { Role }
 import ./tickets
 import ./tracking { Contents, Look }
@@ -13,35 +14,47 @@ const max_ticket_bytes = 16 << 20
 // Every frame is read at every rescan, and its tag is nearly always within this much of its start.
 const first_read_bytes = 4096
 
-// A file server may hold a lease for a client, and opening the file then waits until that lets go.
-// A live client does so at once. A hung one would hold up every report for most of a minute.
-const lease_patience = 250ms
-
 // A file that can't be examined is a fact about the shot, and no reason to stop watching it.
-pub fn look_at(folder: io.Folder, name: Str, role: Role, layers: Layers) -> Look {
-  var look = Look { contents: :unread }
+// Returns none if it's leased, and has to be tried again.
+pub fn look_at(
+  folder: io.Folder,
+  name: Str,
+  role: Role,
+  layers: Layers,
+  edit leases: Leases,
+) -> Look? {
+  start = Clock.monotonic()
+  var look = Look { contents: :unread }, is_leased = false
   fill_in(edit look, folder, name, role, layers) catch e {
     match e {
-      io.Error { reason: :missing, .. } => return Look { contents: :gone }
-      io.Error { reason: :busy, .. } => look.is_open = true  // It's leased to a possible writer.
+      io.Error { reason: :missing, .. } => look = Look { contents: :gone }
+      io.Error { reason: :busy, .. } => is_leased = true
       io.Error { reason, .. } => look.contents = :unusable("{reason}")
       tickets.Problem(problem) => look.contents = :unusable(problem.message)
       tickets.UnlistedLayers(unlisted) => look.contents = :unusable(unlisted.message())
     }
   }
 
+  if leases.calls_for_retry(name, is_leased, start) { return none }
+  if is_leased { look.is_open = true }  // Its holder may be a writer.
   look
 }
 
 // Whether the file has changed or been opened for writing since this look, as far as shows without
 // reading it. On some disks, a write through a mapping leaves its size and time as they were.
-pub fn has_changed(folder: io.Folder, name: Str, since: Look) -> Bool {
-  {
+// Returns none if it's leased, and has to be tried again.
+pub fn has_changed(folder: io.Folder, name: Str, since: Look, edit leases: Leases) -> Bool? {
+  start = Clock.monotonic()
+  var is_leased = false
+  differs = {
     folder.stat(name) != since.stat
       or (since.is_open == false and is_open_for_writing(folder, name) == true)
-  } catch io.Error(_) {
-    since.contents is not :unusable(_)
+  } catch io.Error(e) {
+    is_leased = e.reason is :busy
+    is_leased or since.contents is not :unusable(_)
   }
+
+  if leases.calls_for_retry(name, is_leased, start) { none } else { differs }
 }
 
 fn fill_in(edit look: Look, folder: io.Folder, name: Str, role: Role, layers: Layers) {
@@ -61,13 +74,12 @@ fn fill_in(edit look: Look, folder: io.Folder, name: Str, role: Role, layers: La
   }
 }
 
+// With no time to wait, this and `open` ask a lease's holder to let go, and fail with :busy.
 fn is_open_for_writing(folder: io.Folder, name: Str) -> Bool? {
-  tasks.limit_waits(lease_patience, () => folder.is_open_for_writing(name))
+  tasks.limit_waits(0s, () => folder.is_open_for_writing(name))
 }
 
-fn open(folder: io.Folder, name: Str) -> io.File {
-  tasks.limit_waits(lease_patience, () => folder.open(name))
-}
+fn open(folder: io.Folder, name: Str) -> io.File { tasks.limit_waits(0s, () => folder.open(name)) }
 
 fn read_frame(file: io.File) -> Contents {
   size = file.size()

@@ -5,7 +5,9 @@ import ./helpers { ticket }
 with Fs, Disk, FileInfo, FileControl = FakeDisk.new()
 
 fn look_in_shot(name: Str, role: Role) -> Look {
-  look_at(io.Folder.open_to_read("shot"), name, role, Layers.unnamed())
+  var leases = Leases.new()
+  look_at(io.Folder.open_to_read("shot"), name, role, Layers.unnamed(), edit leases)
+    else panic("it isn't leased")
 }
 
 fn contents_of(bytes: [u8], role: Role) -> Contents {
@@ -40,12 +42,32 @@ test "a file that's open for writing isn't read" {
   expect look.is_open == true and look.contents == :unread
 }
 
-test "a file that's too busy to open counts as open for writing" {
+test "a file that's too busy to open for a quarter of a second counts as open for writing" {
   Fs.files["shot/file"] = copy "[render 3]".bytes
   folder = io.Folder.open_to_read("shot")
+  role = each(Role.ticket, Role.frame(0, 1))
+  var leases = Leases.new()
+  for pause in [249ms, 1ms] {
+    Disk.open.answer_next(:failed(:busy))
+    expect look_at(folder, "file", role, Layers.unnamed(), edit leases) is none
+    _ = tasks.sleep(pause)
+  }
+
   Disk.open.answer_next(:failed(:busy))
-  look = look_at(folder, "file", each(Role.ticket, Role.frame(0, 1)), Layers.unnamed())
-  expect look.is_open == true and look.contents == :unread
+  look = look_at(folder, "file", role, Layers.unnamed(), edit leases)
+  expect look?.is_open == true and look?.contents == :unread
+}
+
+test "a poll and the look after it give a holder its time just once" {
+  Fs.files["shot/file"] = copy "[render 3]".bytes
+  folder = io.Folder.open_to_read("shot")
+  look = look_in_shot("file", :frame(0, 1))
+  var leases = Leases.new()
+  for _ in 0..3 { FileInfo.has_writer_in.answer_next(:failed(:busy)) }
+  expect has_changed(folder, "file", look, edit leases) is none
+  _ = tasks.sleep(250ms)
+  expect has_changed(folder, "file", look, edit leases) == true
+  expect look_at(folder, "file", :frame(0, 1), Layers.unnamed(), edit leases)?.is_open == true
 }
 
 test "a link or a folder in a frame's place is unusable" {
@@ -64,7 +86,8 @@ test "a file counts as changed once it's opened, resized, removed or denied, and
   Fs.files["shot/file"] = copy "[render 3]".bytes
   folder = io.Folder.open_to_read("shot")
   look = look_in_shot("file", :frame(0, 1))
-  expect not has_changed(folder, "file", look)
+  var leases = Leases.new()
+  expect has_changed(folder, "file", look, edit leases) == false
 
   var writer: io.File? = none
   match each(0..4) {
@@ -74,7 +97,7 @@ test "a file counts as changed once it's opened, resized, removed or denied, and
     else => Fs.denied = ["shot/file"]
   }
 
-  expect has_changed(folder, "file", look)
-  expect not has_changed(folder, "file", look_in_shot("file", :frame(0, 1)))
+  expect has_changed(folder, "file", look, edit leases) == true
+  expect has_changed(folder, "file", look_in_shot("file", :frame(0, 1)), edit leases) == false
   if take writer is some(file) { file.close() }
 }

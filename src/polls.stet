@@ -1,6 +1,7 @@
 // Goes round the finished files, to catch the writes that inotify doesn't report: those through a
 // mapping, and those by a hard link in another folder. Unlike a rescan, it reads no file.
 import io
+import ./leases { Leases, try_each }
 import ./looks
 import ./tracking { Tracker }
 
@@ -16,21 +17,38 @@ pub type Poller {
 pub fn Poller.new() -> Poller { Poller { next_turn: Clock.monotonic() } }
 
 // Takes a turn if one is due, and returns the files that need another look.
-pub fn Poller.poll(edit self, folder: io.Folder, tracker: Tracker) -> List<Text> {
+pub fn Poller.poll(
+  edit self,
+  folder: io.Folder,
+  tracker: Tracker,
+  edit leases: Leases,
+) -> List<Text> {
   start = Clock.monotonic()
   if start < @next_turn { return [] }
-  var changed = List<Text>()
+  var changed = List<Text>(), leased = List<Text>()
   for _ in 0..tracker.entries.size {
     @position = (@position + 1) % tracker.entries.size
     name = tracker.entries.key_at(@position)
     entry = tracker.entries.value_at(@position)
-    if entry.phase is :finished and looks.has_changed(folder, name, entry.look) {
-      changed.push(name)
+    if entry.phase is :finished {
+      match looks.has_changed(folder, name, entry.look, edit leases) {
+        some(true) => changed.push(name)
+        some(false) => {}
+        none => leased.push(name)
+      }
     }
 
     if Clock.monotonic() - start >= longest_turn { break }
   }
 
-  @next_turn = Clock.monotonic() + rest
+  // Waiting for leases counts as rest, but events always get some time before the next turn.
+  rested = Clock.monotonic() + rest
+  try_each(leased, name => {
+    has_changed = looks.has_changed(folder, name, tracker.entries[name].look, edit leases)
+    if has_changed == true { changed.push(name) }
+    has_changed is not none
+  })
+
+  @next_turn = max(rested, Clock.monotonic() + longest_turn)
   changed
 }

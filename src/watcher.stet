@@ -3,6 +3,7 @@ import io
 import time
 import ./events { Batch, Events }
 import ./layers { Layer, Layers }
+import ./leases { Leases, try_each }
 import ./looks
 import ./names { Naming }
 import ./notices { Board, LayerStatus, Notice, Status }
@@ -37,6 +38,7 @@ type Watcher {
   tracker: Tracker,
   poller: Poller,
   activities: List<Activity>,  // One for each layer.
+  leases: Leases = Leases.new(),
   has_scanned: Bool = false,
   has_warned: Bool = false,
   board: Board = Board.new(),
@@ -105,20 +107,27 @@ fn Watcher.follow(edit self) {
       @has_warned = true
     }
 
-    print(@board.update(status), status.layers)
+    notices = @board.update(status)
+    print(notices, status.layers)
     if @settings.once { return }
 
-    // A withdrawal can't wait.
-    next_report = Clock.monotonic() + if @board.ready is not none { 0s } else { report_interval }
+    // A withdrawal can't wait. Nor should checking on a hung lease put off the next report.
+    is_urgent = @board.ready is not none or (notices.is_empty() and @leases.has_hung_holder())
+    next_report = Clock.monotonic() + if is_urgent { 0s } else { report_interval }
   }
 }
 
 // Returns the changes so far at `latest`, or as soon after `earliest` as an event or a poll shows
 // any.
 fn Watcher.wait(edit self, earliest: MonotonicTime, latest: MonotonicTime) -> Batch {
+  // A hung holder is waited for once in each round, since it may have let go and leased again.
+  @leases = Leases.new()
   loop {
     var batch = @events.wait(earliest, min(latest, @poller.next_turn))
-    for name in @poller.poll(@folder, @tracker) { _ = batch.files.get_or_insert(name, none) }
+    for name in @poller.poll(@folder, @tracker, edit @leases) {
+      _ = batch.files.get_or_insert(name, none)
+    }
+
     if batch.has_news() or Clock.monotonic() >= latest { return batch }
   }
 }
@@ -183,7 +192,7 @@ fn Watcher.apply(edit self, batch: Batch) {
     @rescan()
   }
 
-  for name, event in batch.files { @look_at(name, event) }
+  try_each(batch.files.keys(), name => @look_at(name, batch.files[name]))
 }
 
 // Looks at every file that's in the folder or was, so it finds what no event has reported.
@@ -196,22 +205,24 @@ fn Watcher.rescan(edit self) {
 
   var all = Set.of(@folder.list_names())
   all.extend(@tracker.entries.keys())
-  for name in all { @look_at(name, none) }
+  try_each(all.keys(), name => @look_at(name, none))
 }
 
 fn Watcher.check_due_files(edit self, now: MonotonicTime) {
   // No file is finished on the strength of an earlier round's look.
-  claim before Tracker.finish_if_settled(_, name, _) { Watcher.look_at(_, name, _) called }
+  claim before Tracker.finish_if_settled(_, name, _) { Watcher.look_at(_, name, _) returned true }
 
-  for name in @tracker.names_due(now) {
-    @look_at(name, none)
-    @tracker.finish_if_settled(name, now)
-  }
+  try_each(@tracker.names_due(now), name => {
+    is_done = @look_at(name, none)
+    if is_done { @tracker.finish_if_settled(name, now) }
+    is_done
+  })
 }
 
-fn Watcher.look_at(edit self, name: Str, event: Event?) {
+// Returns false if a lease is in the way, and the file has to be tried again.
+fn Watcher.look_at(edit self, name: Str, event: Event?) -> Bool {
   claim before Tracker.observe(_, observed, role, look, _, _) {
-    last looks.look_at(_, looked_at, its_role, its_layers) returned found
+    last looks.look_at(_, looked_at, its_role, its_layers, _) returned found
       and looked_at == observed
       and its_role == role
       and its_layers == (old @settings).naming.layers
@@ -219,8 +230,8 @@ fn Watcher.look_at(edit self, name: Str, event: Event?) {
       and (old @settings).naming.role_of(observed) == role
   }
 
-  role = @settings.naming.role_of(name) else return
-  look = looks.look_at(@folder, name, role, @settings.naming.layers)
+  role = @settings.naming.role_of(name) else return true
+  look = looks.look_at(@folder, name, role, @settings.naming.layers, edit @leases) else return false
   now = Clock.monotonic()
   if @tracker.observe(name, role, look, event, now) {
     changed = if @has_scanned { now } else { now - age(look) }
@@ -229,8 +240,10 @@ fn Watcher.look_at(edit self, name: Str, event: Event?) {
 
   // A draft that has gone may have become its frame.
   if role is :draft(layer, frame) and look.contents is :gone {
-    @look_at(@settings.naming.name_of(layer, frame), none)
+    return @look_at(@settings.naming.name_of(layer, frame), none)
   }
+
+  true
 }
 
 // Only the first scan goes by a file's own time, since another machine's clock may have set it.

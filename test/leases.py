@@ -45,6 +45,12 @@ def a_frame_is_removed_while_the_holder_hangs():
             os.remove(name("hung", 230))
             watcher.expect(within=6, writing="1-200", redo="230")
 
+            # With no leases, these would take the settling time.
+            for frame, pause in ((231, 1.4), (232, 1.7)):
+                time.sleep(pause)
+                os.remove(name("hung", frame))
+                watcher.expect(within=3, redo=f"230-{frame}")
+
 
 def a_file_that_is_held_for_over_a_quarter_of_a_second_is_being_written():
     finished_shot("slow", 5)
