@@ -1465,3 +1465,34 @@ test "--help lists --shot-redo" with scenarios {
     expect run_command("--help").stdout.contains("  --shot-redo  ")
   })
 }
+
+test "a second --layers is refused, and doesn't hide the first one's old frames" with scenarios {
+  with_layers(() => {
+    write_file("shot/a.ticket", "render 2\nframes 1-5\n")
+    for frame in 1..=5 { land_in("beauty", frame, render: 2) }
+    command = `shot sh.{layer}.####.exr`
+    (code, lines) = check_layers("--layers depth,beauty", command)
+    expect code == 1 and lines.has("layer depth: redo 1-5")
+
+    result = run_command("{command} --once --layers depth --layers {each("beauty", "depth")}")
+    expect result.exit_code == 2 and result.stdout == ""
+    expect result.stderr.contains("--layers") and result.stderr.contains("one list")
+  })
+}
+
+test "so is a second --allow-small" with scenarios {
+  with_shot(() => {
+    result = run_command("shot f.####.exr --once --allow-small=3 --allow-small {each(7, 3)}")
+    expect result.exit_code == 2 and result.stdout == ""
+    expect result.stderr.contains("--allow-small") and result.stderr.contains("one list")
+  })
+}
+
+test "any other option may be repeated, and its last value wins" with scenarios {
+  with_shot(() => {
+    options = "--settle 1h --settle 20ms --strict --strict --suspect-below 50 --suspect-below 40"
+    land(5, 1, size: 400)
+    var reader = Reader { process: start_command("shot f.####.exr {options}") }
+    expect reader.after(1s).last() == "ready 1-9"
+  })
+}
