@@ -1496,3 +1496,44 @@ test "any other option may be repeated, and its last value wins" with scenarios 
     expect reader.after(1s).last() == "ready 1-9"
   })
 }
+
+// One use of an option that takes a list. A layer's exemption is for its frame 3.
+data Use { is_exemption: Bool, part: Part, has_both: Bool, is_joined: Bool }
+type Uses = List<Use> where it.size <= 4
+
+fn Use.parts(self) -> List<Part> {
+  if @has_both { copy Part.all } else { [@part] }
+}
+
+fn Use.text(self) -> Text {
+  option = (if @is_exemption { "--allow-small" } else { "--layers" })
+    + if @is_joined { "=" } else { " " }
+  if @is_exemption {
+    option + "'" + @parts().map(part => "{part.name}:3").join(";") + "'"
+  } else {
+    option + @parts().map(part => part.name).join(",")
+  }
+}
+
+test "a command line is either refused, or heeded in every layer and exemption that it names" (
+  given: Uses,
+) with scenarios {
+  with_layers(() => {
+    for part in Part.all { land_sized(part.name, 3, size: 20) }
+    options = given.map(use => use.text()).join(" ")
+    (code, lines) = check_layers(options, `shot sh.{layer}.####.exr`)
+    (lists, exemptions) =
+      (given.filter(use => not use.is_exemption), given.filter(use => use.is_exemption))
+    watched = lists.flat_map(use => use.parts())
+    exempt = exemptions.flat_map(use => use.parts())
+    if code == 2 {
+      expect lines == []
+      expect lists.size != 1 or exemptions.size > 1 or exempt.any(part => not watched.has(part))
+      return
+    }
+
+    for part in watched {
+      expect lines.has("layer {part.name}: redo {if exempt.has(part) { "none" } else { "3" }}")
+    }
+  })
+}
