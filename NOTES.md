@@ -17,6 +17,7 @@
 11. The shot's redo line, from `--shot-redo`, never has a frame that no layer needs redone. It has every frame on any layer's redo list, except that by rule 4 it has none that's being written in any layer.
 12. `--shot-redo` changes no other line, and never the exit code.
 13. Leases on other frames never keep a ready notice standing once an overwrite has begun.
+14. No layer that I name is left unwatched.
 
 An unconfirmed file looks just like a finished one, so rules 1, 3 and 4 can't all hold of it. By default it's taken to be finished, under rule 8, because refusing would leave those users with no notice ever. `--strict` is an option, and takes it to be still being written.
 

@@ -21,7 +21,7 @@ That prints these lines, each after the time:
     suspect 7
     redo 4-5,7-8
 
-With `--once` it exits with 0 if the shot is ready, 1 if it isn't and 2 for an error. Without, it keeps watching, and prints a line again whenever it changes. `--help` lists the options.
+With `--once` it exits with 0 if the shot is ready, 1 if it isn't and 2 for an error. Without, it keeps watching, and prints a line again whenever it changes. `--help` lists the options. `--layers` and `--allow-small` each take one list, and are refused if they're repeated. For any other option, the last value wins.
 
 ## Tickets and frames
 A **ticket** is a file named `ANYTHING.ticket`, with a `render` line, a `frames` line, perhaps a `layers` line (see Layers), and any comments on lines that begin with `#`. A higher render number is newer. `frames` takes a list such as `4-5,7-8`, so a redo list can be pasted in.

@@ -64,8 +64,26 @@ fn Options.settings(self) -> watcher.Settings {
   }
 }
 
+// A repeated option keeps its last value, which for these would drop layers or frames in silence.
+// A List field would catch that too, but --help would say that it can be repeated.
+table ListOption | flag: Str       | refusal: LogLine {
+  layers         | "--layers"      | "--layers was given twice: put all the layers in one list"
+  allow_small    | "--allow-small" | "--allow-small was given twice: put all the frames in one list"
+}
+
+// Only an option's name can begin with two dashes, unless it comes after "--".
+fn ListOption.is_repeated(self) -> Bool {
+  words = Env.args()
+  end = words.find_where(word => word == "--") else words.size
+  words[..end].count(word => word.cut('=').0 == @flag) > 1
+}
+
 fn main() -> u8 {
   options = cli.read<Options>("framewatch") catch e { return cli.report(e) }
+  for option in ListOption.all {
+    if option.is_repeated() { return cli.report(cli.invalid("framewatch", option.refusal)) }
+  }
+
   settings = options.settings() catch e {
     message = match e {
       names.Misfit(misfit) => misfit.message

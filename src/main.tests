@@ -1537,3 +1537,10 @@ test "a command line is either refused, or heeded in every layer and exemption t
     }
   })
 }
+
+test "a pattern that looks like --layers isn't a second use of it" with scenarios {
+  with_layers(() => {
+    result = run_command(`--once --layers depth -- shot --layers={layer}.####.exr`)
+    expect result.exit_code == 1 and result.stdout.contains("layer depth: redo 1-5")
+  })
+}
