@@ -1544,3 +1544,64 @@ test "a pattern that looks like --layers isn't a second use of it" with scenario
     expect result.exit_code == 1 and result.stdout.contains("layer depth: redo 1-5")
   })
 }
+
+// Makes an empty file as flock or a hard link does, which the system reports no close for.
+fn reserve(name: Str) {
+  as_owner(() => {
+    io.save("empty", "")
+    file_details.make_hard_link("empty", "shot/{name}")
+    io.remove("empty")
+  })
+}
+
+test "another user's empty lock file holds its frame back only until --stall has passed"
+    with scenarios {
+  with_new_shot("--stall 5s --rescan 1s", is_owner: false, (edit reader) => {
+    reserve(".f.0003.exr.lock")
+    as_owner(() => land(3, 1))
+    _ = reader.after(4900ms)
+    expect reader.latest("writing") == "writing 3" and reader.latest("ready") is none
+    expect reader.after(3s).last_items(2) == ["unconfirmed 1-5; r1.ticket", "ready 1-5"]
+  })
+}
+
+test "another user's empty frame is then redone, unless the watcher is strict" with scenarios {
+  is_strict = each(false, true)
+  options = "--stall 5s --rescan 1s {if is_strict { "--strict" } else { "" }}"
+  with_new_shot(options, is_owner: false, (edit reader) => {
+    reserve("f.0003.exr")
+    _ = reader.after(4900ms)
+    expect reader.latest("redo") == "redo none"
+    _ = reader.after(3s)
+    expect reader.latest("unconfirmed") == "unconfirmed 1-5; r1.ticket"
+    if is_strict {
+      expect reader.latest("writing") == "writing 1-5" and reader.latest("redo") == "redo none"
+    } else {
+      expect reader.latest("suspect") == "suspect 3" and reader.latest("redo") == "redo 3"
+    }
+  })
+}
+
+test "another user's frame that's open and empty isn't redone meanwhile" with scenarios {
+  with_new_shot("", is_owner: false, (edit reader) => on_farm(() => {
+    _ = reader.after(5s)
+    expect reader.latest("redo") == "redo 3"
+    file = as_owner(() => io.open_to_write("shot/f.0003.exr"))
+    expect reader.after(9m) == ["missing none", "writing 3", "redo none"]
+    file.close()
+    expect reader.after(5s).last() == "redo 3"
+  }))
+}
+
+test "a hung writer stays writing past --stall if it wrote something, or a lease shows it"
+    with scenarios {
+  (is_owner, size) = each((false, 700), (true, 700), (true, 0))
+  with_new_shot("--stall 5s --rescan 1s", is_owner, (edit reader) => on_farm(() => {
+    hung = as_owner(() => io.open_to_write("shot/f.0003.exr"))
+    _ = reader.after(each(0s, 3s))
+    if size > 0 { hung.add(frame_bytes(1, size)) }
+    _ = reader.after(1m)
+    expect reader.latest("writing") == "writing 3" and reader.latest("stalled") == "stalled 3"
+    expect reader.latest("ready") is none and reader.latest("redo") == "redo none"
+  }))
+}

@@ -214,6 +214,36 @@ def only_one_layer_is_another_users(launcher):
         assert strict.ready_notices == 0
 
 
+def another_users_job_leaves_an_empty_file(launcher):
+    def check(leftover):
+        folder = f"empty-{leftover}"
+        third = name(folder, 3)
+        finished_shot(folder, 3)
+        os.remove(third)
+        with Watcher(folder, "--stall", "5s", "--rescan", "1s", launcher=launcher) as watcher:
+            watcher.expect(redo="3")
+            if leftover == "link":
+                write("nothing", b"")
+                os.chown("nothing", 4242, 4242)
+                os.link("nothing", third)
+            else:
+                # This is how flock(1) opens a file, so its close isn't a writer's.
+                path = f"{folder}/.f.0003.exr.lock" if leftover == "lock" else third
+                lock = os.open(path, os.O_RDONLY | os.O_CREAT, 0o644)
+                os.chown(lock, 4242, 4242)
+                if leftover == "lock":
+                    write(third, picture(1))
+                os.close(lock)
+
+            if leftover == "lock":
+                watcher.expect(within=12, unconfirmed="3", ready="1-3")
+            else:
+                watcher.expect(within=12, suspect="3", unconfirmed="3", redo="3")
+
+    with ThreadPoolExecutor(3) as cases:
+        list(cases.map(check, ("lock", "frame", "link")))
+
+
 def fill_event_queue(folder):
     with open("/proc/sys/fs/inotify/max_queued_events") as setting:
         queue_size = int(setting.read())
@@ -273,6 +303,7 @@ as_another_user(no_lease_holds_up_a_report)
 as_another_user(another_users_writer_has_paused)
 as_another_user(one_writer_is_left_after_a_close_or_a_rename)
 as_another_user(only_one_layer_is_another_users)
+as_another_user(another_users_job_leaves_an_empty_file)
 the_event_queue_overflows()
 as_another_user(a_frame_is_closed_before_an_overflow_and_begun_again_in_it)
 the_path_comes_to_name_another_folder()
