@@ -1605,3 +1605,59 @@ test "a hung writer stays writing past --stall if it wrote something, or a lease
     expect reader.latest("ready") is none and reader.latest("redo") == "redo none"
   }))
 }
+
+table Leftover | file: Str {
+  frame        | "f.0003.exr"
+  lock         | ".f.0003.exr.lock"
+  ticket       | "r2.ticket"
+}
+
+type Chore =
+  | reserve
+  | reserve_and_fill  // It's then written by its name in another folder, with no event.
+  | make_pipe
+  | open_and_close
+  | write
+  | remove
+
+type Chores = List<(Chore, Leftover, Gap)> where it.size <= 5
+
+fn do_chore(chore: Chore, leftover: Leftover) {
+  path: Path = "shot/{leftover.file}"
+  contents: Text = if leftover is :ticket { "render 1\nframes 3\n" } else { frame_bytes(1) }
+  as_owner(() => io.remove(path))
+  match chore {
+    :reserve => reserve(leftover.file)
+    :reserve_and_fill => {
+      reserve(leftover.file)
+      _ = tasks.sleep(1500ms)
+      write_unreported(leftover.file, contents)
+    }
+    :make_pipe => as_owner(() => file_details.make_pipe(path, 0o644))
+    :open_and_close => as_owner(() => io.open_to_write(path).close())
+    :write => as_owner(() => write_file("shot/{leftover.file}", contents))
+    :remove => {}
+  }
+}
+
+test "once every writer has gone, a running watcher comes to the answer that --once gives" (
+  chores: Chores,
+  is_owner: Bool,
+  is_strict: Bool,
+) with scenarios {
+  options = "--stall 5s {if is_strict { "--strict" } else { "" }}"
+  with_new_shot(options, is_owner, (edit reader) => {
+    for (chore, leftover, gap) in chores {
+      do_chore(chore, leftover)
+      _ = reader.after(gap.time)
+    }
+
+    _ = reader.after(15s)
+    (code, lines) = check(options)
+    expect (reader.standing_notice() is not none) == (code == 0)
+    for topic in ["pending", "missing", "suspect", "writing", "unreadable", "unconfirmed", "redo"] {
+      once = lines.first_where(line => line.starts_with("{topic} "))
+      expect (reader.latest(topic) else "{topic} none") == (copy once else "{topic} none")
+    }
+  })
+}
