@@ -44,6 +44,7 @@ An unconfirmed file looks just like a finished one, so rules 1, 3 and 4 can't al
 - A change of a file's modification time counts as a write. A change of its mode or a new hard link to it doesn't.
 - A symbolic link in a frame's place is unreadable, because changes to its target wouldn't be reported.
 - Where the kernel can't say who has a file open, a reported write counts as going on until the file is closed, replaced or removed, or the event queue overflows. If it's still there, it's then unconfirmed. Setting just its modification time, as `touch -c -m` does, is reported as a write.
+- A new, empty file's `--stall` runs from when it appeared, even if it's then filled with no reported write. With `--strict` it's then listed as unconfirmed, and still counts as being written.
 - An up-to-date frame counts in judging other frames' sizes even if it's exempt, suspect, from another render or beyond a gap between tickets.
 - A suspect frame isn't stalled, since it has landed. A stall may be reported as much as `--rescan` late. At the start, it's timed from the files' modification times.
 - The first report comes after the settling time. While the shot isn't ready, reports are at least a second apart.

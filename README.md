@@ -106,9 +106,11 @@ If a file server holds leases on files, the watcher asks it to let go of them al
 
 inotify doesn't report a write through a mapping, or by a hard link in another folder. For those, the watcher polls each finished file's size, time and lease four times a second, or once between reports while frames are landing. That takes about 3% of a core for 1,000 files, and is held to a tenth of one, so beyond a few thousand files a round takes longer: about a second for every 15,000 in a ready shot. Without a lease it goes by size and time alone, which a write through a mapping can leave as they were on some file systems, such as tmpfs.
 
-A user who isn't a file's owner or root is refused its lease. A write that inotify reports then counts as going on until a close. But events don't say how many writers a file has, so even one that was seen to be closed or renamed into place may still be open. So apart from such a write, every usable frame, draft and ticket without a lease is listed as `unconfirmed`, and the first brings a warning on standard error.
+A user who isn't a file's owner or root is refused its lease. A write that inotify reports then counts as going on until a close. But events don't say how many writers a file has, so even one that was seen to be closed or renamed into place may still be open. So apart from such a write and a new, empty file (see below), every usable frame, draft and ticket without a lease is listed as `unconfirmed`, and the first brings a warning on standard error.
 - By default they count as finished once they've settled, so **a shot with unconfirmed files can be called ready while one is half written,** and such a frame can be on the redo list.
 - With `--strict` they count as being written, so **it says ready only where it's given leases:** as the files' owner or as root, on the machine that has the disk. Use it where a script acts on the ready notice or the exit code.
+
+Without a lease, an empty file that a writer has just opened looks like one that was left by `flock` or a hard link. So in a running watcher, **a new, empty file with no reported write counts as being written until `--stall` has passed,** and is then judged like any other unconfirmed file. A lock file with a draft's name holds its frame back that long, and a writer that takes longer over its first byte can have its frame put on the redo list. One that hangs after writing something stays `writing`.
 
 On a client of NFS or SMB, there are neither leases nor events for other machines' writes, so all files are unconfirmed, and `--strict` never calls the shot ready. Other machines' changes are found by polling, and by a rescan every 10 seconds (`--rescan`) and before each ready notice, so set `--settle` above the longest pause in a write. It hasn't been tried on a real network mount.
 
@@ -118,7 +120,7 @@ The proofs are about what the watcher concludes from what it has seen, for any t
 **Files**
 - What's found in a file is recorded under the frame or ticket that its name stands for, and changes no other file's record. Drafts aside, no two names stand for the same frame of a layer.
 - A file that's seen to change counts as being written, and the shot isn't ready meanwhile. When it's next checked, it counts as finished exactly if it has settled, isn't open and, with `--strict`, isn't unconfirmed.
-- A file counts as open exactly when the system says so, or can't say and has reported a write with no close since.
+- A file counts as open exactly when the system says so, or can't say and has reported a write with no close since. Where it can't say, so does a new, empty file with no reported write or close, until it's checked after `--stall` has passed.
 - When a shot is ready, each usable frame, draft and ticket is either closed, on the system's word, or `unconfirmed`. With `--strict`, they're all closed.
 - Every finished ticket is taken into account, and so is every finished frame's render and size, unless a draft of it is being written. Nothing is made up. While a ticket is rewritten, its earlier text stands.
 

@@ -33,17 +33,30 @@ pub type Event =
 
 pub type Phase = writing(check_at: MonotonicTime) | finished
 
+// What a file's events leave it waiting for. It counts where the system can't say who has it open.
+pub type Wait =
+  | nothing
+  | close  // A write has been reported, and no close since.
+  // It was made empty, and no write has been reported. A writer may have it open, but if flock or a
+  // hard link made it, no close ever will be.
+  | close_until(MonotonicTime)
+
+fn Wait.as_of(self, now: MonotonicTime) -> Wait {
+  if self is :close_until(end) and end <= now { :nothing } else { self }
+}
+
 pub data Entry {
   role: Role,
   look: Look,
   phase: Phase,
-  awaits_close: Bool = false,  // Whether a write has been reported, and no close since.
+  wait: Wait = :nothing,
   // The ticket that it held when it was last finished, which stands while it's being rewritten.
   ticket: Ticket? = none,
 }
 
 pub type Tracker {
   pub readonly settle: Duration,  // How long a file has to stay unchanged to count as finished.
+  pub readonly stall: Duration,   // How long a new, empty file may wait for a close.
   pub readonly is_strict: Bool,   // Whether an unconfirmed file counts as still being written.
   pub readonly entries: Map<Text, Entry> = Map(),
 }
@@ -60,10 +73,11 @@ spec fn ticket_in(contents: Contents) -> Ticket? {
   if contents is :ticket(ticket) { ticket } else { none }
 }
 
-pub fn Tracker.new(settle: Duration, is_strict: Bool = false) -> Tracker {
-  claim result.settle == settle and result.is_strict == is_strict and result.entries.is_empty()
+pub fn Tracker.new(settle: Duration, stall: Duration, is_strict: Bool = false) -> Tracker {
+  claim result.settle == settle and result.stall == stall and result.is_strict == is_strict
+  claim result.entries.is_empty()
 
-  Tracker { settle, is_strict }
+  Tracker { settle, stall, is_strict }
 }
 
 pub spec fn Tracker.is_writing(self, name: Str) -> Bool {
@@ -71,7 +85,7 @@ pub spec fn Tracker.is_writing(self, name: Str) -> Bool {
 }
 
 spec fn Tracker.has_same_settings(self, other: Tracker) -> Bool {
-  @settle == other.settle and @is_strict == other.is_strict
+  @settle == other.settle and @stall == other.stall and @is_strict == other.is_strict
 }
 
 // Records a look at a file, and returns whether it has changed. Any change starts its settling time
@@ -102,8 +116,8 @@ pub fn Tracker.observe(
     @entries.get(name) is some(entry)
       and entry.role == role
       and entry.ticket == (old @entries).get(name)?.ticket
-      and entry.awaits_close
-        == awaits_close_after((old @entries).get(name)?.awaits_close else false, look, event)
+      and entry.wait
+        == wait_after((old @entries).get(name)?.wait else :nothing, look, event, now + @stall)
   }
 
   claim @has_same_settings(old self)
@@ -130,39 +144,47 @@ pub fn Tracker.observe(
   entry.role = role
   entry.look = look
   entry.phase = phase
-  entry.awaits_close = awaits_close_after(entry.awaits_close, look, event)
+  entry.wait = wait_after(entry.wait, look, event, now + @stall)
   true
 }
 
-fn awaits_close_after(before: Bool, look: Look, event: Event?) -> Bool {
-  // A write awaits its close, whatever is seen meanwhile.
-  claim result
-    == (look.contents is not :gone
-      and (event == :written
-        or (event == :created and look.stat?.size == 0)
-        or (event is none and before)))
+// If the file is new and empty, it waits until `end` at most.
+fn wait_after(before: Wait, look: Look, event: Event?, end: MonotonicTime) -> Wait {
+  // A write awaits its close, whatever is seen meanwhile, and nothing else waits without a limit.
+  claim (result is :close)
+    == (look.contents is not :gone and (event == :written or (event is none and before is :close)))
 
-  if look.contents is :gone { return false }
+  claim every time: MonotonicTime {
+    (result == :close_until(time))
+      == (look.contents is not :gone
+        and ((event == :created
+            and look.stat?.kind == :file
+            and look.stat?.size == 0
+            and time == end)
+          or (event is none and before == :close_until(time))))
+  }
+
+  if look.contents is :gone { return :nothing }
   match event {
-    // A new name that already has contents is a link, and no close will follow.
-    some(:created) => look.stat?.size == 0
-    some(:written) => true
-    some(:released) => false
+    some(:created) if look.stat?.kind == :file and look.stat?.size == 0 => :close_until(end)
+    // Any other new name is a link, a pipe or a folder, and no close will follow.
+    some(:created | :released) => :nothing
+    some(:written) => :close
     none => before
   }
 }
 
 // The system's own answer comes first. Without one, a write stands until its close is reported.
 pub fn Entry.is_open(self) -> Bool {
-  claim result == (@look.is_open == true or (@look.is_open is none and @awaits_close))
+  claim result == (@look.is_open == true or (@look.is_open is none and @wait is not :nothing))
 
-  @look.is_open else @awaits_close
+  @look.is_open else (@wait is not :nothing)
 }
 
 // Whether nothing tells this file from one whose writer has paused. That's so of another user's
 // file, and of one on a network mount. A close doesn't tell, since events don't count the writers.
 fn Entry.is_unconfirmed(self) -> Bool {
-  @look.is_open is none and not @awaits_close and @look.contents is not :gone | :unusable(_)
+  @look.is_open is none and @wait is :nothing and @look.contents is not :gone | :unusable(_)
 }
 
 fn Entry.may_be_open(self, is_strict: Bool) -> Bool {
@@ -181,7 +203,20 @@ fn Entry.may_be_open(self, is_strict: Bool) -> Bool {
 // Finishes a file if its settling time is over and nobody has it open. Observe it just before this.
 pub fn Tracker.finish_if_settled(edit self, name: Str, now: MonotonicTime) {
   claim if (old @entries).get(name) is some(known) and known.phase is :writing(check_at) {
-    @is_writing(name) == (now < check_at or known.may_be_open(@is_strict))
+    @is_writing(name)
+      == (now < check_at or Entry { ..known, wait: known.wait.as_of(now) }.may_be_open(@is_strict))
+  }
+
+  // An empty file that nobody wrote to holds nothing back for good, unless the watcher is strict.
+  claim if (old @entries).get(name) is some(known) and known.phase is :writing(check_at) {
+    if known.wait is :close_until(end) and known.look.is_open is none and not @is_strict {
+      @is_writing(name) == (now < check_at or now < end)
+    }
+  }
+
+  // However long a writer hangs after a write, only the system's word or a close ends the wait.
+  claim if (old @entries).get(name) is some(known) and (old self).is_writing(name) {
+    if known.wait is :close and known.look.is_open != false { @is_writing(name) }
   }
 
   // It's forgotten only once it has stayed away, and what was seen of it is never altered.
@@ -189,7 +224,12 @@ pub fn Tracker.finish_if_settled(edit self, name: Str, now: MonotonicTime) {
     some(known) => match @entries.get(name) {
       some(entry) => entry.role == known.role
         and entry.look == known.look
-        and entry.awaits_close == known.awaits_close
+        and entry.wait
+          == if known.phase is :writing(check_at) and check_at <= now {
+            known.wait.as_of(now)
+          } else {
+            known.wait
+          }
         and if @is_writing(name) { entry.ticket == known.ticket } else { entry.phase is :finished }
       none => known.look.contents is :gone
     }
@@ -198,9 +238,11 @@ pub fn Tracker.finish_if_settled(edit self, name: Str, now: MonotonicTime) {
 
   claim if (old @entries).get(name)?.phase == :finished { identical(self, old self) }
 
-  // A file that's held back is checked again within the settling time.
-  claim if @entries.get(name)?.phase is some(:writing(check_at)) {
-    check_at == now + @settle or (now < check_at and identical(self, old self))
+  // A file that's held back is checked again after the settling time, or when its wait runs out.
+  claim if @entries.get(name) is some(entry) and entry.phase is :writing(check_at) {
+    check_at
+        == if entry.wait is :close_until(end) { min(end, now + @settle) } else { now + @settle }
+      or (now < check_at and identical(self, old self))
   }
 
   claim @has_same_settings(old self)
@@ -211,9 +253,11 @@ pub fn Tracker.finish_if_settled(edit self, name: Str, now: MonotonicTime) {
   edit entry = @entries.get(name) else return
   :writing(check_at) = entry.phase else return
   if now < check_at { return }
+  entry.wait = entry.wait.as_of(now)
   if entry.may_be_open(@is_strict) {
     // The close may never be reported, or be reported just before the file stops counting as open.
-    entry.phase = :writing(now + @settle)
+    next = now + @settle
+    entry.phase = :writing(if entry.wait is :close_until(end) { min(end, next) } else { next })
   } else if entry.look.contents is :gone {
     _ = @entries.swap_remove(name)
   } else {
@@ -227,10 +271,10 @@ pub fn Tracker.forget_events(edit self) {
   claim @has_same_settings(old self)
   claim every name: Text {
     @entries.get(name)
-      == (old @entries).get(name).map(known => { Entry { ..known, awaits_close: false } })
+      == (old @entries).get(name).map(known => { Entry { ..known, wait: :nothing } })
   }
 
-  for _, edit entry in @entries { entry.awaits_close = false }
+  for _, edit entry in @entries { entry.wait = :nothing }
 }
 
 pub fn Tracker.names_due(self, now: MonotonicTime) -> List<Text> {
@@ -442,13 +486,12 @@ pub fn Tracker.pending_tickets(self) -> List<Text> {
     .sorted()
 }
 
-// Whether the file is there to be used, the system won't say if it's open, and no write to it
-// awaits a close.
+// Whether the file is there to be used, the system won't say if it's open, and it awaits no close.
 spec fn Tracker.warns_of(self, entry: Entry) -> Bool {
   (entry.phase is :finished or @is_strict)
     and entry.look.contents is not :gone | :unusable(_)
     and entry.look.is_open is none
-    and not entry.awaits_close
+    and entry.wait is :nothing
 }
 
 // Nobody takes delivery unwarned of a usable file that a writer may still have open. Only the

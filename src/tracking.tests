@@ -21,7 +21,7 @@ fn Tracker.frame_at(edit self, time: Duration) -> FrameFile? {
 }
 
 test "a file is finished once it has been unchanged for the settling time" {
-  var tracker = Tracker.new(2s)
+  var tracker = Tracker.new(2s, 2h)
   _ = tracker.observe("f", :frame(0, 7), frame_look(10), none, at(0s))
   _ = tracker.observe("f", :frame(0, 7), frame_look(20), none, at(1s))
   _ = tracker.observe("f", :frame(0, 7), frame_look(20), none, at(2s))
@@ -32,7 +32,7 @@ test "a file is finished once it has been unchanged for the settling time" {
 }
 
 test "a file that's open stays unfinished, however quiet it is" {
-  var tracker = Tracker.new(2s)
+  var tracker = Tracker.new(2s, 2h)
   _ = tracker.observe("f", :frame(0, 7), frame_look(10, is_open: true), :released, at(0s))
   expect tracker.frame_at(1h) == :writing
   _ = tracker.observe("f", :frame(0, 7), frame_look(10), none, at(1h))
@@ -41,7 +41,7 @@ test "a file that's open stays unfinished, however quiet it is" {
 
 test "if the system can't tell what's open, a write or an empty new file awaits its close" {
   (event, size) = each((Event.written, 10), (Event.created, 0))
-  var tracker = Tracker.new(2s)
+  var tracker = Tracker.new(2s, 2h)
   _ = tracker.observe("f", :frame(0, 7), frame_look(size, is_open: none), event, at(0s))
   _ = tracker.observe("f", :frame(0, 7), frame_look(20, is_open: none), none, at(1s))
   expect tracker.frame_at(1h) == :writing
@@ -54,6 +54,19 @@ test "if the system can't tell what's open, a write or an empty new file awaits 
   expect tracker.frame_at(1h + 2s) == :rendered(1, 20)
 }
 
+test "but an empty new file waits no longer than --stall, unless it's written to" {
+  is_written = each(false, true)
+  var tracker = Tracker.new(2s, stall: 5s)
+  _ = tracker.observe("f", :frame(0, 7), frame_look(0, is_open: none), :created, at(0s))
+  event: Event? = if is_written { :written } else { none }
+  _ = tracker.observe("f", :frame(0, 7), frame_look(20, is_open: none), event, at(1s))
+  expect tracker.frame_at(4s) == :writing and not tracker.unconfirmed_frames(0).has(7)
+  expect tracker.next_check() == at(if is_written { 6s } else { 5s })
+  expect (tracker.frame_at(5s) == :writing) == is_written
+  expect (tracker.frame_at(1h) == :writing) == is_written
+  expect tracker.unconfirmed_frames(0).has(7) == not is_written
+}
+
 test "a file is unconfirmed unless the system says it's closed, whatever the events say" {
   (is_open, events, is_confirmed) = each<(Bool?, List<Event?>, Bool)>(
     (false, [none], true),
@@ -63,7 +76,7 @@ test "a file is unconfirmed unless the system says it's closed, whatever the eve
     (none, [:released, none], false),
   )
   is_strict = each(false, true)
-  var tracker = Tracker.new(2s, is_strict)
+  var tracker = Tracker.new(2s, 2h, is_strict)
   for step, event in events {
     _ = tracker.observe("f", :frame(0, 7), frame_look(10 + step, is_open), event, at(0s))
   }
@@ -73,7 +86,7 @@ test "a file is unconfirmed unless the system says it's closed, whatever the eve
 }
 
 test "a removed or unusable file is neither unconfirmed nor held back" {
-  var tracker = Tracker.new(2s, is_strict: true)
+  var tracker = Tracker.new(2s, 2h, is_strict: true)
   look = Look { contents: each<Contents>(:gone, :unusable("access is denied")) }
   _ = tracker.observe("f", :frame(0, 7), look, :released, at(0s))
   expect tracker.unconfirmed_frames(0).is_empty() and tracker.unconfirmed_tickets() == []
@@ -82,13 +95,13 @@ test "a removed or unusable file is neither unconfirmed nor held back" {
 
 test "a hard link or a truncation by name awaits no close" {
   (event, is_open) = each<(Event, Bool?)>((:created, none), (:written, false))
-  var tracker = Tracker.new(2s)
+  var tracker = Tracker.new(2s, 2h)
   _ = tracker.observe("f", :frame(0, 7), frame_look(10, is_open), event, at(0s))
   expect tracker.frame_at(2s) == :rendered(1, 10)
 }
 
 test "a removed file is forgotten once it has stayed away" {
-  var tracker = Tracker.new(2s)
+  var tracker = Tracker.new(2s, 2h)
   _ = tracker.observe("f", :frame(0, 7), frame_look(10), none, at(0s))
   tracker.settle_all(2s)
   _ = tracker.observe("f", :frame(0, 7), gone, each<Event?>(none, :released, :written), at(5s))
@@ -97,7 +110,7 @@ test "a removed file is forgotten once it has stayed away" {
 }
 
 test "a draft holds back its frame until it's abandoned" {
-  var tracker = Tracker.new(2s)
+  var tracker = Tracker.new(2s, 2h)
   if each(true, false) {
     _ = tracker.observe("d", :draft(0, 7), frame_look(1), none, at(0s))
   }
@@ -109,7 +122,7 @@ test "a draft holds back its frame until it's abandoned" {
 }
 
 test "a ticket stands while it's being rewritten, but leaves the shot in doubt" {
-  var tracker = Tracker.new(2s)
+  var tracker = Tracker.new(2s, 2h)
   _ = tracker.observe("t", :ticket, Look { contents: :ticket(ticket(1, "1-100")) }, none, at(0s))
   tracker.settle_all(2s)
   expect tracker.shot(0, SizeRule {}) == Shot { tickets: [ticket(1, "1-100")] }
@@ -128,7 +141,7 @@ test "a ticket stands while it's being rewritten, but leaves the shot in doubt" 
 }
 
 test "a file counts only in its own layer" {
-  var tracker = Tracker.new(2s)
+  var tracker = Tracker.new(2s, 2h)
   _ = tracker.observe("a", :frame(0, 7), frame_look(10), none, at(0s))
   _ = tracker.observe("b", :frame(1, 7), frame_look(20, is_open: none), none, at(0s))
   _ = tracker.observe("d", :draft(2, 7), frame_look(5), none, at(1s))

@@ -52,7 +52,7 @@ pub fn run(path: Path, settings: Settings) -> Bool {
     // The watch begins before the first listing, so that nothing can change unseen between the two.
     events: Events.start(path, settings.naming),
     settings,
-    tracker: Tracker.new(settings.settle, settings.is_strict),
+    tracker: Tracker.new(settings.settle, settings.stall, settings.is_strict),
     poller: Poller.new(),
     activities: List.filled_by(settings.naming.layers.count(), layer => Activity.new(layer)),
   }
