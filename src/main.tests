@@ -1661,3 +1661,62 @@ test "once every writer has gone, a running watcher comes to the answer that --o
     }
   })
 }
+
+// Runs a scene on a machine whose ticket is for 1 to 5, an hour after frames 1 to 3 landed.
+fn with_dead_range(scene: fn()) {
+  scenarios.run(main, autostart: false, files: [("shot/notes.txt", "")], () => {
+    issue(1, "1-5")
+    land_all("1-3", 1, 1000)
+    _ = tasks.sleep(1h)
+    scene()
+  })
+}
+
+fn issue_chunk(name: Str, frames: Str) {
+  write_file("shot/{name}.ticket", "render 1\nframes {frames}\n")
+}
+
+test "a ticket for other frames of the render hides no stall" with scenarios {
+  (frames, missing) = each(("100-110", "4-5,100-110"), ("6-10", "4-10"), ("3,6-10", "4-10"))
+  with_dead_range(() => {
+    issue_chunk("b", frames)
+    expect verdict() == (1, ["missing {missing}", "stalled 4-5", "redo {missing}"])
+  })
+}
+
+test "one that covers a frame of the range puts its stall off" with scenarios {
+  with_dead_range(() => {
+    issue_chunk("b", "5-10")
+    expect verdict() == (1, ["missing 4-10", "redo 4-10"])
+    _ = tasks.sleep(10m)
+    expect verdict() == (1, ["missing 4-10", "stalled 4-10", "redo 4-10"])
+  })
+}
+
+test "so does one that covered a frame of it until it changed" with scenarios {
+  with_dead_range(() => {
+    var reader = Reader { process: start_command("shot f.####.exr") }
+    issue_chunk("b", "5")
+    expect reader.after(11m).last() == "stalled 4-5"
+    issue_chunk("b", "1")
+    _ = reader.after(9m)
+    expect reader.latest("stalled") == "stalled none"
+    expect reader.after(2m) == ["stalled 4-5"]
+  })
+}
+
+test "a range stalls while a render's later chunks are still being issued" with scenarios {
+  with_dead_range(() => {
+    issue(1, "1-5")
+    var reader = Reader {
+      process: start_command("shot f.####.exr --stall 3s --rescan 1s --settle 200ms"),
+    }
+
+    for frame in [100, 110, 120] {
+      issue_chunk("{frame}", "{frame}")
+      _ = reader.after(2s)
+    }
+
+    expect reader.latest("stalled") is some(line) and line.starts_with("stalled 4-5")
+  })
+}
