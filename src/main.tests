@@ -1720,3 +1720,55 @@ test "a range stalls while a render's later chunks are still being issued" with 
     expect reader.latest("stalled") is some(line) and line.starts_with("stalled 4-5")
   })
 }
+
+type Near = Int where 1 <= it <= 9
+data Order { render: Relight, a: Near, b: Near }
+type Orders = List<Order> where 1 <= it.size <= 3
+type Landings = List<(Near, Revision)> where it.size <= 4
+
+fn Order.covers(self, first: Int, last: Int) -> Bool {
+  min(@a, @b) <= last and first <= max(@a, @b)
+}
+
+fn Order.write(self, name: Str) {
+  write_file("shot/{name}.ticket", "render {@render}\nframes {min(@a, @b)}-{max(@a, @b)}\n")
+}
+
+fn stalled_in(lines: [Text]) -> FrameSet {
+  line = lines.last_where(line => line.starts_with("stalled ")) else return FrameSet.new()
+  FrameSet.read(line.trim_prefix("stalled ")) else panic("it's a list of frames")
+}
+
+test "whatever ticket is issued, rewritten or removed, other frames' ranges stay stalled" (
+  orders: Orders,
+  landings: Landings,
+  change: Order?,
+  is_first_replaced: Bool,
+) with scenarios {
+  scenarios.run(main, autostart: false, files: [("shot/notes.txt", "")], () => {
+    for at, order in orders { order.write("{at}") }
+    for (frame, render) in landings { land(frame, render) }
+    _ = tasks.sleep(1h)
+    var reader = Reader { process: start_command("shot f.####.exr") }
+    before = stalled_in(reader.after(3s))
+
+    if is_first_replaced and change is none { remove_file("shot/0.ticket") }
+    if change is some(order) {
+      order.write(if is_first_replaced { "0" } else { "new" })
+    }
+
+    _ = reader.after(5s)
+    for after in [stalled_in(without_times(reader.process.stdout())), stalled_in(check().1)] {
+      for range in before.ranges {
+        is_covered = (change is some(order) and order.covers(range.first, range.last))
+          or (is_first_replaced and orders[0].covers(range.first, range.last))
+        for frame in range.first..=range.last { expect is_covered or after.has(frame) }
+      }
+
+      // The newest render's machines get their time to start.
+      if change is some(order) and order.render == 3 {
+        for frame in 1..=9 { expect not (order.covers(frame, frame) and after.has(frame)) }
+      }
+    }
+  })
+}
