@@ -1,7 +1,7 @@
 # Notes
 
 ## Open questions about the spec
-- Should the `--shot-redo` line have a frame that one layer needs redone while another layer of it is still being written? The ticket says that one layer is enough, but doesn't name rule 4, and a job that renders every layer afresh would write over the file that's being written. So rule 4 stands, and the frame is left off that line until the writing ends. It stays on its own layer's list.
+- Should a ticket for 6-10 put off the stall of 4-5, since the missing frames then run on as 4-10? It covers a frame of the longer range, but none of the one that had stalled, and chunks are often issued end to end. So rule 15 decides, and `stalled 4-5` stands. A ticket for 5-10 puts it off.
 
 ## Rules that must always hold
 1. I'm told that a shot is ready only when every frame is finished and comes from the newest ticket that covers it, and I am told once that's so and nothing is suspect.
@@ -18,6 +18,7 @@
 12. `--shot-redo` changes no other line, and never the exit code.
 13. Leases on other frames never keep a ready notice standing once an overwrite has begun.
 14. No layer that I name is left unwatched.
+15. A ticket for other frames never puts off a range's stall.
 
 An unconfirmed file looks just like a finished one, so rules 1, 3 and 4 can't all hold of it. By default it's taken to be finished, under rule 8, because refusing would leave those users with no notice ever. `--strict` is an option, and takes it to be still being written.
 
@@ -37,7 +38,7 @@ An unconfirmed file looks just like a finished one, so rules 1, 3 and 4 can't al
 - If a name is a draft in two layers whose names are equally long, the one that's listed first gets it.
 - Spaces are allowed around the names in a ticket's `layers` line and the parts of `--allow-small`, but not in `--layers`. An empty name or part is refused in all three.
 - A ticket that names several unlisted layers gets one problem, which gives them all.
-- A change to a ticket puts off a stall only in the layers that the ticket covers.
+- A change to a ticket puts off a stall only in the layers that the ticket then covers, and only of frames that are wanted from the render that it then names. Removing or damaging a ticket puts off none.
 - A frame's number has to be padded exactly as the pattern says. Other files, and subfolders, are ignored, but a subfolder that's named like a frame or a ticket is a problem.
 - A draft that's closed and has settled is ignored, but for being listed as its frame if it's unconfirmed. With `--strict`, that holds its frame back until it's removed. A draft that isn't a regular file, or gives an error when it's examined, is never unconfirmed.
 - A removed frame counts as being written until the settling time has passed, since many programs remove a file to overwrite it.

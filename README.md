@@ -49,7 +49,7 @@ The extension begins at the last dot after the frame number, and with no such do
 | `outdated` | It comes from an older render than its newest ticket's. |
 | `suspect` | It has no tag, or it's too small (see below). |
 | `writing` | It, or a draft of it, is open for writing or changed in the last 2 seconds (`--settle`). With `--strict`, it may also be unconfirmed. |
-| `stalled` | A range of missing, outdated or unfinished frames. Neither they, the frame on each side nor their ticket has changed for 10 minutes (`--stall`). |
+| `stalled` | A range of missing, outdated or unfinished frames. Neither they, the frame on each side nor their ticket has changed for 10 minutes (`--stall`). See Stalls. |
 | `unticketed` | No ticket covers it, or its render is newer than all that do. |
 | `unreadable` | The frame can't be read. |
 | `unconfirmed` | The watcher can't tell whether these frames and tickets are still open (see Where to run it). It's printed again with each ready notice that it applies to. |
@@ -58,6 +58,9 @@ The extension begins at the last dot after the frame number, and with no such do
 | `problem` | Why a frame or a ticket can't be used. Each problem gets one line, when it arises. |
 
 A list that has emptied is printed as `none`.
+
+## Stalls
+A range is a run of frames that one render has yet to deliver. A change to one of that render's tickets puts off its stall only if the ticket covers at least one of its frames, before or after the change. If a range runs across several tickets, each one's part is judged by itself in this. So with 4-5 long dead, a new ticket for 5-10 puts off the stall, but one for 6-10 or 100-110 doesn't.
 
 ## Layers
 If a shot lands as layers in one folder, put `{layer}` in the pattern and name them with `--layers`. Here only the beauty is relit:
@@ -130,7 +133,7 @@ The proofs are about what the watcher concludes from what it has seen, for any t
 - A frame is too small exactly as the two rules under "Frames that are too small" say.
 - An up-to-date frame that's under a tenth of the size of up-to-date frames on both sides of it is on the redo list, and the shot isn't ready. That's unless it's exempt, or passes a lower `--suspect-below`.
 - The problems, and each other list but `stalled`, have exactly the frames or files that "What it prints" says.
-- `stalled` is proved to follow a different rule from the one given there: a change to **any** ticket for the same render puts off a stall, even if that ticket doesn't cover the range (see REVIEWS.md).
+- Given the changes that were recorded, `stalled` has exactly the frames that "Stalls" says. So a ticket that covers none of a range's frames never puts off its stall.
 - A list's ranges have exactly its frames, are in order, and can't be merged any further.
 
 **Layers**
@@ -153,7 +156,7 @@ The proofs are about what the watcher concludes from what it has seen, for any t
 - Reading the options and passing them on, including `--strict` and each layer's pattern and exemptions.
 - Reading names, tickets and headers, and asking the system about a file.
 - Noticing a change or a close, checking a file again once it has settled, and making a report: both that these happen, and how soon.
-- The times that `stalled` goes by.
+- The times that `stalled` goes by, and handing it each change, with a ticket's earlier text, and the layer's tickets and ranges.
 - Putting the right list on each line other than `redo`, `waiting` and `ready`. So what's on the `unconfirmed` line is only tested.
 - The lines' text and order, the exit code, and that `--shot-redo` changes neither the other lines nor the exit code.
 - The withdrawal when the watcher fails.

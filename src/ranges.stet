@@ -84,6 +84,31 @@ pub fn FrameSet.has(self, frame: Int) -> Bool {
   false
 }
 
+pub fn Range.overlaps(self, other: Range) -> Bool { @first <= other.last and other.first <= @last }
+
+pub fn Range.cut_to(self, limits: Range) -> Range {
+  require @overlaps(limits)
+
+  Range { first: max(@first, limits.first), last: min(@last, limits.last) }
+}
+
+pub spec fn FrameSet.has_any_of(self, range: Range) -> Bool {
+  any frame: Frame { range.has(frame) and @includes(frame) }
+}
+
+// Returns the set's ranges that have a frame of this one.
+pub fn FrameSet.overlapping(self, wanted: Range) -> [Range] {
+  claim result.is_empty() == not @has_any_of(wanted)
+  claim every range in result { @ranges.has(range) and range.overlaps(wanted) }
+  claim every range in @ranges {
+    if range.overlaps(wanted) { result.has(range) }
+  }
+
+  start = @ranges.partition_point(range => range.last < wanted.first)
+  end = @ranges.partition_point(range => range.first <= wanted.last)
+  @ranges[start..end]
+}
+
 pub fn FrameSet.is_empty(self) -> Bool {
   claim result == not any frame: Frame { @includes(frame) }
 

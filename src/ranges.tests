@@ -50,3 +50,12 @@ test "taking frames out of a list leaves just the others" (
     expect left.has(frame) == (spanning(listed).has(frame) and not spanning(removed).has(frame))
   }
 }
+
+fn within(text: Str, first: Frame, last: Frame) -> Text? {
+  limits = Range { first, last }
+  FrameSet.of((try parse(text)).overlapping(limits).map(range => range.cut_to(limits))).text()
+}
+
+expect within("1-3,5,7-9,11", 3, 8) == "3,5,7-8"
+expect within("1-3,7-9", 4, 6) == "none"
+expect within("1-9", 4, 6) == "4-6"

@@ -2,18 +2,21 @@
 import ./layers { Layer }
 import ./names { Role }
 import ./ranges { Frame, FrameSet, Range }
-import ./tickets { Render }
+import ./tickets { Render, Ticket }
 import ./tracking { Contents }
 
-// When each of one layer's frames, and each render's ticket, last changed.
+// The frames that a ticket covered before a change to it, or after.
+data TicketChange { frames: FrameSet, time: MonotonicTime }
+
+// When each of one layer's frames and tickets last changed.
 pub type Activity {
   pub readonly layer: Layer,
   frames: Map<Frame, MonotonicTime> = Map(),
-  renders: Map<Render, MonotonicTime> = Map(),
+  tickets: Map<(Text, Render), TicketChange> = Map(),  // By name, and the render after the change.
 }
 
 pub fn Activity.new(layer: Layer) -> Activity {
-  claim result.layer == layer and result.frames.is_empty() and result.renders.is_empty()
+  claim result.layer == layer and result.frames.is_empty() and result.tickets.is_empty()
 
   Activity { layer }
 }
@@ -22,7 +25,15 @@ spec fn later(known: MonotonicTime?, time: MonotonicTime) -> MonotonicTime? {
   if known is some(earlier) and earlier > time { earlier } else { time }
 }
 
-pub fn Activity.note(edit self, role: Role, contents: Contents, time: MonotonicTime) {
+// Records a change to a file. If it's a ticket, `before` is its text that still stands.
+pub fn Activity.note(
+  edit self,
+  name: Str,
+  role: Role,
+  before: Ticket?,
+  contents: Contents,
+  time: MonotonicTime,
+) {
   claim @layer == old @layer
   claim every frame: Frame {
     @frames.get(frame)
@@ -33,16 +44,22 @@ pub fn Activity.note(edit self, role: Role, contents: Contents, time: MonotonicT
       }
   }
 
-  claim every render: Render {
-    @renders.get(render)
-      == if role is :ticket
-          and contents is :ticket(ticket)
-          and ticket.applies_to(@layer)
-          and ticket.render == render {
-            later((old @renders).get(render), time)
-          } else {
-            (old @renders).get(render)
-          }
+  claim every other: Text, render: Render {
+    if role is :ticket
+        and contents is :ticket(ticket)
+        and ticket.applies_to(@layer)
+        and other == name
+        and render == ticket.render {
+      @tickets.get((other, render)) is some(change) and change.time == time and every frame: Frame {
+        change.frames.includes(frame)
+          == (ticket.frames.includes(frame)
+            or (before is some(earlier)
+              and earlier.applies_to(@layer)
+              and earlier.frames.includes(frame)))
+      }
+    } else {
+      @tickets.get((other, render)) == (old @tickets).get((other, render))
+    }
   }
 
   match role {
@@ -50,27 +67,75 @@ pub fn Activity.note(edit self, role: Role, contents: Contents, time: MonotonicT
       keep_latest(edit @frames.get_or_insert(frame, time), time)
     }
     :ticket => if contents is :ticket(ticket) and ticket.applies_to(@layer) {
-      keep_latest(edit @renders.get_or_insert(ticket.render, time), time)
+      dropped = if before is some(earlier) and earlier.applies_to(@layer) {
+        earlier.frames
+      } else {
+        FrameSet.new()
+      }
+
+      frames = FrameSet.union([ticket.frames, dropped])
+      @tickets[(name, ticket.render)] = TicketChange { frames, time }
     }
   }
 }
 
 fn keep_latest(edit latest: MonotonicTime, time: MonotonicTime) { latest = max(latest, time) }
 
-// A range has stalled if its ticket, its frames and the frame on each side of it are all unchanged
-// after `since`. The frames beside it count because a machine works its way into a range from
-// there.
-spec fn Activity.has_stalled(self, render: Render, range: Range, since: MonotonicTime) -> Bool {
-  not (@renders.get(render) is some(issued) and issued > since)
-    and every frame, changed in @frames {
-      if range.first - 1 <= frame <= range.last + 1 { changed <= since }
+// Whether the range's frames, and the frame on each side of it, are all unchanged after `since`.
+// The frames beside it count because a machine works its way into a range from there.
+spec fn Activity.is_idle(self, range: Range, since: MonotonicTime) -> Bool {
+  every frame, changed in @frames {
+    if range.first - 1 <= frame <= range.last + 1 { changed <= since }
+  }
+}
+
+// Whether one of the render's tickets has changed after `since`, and covered the frame then.
+spec fn Activity.is_reissued(self, render: Render, frame: Frame, since: MonotonicTime) -> Bool {
+  any key, change in @tickets {
+    key.1 == render and change.time > since and change.frames.includes(frame)
+  }
+}
+
+// Whether `part` is as much of the range as one of the render's tickets asks for in one stretch.
+spec fn is_ticket_part(part: Range, range: Range, render: Render, tickets: [Ticket]) -> Bool {
+  any ticket in tickets {
+    ticket.render == render and any span in ticket.frames.ranges {
+      part.first == max(span.first, range.first) and part.last == min(span.last, range.last)
+    }
+  }
+}
+
+// A range stalls if it's idle and none of its frames has been reissued. Failing that, one ticket's
+// part of it may, so a new chunk that runs on from a dead one doesn't hide it.
+spec fn Activity.has_stalled(
+  self,
+  part: Range,
+  range: Range,
+  render: Render,
+  tickets: [Ticket],
+  since: MonotonicTime,
+) -> Bool {
+  @is_idle(range, since)
+    and (part == range or is_ticket_part(part, range, render, tickets))
+    and every frame: Frame {
+      if part.has(frame) { not @is_reissued(render, frame, since) }
     }
 }
 
-pub fn Activity.stalled(self, unfinished: Map<Render, FrameSet>, since: MonotonicTime) -> FrameSet {
+// `unfinished` has the frames that each render has yet to deliver, as the tickets ask.
+pub fn Activity.stalled(
+  self,
+  unfinished: Map<Render, FrameSet>,
+  tickets: [Ticket],
+  since: MonotonicTime,
+) -> FrameSet {
   claim every frame: Frame {
     result.includes(frame) == any render, frames in unfinished {
-      any range in frames.ranges { range.has(frame) and @has_stalled(render, range, since) }
+      any range in frames.ranges {
+        any part: Range {
+          part.has(frame) and @has_stalled(part, range, render, tickets, since)
+        }
+      }
     }
   }
 
@@ -82,28 +147,131 @@ pub fn Activity.stalled(self, unfinished: Map<Render, FrameSet>, since: Monotoni
     }
   }
 
+  // No dead machine is hidden by a ticket for other frames.
+  claim every _, frames in unfinished {
+    every range in frames.ranges {
+      every frame: Frame {
+        not (range.has(frame) and @is_idle(range, since))
+          or result.includes(frame)
+          or any _, change in @tickets { change.time > since and change.frames.has_any_of(range) }
+      }
+    }
+  }
+
   active = @active_frames(since)
   var stalled = List<Range>()
   for render, frames in unfinished {
-    invariant every range in stalled {
+    invariant every part in stalled {
       any its_render, its_frames in unfinished {
-        its_frames.ranges.has(range) and @has_stalled(its_render, range, since)
+        any range in its_frames.ranges { @has_stalled(part, range, its_render, tickets, since) }
       }
     }
 
     invariant every done, its_frames in unfinished {
       every range in its_frames.ranges {
-        if not _rest.has(done) and @has_stalled(done, range, since) { stalled.has(range) }
+        every part: Range {
+          if not _rest.has(done) and @has_stalled(part, range, done, tickets, since) {
+            stalled.has(part) or stalled.has(range)
+          }
+        }
       }
     }
 
-    if @renders.get(render) is some(issued) and issued > since { continue }
-    quiet = frames.ranges.filter(range => not has_any_near(active, range))
-    prove every range in frames.ranges { quiet.has(range) == @has_stalled(render, range, since) }
-    stalled.append(quiet)
+    stalled.append(@stalled_parts(@idle_ranges(frames, active, since), render, tickets, since))
   }
 
   FrameSet.of(stalled)
+}
+
+fn Activity.idle_ranges(
+  self,
+  frames: FrameSet,
+  active: [Frame],
+  since: MonotonicTime,
+) -> List<Range> {
+  proved require active == @active_frames(since)
+  claim every range: Range {
+    result.has(range) == (frames.ranges.has(range) and @is_idle(range, since))
+  }
+
+  frames.ranges.filter(range => not has_any_near(active, range))
+}
+
+fn Activity.stalled_parts(
+  self,
+  idle: [Range],
+  render: Render,
+  tickets: [Ticket],
+  since: MonotonicTime,
+) -> List<Range> {
+  proved require every range in idle { @is_idle(range, since) }
+  claim every part in result {
+    any range in idle { @has_stalled(part, range, render, tickets, since) }
+  }
+
+  claim every range in idle {
+    every part: Range {
+      if @has_stalled(part, range, render, tickets, since) { result.has(part) or result.has(range) }
+    }
+  }
+
+  reissued = @reissued(render, since)
+  var parts = List<Range>()
+  for range in idle {
+    parts.append(parts_without(reissued, range, render, tickets))
+  }
+
+  parts
+}
+
+fn Activity.reissued(self, render: Render, since: MonotonicTime) -> FrameSet {
+  claim every frame: Frame { result.includes(frame) == @is_reissued(render, frame, since) }
+
+  FrameSet.union(@tickets.filter_map((key, change) => {
+    if key.1 == render and change.time > since { copy change.frames } else { none }
+  }))
+}
+
+// Returns the range if it has no reissued frame, and otherwise the tickets' parts that have none.
+fn parts_without(
+  reissued: FrameSet,
+  range: Range,
+  render: Render,
+  tickets: [Ticket],
+) -> List<Range> {
+  claim every part: Range {
+    result.has(part)
+      == if reissued.has_any_of(range) {
+        is_ticket_part(part, range, render, tickets) and not reissued.has_any_of(part)
+      } else {
+        part == range
+      }
+  }
+
+  // Nearly every range is one of these two, and needs no search through the tickets.
+  fresh = reissued.overlapping(range).first() else return [range]
+  if fresh.first <= range.first and range.last <= fresh.last { return [] }
+
+  ticket_parts(range, render, tickets).filter(part => reissued.overlapping(part).is_empty())
+}
+
+fn ticket_parts(range: Range, render: Render, tickets: [Ticket]) -> List<Range> {
+  claim every part: Range {
+    result.has(part) == is_ticket_part(part, range, render, tickets)
+  }
+
+  var parts = List<Range>()
+  for at, ticket in tickets {
+    invariant every part: Range {
+      parts.has(part) == is_ticket_part(part, range, render, tickets[..at])
+    }
+
+    if ticket.render == render {
+      parts.append(ticket.frames.overlapping(range).map(span => span.cut_to(range)))
+    }
+  }
+
+  parts
 }
 
 fn Activity.active_frames(self, since: MonotonicTime) -> List<Frame> {

@@ -1,5 +1,4 @@
 import ./helpers { frame_set, ticket }
-import ./tickets { Ticket }
 
 fn at(time: Duration) -> MonotonicTime { Clock.monotonic() + time }
 
@@ -7,7 +6,8 @@ fn at(time: Duration) -> MonotonicTime { Clock.monotonic() + time }
 fn stalled_since(activity: Activity, since: Duration) -> Text {
   unfinished =
     Map<Render, FrameSet>.of_pairs([(2, frame_set("21-30")), (1, frame_set("11-20,41-50"))])
-  activity.stalled(unfinished, at(since)).text()
+  tickets = [ticket(1, "1-50"), ticket(2, "21-30")]
+  activity.stalled(unfinished, tickets, at(since)).text()
 }
 
 test "a change in a range or beside it keeps just that range alive, until it's old" {
@@ -20,28 +20,55 @@ test "a change in a range or beside it keeps just that range alive, until it's o
     (21, "41-50"),
   )
   var activity = Activity.new(0)
-  activity.note(each(Role.frame(0, frame), Role.draft(0, frame)), :gone, at(5m))
+  activity.note("file", each(Role.frame(0, frame), Role.draft(0, frame)), none, :gone, at(5m))
   expect stalled_since(activity, 4m) == stalled
   expect stalled_since(activity, 5m) == "11-30,41-50"
 }
 
 test "a new ticket gives its own ranges time to start" {
   var activity = Activity.new(0)
-  activity.note(:ticket, :ticket(ticket(2, "21-30")), at(5m))
+  activity.note("file", :ticket, none, :ticket(ticket(2, "21-30")), at(5m))
   expect stalled_since(activity, 4m) == "11-20,41-50"
   expect stalled_since(activity, 5m) == "11-30,41-50"
 }
 
 test "an old draft doesn't hide a later change to its frame" {
   var activity = Activity.new(0)
-  activity.note(:frame(0, 45), :unread, at(5m))
-  activity.note(:draft(0, 45), :unread, at(1m))
+  activity.note("file", :frame(0, 45), none, :unread, at(5m))
+  activity.note("file", :draft(0, 45), none, :unread, at(1m))
   expect stalled_since(activity, 4m) == "11-30"
 }
 
 test "work on another layer keeps no range alive" {
   var activity = Activity.new(0)
-  activity.note(each(Role.frame(1, 45), Role.draft(1, 45)), :unread, at(5m))
-  activity.note(:ticket, :ticket(Ticket { ..ticket(2, "21-30"), layers: [1] }), at(5m))
+  activity.note("file", each(Role.frame(1, 45), Role.draft(1, 45)), none, :unread, at(5m))
+  activity.note(
+    "file",
+    :ticket,
+    none,
+    :ticket(Ticket { ..ticket(2, "21-30"), layers: [1] }),
+    at(5m),
+  )
   expect stalled_since(activity, 4m) == "11-30,41-50"
+}
+
+test "a ticket puts off just the ranges that it covers, before or after its change" {
+  (before, after, stalled) = each<(Ticket?, Ticket, Text)>(
+    (none, ticket(1, "1-10,31-40,51"), "11-30,41-50"),
+    (none, ticket(1, "20"), "21-30,41-50"),
+    (none, ticket(1, "20-41"), "21-30"),
+    (ticket(1, "41"), ticket(1, "100"), "11-30"),
+    (Ticket { ..ticket(1, "41"), layers: [1] }, ticket(1, "100"), "11-30,41-50"),
+  )
+  var activity = Activity.new(0)
+  activity.note("file", :ticket, before, :ticket(after), at(5m))
+  expect stalled_since(activity, 4m) == stalled
+  expect stalled_since(activity, 5m) == "11-30,41-50"
+}
+
+test "a ticket that's changed to another render keeps its time for the text that still stands" {
+  var activity = Activity.new(0)
+  activity.note("file", :ticket, none, :ticket(ticket(2, "21-30")), at(5m))
+  activity.note("file", :ticket, ticket(2, "21-30"), :ticket(ticket(3, "21-30")), at(6m))
+  expect stalled_since(activity, 4m) == "11-20,41-50"
 }

@@ -178,9 +178,10 @@ fn Watcher.status(self, stalled_since: MonotonicTime) -> Status {
 }
 
 fn Watcher.layer_status(self, layer: Layer, stalled_since: MonotonicTime) -> LayerStatus {
-  report = Report.of(@tracker.shot(layer, @settings.size_rules[layer]))
+  shot = @tracker.shot(layer, @settings.size_rules[layer])
+  report = Report.of(shot)
   LayerStatus {
-    stalled: @activities[layer].stalled(report.unfinished, stalled_since),
+    stalled: @activities[layer].stalled(report.unfinished, shot.tickets, stalled_since),
     report,
     unconfirmed: @tracker.unconfirmed_frames(layer),
   }
@@ -235,7 +236,8 @@ fn Watcher.look_at(edit self, name: Str, event: Event?) -> Bool {
   now = Clock.monotonic()
   if @tracker.observe(name, role, look, event, now) {
     changed = if @has_scanned { now } else { now - age(look) }
-    for edit activity in @activities { activity.note(role, look.contents, changed) }
+    standing = @tracker.entries[name].ticket
+    for edit activity in @activities { activity.note(name, role, standing, look.contents, changed) }
   }
 
   // A draft that has gone may have become its frame.
