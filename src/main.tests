@@ -1772,3 +1772,38 @@ test "whatever ticket is issued, rewritten or removed, other frames' ranges stay
     }
   })
 }
+
+test "a hung writer outside the tickets is stalled, and a finished frame there isn't"
+    with scenarios {
+  name = each("f.0010.exr.tmp", "f.0010.exr")
+  with_shot(() => on_farm(() => {
+    _ = tasks.sleep(1h)
+    hung = io.open_to_write("shot/{name}")
+    hung.add(frame_bytes(1))
+    expect verdict() == (1, ["writing 10", "redo none"])
+    _ = tasks.sleep(1h)
+    expect check()
+      == (
+        1,
+        ["wanted render 1: 1-9", "landed render 1: 1-9", "writing 10", "stalled 10", "redo none"],
+      )
+
+    hung.close()
+    if name != "f.0010.exr" { io.rename("shot/{name}", "shot/f.0010.exr") }
+    expect verdict() == (1, ["unticketed 10", "redo none"])
+  }))
+}
+
+test "a range outside the tickets goes by its own frames and the frame on each side"
+    with scenarios {
+  (landed, stalled) = each((9, "none"), (12, "none"), (8, "10-11"), (13, "10-11"))
+  with_shot(() => on_farm(() => {
+    var reader = watch()
+    _hung = ["10", "11"].map(frame => io.open_to_write("shot/f.00{frame}.exr"))
+    expect reader.after(11m).last() == "stalled 10-11"
+    issue(1, "1-9")
+    land(landed, 1)
+    _ = reader.after(1m)
+    expect reader.latest("stalled") == "stalled {stalled}"
+  }))
+}
