@@ -1734,9 +1734,9 @@ fn Order.write(self, name: Str) {
   write_file("shot/{name}.ticket", "render {@render}\nframes {min(@a, @b)}-{max(@a, @b)}\n")
 }
 
-fn stalled_in(lines: [Text]) -> FrameSet {
-  line = lines.last_where(line => line.starts_with("stalled ")) else return FrameSet.new()
-  FrameSet.read(line.trim_prefix("stalled ")) else panic("it's a list of frames")
+fn latest_list(lines: [Text], topic: Str) -> FrameSet {
+  line = lines.last_where(line => line.starts_with("{topic} ")) else return FrameSet.new()
+  FrameSet.read(line.trim_prefix("{topic} ")) else panic("it's a list of frames")
 }
 
 test "whatever ticket is issued, rewritten or removed, other frames' ranges stay stalled" (
@@ -1750,7 +1750,7 @@ test "whatever ticket is issued, rewritten or removed, other frames' ranges stay
     for (frame, render) in landings { land(frame, render) }
     _ = tasks.sleep(1h)
     var reader = Reader { process: start_command("shot f.####.exr") }
-    before = stalled_in(reader.after(3s))
+    before = latest_list(reader.after(3s), "stalled")
 
     if is_first_replaced and change is none { remove_file("shot/0.ticket") }
     if change is some(order) {
@@ -1758,7 +1758,8 @@ test "whatever ticket is issued, rewritten or removed, other frames' ranges stay
     }
 
     _ = reader.after(5s)
-    for after in [stalled_in(without_times(reader.process.stdout())), stalled_in(check().1)] {
+    for lines in [without_times(reader.process.stdout()), check().1] {
+      after = latest_list(lines, "stalled")
       for range in before.ranges {
         is_covered = (change is some(order) and order.covers(range.first, range.last))
           or (is_first_replaced and orders[0].covers(range.first, range.last))
@@ -1805,5 +1806,31 @@ test "a range outside the tickets goes by its own frames and the frame on each s
     land(landed, 1)
     _ = reader.after(1m)
     expect reader.latest("stalled") == "stalled {stalled}"
+  }))
+}
+
+// Each one's frame, and whether it has a draft.
+type Writers = List<(Near, Bool)> where it.size <= 4
+
+test "when nothing has changed for long, just what's missing, outdated or writing is stalled" (
+  orders: Orders,
+  landings: Landings,
+  writers: Writers,
+  has_tickets: Bool,
+) with scenarios {
+  scenarios.run(main, autostart: false, files: [("shot/notes.txt", "")], () => on_farm(() => {
+    if has_tickets {
+      for at, order in orders { order.write("{at}") }
+    }
+
+    for (frame, render) in landings { land(frame, render) }
+    _hung = writers.map(((frame, has_draft)) => {
+      io.open_to_write("shot/f.000{frame}.exr{if has_draft { ".tmp" } else { "" }}")
+    })
+
+    _ = tasks.sleep(1h)
+    (_, lines) = check()
+    awaited = ["missing", "outdated", "writing"].map(topic => latest_list(lines, topic))
+    expect latest_list(lines, "stalled") == FrameSet.union(awaited)
   }))
 }
