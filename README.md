@@ -62,6 +62,8 @@ A list that has emptied is printed as `none`.
 ## Stalls
 A range is a run of frames that one render has yet to deliver. A change to one of that render's tickets puts off its stall only if the ticket covers at least one of its frames, before or after the change. If a range runs across several tickets, each one's part is judged by itself in this. So with 4-5 long dead, a new ticket for 5-10 puts off the stall, but one for 6-10 or 100-110 doesn't.
 
+Frames that are being written with no ticket make up ranges of their own, which go by just their frames and the frame on each side. A finished, unticketed frame never stalls.
+
 ## Layers
 If a shot lands as layers in one folder, put `{layer}` in the pattern and name them with `--layers`. Here only the beauty is relit:
 

@@ -14,9 +14,10 @@ pub data Report {
   writing: FrameSet,
   unticketed: FrameSet,
   unreadable: FrameSet,
-  wanted: Map<Render, FrameSet>,      // The frames that should come from each render.
-  landed: Map<Render, FrameSet>,      // The finished frames that do come from each render.
+  wanted: Map<Render, FrameSet>,  // The frames that should come from each render.
+  landed: Map<Render, FrameSet>,  // The finished frames that do come from each render.
   unfinished: Map<Render, FrameSet>,  // The frames that each render has yet to deliver.
+  unasked: FrameSet,  // The frames that are being written, and that no ticket covers.
 }
 
 pub spec fn is_ready(shot: Shot) -> Bool {
@@ -134,6 +135,11 @@ pub fn Report.of(shot: Shot) -> Report {
     is_under(result.unfinished, render, frame) == is_owed(shot, render, frame)
   }
 
+  claim every frame: Frame {
+    result.unasked.includes(frame)
+      == (shot.files.get(frame) is some(:writing) and not is_covered(shot.tickets, frame))
+  }
+
   runs = shot.survey()
   Report {
     is_ready: not shot.has_doubtful_ticket
@@ -154,6 +160,7 @@ pub fn Report.of(shot: Shot) -> Report {
     } else {
       none
     }),
+    unasked: frames_where(runs, run => run.state is :writing and run.wanted is none),
   }
 }
 

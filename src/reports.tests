@@ -104,6 +104,7 @@ fn expect_as_model(shot: Shot, last: Frame) {
     expect report.outdated.has(frame) == (state == "outdated")
     expect report.suspect.has(frame) == (state == "suspect")
     expect report.writing.has(frame) == (state == "writing")
+    expect report.unasked.has(frame) == (state == "writing" and model_wanted(shot, frame) is none)
     expect report.unticketed.has(frame) == (state == "unticketed")
     expect report.unreadable.has(frame) == (state == "unreadable")
     expect report.redo.has(frame) == (state is "missing" | "outdated" | "suspect")

@@ -122,27 +122,31 @@ spec fn Activity.has_stalled(
     }
 }
 
-// `unfinished` has the frames that each render has yet to deliver, as the tickets ask.
+// `unfinished` has the frames that each render has yet to deliver, as the tickets ask, and
+// `unasked` those that are being written with no ticket.
 pub fn Activity.stalled(
   self,
   unfinished: Map<Render, FrameSet>,
+  unasked: FrameSet,
   tickets: [Ticket],
   since: MonotonicTime,
 ) -> FrameSet {
   claim every frame: Frame {
-    result.includes(frame) == any render, frames in unfinished {
-      any range in frames.ranges {
-        any part: Range {
-          part.has(frame) and @has_stalled(part, range, render, tickets, since)
-        }
-      }
-    }
+    result.includes(frame)
+      == ((any range in unasked.ranges { range.has(frame) and @is_idle(range, since) })
+        or any render, frames in unfinished {
+          any range in frames.ranges {
+            any part: Range {
+              part.has(frame) and @has_stalled(part, range, render, tickets, since)
+            }
+          }
+        })
   }
 
   // Nobody is sent to chase a frame that has been delivered, or that a machine is working on.
   claim every frame: Frame {
     if result.includes(frame) {
-      (any _, frames in unfinished { frames.includes(frame) })
+      (unasked.includes(frame) or any _, frames in unfinished { frames.includes(frame) })
         and not (@frames.get(frame) is some(changed) and changed > since)
     }
   }
@@ -180,7 +184,7 @@ pub fn Activity.stalled(
     stalled.append(@stalled_parts(@idle_ranges(frames, active, since), render, tickets, since))
   }
 
-  FrameSet.of(stalled)
+  FrameSet.of(stalled + @idle_ranges(unasked, active, since))
 }
 
 fn Activity.idle_ranges(

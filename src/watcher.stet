@@ -181,7 +181,9 @@ fn Watcher.layer_status(self, layer: Layer, stalled_since: MonotonicTime) -> Lay
   shot = @tracker.shot(layer, @settings.size_rules[layer])
   report = Report.of(shot)
   LayerStatus {
-    stalled: @activities[layer].stalled(report.unfinished, shot.tickets, stalled_since),
+    stalled: @activities[layer].stalled(
+      report.unfinished, report.unasked, shot.tickets, stalled_since,
+    ),
     report,
     unconfirmed: @tracker.unconfirmed_frames(layer),
   }
