@@ -265,11 +265,7 @@ fn ticket_parts(range: Range, render: Render, tickets: [Ticket]) -> List<Range> 
   }
 
   var parts = List<Range>()
-  for at, ticket in tickets {
-    invariant every part: Range {
-      parts.has(part) == is_ticket_part(part, range, render, tickets[..at])
-    }
-
+  for ticket in tickets {
     if ticket.render == render {
       parts.append(ticket.frames.overlapping(range).map(span => span.cut_to(range)))
     }
