@@ -1,7 +1,7 @@
 # Notes
 
 ## Open questions about the spec
-- Should a ticket for 6-10 put off the stall of 4-5, since the missing frames then run on as 4-10? It covers a frame of the longer range, but none of the one that had stalled, and chunks are often issued end to end. So rule 15 decides, and `stalled 4-5` stands. A ticket for 5-10 puts it off.
+- Should a ticket for 6-10 put off the stall of 4-5, since the missing frames then run on as 4-10? It covers a frame of the longer range, but none of the one that had stalled, and chunks are often issued end to end. So rule 15 decides, and `stalled 4-5` stands. A ticket for 5-10 puts it off, and so does work on any frame of the joined range, as it always has.
 
 ## Rules that must always hold
 1. I'm told that a shot is ready only when every frame is finished and comes from the newest ticket that covers it, and I am told once that's so and nothing is suspect.

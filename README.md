@@ -60,7 +60,7 @@ The extension begins at the last dot after the frame number, and with no such do
 A list that has emptied is printed as `none`.
 
 ## Stalls
-A range is a run of frames that one render has yet to deliver. A change to one of that render's tickets puts off its stall only if the ticket covers at least one of its frames, before or after the change. If a range runs across several tickets, each one's part is judged by itself in this. So with 4-5 long dead, a new ticket for 5-10 puts off the stall, but one for 6-10 or 100-110 doesn't.
+A range is a run of frames that one render has yet to deliver. A change to one of that render's tickets puts off its stall only if the ticket covers at least one of its frames, before or after the change. If a range runs across several tickets, the change puts off only those tickets' parts of it that it touches. So with 4-5 long dead, a new ticket for 5-10 puts off the stall, but one for 6-10 or 100-110 doesn't. A change to a frame still counts for the whole range, so once frame 8 is begun, none of 4-10 is stalled.
 
 Frames that are being written with no ticket make up ranges of their own, which go by just their frames and the frame on each side. A finished, unticketed frame never stalls.
 
@@ -135,7 +135,7 @@ The proofs are about what the watcher concludes from what it has seen, for any t
 - A frame is too small exactly as the two rules under "Frames that are too small" say.
 - An up-to-date frame that's under a tenth of the size of up-to-date frames on both sides of it is on the redo list, and the shot isn't ready. That's unless it's exempt, or passes a lower `--suspect-below`.
 - The problems, and each other list but `stalled`, have exactly the frames or files that "What it prints" says.
-- Given the changes that were recorded, `stalled` has exactly the frames that "Stalls" says. So a ticket that covers none of a range's frames never puts off its stall.
+- Given the changes that were recorded, `stalled` has exactly the frames that "Stalls" says. So a range whose frames and neighbors are idle is stalled, unless a ticket that has just changed covers one of its frames.
 - A list's ranges have exactly its frames, are in order, and can't be merged any further.
 
 **Layers**
@@ -155,8 +155,8 @@ The proofs are about what the watcher concludes from what it has seen, for any t
 - A report has a `problem` line for exactly those problems that are new since the last.
 
 **Only tested**
-- Reading the options and passing them on, including `--strict` and each layer's pattern and exemptions.
-- Reading names, tickets and headers, and asking the system about a file.
+- Reading the options, refusing a repeated list, and passing them on, including `--strict` and each layer's pattern and exemptions.
+- Reading names, tickets and headers, asking the system about a file, and waiting for leases.
 - Noticing a change or a close, checking a file again once it has settled, and making a report: both that these happen, and how soon.
 - The times that `stalled` goes by, and handing it each change, with a ticket's earlier text, and the layer's tickets and ranges.
 - Putting the right list on each line other than `redo`, `waiting` and `ready`. So what's on the `unconfirmed` line is only tested.
