@@ -33,9 +33,35 @@ fn without_times(output: Str) -> List<Text> {
   output.lines().map(line => copy (line.cut(' ').1 else panic("a line begins with its time")))
 }
 
-fn check(options: Str = "") -> (Int, List<Text>) {
-  result = run_command("shot f.####.exr --once {options}")
+// The command lines for the shots that `with_shot` and `with_layers` make.
+const plain = "shot f.####.exr"
+const layered = `shot sh.{layer}.####.exr --layers beauty,depth`
+
+// Runs the command with --once, and returns its exit code and its lines.
+fn check(command: Str = plain) -> (Int, List<Text>) {
+  result = run_command("{command} --once")
   (result.exit_code, without_times(result.stdout))
+}
+
+// Like `check`, without the lines that say which render each frame is from.
+fn verdict(command: Str = plain) -> (Int, List<Text>) {
+  (code, lines) = check(command)
+  (code, lines.filter(line => topic_of(line) is not "wanted" | "landed"))
+}
+
+fn topic_of(line: Str) -> Str {
+  rest = if line.starts_with("layer ") { line.cut_text(": ").1 else line } else { line }
+  rest.cut(' ').0
+}
+
+// Returns the frames on the latest line with this heading, such as "stalled" or "layer fx: redo".
+fn latest_list(lines: [Text], heading: Str) -> FrameSet {
+  line = lines.last_where(line => line.starts_with("{heading} ")) else {
+    if topic_of(heading) == "redo" { panic("the first report has each redo list") }
+    return FrameSet.new()
+  }
+
+  FrameSet.read(line.trim_prefix("{heading} ")) else panic("it's a list of frames")
 }
 
 test "a finished shot is ready" with scenarios {
@@ -69,7 +95,8 @@ test "the options change what's suspect" with scenarios {
   with_shot(() => {
     land(5, 1, size: 400)
     expect check().0 == 1
-    expect check(each("--suspect-below 40", "--allow-small 1,5-6", "--neighbors 0")).0 == 0
+    option = each("--suspect-below 40", "--allow-small 1,5-6", "--neighbors 0")
+    expect check("{plain} {option}").0 == 0
   })
 }
 
@@ -95,29 +122,46 @@ test "a wrong command line or a missing folder exits with 2" with scenarios {
     expect run_command("none f.#.exr")
       == CommandResult { exit_code: 2, stderr: "framewatch: \"none\": no such file or folder\n" }
     expect run_command("shot f.exr").exit_code == 2
-    expect check(each("--settle 0s", "--suspect-below 101", "--allow-small 2-1")) == (2, [])
+    option = each("--settle 0s", "--suspect-below 101", "--allow-small 2-1")
+    expect check("{plain} {option}") == (2, [])
   })
 }
 
 // A running watcher, and how many of its lines the test has read.
 type Reader { process: HostProcess, seen: Size = 0 }
 
-// Starts watching the finished shot, and reads as far as its ready notice.
-fn watch(options: Str = "") -> Reader {
-  var reader = Reader { process: start_command("shot f.####.exr {options}") }
-  expect reader.after(3s).last() == "ready 1-9"
+fn start(command: Str = plain) -> Reader { Reader { process: start_command(command) } }
+
+// Starts watching a finished shot, and reads as far as its ready notice.
+fn watch(command: Str = plain, ready: Str = "1-9") -> Reader {
+  var reader = start(command)
+  expect reader.after(3s).last() == "ready {ready}"
   reader
 }
+
+// Returns all the lines so far.
+fn Reader.lines(self) -> List<Text> { without_times(@process.stdout()) }
 
 // Lets the time pass, and returns the lines that are new.
 fn Reader.after(edit self, time: Duration) -> List<Text> {
   _ = tasks.sleep(time)
-  lines = without_times(@process.stdout())
+  lines = @lines()
   copy lines[replace(edit @seen, lines.size)..]
 }
 
 fn Reader.latest(self, topic: Str) -> Text? {
-  copy without_times(@process.stdout()).last_where(line => line.starts_with("{topic} "))
+  copy @lines().last_where(line => line.starts_with("{topic} "))
+}
+
+// Returns the frames in the latest ready notice, unless it has been withdrawn.
+fn Reader.standing_notice(self) -> FrameSet? {
+  lines = @lines()
+  latest = try lines.last_where(line => line == "withdrawn" or line.starts_with("ready "))
+  frame_set(try latest.strip_prefix("ready "))
+}
+
+fn Reader.is_told_ready_in(edit self, time: Duration) -> Bool {
+  @after(time).any(line => line.starts_with("ready "))
 }
 
 // Does file operations as another program on the machine would, with their events.
@@ -272,7 +316,7 @@ test "a rescan finds a change that had no event" with scenarios {
 
 test "an overwrite that has no event withdraws readiness without a rescan" with scenarios {
   with_shot(() => {
-    var reader = watch("--rescan 1h")
+    var reader = watch("{plain} --rescan 1h")
     expect reader.after(70ms * each(0..4)) == []
     land_unreported(each(1, 9), 1)
     expect reader.after(300ms).first() == "withdrawn"
@@ -282,7 +326,7 @@ test "an overwrite that has no event withdraws readiness without a rescan" with 
 // A write through a mapping may show in no other way until the file is closed.
 test "so does opening a frame or a ticket to write it" with scenarios {
   with_shot(() => {
-    var reader = watch("--rescan 1h")
+    var reader = watch("{plain} --rescan 1h")
     name = each("f.0005.exr", "r1.ticket")
     on_farm(() => {
       _mapped = io.open_to_write("shot/{name}")
@@ -296,7 +340,7 @@ test "so does opening a frame or a ticket to write it" with scenarios {
 
 test "a frame leaves the redo list when it's opened, though that has no event" with scenarios {
   with_shot(() => {
-    var reader = watch("--rescan 1h")
+    var reader = watch("{plain} --rescan 1h")
     issue(2, "5")
     expect reader.after(5s).last() == "redo 5"
     on_farm(() => {
@@ -308,7 +352,7 @@ test "a frame leaves the redo list when it's opened, though that has no event" w
 
 test "a ready notice doesn't wait for the next rescan to be true" with scenarios {
   with_shot(() => {
-    var reader = watch("--rescan 1h")
+    var reader = watch("{plain} --rescan 1h")
     land(5, 1)
     land_unreported(6, 0, size: each(1000, 1001))  // At its old size, only reading it finds this.
     lines = reader.after(1m)
@@ -318,9 +362,7 @@ test "a ready notice doesn't wait for the next rescan to be true" with scenarios
 
 test "--settle, --rescan and --stall each set their time" with scenarios {
   with_shot(() => {
-    var reader = Reader {
-      process: start_command("shot f.####.exr --settle 30s --rescan 1m --stall 2m"),
-    }
+    var reader = start("{plain} --settle 30s --rescan 1m --stall 2m")
 
     expect reader.after(29s) == []
     expect reader.after(2s).last() == "ready 1-9"
@@ -347,7 +389,7 @@ test "while frames are landing, reports are a second apart" with scenarios {
 
 test "a frame isn't redone when its draft becomes it with no event" with scenarios {
   with_shot(() => {
-    var reader = watch("--rescan 1h")
+    var reader = watch("{plain} --rescan 1h")
     remove_file("shot/f.0009.exr")
     expect reader.after(5s).last() == "redo 9"
     write_file("shot/f.0009.exr.part", frame_bytes(1))
@@ -372,7 +414,7 @@ test "another user's frame that has been open since before the start isn't passe
 
     become_coordinator()
     expect verdict() == (0, ["unconfirmed 1-9; r1.ticket", "redo none", "ready 1-9"])
-    expect verdict("--strict")
+    expect verdict("{plain} --strict")
       == (1, ["pending r1.ticket", "writing 1-9", "unconfirmed 1-9; r1.ticket", "redo none"])
   }))
 }
@@ -385,7 +427,7 @@ test "a strict watcher is held back by another user's draft until it's removed" 
 
     write_file("shot/f.0005.exr.part", "")
     become_coordinator()
-    var reader = Reader { process: start_command("shot f.####.exr --strict") }
+    var reader = start("{plain} --strict")
     expect not reader.after(1m).has("ready 1-9") and reader.latest("unconfirmed") == "unconfirmed 5"
     remove_file("shot/f.0005.exr.part")
     expect reader.after(5s).last() == "ready 1-9"
@@ -406,7 +448,7 @@ fn as_owner<R>(f: fn() -> R fails io.Error) -> R {
 fn with_new_shot(options: Str, is_owner: Bool, scene: fn(edit Reader)) {
   scenarios.run(main, autostart: false, files: [("shot/notes.txt", "")], () => {
     if not is_owner { become_coordinator() }
-    var reader = Reader { process: start_command("shot f.####.exr {options}") }
+    var reader = start("{plain} {options}")
     _ = reader.after(3s)
     as_owner(() => {
       issue(1, "1-5")
@@ -480,14 +522,14 @@ test "the owner's watcher waits for a frame's last writer" with scenarios {
 
 test "the files' owner gets no warning, and --strict changes nothing" with scenarios {
   with_shot(() => {
-    result = run_command("shot f.####.exr --once {each("", "--strict")}")
+    result = run_command("{plain} --once {each("", "--strict")}")
     expect result.exit_code == 0 and result.stderr == ""
   })
 }
 
 test "a ticket whose events were dropped withdraws readiness at once" with scenarios {
   with_shot(() => {
-    var reader = watch("--rescan 1h")
+    var reader = watch("{plain} --rescan 1h")
     write_unreported("r2.ticket", "render 2\nframes 7\n")
     on_farm(() => Watch.emit(-1, :events_lost, false, 0, []))
     expect reader.after(50ms) == ["withdrawn", "pending r2.ticket"]
@@ -498,7 +540,7 @@ test "a close that may have been dropped isn't awaited, and its file is unconfir
     with scenarios {
   with_shot(() => {
     become_coordinator()
-    var reader = watch("--rescan 1h")
+    var reader = watch("{plain} --rescan 1h")
     on_farm(() => {
       file = io.open_to_write("shot/f.0005.exr")
       file.add(" ")
@@ -605,20 +647,6 @@ test "a range stalls while others go on, and a hung writer is stalled but not re
   })
 }
 
-// Returns the frames in the latest ready notice, unless it has been withdrawn.
-fn Reader.standing_notice(self) -> FrameSet? {
-  lines = without_times(@process.stdout())
-  latest = try lines.last_where(line => line == "withdrawn" or line.starts_with("ready "))
-  frame_set(try latest.strip_prefix("ready "))
-}
-
-fn Reader.is_ready(self) -> Bool { @standing_notice() == frame_set("1-9") }
-
-fn Reader.is_redoing(self, frame: Int) -> Bool {
-  list = (@latest("redo") else panic("the first report has a redo list")).trim_prefix("redo ")
-  list != "none" and frame_set(list).has(frame)
-}
-
 type Method = in_place | remove_first | by_draft | by_draft_with_extension
 type Third = Int where 0 <= it <= 2
 type Pause = Int where 0 <= it <= 40  // Tenths of a second.
@@ -649,10 +677,10 @@ fn run_machine(reader: Reader, machine: Int, jobs: [Job]) {
       file.resize(0)
       file.add(frame_bytes(if job.is_revised { 2 } else { 1 }, size: 100))
       _ = tasks.sleep(50ms)
-      expect not reader.is_ready()
+      expect reader.standing_notice() is none
       _ = tasks.sleep(100ms * job.midway)
-      expect not reader.is_ready()
-      if job.midway > 10 { expect not reader.is_redoing(frame) }
+      expect reader.standing_notice() is none
+      if job.midway > 10 { expect not latest_list(reader.lines(), "redo").has(frame) }
       file.add(" ".repeat(900))
       file.close()
       if target != name { io.rename("shot/{target}", "shot/{name}") }
@@ -683,8 +711,12 @@ test "with three machines writing at once, the notices keep to the truth" (
       for job in jobs { is_revised[frame_of(job, machine)] = job.is_revised }
     }
 
-    for frame in 1..=9 { expect reader.is_redoing(frame) == not is_revised[frame] }
-    expect reader.is_ready() == not is_revised.has(false)
+    for frame in 1..=9 {
+      expect latest_list(reader.lines(), "redo").has(frame) == not is_revised[frame]
+    }
+
+    expect reader.standing_notice()
+      == if is_revised.has(false) { none } else { some(frame_set("1-9")) }
   })
 }
 
@@ -774,10 +806,6 @@ fn Folder.take_step(edit self, step: Step, is_reported: Bool) {
   }
 }
 
-fn Reader.is_told_ready_in(edit self, time: Duration) -> Bool {
-  @after(time).any(line => line.starts_with("ready "))
-}
-
 test "whatever happens to tickets and frames, the notices come to agree with a model" (
   moves: Moves,
   is_owner: Bool,
@@ -800,12 +828,15 @@ test "whatever happens to tickets and frames, the notices come to agree with a m
       expect not reader.is_told_ready_in(50ms) or was_ready
       if move.step is :restart {
         reader.process.signal(:kill)
-        reader = Reader { process: start_command("shot f.####.exr") }
+        reader = start()
       }
     }
 
     if reader.is_told_ready_in(15s) { expect folder.is_ready() }
-    for frame in 1..=10 { expect reader.is_redoing(frame) == folder.needs_redo(frame) }
+    for frame in 1..=10 {
+      expect latest_list(reader.lines(), "redo").has(frame) == folder.needs_redo(frame)
+    }
+
     expect (reader.standing_notice() is not none) == folder.is_ready()
     if reader.standing_notice() is some(frames) {
       for frame in 1..=10 {
@@ -833,18 +864,12 @@ fn with_long_shot(scene: fn()) {
   })
 }
 
-// Like `check`, without the lines that say which render each frame is from.
-fn verdict(options: Str = "") -> (Int, List<Text>) {
-  (code, lines) = check(options)
-  (code, lines.filter(line => not line.starts_with("wanted ") and not line.starts_with("landed ")))
-}
-
 test "a stretch of black frames is suspect until all of it has been written again" with scenarios {
   with_long_shot(() => {
     land_all("41-60", 1, black_size)
     expect verdict() == (1, ["suspect 41-60", "redo 41-60"])
 
-    var reader = Reader { process: start_command("shot f.####.exr") }
+    var reader = start()
     for frame in 41..=60 {
       expect not reader.after(5s).has("ready 1-100")
       expect reader.latest("redo") == if frame < 60 { "redo {frame}-60" } else { "redo 60" }
@@ -872,16 +897,16 @@ test "a stretch has to be under a tenth, or under a lower --suspect-below" with 
     expect verdict() == (0, ["redo none", "ready 1-100"])
     land_all("41-60", 1, 9999)
     expect verdict() == (1, ["suspect 41-60", "redo 41-60"])
-    expect verdict("--suspect-below 5") == (0, ["redo none", "ready 1-100"])
+    expect verdict("{plain} --suspect-below 5") == (0, ["redo none", "ready 1-100"])
   })
 }
 
 test "a black stretch can be allowed, but not by --neighbors" with scenarios {
   with_long_shot(() => {
     land_all("41-60", 1, black_size)
-    expect verdict("--allow-small 41-50") == (1, ["suspect 51-60", "redo 51-60"])
-    expect verdict("--neighbors 0") == (1, ["suspect 41-60", "redo 41-60"])
-    expect verdict("--suspect-below 0") == (0, ["redo none", "ready 1-100"])
+    expect verdict("{plain} --allow-small 41-50") == (1, ["suspect 51-60", "redo 51-60"])
+    expect verdict("{plain} --neighbors 0") == (1, ["suspect 41-60", "redo 41-60"])
+    expect verdict("{plain} --suspect-below 0") == (0, ["redo none", "ready 1-100"])
   })
 }
 
@@ -902,8 +927,6 @@ test "a stretch that has far larger frames on just one side passes" with scenari
     expect verdict() == (0, ["redo none", "ready 1-100"])
   })
 }
-
-const layered = `shot sh.{layer}.####.exr --layers beauty,depth`
 
 fn layer_file(layer: Str, frame: Int) -> Text { "sh.{layer}.{frame.zero_pad(4)}.exr" }
 
@@ -931,17 +954,6 @@ fn with_layers(scene: fn()) {
   )
 }
 
-fn check_layers(options: Str = "", command: Str = layered) -> (Int, List<Text>) {
-  result = run_command("{command} --once {options}")
-  (result.exit_code, without_times(result.stdout))
-}
-
-fn watch_layers(options: Str = "") -> Reader {
-  var reader = Reader { process: start_command("{layered} {options}") }
-  expect reader.after(3s).last() == "ready 1-5"
-  reader
-}
-
 fn lines_of(layer: Str, lists: [Str]) -> List<Text> { lists.map(list => "layer {layer}: {list}") }
 
 fn finished(layer: Str) -> List<Text> {
@@ -951,7 +963,7 @@ fn finished(layer: Str) -> List<Text> {
 test "a shot is ready when all its layers are, whatever an unlisted one is doing" with scenarios {
   with_layers(() => on_farm(() => {
     _unlisted = if each(false, true) { some(io.open_to_write("shot/sh.fx.0003.exr")) } else { none }
-    expect check_layers()
+    expect check(layered)
       == (
         0,
         [
@@ -971,13 +983,13 @@ test "a layer that has no files holds the shot back" with scenarios {
   with_layers(() => {
     for frame in 1..=5 { remove_file("shot/{layer_file("depth", frame)}") }
     depth = lines_of("depth", ["wanted render 1: 1-5", "missing 1-5", "redo 1-5"])
-    expect check_layers() == (1, finished("beauty") + depth + ["waiting depth"])
+    expect check(layered) == (1, finished("beauty") + depth + ["waiting depth"])
   })
 }
 
 test "an overwrite in any layer withdraws readiness, just once" with scenarios {
   with_layers(() => {
-    var reader = watch_layers()
+    var reader = watch(layered, ready: "1-5")
     on_farm(() => {
       held = io.open_to_write("shot/sh.depth.0003.exr")
       held.resize(0)
@@ -1015,7 +1027,7 @@ test "a layer's frame or draft isn't taken for the draft of one with a shorter n
     }
 
     _held = io.open_to_write("shot/{name}")
-    (code, lines) = check_layers("--layers {list}", `shot sh.####.{layer}.exr`)
+    (code, lines) = check(`shot sh.####.{layer}.exr --layers ` + list)
     expect lines.filter(line => line.contains("writing")) == ["layer {writer}: writing 3"]
     expect code == 1 and lines.last() == "waiting {writer}"
   }))
@@ -1023,7 +1035,7 @@ test "a layer's frame or draft isn't taken for the draft of one with a shorter n
 
 test "a layer's frame isn't redone when its draft becomes it with no event" with scenarios {
   with_layers(() => {
-    var reader = watch_layers("--rescan 1h")
+    var reader = watch("{layered} --rescan 1h", ready: "1-5")
     remove_file("shot/sh.depth.0005.exr")
     expect reader.after(5s).last() == "layer depth: redo 5"
     write_file("shot/sh.depth.0005.exr.part", whole_frame("depth"))
@@ -1038,7 +1050,7 @@ test "a layer's frame isn't redone when its draft becomes it with no event" with
 test "without leases, every unconfirmed list comes with each ready notice" with scenarios {
   with_layers(() => {
     become_coordinator()
-    var reader = Reader { process: start_command(layered) }
+    var reader = start(layered)
     lists = ["wanted render 1: 1-5", "landed render 1: 1-5", "unconfirmed 1-5", "redo none"]
     expect reader.after(3s)
       == ["unconfirmed a.ticket"]
@@ -1059,7 +1071,7 @@ test "without leases, every unconfirmed list comes with each ready notice" with 
     ]
     expect reader.process.stderr().count("framewatch: warning: ") == 1
 
-    (code, lines) = check_layers("--strict")
+    (code, lines) = check("{layered} --strict")
     expect code == 1 and lines.last() == "waiting beauty,depth" and not lines.has("ready 1-5")
   })
 }
@@ -1091,13 +1103,13 @@ test "a ticket for one layer leaves the others' frames alone" with scenarios {
       "outdated 3-4",
       "redo 3-4",
     ])
-    expect check_layers() == (1, beauty + finished("depth") + ["waiting beauty"])
+    expect check(layered) == (1, beauty + finished("depth") + ["waiting beauty"])
 
     for frame in [3, 4] { land_in("beauty", frame, render: 2) }
-    expect check_layers().1.last() == "ready 1-5"
+    expect check(layered).1.last() == "ready 1-5"
 
     land_in("depth", 2, render: 2)
-    expect layers_verdict()
+    expect verdict(layered)
       == (
         1,
         [
@@ -1110,17 +1122,11 @@ test "a ticket for one layer leaves the others' frames alone" with scenarios {
   })
 }
 
-// Like `check_layers`, without the lines that say which render each frame is from.
-fn layers_verdict(options: Str = "") -> (Int, List<Text>) {
-  (code, lines) = check_layers(options)
-  (code, lines.filter(line => not line.contains(": wanted ") and not line.contains(": landed ")))
-}
-
 test "a layer needs a ticket, and stalls while the others are worked on" with scenarios {
   with_layers(() => {
     first_ticket = "render 1\nframes 1-5\nlayers beauty, depth\n"
     write_file("shot/a.ticket", first_ticket)
-    var reader = Reader { process: start_command("{layered},fx --stall 5s") }
+    var reader = start("{layered},fx --stall 5s")
     expect reader.after(3s).last_items(3)
       == ["layer fx: wanted none", "layer fx: redo none", "waiting fx"]
 
@@ -1142,7 +1148,7 @@ test "a misspelled layer is one problem, and holds back every layer" with scenar
   with_layers(() => {
     write_file("shot/b.ticket", "render 2\nframes 1-5\nlayers beauty,dpeth\n")
     problem: List<Text> = ["problem b.ticket: --layers doesn't list dpeth", "pending b.ticket"]
-    expect check_layers()
+    expect check(layered)
       == (1, problem + finished("beauty") + finished("depth") + ["waiting beauty,depth"])
   })
 }
@@ -1161,10 +1167,10 @@ test "sizes are compared, and frames exempted, within a layer" with scenarios {
     write_file("shot/sh.depth.0003.exr", frame_bytes(1, size: 50))
     beauty = lines_of("beauty", ["suspect 3", "redo 3"])
     depth = lines_of("depth", ["suspect 3", "redo 3"])
-    expect layers_verdict() == (1, beauty + depth + ["waiting beauty,depth"])
-    expect layers_verdict("--allow-small depth:3")
+    expect verdict(layered) == (1, beauty + depth + ["waiting beauty,depth"])
+    expect verdict("{layered} --allow-small depth:3")
       == (1, beauty + ["layer depth: redo none", "waiting beauty"])
-    expect layers_verdict("--allow-small {each("3", "'beauty:3;depth:2-3'")}")
+    expect verdict("{layered} --allow-small {each("3", "'beauty:3;depth:2-3'")}")
       == (0, ["layer beauty: redo none", "layer depth: redo none", "ready 1-5"])
   })
 }
@@ -1233,13 +1239,6 @@ fn take_layer_step(edit folders: List<Folder>, step: LayerStep, is_reported: Boo
   }
 }
 
-fn Reader.is_redoing_in(self, part: Part, frame: Int) -> Bool {
-  heading = "layer {part.name}: redo"
-  line = @latest(heading) else panic("the first report has each layer's redo list")
-  list = line.trim_prefix("{heading} ")
-  list != "none" and frame_set(list).has(frame)
-}
-
 test "whatever happens in each layer, the notices come to agree with a model" (
   moves: LayerMoves,
   is_owner: Bool,
@@ -1252,7 +1251,8 @@ test "whatever happens in each layer, the notices come to agree with a model" (
     })
 
     if not is_owner { become_coordinator() }
-    var reader = watch_layers(if shows_shot_redo { "--shot-redo" } else { "" })
+    option = if shows_shot_redo { "--shot-redo" } else { "" }
+    var reader = watch("{layered} {option}", ready: "1-5")
     for move in moves {
       was_ready = folders.all(folder => folder.is_ready())
       if reader.is_told_ready_in(100ms * move.before) { expect was_ready }
@@ -1263,14 +1263,16 @@ test "whatever happens in each layer, the notices come to agree with a model" (
     _ = reader.after(15s)
     for part in Part.all {
       for frame in 1..=6 {
-        expect reader.is_redoing_in(part, frame) == folders[Int(part)].needs_redo(frame)
+        expect latest_list(reader.lines(), "layer {part.name}: redo").has(frame)
+          == folders[Int(part)].needs_redo(frame)
       }
     }
 
     expect (reader.latest("redo") is not none) == shows_shot_redo
     if shows_shot_redo {
       for frame in 1..=6 {
-        expect reader.is_redoing(frame) == folders.any(folder => folder.needs_redo(frame))
+        expect latest_list(reader.lines(), "redo").has(frame)
+          == folders.any(folder => folder.needs_redo(frame))
       }
     }
 
@@ -1300,8 +1302,10 @@ fn run_layer(reader: Reader, part: Part, jobs: [Job]) {
       _ = tasks.sleep(50ms + 100ms * job.midway)
       expect reader.standing_notice() is none
       if job.midway > 10 {
-        expect not reader.is_redoing_in(part, 1 + job.slot)
-        if reader.latest("redo") is not none { expect not reader.is_redoing(1 + job.slot) }
+        expect not latest_list(reader.lines(), "layer {part.name}: redo").has(1 + job.slot)
+        if reader.latest("redo") is not none {
+          expect not latest_list(reader.lines(), "redo").has(1 + job.slot)
+        }
       }
 
       if job.is_revised { file.write_at(0, whole_frame(part.name)) }
@@ -1318,13 +1322,13 @@ test "with both layers being written at once, each is judged as it would be alon
 ) with scenarios {
   with_layers(() => {
     option = if shows_shot_redo { "--shot-redo" } else { "" }
-    var reader = watch_layers("--allow-small depth:2 {option}")
+    var reader = watch("{layered} --allow-small depth:2 {option}", ready: "1-5")
     _ = tasks.all(() => run_layer(reader, :beauty, beauty), () => run_layer(reader, :depth, depth))
     _ = reader.after(5s)
 
     var is_ready = true
     for (layer, options) in [("beauty", ""), ("depth", "--allow-small 2")] {
-      (code, alone) = check_layers(options, "shot sh.{layer}.####.exr")
+      (code, alone) = check("shot sh.{layer}.####.exr {options}")
       redo = alone.first_where(line => line.starts_with("redo ")) else panic("it's always shown")
       expect reader.latest("layer {layer}: redo") == "layer {layer}: {redo}"
       if code != 0 { is_ready = false }
@@ -1333,7 +1337,8 @@ test "with both layers being written at once, each is judged as it would be alon
     expect (reader.standing_notice() is not none) == is_ready
     if shows_shot_redo {
       for frame in 1..=5 {
-        expect reader.is_redoing(frame) == Part.all.any(part => reader.is_redoing_in(part, frame))
+        expect latest_list(reader.lines(), "redo").has(frame)
+          == Part.all.any(part => latest_list(reader.lines(), "layer {part.name}: redo").has(frame))
       }
     }
   })
@@ -1360,12 +1365,6 @@ fn land_sized(layer: Str, frame: Int, size: Size = 1000) {
 
 fn shot_redos(lines: [Text]) -> List<Text> { lines.filter(line => line.starts_with("redo ")) }
 
-fn watch_shot_redo(first_list: Str) -> Reader {
-  var reader = Reader { process: start_command("{layered} --shot-redo") }
-  expect shot_redos(reader.after(3s)) == ["redo {first_list}"]
-  reader
-}
-
 test "--shot-redo adds one line that merges the layers' redo lists" with scenarios {
   with_holes([2, 3, 8], [3, 4, 5, 10], () => {
     lists: List<Text> = [
@@ -1378,14 +1377,14 @@ test "--shot-redo adds one line that merges the layers' redo lists" with scenari
       "layer depth: missing 3-5,10",
       "layer depth: redo 3-5,10",
     ]
-    expect check_layers("--shot-redo") == (1, lists + ["redo 2-5,8,10", "waiting beauty,depth"])
-    expect check_layers() == (1, lists + ["waiting beauty,depth"])
+    expect check("{layered} --shot-redo") == (1, lists + ["redo 2-5,8,10", "waiting beauty,depth"])
+    expect check(layered) == (1, lists + ["waiting beauty,depth"])
   })
 }
 
 test "the shot's redo line is in the first report, even if it's empty" with scenarios {
   with_holes([], [], () => {
-    (code, lines) = check_layers("--shot-redo")
+    (code, lines) = check("{layered} --shot-redo")
     expect code == 0
     expect lines.last_items(3) == ["layer depth: redo none", "redo none", "ready 1-10"]
   })
@@ -1395,9 +1394,9 @@ test "the shot's redo line has outdated and suspect frames, unless they're exemp
   with_holes([], [], () => {
     write_file("shot/b.ticket", "render 2\nframes 1-2\nlayers beauty\n")
     land_sized("depth", 3, size: 50)
-    expect check_layers("--shot-redo").1.filter(line => line.contains("redo"))
+    expect check("{layered} --shot-redo").1.filter(line => line.contains("redo"))
       == ["layer beauty: redo 1-2", "layer depth: redo 3", "redo 1-3"]
-    expect shot_redos(check_layers("--shot-redo --allow-small depth:3").1) == ["redo 1-2"]
+    expect shot_redos(check("{layered} --shot-redo --allow-small depth:3").1) == ["redo 1-2"]
   })
 }
 
@@ -1406,18 +1405,19 @@ test "one layer's ticket puts a frame on the shot's redo line, and no ticket doe
   with_holes([], [], () => {
     write_file("shot/b.ticket", "render 1\nframes 11-12\nlayers depth\n")
     land_sized("beauty", 20)
-    (_, lines) = check_layers("--shot-redo")
+    (_, lines) = check("{layered} --shot-redo")
     expect lines.has("layer beauty: unticketed 20") and lines.has("layer beauty: redo none")
     expect shot_redos(lines) == ["redo 11-12"]
 
     land_sized("beauty", 11)
-    expect shot_redos(check_layers("--shot-redo").1) == ["redo 11-12"]
+    expect shot_redos(check("{layered} --shot-redo").1) == ["redo 11-12"]
   })
 }
 
 test "the shot's redo line shrinks as frames land" with scenarios {
   with_holes([2], [4], () => {
-    var reader = watch_shot_redo("2,4")
+    var reader = start("{layered} --shot-redo")
+    expect shot_redos(reader.after(3s)) == ["redo 2,4"]
     land_sized("beauty", 2)
     expect shot_redos(reader.after(5s)) == ["redo 4"]
     land_sized("depth", 4)
@@ -1429,7 +1429,8 @@ test "the shot's redo line shrinks as frames land" with scenarios {
 
 test "the shot's redo line isn't repeated when only a layer's list changes" with scenarios {
   with_holes([2, 3, 4], [], () => {
-    var reader = watch_shot_redo("2-4")
+    var reader = start("{layered} --shot-redo")
+    expect shot_redos(reader.after(3s)) == ["redo 2-4"]
     write_file("shot/b.ticket", "render 2\nframes 3\nlayers depth\n")
     expect reader.after(1m).filter(line => line.contains("redo")) == ["layer depth: redo 3"]
   })
@@ -1437,7 +1438,7 @@ test "the shot's redo line isn't repeated when only a layer's list changes" with
 
 test "without --layers, --shot-redo changes nothing" with scenarios {
   with_holes([2], [], () => {
-    expect check_layers(each("", "--shot-redo"), "shot sh.beauty.####.exr")
+    expect check("shot sh.beauty.####.exr {each("", "--shot-redo")}")
       == (1, ["wanted render 1: 1-10", "landed render 1: 1,3-10", "missing 2", "redo 2"])
   })
 }
@@ -1446,13 +1447,14 @@ test "a frame is off the shot's redo line while another layer of it is being wri
     with scenarios {
   name = each("sh.depth.0003.exr", "sh.depth.0003.tmp.exr")
   with_holes([2, 3, 4], [], () => {
-    var reader = watch_shot_redo("2-4")
+    var reader = start("{layered} --shot-redo")
+    expect shot_redos(reader.after(3s)) == ["redo 2-4"]
     on_farm(() => {
       _held = io.open_to_write("shot/{name}")
       expect reader.after(1m)
         == lines_of("depth", ["landed render 1: 1-2,4-10", "writing 3"])
           + ["redo 2,4", "waiting beauty,depth"]
-      expect layers_verdict("--shot-redo").1.filter(line => line.contains("redo"))
+      expect verdict("{layered} --shot-redo").1.filter(line => line.contains("redo"))
         == ["layer beauty: redo 2-4", "layer depth: redo none", "redo 2,4"]
     })
 
@@ -1471,7 +1473,7 @@ test "a second --layers is refused, and doesn't hide the first one's old frames"
     write_file("shot/a.ticket", "render 2\nframes 1-5\n")
     for frame in 1..=5 { land_in("beauty", frame, render: 2) }
     command = `shot sh.{layer}.####.exr`
-    (code, lines) = check_layers("--layers depth,beauty", command)
+    (code, lines) = check("{command} --layers depth,beauty")
     expect code == 1 and lines.has("layer depth: redo 1-5")
 
     result = run_command("{command} --once --layers depth --layers {each("beauty", "depth")}")
@@ -1482,7 +1484,7 @@ test "a second --layers is refused, and doesn't hide the first one's old frames"
 
 test "so is a second --allow-small" with scenarios {
   with_shot(() => {
-    result = run_command("shot f.####.exr --once --allow-small=3 --allow-small {each(7, 3)}")
+    result = run_command("{plain} --once --allow-small=3 --allow-small {each(7, 3)}")
     expect result.exit_code == 2 and result.stdout == ""
     expect result.stderr.contains("--allow-small") and result.stderr.contains("one list")
   })
@@ -1492,7 +1494,7 @@ test "any other option may be repeated, and its last value wins" with scenarios 
   with_shot(() => {
     options = "--settle 1h --settle 20ms --strict --strict --suspect-below 50 --suspect-below 40"
     land(5, 1, size: 400)
-    var reader = Reader { process: start_command("shot f.####.exr {options}") }
+    var reader = start("{plain} {options}")
     expect reader.after(1s).last() == "ready 1-9"
   })
 }
@@ -1521,7 +1523,7 @@ test "a command line is either refused, or heeded in every layer and exemption t
   with_layers(() => {
     for part in Part.all { land_sized(part.name, 3, size: 20) }
     options = given.map(use => use.text()).join(" ")
-    (code, lines) = check_layers(options, `shot sh.{layer}.####.exr`)
+    (code, lines) = check(`shot sh.{layer}.####.exr ` + options)
     (lists, exemptions) =
       (given.filter(use => not use.is_exemption), given.filter(use => use.is_exemption))
     watched = lists.flat_map(use => use.parts())
@@ -1653,7 +1655,7 @@ test "once every writer has gone, a running watcher comes to the answer that --o
     }
 
     _ = reader.after(15s)
-    (code, lines) = check(options)
+    (code, lines) = check("{plain} {options}")
     expect (reader.standing_notice() is not none) == (code == 0)
     for topic in ["pending", "missing", "suspect", "writing", "unreadable", "unconfirmed", "redo"] {
       once = lines.first_where(line => line.starts_with("{topic} "))
@@ -1695,7 +1697,7 @@ test "one that covers a frame of the range puts its stall off" with scenarios {
 
 test "so does one that covered a frame of it until it changed" with scenarios {
   with_dead_range(() => {
-    var reader = Reader { process: start_command("shot f.####.exr") }
+    var reader = start()
     issue_chunk("b", "5")
     expect reader.after(11m).last() == "stalled 4-5"
     issue_chunk("b", "1")
@@ -1708,9 +1710,7 @@ test "so does one that covered a frame of it until it changed" with scenarios {
 test "a range stalls while a render's later chunks are still being issued" with scenarios {
   with_dead_range(() => {
     issue(1, "1-5")
-    var reader = Reader {
-      process: start_command("shot f.####.exr --stall 3s --rescan 1s --settle 200ms"),
-    }
+    var reader = start("{plain} --stall 3s --rescan 1s --settle 200ms")
 
     for frame in [100, 110, 120] {
       issue_chunk("{frame}", "{frame}")
@@ -1734,11 +1734,6 @@ fn Order.write(self, name: Str) {
   write_file("shot/{name}.ticket", "render {@render}\nframes {min(@a, @b)}-{max(@a, @b)}\n")
 }
 
-fn latest_list(lines: [Text], topic: Str) -> FrameSet {
-  line = lines.last_where(line => line.starts_with("{topic} ")) else return FrameSet.new()
-  FrameSet.read(line.trim_prefix("{topic} ")) else panic("it's a list of frames")
-}
-
 test "whatever ticket is issued, rewritten or removed, other frames' ranges stay stalled" (
   orders: Orders,
   landings: Landings,
@@ -1749,7 +1744,7 @@ test "whatever ticket is issued, rewritten or removed, other frames' ranges stay
     for at, order in orders { order.write("{at}") }
     for (frame, render) in landings { land(frame, render) }
     _ = tasks.sleep(1h)
-    var reader = Reader { process: start_command("shot f.####.exr") }
+    var reader = start()
     before = latest_list(reader.after(3s), "stalled")
 
     if is_first_replaced and change is none { remove_file("shot/0.ticket") }
@@ -1758,7 +1753,7 @@ test "whatever ticket is issued, rewritten or removed, other frames' ranges stay
     }
 
     _ = reader.after(5s)
-    for lines in [without_times(reader.process.stdout()), check().1] {
+    for lines in [reader.lines(), check().1] {
       after = latest_list(lines, "stalled")
       for range in before.ranges {
         is_covered = (change is some(order) and order.covers(range.first, range.last))
