@@ -12,19 +12,46 @@ import server/scenarios {
 
 fn frame_bytes(render: Int, size: Size = 1000) -> Text { "[render {render}]".pad_end(size) }
 
-fn land(frame: Int, render: Int, size: Size = 1000) {
-  write_file("shot/f.{frame.zero_pad(4)}.exr", frame_bytes(render, size))
+// With no layer, it's a frame of the plain shot.
+fn frame_name(frame: Int, layer: Str = "") -> Text {
+  if layer == "" { "f.{frame.zero_pad(4)}.exr" } else { "sh.{layer}.{frame.zero_pad(4)}.exr" }
 }
 
-fn issue(render: Int, frames: Str) {
-  write_file("shot/r{render}.ticket", "render {render}\nframes {frames}\n")
+// The beauty is far larger than the rest, so comparing sizes across layers would show.
+fn whole_size(layer: Str) -> Size {
+  if layer == "beauty" { 50_000 } else { 1000 }
+}
+
+fn land(frame: Int, render: Int, size: Size? = none, layer: Str = "") {
+  write_file("shot/{frame_name(frame, layer)}", frame_bytes(render, size else whole_size(layer)))
+}
+
+fn land_all(frames: Str, render: Int, size: Size? = none, layer: Str = "") {
+  for range in frame_set(frames).ranges {
+    for frame in range.first..=range.last { land(frame, render, size, layer) }
+  }
+}
+
+// Writes NAME.ticket. With no name, render 2's is r2.ticket.
+fn issue(render: Int, frames: Str, name: Str? = none, layers: Str? = none) {
+  var text = "render {render}\nframes {frames}\n"
+  if layers is some(list) { text.add("layers {list}\n") }
+  write_file(
+    if name is some(given) { "shot/{given}.ticket" } else { "shot/r{render}.ticket" },
+    text,
+  )
+}
+
+// Runs a scene on a machine whose shot has no tickets or frames yet.
+fn with_folder(scene: fn()) {
+  scenarios.run(main, autostart: false, files: [("shot/notes.txt", "")], scene)
 }
 
 // Runs a scene on a machine that has frames 1 to 9 of render 1, all finished.
 fn with_shot(scene: fn()) {
-  scenarios.run(main, autostart: false, files: [("shot/notes.txt", "")], () => {
+  with_folder(() => {
     issue(1, "1-9")
-    for frame in 1..=9 { land(frame, 1) }
+    land_all("1-9", 1)
     scene()
   })
 }
@@ -175,7 +202,7 @@ fn write_unreported(name: Str, contents: Str) {
 }
 
 fn land_unreported(frame: Int, render: Int, size: Size = 1001) {
-  write_unreported("f.{frame.zero_pad(4)}.exr", frame_bytes(render, size))
+  write_unreported(frame_name(frame), frame_bytes(render, size))
 }
 
 fn remove_unreported(name: Str) {
@@ -446,7 +473,7 @@ fn as_owner<R>(f: fn() -> R fails io.Error) -> R {
 // Runs a scene with a watcher that began on an empty folder. Frames 1 to 5 are asked for after
 // that, and all but frame 3 have landed.
 fn with_new_shot(options: Str, is_owner: Bool, scene: fn(edit Reader)) {
-  scenarios.run(main, autostart: false, files: [("shot/notes.txt", "")], () => {
+  with_folder(() => {
     if not is_owner { become_coordinator() }
     var reader = start("{plain} {options}")
     _ = reader.after(3s)
@@ -665,27 +692,46 @@ fn Method.target(self, name: Str, machine: Int) -> Text {
   }
 }
 
-fn run_machine(reader: Reader, machine: Int, jobs: [Job]) {
-  for job in jobs {
-    frame = frame_of(job, machine)
-    name = "f.{frame.zero_pad(4)}.exr"
+// A job's frame and what it writes there, of which `pause_at` bytes come before its pause.
+data Overwrite { job: Job, frame: Int, contents: Text, pause_at: Size }
+
+// Overwrites frames one after another, and expects the notices to allow for each meanwhile.
+fn run_machine(reader: Reader, machine: Int, overwrites: [Overwrite], layer: Str = "") {
+  heading = if layer == "" { copy "redo" } else { "layer {layer}: redo" }
+  for Overwrite { job, frame, contents, pause_at } in overwrites {
+    name = frame_name(frame, layer)
     _ = tasks.sleep(100ms * job.before)
     on_farm(() => {
       if job.method is :remove_first { io.remove("shot/{name}") }
       target = job.method.target(name, machine)
       file = io.open_to_write("shot/{target}")
       file.resize(0)
-      file.add(frame_bytes(if job.is_revised { 2 } else { 1 }, size: 100))
-      _ = tasks.sleep(50ms)
-      expect reader.standing_notice() is none
-      _ = tasks.sleep(100ms * job.midway)
-      expect reader.standing_notice() is none
-      if job.midway > 10 { expect not latest_list(reader.lines(), "redo").has(frame) }
-      file.add(" ".repeat(900))
+      file.add(contents[..pause_at])
+      for pause in [50ms, 100ms * job.midway] {
+        _ = tasks.sleep(pause)
+        expect reader.standing_notice() is none
+      }
+
+      if job.midway > 10 {
+        expect not latest_list(reader.lines(), heading).has(frame)
+        if reader.latest("redo") is not none {
+          expect not latest_list(reader.lines(), "redo").has(frame)
+        }
+      }
+
+      if pause_at < contents.size { file.add(contents[pause_at..]) }
       file.close()
       if target != name { io.rename("shot/{target}", "shot/{name}") }
     })
   }
+}
+
+// Each frame comes out whole, from either the new render or the old.
+fn revisions(jobs: [Job], machine: Int) -> List<Overwrite> {
+  jobs.map(job => {
+    contents = frame_bytes(if job.is_revised { 2 } else { 1 })
+    Overwrite { job, frame: frame_of(job, machine), contents, pause_at: 100 }
+  })
 }
 
 test "with three machines writing at once, the notices keep to the truth" (
@@ -696,13 +742,13 @@ test "with three machines writing at once, the notices keep to the truth" (
 ) with scenarios {
   with_shot(() => {
     issue(2, "1-9")
-    for frame in 1..=9 { land(frame, 2) }
+    land_all("1-9", 2)
     if not is_owner { become_coordinator() }
     var reader = watch()
     _ = tasks.all(
-      () => run_machine(reader, 0, a),
-      () => run_machine(reader, 1, b),
-      () => run_machine(reader, 2, c),
+      () => run_machine(reader, 0, revisions(a, 0)),
+      () => run_machine(reader, 1, revisions(b, 1)),
+      () => run_machine(reader, 2, revisions(c, 2)),
     )
     _ = reader.after(5s)
 
@@ -786,15 +832,15 @@ fn Folder.take_step(edit self, step: Step, is_reported: Bool) {
     }
     :land(frame, render) => {
       @frames[frame] = render
-      put("f.{frame.zero_pad(4)}.exr", frame_bytes(render), is_reported)
+      put(frame_name(frame), frame_bytes(render), is_reported)
     }
     :land_untagged(frame) => {
       @frames[frame] = none
-      put("f.{frame.zero_pad(4)}.exr", " ".repeat(1000), is_reported)
+      put(frame_name(frame), " ".repeat(1000), is_reported)
     }
     :remove(frame) => {
       _ = @frames.swap_remove(frame)
-      put("f.{frame.zero_pad(4)}.exr", none, is_reported)
+      put(frame_name(frame), none, is_reported)
     }
     :catch_up => for frame in 7..=10 {
       @take_step(
@@ -848,12 +894,6 @@ test "whatever happens to tickets and frames, the notices come to agree with a m
 
 const full_size = 100_000
 const black_size = 500
-
-fn land_all(frames: Str, render: Int, size: Size) {
-  for range in frame_set(frames).ranges {
-    for frame in range.first..=range.last { land(frame, render, size) }
-  }
-}
 
 // Runs a scene on a machine that has frames 1 to 100 of render 1, all finished and at full size.
 fn with_long_shot(scene: fn()) {
@@ -928,16 +968,6 @@ test "a stretch that has far larger frames on just one side passes" with scenari
   })
 }
 
-fn layer_file(layer: Str, frame: Int) -> Text { "sh.{layer}.{frame.zero_pad(4)}.exr" }
-
-fn whole_frame(layer: Str, render: Int = 1) -> Text {
-  frame_bytes(render, if layer == "beauty" { 50_000 } else { 1000 })
-}
-
-fn land_in(layer: Str, frame: Int, render: Int = 1) {
-  write_file("shot/{layer_file(layer, frame)}", whole_frame(layer, render))
-}
-
 // Runs a scene on a machine that has frames 1 to 5 of beauty and depth, all finished.
 fn with_layers(scene: fn()) {
   scenarios.run(
@@ -945,10 +975,7 @@ fn with_layers(scene: fn()) {
     autostart: false,
     files: [("shot/a.ticket", "render 1\nframes 1-5\n")],
     () => {
-      for layer in ["beauty", "depth"] {
-        for frame in 1..=5 { land_in(layer, frame) }
-      }
-
+      for layer in ["beauty", "depth"] { land_all("1-5", 1, layer: layer) }
       scene()
     },
   )
@@ -981,7 +1008,7 @@ test "a shot is ready when all its layers are, whatever an unlisted one is doing
 
 test "a layer that has no files holds the shot back" with scenarios {
   with_layers(() => {
-    for frame in 1..=5 { remove_file("shot/{layer_file("depth", frame)}") }
+    for frame in 1..=5 { remove_file("shot/{frame_name(frame, "depth")}") }
     depth = lines_of("depth", ["wanted render 1: 1-5", "missing 1-5", "redo 1-5"])
     expect check(layered) == (1, finished("beauty") + depth + ["waiting depth"])
   })
@@ -1005,10 +1032,10 @@ test "an overwrite in any layer withdraws readiness, just once" with scenarios {
         == lines_of("beauty", ["landed render 1: 1-2,4-5", "writing 3"])
           + ["waiting beauty,depth"]
           + lines_of("beauty", ["missing 3", "writing none", "redo 3"])
-      held.add(whole_frame("depth"))
+      held.add(frame_bytes(1))
     })
 
-    land_in("beauty", 3)
+    land(3, 1, layer: "beauty")
     expect reader.after(5s).last_items(2) == ["waiting none", "ready 1-5"]
     expect reader.process.stdout().count("withdrawn") == 1
     expect reader.process.stdout().count("layer depth: redo") == 1
@@ -1021,9 +1048,7 @@ test "a layer's frame or draft isn't taken for the draft of one with a shorter n
   (list, writer) = each(("depth,depth_part", "depth_part"), ("depth", "depth"))
   with_layers(() => on_farm(() => {
     for layer in ["depth", "depth_part"] {
-      for frame in 1..=5 {
-        write_file("shot/sh.000{frame}.{layer}.exr", whole_frame(layer))
-      }
+      for frame in 1..=5 { write_file("shot/sh.000{frame}.{layer}.exr", frame_bytes(1)) }
     }
 
     _held = io.open_to_write("shot/{name}")
@@ -1038,10 +1063,10 @@ test "a layer's frame isn't redone when its draft becomes it with no event" with
     var reader = watch("{layered} --rescan 1h", ready: "1-5")
     remove_file("shot/sh.depth.0005.exr")
     expect reader.after(5s).last() == "layer depth: redo 5"
-    write_file("shot/sh.depth.0005.exr.part", whole_frame("depth"))
+    write_file("shot/sh.depth.0005.exr.part", frame_bytes(1))
     expect reader.after(1500ms).last() == "layer depth: redo none"
     remove_unreported("sh.depth.0005.exr.part")
-    write_unreported("sh.depth.0005.exr", whole_frame("depth"))
+    write_unreported("sh.depth.0005.exr", frame_bytes(1))
     expect reader.after(10s)
       == lines_of("depth", ["landed render 1: 1-5", "writing none"]) + ["waiting none", "ready 1-5"]
   })
@@ -1058,7 +1083,7 @@ test "without leases, every unconfirmed list comes with each ready notice" with 
         + lines_of("depth", lists)
         + ["ready 1-5"]
 
-    as_owner(() => land_in("depth", 3))
+    as_owner(() => land(3, 1, layer: "depth"))
     expect reader.after(1500ms).first() == "withdrawn"
     expect reader.after(5s) == [
       "unconfirmed a.ticket",
@@ -1095,8 +1120,8 @@ test "layers, a pattern and exemptions that don't go together exit with 2" with 
 
 test "a ticket for one layer leaves the others' frames alone" with scenarios {
   with_layers(() => {
-    write_file("shot/b.ticket", "render 2\nframes 2-4\nlayers beauty\n")
-    land_in("beauty", 2, render: 2)
+    issue(2, "2-4", name: "b", layers: "beauty")
+    land(2, 2, layer: "beauty")
     beauty = lines_of("beauty", [
       "wanted render 1: 1,5; render 2: 2-4",
       "landed render 1: 1,3-5; render 2: 2",
@@ -1105,10 +1130,10 @@ test "a ticket for one layer leaves the others' frames alone" with scenarios {
     ])
     expect check(layered) == (1, beauty + finished("depth") + ["waiting beauty"])
 
-    for frame in [3, 4] { land_in("beauty", frame, render: 2) }
+    for frame in [3, 4] { land(frame, 2, layer: "beauty") }
     expect check(layered).1.last() == "ready 1-5"
 
-    land_in("depth", 2, render: 2)
+    land(2, 2, layer: "depth")
     expect verdict(layered)
       == (
         1,
@@ -1124,29 +1149,28 @@ test "a ticket for one layer leaves the others' frames alone" with scenarios {
 
 test "a layer needs a ticket, and stalls while the others are worked on" with scenarios {
   with_layers(() => {
-    first_ticket = "render 1\nframes 1-5\nlayers beauty, depth\n"
-    write_file("shot/a.ticket", first_ticket)
+    issue(1, "1-5", name: "a", layers: "beauty, depth")
     var reader = start("{layered},fx --stall 5s")
     expect reader.after(3s).last_items(3)
       == ["layer fx: wanted none", "layer fx: redo none", "waiting fx"]
 
-    write_file("shot/fx.ticket", "render 1\nframes 4-7\nlayers fx\n")
+    issue(1, "4-7", name: "fx", layers: "fx")
     expect reader.after(4s).has("layer fx: redo 4-7") and reader.latest("layer fx: stalled") is none
     for _ in 0..4 {
-      land_in("beauty", 4)
-      write_file("shot/a.ticket", first_ticket)
+      land(4, 1, layer: "beauty")
+      issue(1, "1-5", name: "a", layers: "beauty, depth")
       _ = reader.after(1s)
     }
 
     expect reader.latest("layer fx: stalled") == "layer fx: stalled 4-7"
-    for frame in 4..=7 { land_in("fx", frame) }
+    for frame in 4..=7 { land(frame, 1, layer: "fx") }
     expect reader.after(5s).last() == "ready 1-7"
   })
 }
 
 test "a misspelled layer is one problem, and holds back every layer" with scenarios {
   with_layers(() => {
-    write_file("shot/b.ticket", "render 2\nframes 1-5\nlayers beauty,dpeth\n")
+    issue(2, "1-5", name: "b", layers: "beauty,dpeth")
     problem: List<Text> = ["problem b.ticket: --layers doesn't list dpeth", "pending b.ticket"]
     expect check(layered)
       == (1, problem + finished("beauty") + finished("depth") + ["waiting beauty,depth"])
@@ -1155,7 +1179,7 @@ test "a misspelled layer is one problem, and holds back every layer" with scenar
 
 test "without --layers, a ticket can't have a layers line" with scenarios {
   with_shot(() => {
-    write_file("shot/r2.ticket", "render 2\nframes 1\nlayers beauty\n")
+    issue(2, "1", layers: "beauty")
     problem = "problem r2.ticket: each line has to begin with render, frames or #"
     expect verdict() == (1, [problem, "pending r2.ticket", "redo none"])
   })
@@ -1163,8 +1187,8 @@ test "without --layers, a ticket can't have a layers line" with scenarios {
 
 test "sizes are compared, and frames exempted, within a layer" with scenarios {
   with_layers(() => {
-    write_file("shot/sh.beauty.0003.exr", frame_bytes(1, size: 2000))
-    write_file("shot/sh.depth.0003.exr", frame_bytes(1, size: 50))
+    land(3, 1, size: 2000, layer: "beauty")
+    land(3, 1, size: 50, layer: "depth")
     beauty = lines_of("beauty", ["suspect 3", "redo 3"])
     depth = lines_of("depth", ["suspect 3", "redo 3"])
     expect verdict(layered) == (1, beauty + depth + ["waiting beauty,depth"])
@@ -1222,11 +1246,11 @@ fn take_layer_step(edit folders: List<Folder>, step: LayerStep, is_reported: Boo
     }
     :land(part, frame, render) => {
       folders[Int(part)].frames[frame] = render
-      put(layer_file(part.name, frame), whole_frame(part.name, render), is_reported)
+      put(frame_name(frame, part.name), frame_bytes(render, whole_size(part.name)), is_reported)
     }
     :remove(part, frame) => {
       _ = folders[Int(part)].frames.swap_remove(frame)
-      put(layer_file(part.name, frame), none, is_reported)
+      put(frame_name(frame, part.name), none, is_reported)
     }
     :catch_up(part) => for frame in 4..=6 {
       wanted = folders[Int(part)].wanted(frame)
@@ -1288,31 +1312,12 @@ test "whatever happens in each layer, the notices come to agree with a model" (
   })
 }
 
-// Rewrites the frames of one layer. Each comes out either whole or black.
-fn run_layer(reader: Reader, part: Part, jobs: [Job]) {
-  for job in jobs {
-    name = layer_file(part.name, 1 + job.slot)
-    _ = tasks.sleep(100ms * job.before)
-    on_farm(() => {
-      if job.method is :remove_first { io.remove("shot/{name}") }
-      target = job.method.target(name, Int(part))
-      file = io.open_to_write("shot/{target}")
-      file.resize(0)
-      file.add(frame_bytes(1, size: 20))
-      _ = tasks.sleep(50ms + 100ms * job.midway)
-      expect reader.standing_notice() is none
-      if job.midway > 10 {
-        expect not latest_list(reader.lines(), "layer {part.name}: redo").has(1 + job.slot)
-        if reader.latest("redo") is not none {
-          expect not latest_list(reader.lines(), "redo").has(1 + job.slot)
-        }
-      }
-
-      if job.is_revised { file.write_at(0, whole_frame(part.name)) }
-      file.close()
-      if target != name { io.rename("shot/{target}", "shot/{name}") }
-    })
-  }
+// Each frame comes out either whole or black.
+fn repaints(jobs: [Job], layer: Str) -> List<Overwrite> {
+  jobs.map(job => {
+    contents = frame_bytes(1, if job.is_revised { whole_size(layer) } else { 20 })
+    Overwrite { job, frame: 1 + job.slot, contents, pause_at: 20 }
+  })
 }
 
 test "with both layers being written at once, each is judged as it would be alone" (
@@ -1323,7 +1328,10 @@ test "with both layers being written at once, each is judged as it would be alon
   with_layers(() => {
     option = if shows_shot_redo { "--shot-redo" } else { "" }
     var reader = watch("{layered} --allow-small depth:2 {option}", ready: "1-5")
-    _ = tasks.all(() => run_layer(reader, :beauty, beauty), () => run_layer(reader, :depth, depth))
+    _ = tasks.all(
+      () => run_machine(reader, 0, repaints(beauty, "beauty"), layer: "beauty"),
+      () => run_machine(reader, 1, repaints(depth, "depth"), layer: "depth"),
+    )
     _ = reader.after(5s)
 
     var is_ready = true
@@ -1347,20 +1355,12 @@ test "with both layers being written at once, each is judged as it would be alon
 // Runs a scene on a machine that has frames 1 to 10 of beauty and depth, but for those listed.
 fn with_holes(beauty: [Int], depth: [Int], scene: fn()) {
   with_layers(() => {
-    write_file("shot/a.ticket", "render 1\nframes 1-10\n")
-    for frame in 1..=10 {
-      land_sized("beauty", frame)
-      land_sized("depth", frame)
-    }
-
-    for frame in beauty { remove_file("shot/{layer_file("beauty", frame)}") }
-    for frame in depth { remove_file("shot/{layer_file("depth", frame)}") }
+    issue(1, "1-10", name: "a")
+    for layer in ["beauty", "depth"] { land_all("6-10", 1, layer: layer) }
+    for frame in beauty { remove_file("shot/{frame_name(frame, "beauty")}") }
+    for frame in depth { remove_file("shot/{frame_name(frame, "depth")}") }
     scene()
   })
-}
-
-fn land_sized(layer: Str, frame: Int, size: Size = 1000) {
-  write_file("shot/{layer_file(layer, frame)}", frame_bytes(1, size))
 }
 
 fn shot_redos(lines: [Text]) -> List<Text> { lines.filter(line => line.starts_with("redo ")) }
@@ -1392,8 +1392,8 @@ test "the shot's redo line is in the first report, even if it's empty" with scen
 
 test "the shot's redo line has outdated and suspect frames, unless they're exempt" with scenarios {
   with_holes([], [], () => {
-    write_file("shot/b.ticket", "render 2\nframes 1-2\nlayers beauty\n")
-    land_sized("depth", 3, size: 50)
+    issue(2, "1-2", name: "b", layers: "beauty")
+    land(3, 1, size: 50, layer: "depth")
     expect check("{layered} --shot-redo").1.filter(line => line.contains("redo"))
       == ["layer beauty: redo 1-2", "layer depth: redo 3", "redo 1-3"]
     expect shot_redos(check("{layered} --shot-redo --allow-small depth:3").1) == ["redo 1-2"]
@@ -1403,13 +1403,13 @@ test "the shot's redo line has outdated and suspect frames, unless they're exemp
 test "one layer's ticket puts a frame on the shot's redo line, and no ticket doesn't"
     with scenarios {
   with_holes([], [], () => {
-    write_file("shot/b.ticket", "render 1\nframes 11-12\nlayers depth\n")
-    land_sized("beauty", 20)
+    issue(1, "11-12", name: "b", layers: "depth")
+    land(20, 1, layer: "beauty")
     (_, lines) = check("{layered} --shot-redo")
     expect lines.has("layer beauty: unticketed 20") and lines.has("layer beauty: redo none")
     expect shot_redos(lines) == ["redo 11-12"]
 
-    land_sized("beauty", 11)
+    land(11, 1, layer: "beauty")
     expect shot_redos(check("{layered} --shot-redo").1) == ["redo 11-12"]
   })
 }
@@ -1418,9 +1418,9 @@ test "the shot's redo line shrinks as frames land" with scenarios {
   with_holes([2], [4], () => {
     var reader = start("{layered} --shot-redo")
     expect shot_redos(reader.after(3s)) == ["redo 2,4"]
-    land_sized("beauty", 2)
+    land(2, 1, layer: "beauty")
     expect shot_redos(reader.after(5s)) == ["redo 4"]
-    land_sized("depth", 4)
+    land(4, 1, layer: "depth")
     lines = reader.after(1m)
     expect shot_redos(lines) == ["redo none"]
     expect lines.last_items(2) == ["waiting none", "ready 1-10"]
@@ -1431,7 +1431,7 @@ test "the shot's redo line isn't repeated when only a layer's list changes" with
   with_holes([2, 3, 4], [], () => {
     var reader = start("{layered} --shot-redo")
     expect shot_redos(reader.after(3s)) == ["redo 2-4"]
-    write_file("shot/b.ticket", "render 2\nframes 3\nlayers depth\n")
+    issue(2, "3", name: "b", layers: "depth")
     expect reader.after(1m).filter(line => line.contains("redo")) == ["layer depth: redo 3"]
   })
 }
@@ -1470,8 +1470,8 @@ test "--help lists --shot-redo" with scenarios {
 
 test "a second --layers is refused, and doesn't hide the first one's old frames" with scenarios {
   with_layers(() => {
-    write_file("shot/a.ticket", "render 2\nframes 1-5\n")
-    for frame in 1..=5 { land_in("beauty", frame, render: 2) }
+    issue(2, "1-5", name: "a")
+    for frame in 1..=5 { land(frame, 2, layer: "beauty") }
     command = `shot sh.{layer}.####.exr`
     (code, lines) = check("{command} --layers depth,beauty")
     expect code == 1 and lines.has("layer depth: redo 1-5")
@@ -1521,7 +1521,7 @@ test "a command line is either refused, or heeded in every layer and exemption t
   given: Uses,
 ) with scenarios {
   with_layers(() => {
-    for part in Part.all { land_sized(part.name, 3, size: 20) }
+    for part in Part.all { land(3, 1, size: 20, layer: part.name) }
     options = given.map(use => use.text()).join(" ")
     (code, lines) = check(`shot sh.{layer}.####.exr ` + options)
     (lists, exemptions) =
@@ -1666,29 +1666,25 @@ test "once every writer has gone, a running watcher comes to the answer that --o
 
 // Runs a scene on a machine whose ticket is for 1 to 5, an hour after frames 1 to 3 landed.
 fn with_dead_range(scene: fn()) {
-  scenarios.run(main, autostart: false, files: [("shot/notes.txt", "")], () => {
+  with_folder(() => {
     issue(1, "1-5")
-    land_all("1-3", 1, 1000)
+    land_all("1-3", 1)
     _ = tasks.sleep(1h)
     scene()
   })
 }
 
-fn issue_chunk(name: Str, frames: Str) {
-  write_file("shot/{name}.ticket", "render 1\nframes {frames}\n")
-}
-
 test "a ticket for other frames of the render hides no stall" with scenarios {
   (frames, missing) = each(("100-110", "4-5,100-110"), ("6-10", "4-10"), ("3,6-10", "4-10"))
   with_dead_range(() => {
-    issue_chunk("b", frames)
+    issue(1, frames, name: "b")
     expect verdict() == (1, ["missing {missing}", "stalled 4-5", "redo {missing}"])
   })
 }
 
 test "one that covers a frame of the range puts its stall off" with scenarios {
   with_dead_range(() => {
-    issue_chunk("b", "5-10")
+    issue(1, "5-10", name: "b")
     expect verdict() == (1, ["missing 4-10", "redo 4-10"])
     _ = tasks.sleep(10m)
     expect verdict() == (1, ["missing 4-10", "stalled 4-10", "redo 4-10"])
@@ -1698,9 +1694,9 @@ test "one that covers a frame of the range puts its stall off" with scenarios {
 test "so does one that covered a frame of it until it changed" with scenarios {
   with_dead_range(() => {
     var reader = start()
-    issue_chunk("b", "5")
+    issue(1, "5", name: "b")
     expect reader.after(11m).last() == "stalled 4-5"
-    issue_chunk("b", "1")
+    issue(1, "1", name: "b")
     _ = reader.after(9m)
     expect reader.latest("stalled") == "stalled none"
     expect reader.after(2m) == ["stalled 4-5"]
@@ -1713,7 +1709,7 @@ test "a range stalls while a render's later chunks are still being issued" with 
     var reader = start("{plain} --stall 3s --rescan 1s --settle 200ms")
 
     for frame in [100, 110, 120] {
-      issue_chunk("{frame}", "{frame}")
+      issue(1, "{frame}", name: "{frame}")
       _ = reader.after(2s)
     }
 
@@ -1730,9 +1726,7 @@ fn Order.covers(self, first: Int, last: Int) -> Bool {
   min(@a, @b) <= last and first <= max(@a, @b)
 }
 
-fn Order.write(self, name: Str) {
-  write_file("shot/{name}.ticket", "render {@render}\nframes {min(@a, @b)}-{max(@a, @b)}\n")
-}
+fn Order.frames(self) -> Text { "{min(@a, @b)}-{max(@a, @b)}" }
 
 test "whatever ticket is issued, rewritten or removed, other frames' ranges stay stalled" (
   orders: Orders,
@@ -1740,8 +1734,8 @@ test "whatever ticket is issued, rewritten or removed, other frames' ranges stay
   change: Order?,
   is_first_replaced: Bool,
 ) with scenarios {
-  scenarios.run(main, autostart: false, files: [("shot/notes.txt", "")], () => {
-    for at, order in orders { order.write("{at}") }
+  with_folder(() => {
+    for at, order in orders { issue(order.render, order.frames(), name: "{at}") }
     for (frame, render) in landings { land(frame, render) }
     _ = tasks.sleep(1h)
     var reader = start()
@@ -1749,7 +1743,7 @@ test "whatever ticket is issued, rewritten or removed, other frames' ranges stay
 
     if is_first_replaced and change is none { remove_file("shot/0.ticket") }
     if change is some(order) {
-      order.write(if is_first_replaced { "0" } else { "new" })
+      issue(order.render, order.frames(), name: if is_first_replaced { "0" } else { "new" })
     }
 
     _ = reader.after(5s)
@@ -1813,9 +1807,9 @@ test "when nothing has changed for long, just what's missing, outdated or writin
   writers: Writers,
   has_tickets: Bool,
 ) with scenarios {
-  scenarios.run(main, autostart: false, files: [("shot/notes.txt", "")], () => on_farm(() => {
+  with_folder(() => on_farm(() => {
     if has_tickets {
-      for at, order in orders { order.write("{at}") }
+      for at, order in orders { issue(order.render, order.frames(), name: "{at}") }
     }
 
     for (frame, render) in landings { land(frame, render) }
