@@ -4,92 +4,15 @@ import io
 import system { FileTime }
 import tasks
 import unix { Watch }
+import server/scenarios { CommandResult, remove_file, run_command, write_file }
 import ./helpers { frame_set }
 import ./ranges { FrameSet }
-import server/scenarios {
-  CommandResult, HostProcess, main_host, remove_file, run_command, start_command, write_file,
+import ./scenes/farm {
+  Part, Pause, Relight, Revision, as_owner, become_coordinator, frame_bytes, frame_name, issue,
+  land, land_all, land_unreported, layered, on_farm, plain, remove_unreported, whole_size,
+  with_folder, with_layers, with_shot, write_unreported,
 }
-
-fn frame_bytes(render: Int, size: Size = 1000) -> Text { "[render {render}]".pad_end(size) }
-
-// With no layer, it's a frame of the plain shot.
-fn frame_name(frame: Int, layer: Str = "") -> Text {
-  if layer == "" { "f.{frame.zero_pad(4)}.exr" } else { "sh.{layer}.{frame.zero_pad(4)}.exr" }
-}
-
-// The beauty is far larger than the rest, so comparing sizes across layers would show.
-fn whole_size(layer: Str) -> Size {
-  if layer == "beauty" { 50_000 } else { 1000 }
-}
-
-fn land(frame: Int, render: Int, size: Size? = none, layer: Str = "") {
-  write_file("shot/{frame_name(frame, layer)}", frame_bytes(render, size else whole_size(layer)))
-}
-
-fn land_all(frames: Str, render: Int, size: Size? = none, layer: Str = "") {
-  for range in frame_set(frames).ranges {
-    for frame in range.first..=range.last { land(frame, render, size, layer) }
-  }
-}
-
-// Writes NAME.ticket. With no name, render 2's is r2.ticket.
-fn issue(render: Int, frames: Str, name: Str? = none, layers: Str? = none) {
-  var text = "render {render}\nframes {frames}\n"
-  if layers is some(list) { text.add("layers {list}\n") }
-  write_file(
-    if name is some(given) { "shot/{given}.ticket" } else { "shot/r{render}.ticket" },
-    text,
-  )
-}
-
-// Runs a scene on a machine whose shot has no tickets or frames yet.
-fn with_folder(scene: fn()) {
-  scenarios.run(main, autostart: false, files: [("shot/notes.txt", "")], scene)
-}
-
-// Runs a scene on a machine that has frames 1 to 9 of render 1, all finished.
-fn with_shot(scene: fn()) {
-  with_folder(() => {
-    issue(1, "1-9")
-    land_all("1-9", 1)
-    scene()
-  })
-}
-
-fn without_times(output: Str) -> List<Text> {
-  output.lines().map(line => copy (line.cut(' ').1 else panic("a line begins with its time")))
-}
-
-// The command lines for the shots that `with_shot` and `with_layers` make.
-const plain = "shot f.####.exr"
-const layered = `shot sh.{layer}.####.exr --layers beauty,depth`
-
-// Runs the command with --once, and returns its exit code and its lines.
-fn check(command: Str = plain) -> (Int, List<Text>) {
-  result = run_command("{command} --once")
-  (result.exit_code, without_times(result.stdout))
-}
-
-// Like `check`, without the lines that say which render each frame is from.
-fn verdict(command: Str = plain) -> (Int, List<Text>) {
-  (code, lines) = check(command)
-  (code, lines.filter(line => topic_of(line) is not "wanted" | "landed"))
-}
-
-fn topic_of(line: Str) -> Str {
-  rest = if line.starts_with("layer ") { line.cut_text(": ").1 else line } else { line }
-  rest.cut(' ').0
-}
-
-// Returns the frames on the latest line with this heading, such as "stalled" or "layer fx: redo".
-fn latest_list(lines: [Text], heading: Str) -> FrameSet {
-  line = lines.last_where(line => line.starts_with("{heading} ")) else {
-    if topic_of(heading) == "redo" { panic("the first report has each redo list") }
-    return FrameSet.new()
-  }
-
-  FrameSet.read(line.trim_prefix("{heading} ")) else panic("it's a list of frames")
-}
+import ./scenes/readers { Reader, check, latest_list, lines_of, start, verdict, watch }
 
 test "a finished shot is ready" with scenarios {
   with_shot(() => {
@@ -152,61 +75,6 @@ test "a wrong command line or a missing folder exits with 2" with scenarios {
     option = each("--settle 0s", "--suspect-below 101", "--allow-small 2-1")
     expect check("{plain} {option}") == (2, [])
   })
-}
-
-// A running watcher, and how many of its lines the test has read.
-type Reader { process: HostProcess, seen: Size = 0 }
-
-fn start(command: Str = plain) -> Reader { Reader { process: start_command(command) } }
-
-// Starts watching a finished shot, and reads as far as its ready notice.
-fn watch(command: Str = plain, ready: Str = "1-9") -> Reader {
-  var reader = start(command)
-  expect reader.after(3s).last() == "ready {ready}"
-  reader
-}
-
-// Returns all the lines so far.
-fn Reader.lines(self) -> List<Text> { without_times(@process.stdout()) }
-
-// Lets the time pass, and returns the lines that are new.
-fn Reader.after(edit self, time: Duration) -> List<Text> {
-  _ = tasks.sleep(time)
-  lines = @lines()
-  copy lines[replace(edit @seen, lines.size)..]
-}
-
-fn Reader.latest(self, topic: Str) -> Text? {
-  copy @lines().last_where(line => line.starts_with("{topic} "))
-}
-
-// Returns the frames in the latest ready notice, unless it has been withdrawn.
-fn Reader.standing_notice(self) -> FrameSet? {
-  lines = @lines()
-  latest = try lines.last_where(line => line == "withdrawn" or line.starts_with("ready "))
-  frame_set(try latest.strip_prefix("ready "))
-}
-
-fn Reader.is_told_ready_in(edit self, time: Duration) -> Bool {
-  @after(time).any(line => line.starts_with("ready "))
-}
-
-// Does file operations as another program on the machine would, with their events.
-fn on_farm<R>(f: fn() -> R fails io.Error) -> R {
-  main_host().run_function(() => f() catch e { panic("a file operation failed: {e}") })
-}
-
-// Changes a file with no event, as another machine does over NFS.
-fn write_unreported(name: Str, contents: Str) {
-  main_host().edit_disk(disk => { disk.files["shot/{name}"] = copy contents.bytes })
-}
-
-fn land_unreported(frame: Int, render: Int, size: Size = 1001) {
-  write_unreported(frame_name(frame), frame_bytes(render, size))
-}
-
-fn remove_unreported(name: Str) {
-  main_host().edit_disk(disk => { _ = disk.files.swap_remove("shot/{name}") })
 }
 
 test "an overwrite withdraws readiness at once, and isn't redone while it's open" with scenarios {
@@ -427,11 +295,6 @@ test "a frame isn't redone when its draft becomes it with no event" with scenari
   })
 }
 
-// The files so far are root's, so after this the system won't say whether they're open.
-fn become_coordinator() {
-  main_host().edit_disk(disk => { disk.user = 1000 })
-}
-
 test "another user's frame that has been open since before the start isn't passed in silence"
     with scenarios {
   with_shot(() => on_farm(() => {
@@ -460,14 +323,6 @@ test "a strict watcher is held back by another user's draft until it's removed" 
     expect reader.after(5s).last() == "ready 1-9"
     expect reader.process.stderr().count("framewatch: warning: ") == 1
   })
-}
-
-// Acts as root, who then owns any new file, whoever the watcher runs as.
-fn as_owner<R>(f: fn() -> R fails io.Error) -> R {
-  user = main_host().edit_disk(disk => replace(edit disk.user, 0))
-  result = on_farm(f)
-  main_host().edit_disk(disk => { disk.user = user })
-  result
 }
 
 // Runs a scene with a watcher that began on an empty folder. Frames 1 to 5 are asked for after
@@ -676,7 +531,6 @@ test "a range stalls while others go on, and a hung writer is stalled but not re
 
 type Method = in_place | remove_first | by_draft | by_draft_with_extension
 type Third = Int where 0 <= it <= 2
-type Pause = Int where 0 <= it <= 40  // Tenths of a second.
 data Job { slot: Third, is_revised: Bool, method: Method, before: Pause, midway: Pause }
 type Jobs = List<Job> where it.size <= 12
 
@@ -767,7 +621,6 @@ test "with three machines writing at once, the notices keep to the truth" (
 }
 
 type Place = Int where 7 <= it <= 10  // The shot's first ticket ends at 9.
-type Revision = Int where 1 <= it <= 3
 
 type Step =
   | issue(Revision, Place, Place)
@@ -967,21 +820,6 @@ test "a stretch that has far larger frames on just one side passes" with scenari
     expect verdict() == (0, ["redo none", "ready 1-100"])
   })
 }
-
-// Runs a scene on a machine that has frames 1 to 5 of beauty and depth, all finished.
-fn with_layers(scene: fn()) {
-  scenarios.run(
-    main,
-    autostart: false,
-    files: [("shot/a.ticket", "render 1\nframes 1-5\n")],
-    () => {
-      for layer in ["beauty", "depth"] { land_all("1-5", 1, layer: layer) }
-      scene()
-    },
-  )
-}
-
-fn lines_of(layer: Str, lists: [Str]) -> List<Text> { lists.map(list => "layer {layer}: {list}") }
 
 fn finished(layer: Str) -> List<Text> {
   lines_of(layer, ["wanted render 1: 1-5", "landed render 1: 1-5", "redo none"])
@@ -1199,11 +1037,6 @@ test "sizes are compared, and frames exempted, within a layer" with scenarios {
   })
 }
 
-table Part {
-  beauty
-  depth
-}
-
 // A ticket's layers line, and the layers that it then covers. With none, the ticket is a problem.
 table Scope  | line: Str              | parts: List<Part> {
   unsaid     | ""                     | [:beauty, :depth]
@@ -1214,7 +1047,6 @@ table Scope  | line: Str              | parts: List<Part> {
 }
 
 type Spot = Int where 4 <= it <= 6  // The layered shot's first ticket ends at 5.
-type Relight = Int where 2 <= it <= 3
 
 type LayerStep =
   | issue(Relight, Scope, Spot, Spot)
