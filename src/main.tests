@@ -41,7 +41,7 @@ test "holes, old frames and small ones are listed to be redone" with scenarios {
   })
 }
 
-test "the options change what's suspect" with scenarios {
+test "--suspect-below, --allow-small and --neighbors each change what's suspect" with scenarios {
   with_shot(() => {
     land(5, 1, size: 400)
     expect check().0 == 1
@@ -108,7 +108,7 @@ test "a draft withdraws readiness before it's renamed over its frame" with scena
   })
 }
 
-test "so does one that keeps the frame's extension" with scenarios {
+test "a draft that keeps its frame's extension withdraws readiness" with scenarios {
   with_shot(() => {
     var reader = watch()
     on_farm(() => {
@@ -123,7 +123,8 @@ test "so does one that keeps the frame's extension" with scenarios {
   })
 }
 
-test "a missing frame isn't redone until such a draft is closed" with scenarios {
+test "a missing frame isn't redone until a draft that keeps its extension is closed"
+    with scenarios {
   name = each("f.0003.tmp.exr", "f.0003.a1b2c3d4.temp.exr", "f.0003_part.exr", "f.0003.partial.exr")
   with_shot(() => on_farm(() => {
     io.remove("shot/f.0003.exr")
@@ -188,7 +189,7 @@ test "other files and subfolders don't disturb a ready shot" with scenarios {
   })
 }
 
-test "nor does a change of a frame's mode, once it has settled" with scenarios {
+test "a change of a settled frame's mode doesn't disturb a ready shot" with scenarios {
   with_shot(() => {
     var reader = watch()
     land(5, 1)
@@ -219,7 +220,7 @@ test "an overwrite that has no event withdraws readiness without a rescan" with 
 }
 
 // A write through a mapping may show in no other way until the file is closed.
-test "so does opening a frame or a ticket to write it" with scenarios {
+test "opening a frame or a ticket to write it withdraws readiness without a rescan" with scenarios {
   with_shot(() => {
     var reader = watch("{plain} --rescan 1h")
     name = each("f.0005.exr", "r1.ticket")
@@ -784,7 +785,8 @@ test "black frames are suspect when they alternate with full ones" with scenario
   })
 }
 
-test "a stretch has to be under a tenth, or under a lower --suspect-below" with scenarios {
+test "a stretch is suspect only under a tenth of the size, or under a lower --suspect-below"
+    with scenarios {
   with_long_shot(() => {
     land_all("41-60", 1, 10_000)
     expect verdict() == (0, ["redo none", "ready 1-100"])
@@ -1314,7 +1316,7 @@ test "a second --layers is refused, and doesn't hide the first one's old frames"
   })
 }
 
-test "so is a second --allow-small" with scenarios {
+test "a second --allow-small is refused" with scenarios {
   with_shot(() => {
     result = run_command("{plain} --once --allow-small=3 --allow-small {each(7, 3)}")
     expect result.exit_code == 2 and result.stdout == ""
@@ -1322,7 +1324,7 @@ test "so is a second --allow-small" with scenarios {
   })
 }
 
-test "any other option may be repeated, and its last value wins" with scenarios {
+test "an option that takes no list may be repeated, and its last value wins" with scenarios {
   with_shot(() => {
     options = "--settle 1h --settle 20ms --strict --strict --suspect-below 50 --suspect-below 40"
     land(5, 1, size: 400)
@@ -1399,7 +1401,8 @@ test "another user's empty lock file holds its frame back only until --stall has
   })
 }
 
-test "another user's empty frame is then redone, unless the watcher is strict" with scenarios {
+test "another user's empty frame is redone after --stall, unless the watcher is strict"
+    with scenarios {
   is_strict = each(false, true)
   options = "--stall 5s --rescan 1s {if is_strict { "--strict" } else { "" }}"
   with_new_shot(options, is_owner: false, (edit reader) => {
@@ -1416,7 +1419,8 @@ test "another user's empty frame is then redone, unless the watcher is strict" w
   })
 }
 
-test "another user's frame that's open and empty isn't redone meanwhile" with scenarios {
+test "another user's frame that's open and empty isn't redone before --stall has passed"
+    with scenarios {
   with_new_shot("", is_owner: false, (edit reader) => on_farm(() => {
     _ = reader.after(5s)
     expect reader.latest("redo") == "redo 3"
@@ -1514,7 +1518,7 @@ test "a ticket for other frames of the render hides no stall" with scenarios {
   })
 }
 
-test "one that covers a frame of the range puts its stall off" with scenarios {
+test "a ticket that covers a frame of a dead range puts its stall off" with scenarios {
   with_dead_range(() => {
     issue(1, "5-10", name: "b")
     expect verdict() == (1, ["missing 4-10", "redo 4-10"])
@@ -1523,7 +1527,8 @@ test "one that covers a frame of the range puts its stall off" with scenarios {
   })
 }
 
-test "so does one that covered a frame of it until it changed" with scenarios {
+test "a ticket that covered a frame of a dead range until it changed puts its stall off"
+    with scenarios {
   with_dead_range(() => {
     var reader = start()
     issue(1, "5", name: "b")

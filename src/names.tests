@@ -60,7 +60,12 @@ test "text before the extension makes a draft, if it ends in a separator and a m
   expect shape.role_with("0{number}", ending) is none
 }
 
-test "and no other text there does" (shape: Shape, frame: Frame, text: Text, mark: Mark) {
+test "text before the extension makes no draft unless it ends in a separator and a mark" (
+  shape: Shape,
+  frame: Frame,
+  text: Text,
+  mark: Mark,
+) {
   if shape is :marked { return }  // Its extension alone can make a draft.
   word = mark.name
   near_miss = each(word, "{text}-{word}", "{text}.x{word}", "{text}.{word}s", "{text}.{word}.")
@@ -70,7 +75,7 @@ test "and no other text there does" (shape: Shape, frame: Frame, text: Text, mar
 // With no dot after the number, there's no extension.
 expect role(each("sh.0003.tmp.exr", "sh.0003_tmp", "sh_tmp.0003"), "sh.####") is none
 
-test "other files have no role" {
+test "a file that isn't a frame, a draft or a ticket has no role" {
   name = each(
     "",
     "sh010.42.exr",

@@ -143,7 +143,7 @@ type Reach = u16 where it <= 12
 data Chunk { length: Length, outcome: Outcome, is_exempt: Bool }
 type Chunks = List<Chunk> where 1 <= it.size <= 12
 
-test "so does one on a shot that's handed out in chunks, which land in any order" (
+test "a report agrees with the model on a shot whose chunks land in any order" (
   chunks: Chunks,
   reach: Reach,
   percent: Percent,

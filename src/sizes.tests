@@ -14,7 +14,7 @@ test "a frame has to be under half the size of its neighbors" {
   expect undersized([100, 100, 50, 100, 100]) == []
 }
 
-test "the first and last frames are judged too, but a lone one can't be" {
+test "the first and last frames are judged by size, but a lone one can't be" {
   expect undersized([1, 100, 100, 100, 1]) == [0, 4]
   expect undersized([1]) == []
 }
@@ -56,7 +56,7 @@ test "empty, equal and enormous sizes are judged like any others" {
   expect undersized([1 << 56, 0, 1 << 56, 1 << 56], SizeRule { reach: 0 }) == [1]
 }
 
-test "the share can be changed, and frames can be exempted" {
+test "the share that makes a frame suspect can be changed, and frames can be exempted" {
   expect undersized([100, 89, 100], SizeRule { percent: 90 }) == [1]
   expect undersized([100, 1, 100], SizeRule { percent: 0 }) == []
   expect undersized([1, 100, 100, 100, 1], SizeRule { exempt: frame_set("0") }) == [4]

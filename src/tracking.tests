@@ -54,7 +54,7 @@ test "if the system can't tell what's open, a write or an empty new file awaits 
   expect tracker.frame_at(1h + 2s) == :rendered(1, 20)
 }
 
-test "but an empty new file waits no longer than --stall, unless it's written to" {
+test "an empty new file awaits its close no longer than --stall, unless it's written to" {
   is_written = each(false, true)
   var tracker = Tracker.new(2s, stall: 5s)
   _ = tracker.observe("f", :frame(0, 7), frame_look(0, is_open: none), :created, at(0s))

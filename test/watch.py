@@ -67,7 +67,7 @@ def a_write_through_a_mapping_has_no_event():
         watcher.expect(outdated="2", redo="2")
 
 
-def nor_has_a_write_by_a_name_in_another_folder():
+def a_write_by_a_name_in_another_folder_has_no_event():
     finished_shot("linked", 5)
     os.link(name("linked", 4), "other-name")
     with Watcher("linked", "--rescan", "1h") as watcher:
@@ -295,7 +295,7 @@ def the_path_comes_to_name_another_folder():
 many_machines_revise_a_shot()
 a_writer_hangs_and_is_killed()
 a_write_through_a_mapping_has_no_event()
-nor_has_a_write_by_a_name_in_another_folder()
+a_write_by_a_name_in_another_folder_has_no_event()
 a_writer_holds_a_lease()
 a_reader_gives_its_lease_back()
 no_lease_holds_up_a_report()
