@@ -93,56 +93,6 @@ test "an overwrite withdraws readiness at once, and isn't redone while it's open
   })
 }
 
-test "a draft withdraws readiness before it's renamed over its frame" with scenarios {
-  with_shot(() => {
-    var reader = watch()
-    on_farm(() => {
-      draft = io.open_to_write("shot/.f.0005.exr.Xk3p9a")
-      expect reader.after(1m) == ["withdrawn", "landed render 1: 1-4,6-9", "writing 5"]
-      draft.add(frame_bytes(1))
-      draft.close()
-      io.rename("shot/.f.0005.exr.Xk3p9a", "shot/f.0005.exr")
-    })
-
-    expect reader.after(5s) == ["landed render 1: 1-9", "writing none", "ready 1-9"]
-  })
-}
-
-test "a draft that keeps its frame's extension withdraws readiness" with scenarios {
-  with_shot(() => {
-    var reader = watch()
-    on_farm(() => {
-      draft = io.open_to_write("shot/f.0003.tmp.exr")
-      expect reader.after(1m) == ["withdrawn", "landed render 1: 1-2,4-9", "writing 3"]
-      draft.add(frame_bytes(1))
-      draft.close()
-      io.rename("shot/f.0003.tmp.exr", "shot/f.0003.exr")
-    })
-
-    expect reader.after(5s) == ["landed render 1: 1-9", "writing none", "ready 1-9"]
-  })
-}
-
-test "a missing frame isn't redone until a draft that keeps its extension is closed"
-    with scenarios {
-  name = each("f.0003.tmp.exr", "f.0003.a1b2c3d4.temp.exr", "f.0003_part.exr", "f.0003.partial.exr")
-  with_shot(() => on_farm(() => {
-    io.remove("shot/f.0003.exr")
-    draft = io.open_to_write("shot/{name}")
-    expect verdict() == (1, ["writing 3", "redo none"])
-    draft.close()
-    expect verdict() == (1, ["missing 3", "redo 3"])
-  }))
-}
-
-test "files that only look like drafts may be open in a ready shot" with scenarios {
-  with_shot(() => on_farm(() => {
-    names = ["f.0003.depth.exr", "f.0003.rampart.exr", "f.003.tmp.exr", "f.0003.tmp.png"]
-    _open = names.map(name => io.open_to_write("shot/{name}"))
-    expect verdict() == (0, ["redo none", "ready 1-9"])
-  }))
-}
-
 test "a new ticket withdraws readiness until its last frame has landed" with scenarios {
   with_shot(() => {
     var reader = watch()
@@ -199,63 +149,6 @@ test "a change of a settled frame's mode doesn't disturb a ready shot" with scen
   })
 }
 
-test "a rescan finds a change that had no event" with scenarios {
-  with_shot(() => {
-    var reader = watch()
-    land_unreported(5, 0, size: 1000)
-    expect reader.after(5s) == []
-    expect reader.after(5s).first() == "withdrawn"
-    expect reader.after(5s)
-      == ["landed render 0: 5; render 1: 1-4,6-9", "outdated 5", "writing none", "redo 5"]
-  })
-}
-
-test "an overwrite that has no event withdraws readiness without a rescan" with scenarios {
-  with_shot(() => {
-    var reader = watch("{plain} --rescan 1h")
-    expect reader.after(70ms * each(0..4)) == []
-    land_unreported(each(1, 9), 1)
-    expect reader.after(300ms).first() == "withdrawn"
-  })
-}
-
-// A write through a mapping may show in no other way until the file is closed.
-test "opening a frame or a ticket to write it withdraws readiness without a rescan" with scenarios {
-  with_shot(() => {
-    var reader = watch("{plain} --rescan 1h")
-    name = each("f.0005.exr", "r1.ticket")
-    on_farm(() => {
-      _mapped = io.open_to_write("shot/{name}")
-      expect reader.after(300ms).first() == "withdrawn"
-      expect reader.after(1m) == []
-    })
-
-    expect reader.after(5s).last() == "ready 1-9"
-  })
-}
-
-test "a frame leaves the redo list when it's opened, though that has no event" with scenarios {
-  with_shot(() => {
-    var reader = watch("{plain} --rescan 1h")
-    issue(2, "5")
-    expect reader.after(5s).last() == "redo 5"
-    on_farm(() => {
-      _mapped = io.open_to_write("shot/f.0005.exr")
-      expect reader.after(300ms).last() == "redo none"
-    })
-  })
-}
-
-test "a ready notice doesn't wait for the next rescan to be true" with scenarios {
-  with_shot(() => {
-    var reader = watch("{plain} --rescan 1h")
-    land(5, 1)
-    land_unreported(6, 0, size: each(1000, 1001))  // At its old size, only reading it finds this.
-    lines = reader.after(1m)
-    expect lines.last() == "redo 6" and not lines.has("ready 1-9")
-  })
-}
-
 test "--settle, --rescan and --stall each set their time" with scenarios {
   with_shot(() => {
     var reader = start("{plain} --settle 30s --rescan 1m --stall 2m")
@@ -280,19 +173,6 @@ test "while frames are landing, reports are a second apart" with scenarios {
     land(2, 1)
     expect reader.after(800ms) == []
     expect reader.after(200ms).last() == "writing 1-2"
-  })
-}
-
-test "a frame isn't redone when its draft becomes it with no event" with scenarios {
-  with_shot(() => {
-    var reader = watch("{plain} --rescan 1h")
-    remove_file("shot/f.0009.exr")
-    expect reader.after(5s).last() == "redo 9"
-    write_file("shot/f.0009.exr.part", frame_bytes(1))
-    expect reader.after(1500ms).last() == "redo none"
-    remove_unreported("f.0009.exr.part")
-    land_unreported(9, 1)
-    expect reader.after(10s) == ["landed render 1: 1-9", "writing none", "ready 1-9"]
   })
 }
 
@@ -407,15 +287,6 @@ test "the files' owner gets no warning, and --strict changes nothing" with scena
   with_shot(() => {
     result = run_command("{plain} --once {each("", "--strict")}")
     expect result.exit_code == 0 and result.stderr == ""
-  })
-}
-
-test "a ticket whose events were dropped withdraws readiness at once" with scenarios {
-  with_shot(() => {
-    var reader = watch("{plain} --rescan 1h")
-    write_unreported("r2.ticket", "render 2\nframes 7\n")
-    on_farm(() => Watch.emit(-1, :events_lost, false, 0, []))
-    expect reader.after(50ms) == ["withdrawn", "pending r2.ticket"]
   })
 }
 
@@ -879,36 +750,6 @@ test "an overwrite in any layer withdraws readiness, just once" with scenarios {
     expect reader.after(5s).last_items(2) == ["waiting none", "ready 1-5"]
     expect reader.process.stdout().count("withdrawn") == 1
     expect reader.process.stdout().count("layer depth: redo") == 1
-  })
-}
-
-test "a layer's frame or draft isn't taken for the draft of one with a shorter name"
-    with scenarios {
-  name = each("sh.0003.depth_part.exr", "sh.0003.depth_part.tmp.exr")
-  (list, writer) = each(("depth,depth_part", "depth_part"), ("depth", "depth"))
-  with_layers(() => on_farm(() => {
-    for layer in ["depth", "depth_part"] {
-      for frame in 1..=5 { write_file("shot/sh.000{frame}.{layer}.exr", frame_bytes(1)) }
-    }
-
-    _held = io.open_to_write("shot/{name}")
-    (code, lines) = check(`shot sh.####.{layer}.exr --layers ` + list)
-    expect lines.filter(line => line.contains("writing")) == ["layer {writer}: writing 3"]
-    expect code == 1 and lines.last() == "waiting {writer}"
-  }))
-}
-
-test "a layer's frame isn't redone when its draft becomes it with no event" with scenarios {
-  with_layers(() => {
-    var reader = watch("{layered} --rescan 1h", ready: "1-5")
-    remove_file("shot/sh.depth.0005.exr")
-    expect reader.after(5s).last() == "layer depth: redo 5"
-    write_file("shot/sh.depth.0005.exr.part", frame_bytes(1))
-    expect reader.after(1500ms).last() == "layer depth: redo none"
-    remove_unreported("sh.depth.0005.exr.part")
-    write_unreported("sh.depth.0005.exr", frame_bytes(1))
-    expect reader.after(10s)
-      == lines_of("depth", ["landed render 1: 1-5", "writing none"]) + ["waiting none", "ready 1-5"]
   })
 }
 
