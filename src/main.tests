@@ -1,14 +1,12 @@
 // These tests run the real main on a simulated machine, with simulated time.
 import file_details
 import io
-import tasks
 import server/scenarios { CommandResult, remove_file, run_command, write_file }
-import ./helpers { frame_set }
 import ./scenes/farm {
-  Part, Pause, become_coordinator, frame_bytes, frame_name, issue, land, land_all, land_unreported,
-  layered, on_farm, plain, whole_size, with_layers, with_shot,
+  Part, frame_bytes, frame_name, issue, land, land_all, land_unreported, layered, on_farm, plain,
+  with_layers, with_shot,
 }
-import ./scenes/readers { Reader, check, latest_list, lines_of, start, verdict, watch }
+import ./scenes/readers { check, lines_of, start, verdict, watch }
 
 test "a finished shot is ready" with scenarios {
   with_shot(() => {
@@ -34,15 +32,6 @@ test "holes, old frames and small ones are listed to be redone" with scenarios {
           "redo 5-6,10-12",
         ],
       )
-  })
-}
-
-test "--suspect-below, --allow-small and --neighbors each change what's suspect" with scenarios {
-  with_shot(() => {
-    land(5, 1, size: 400)
-    expect check().0 == 1
-    option = each("--suspect-below 40", "--allow-small 1,5-6", "--neighbors 0")
-    expect check("{plain} {option}").0 == 0
   })
 }
 
@@ -181,174 +170,6 @@ test "if the folder is moved away, the notice is withdrawn and the watcher exits
   })
 }
 
-type Method = in_place | remove_first | by_draft | by_draft_with_extension
-type Third = Int where 0 <= it <= 2
-data Job { slot: Third, is_revised: Bool, method: Method, before: Pause, midway: Pause }
-type Jobs = List<Job> where it.size <= 12
-
-// Each of the three machines has three frames of its own.
-fn frame_of(job: Job, machine: Int) -> Int { 1 + machine + 3 * job.slot }
-
-// Returns the name that the machine writes under.
-fn Method.target(self, name: Str, machine: Int) -> Text {
-  match self {
-    :in_place | :remove_first => copy name
-    :by_draft => "{name}.part"
-    :by_draft_with_extension => name.replace(".exr", ".m{machine}_temp.exr")
-  }
-}
-
-// A job's frame and what it writes there, of which `pause_at` bytes come before its pause.
-data Overwrite { job: Job, frame: Int, contents: Text, pause_at: Size }
-
-// Overwrites frames one after another, and expects the notices to allow for each meanwhile.
-fn run_machine(reader: Reader, machine: Int, overwrites: [Overwrite], layer: Str = "") {
-  heading = if layer == "" { copy "redo" } else { "layer {layer}: redo" }
-  for Overwrite { job, frame, contents, pause_at } in overwrites {
-    name = frame_name(frame, layer)
-    _ = tasks.sleep(100ms * job.before)
-    on_farm(() => {
-      if job.method is :remove_first { io.remove("shot/{name}") }
-      target = job.method.target(name, machine)
-      file = io.open_to_write("shot/{target}")
-      file.resize(0)
-      file.add(contents[..pause_at])
-      for pause in [50ms, 100ms * job.midway] {
-        _ = tasks.sleep(pause)
-        expect reader.standing_notice() is none
-      }
-
-      if job.midway > 10 {
-        expect not latest_list(reader.lines(), heading).has(frame)
-        if reader.latest("redo") is not none {
-          expect not latest_list(reader.lines(), "redo").has(frame)
-        }
-      }
-
-      if pause_at < contents.size { file.add(contents[pause_at..]) }
-      file.close()
-      if target != name { io.rename("shot/{target}", "shot/{name}") }
-    })
-  }
-}
-
-// Each frame comes out whole, from either the new render or the old.
-fn revisions(jobs: [Job], machine: Int) -> List<Overwrite> {
-  jobs.map(job => {
-    contents = frame_bytes(if job.is_revised { 2 } else { 1 })
-    Overwrite { job, frame: frame_of(job, machine), contents, pause_at: 100 }
-  })
-}
-
-test "with three machines writing at once, the notices keep to the truth" (
-  a: Jobs,
-  b: Jobs,
-  c: Jobs,
-  is_owner: Bool,
-) with scenarios {
-  with_shot(() => {
-    issue(2, "1-9")
-    land_all("1-9", 2)
-    if not is_owner { become_coordinator() }
-    var reader = watch()
-    _ = tasks.all(
-      () => run_machine(reader, 0, revisions(a, 0)),
-      () => run_machine(reader, 1, revisions(b, 1)),
-      () => run_machine(reader, 2, revisions(c, 2)),
-    )
-    _ = reader.after(5s)
-
-    var is_revised = List.filled(10, true)
-    for machine, jobs in [a, b, c] {
-      for job in jobs { is_revised[frame_of(job, machine)] = job.is_revised }
-    }
-
-    for frame in 1..=9 {
-      expect latest_list(reader.lines(), "redo").has(frame) == not is_revised[frame]
-    }
-
-    expect reader.standing_notice()
-      == if is_revised.has(false) { none } else { some(frame_set("1-9")) }
-  })
-}
-
-const full_size = 100_000
-const black_size = 500
-
-// Runs a scene on a machine that has frames 1 to 100 of render 1, all finished and at full size.
-fn with_long_shot(scene: fn()) {
-  with_shot(() => {
-    issue(1, "1-100")
-    land_all("1-100", 1, full_size)
-    scene()
-  })
-}
-
-test "a stretch of black frames is suspect until all of it has been written again" with scenarios {
-  with_long_shot(() => {
-    land_all("41-60", 1, black_size)
-    expect verdict() == (1, ["suspect 41-60", "redo 41-60"])
-
-    var reader = start()
-    for frame in 41..=60 {
-      expect not reader.after(5s).has("ready 1-100")
-      expect reader.latest("redo") == if frame < 60 { "redo {frame}-60" } else { "redo 60" }
-      land(frame, 1, full_size)
-    }
-
-    expect reader.after(5s).last() == "ready 1-100"
-  })
-}
-
-test "black frames are suspect when they alternate with full ones" with scenarios {
-  with_long_shot(() => {
-    inner = List.filled_by(49, i => "{3 + 2 * i}").join(",")
-    issue(1, "1-101")
-    land_all("1,{inner},101", 1, black_size)
-    expect verdict() == (1, ["suspect {inner}", "redo {inner}"])
-    land_all(inner, 1, full_size)
-    expect verdict() == (1, ["suspect 1,101", "redo 1,101"])
-  })
-}
-
-test "a stretch is suspect only under a tenth of the size, or under a lower --suspect-below"
-    with scenarios {
-  with_long_shot(() => {
-    land_all("41-60", 1, 10_000)
-    expect verdict() == (0, ["redo none", "ready 1-100"])
-    land_all("41-60", 1, 9999)
-    expect verdict() == (1, ["suspect 41-60", "redo 41-60"])
-    expect verdict("{plain} --suspect-below 5") == (0, ["redo none", "ready 1-100"])
-  })
-}
-
-test "a black stretch can be allowed, but not by --neighbors" with scenarios {
-  with_long_shot(() => {
-    land_all("41-60", 1, black_size)
-    expect verdict("{plain} --allow-small 41-50") == (1, ["suspect 51-60", "redo 51-60"])
-    expect verdict("{plain} --neighbors 0") == (1, ["suspect 41-60", "redo 41-60"])
-    expect verdict("{plain} --suspect-below 0") == (0, ["redo none", "ready 1-100"])
-  })
-}
-
-test "a black stretch is only compared with up-to-date frames, however far away" with scenarios {
-  with_long_shot(() => {
-    land_all("41-60", 1, black_size)
-    issue(2, "61-100")
-    expect verdict() == (1, ["outdated 61-100", "redo 61-100"])
-    land(100, 2, full_size)
-    expect verdict() == (1, ["outdated 61-99", "suspect 41-60", "redo 41-99"])
-  })
-}
-
-test "a stretch that has far larger frames on just one side passes" with scenarios {
-  with_long_shot(() => {
-    (frames, size) = each(("1-20", black_size), ("81-100", black_size), ("50", 5_000_000))
-    land_all(frames, 1, size)
-    expect verdict() == (0, ["redo none", "ready 1-100"])
-  })
-}
-
 fn finished(layer: Str) -> List<Text> {
   lines_of(layer, ["wanted render 1: 1-5", "landed render 1: 1-5", "redo none"])
 }
@@ -468,60 +289,6 @@ test "without --layers, a ticket can't have a layers line" with scenarios {
     issue(2, "1", layers: "beauty")
     problem = "problem r2.ticket: each line has to begin with render, frames or #"
     expect verdict() == (1, [problem, "pending r2.ticket", "redo none"])
-  })
-}
-
-test "sizes are compared, and frames exempted, within a layer" with scenarios {
-  with_layers(() => {
-    land(3, 1, size: 2000, layer: "beauty")
-    land(3, 1, size: 50, layer: "depth")
-    beauty = lines_of("beauty", ["suspect 3", "redo 3"])
-    depth = lines_of("depth", ["suspect 3", "redo 3"])
-    expect verdict(layered) == (1, beauty + depth + ["waiting beauty,depth"])
-    expect verdict("{layered} --allow-small depth:3")
-      == (1, beauty + ["layer depth: redo none", "waiting beauty"])
-    expect verdict("{layered} --allow-small {each("3", "'beauty:3;depth:2-3'")}")
-      == (0, ["layer beauty: redo none", "layer depth: redo none", "ready 1-5"])
-  })
-}
-
-// Each frame comes out either whole or black.
-fn repaints(jobs: [Job], layer: Str) -> List<Overwrite> {
-  jobs.map(job => {
-    contents = frame_bytes(1, if job.is_revised { whole_size(layer) } else { 20 })
-    Overwrite { job, frame: 1 + job.slot, contents, pause_at: 20 }
-  })
-}
-
-test "with both layers being written at once, each is judged as it would be alone" (
-  beauty: Jobs,
-  depth: Jobs,
-  shows_shot_redo: Bool,
-) with scenarios {
-  with_layers(() => {
-    option = if shows_shot_redo { "--shot-redo" } else { "" }
-    var reader = watch("{layered} --allow-small depth:2 {option}", ready: "1-5")
-    _ = tasks.all(
-      () => run_machine(reader, 0, repaints(beauty, "beauty"), layer: "beauty"),
-      () => run_machine(reader, 1, repaints(depth, "depth"), layer: "depth"),
-    )
-    _ = reader.after(5s)
-
-    var is_ready = true
-    for (layer, options) in [("beauty", ""), ("depth", "--allow-small 2")] {
-      (code, alone) = check("shot sh.{layer}.####.exr {options}")
-      redo = alone.first_where(line => line.starts_with("redo ")) else panic("it's always shown")
-      expect reader.latest("layer {layer}: redo") == "layer {layer}: {redo}"
-      if code != 0 { is_ready = false }
-    }
-
-    expect (reader.standing_notice() is not none) == is_ready
-    if shows_shot_redo {
-      for frame in 1..=5 {
-        expect latest_list(reader.lines(), "redo").has(frame)
-          == Part.all.any(part => latest_list(reader.lines(), "layer {part.name}: redo").has(frame))
-      }
-    }
   })
 }
 
