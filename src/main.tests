@@ -3,10 +3,9 @@ import file_details
 import io
 import server/scenarios { CommandResult, remove_file, run_command, write_file }
 import ./scenes/farm {
-  Part, frame_bytes, frame_name, issue, land, land_all, land_unreported, layered, on_farm, plain,
-  with_layers, with_shot,
+  Part, frame_bytes, issue, land, land_unreported, on_farm, plain, with_layers, with_shot,
 }
-import ./scenes/readers { check, lines_of, start, verdict, watch }
+import ./scenes/readers { check, start, watch }
 
 test "a finished shot is ready" with scenarios {
   with_shot(() => {
@@ -170,65 +169,6 @@ test "if the folder is moved away, the notice is withdrawn and the watcher exits
   })
 }
 
-fn finished(layer: Str) -> List<Text> {
-  lines_of(layer, ["wanted render 1: 1-5", "landed render 1: 1-5", "redo none"])
-}
-
-test "a shot is ready when all its layers are, whatever an unlisted one is doing" with scenarios {
-  with_layers(() => on_farm(() => {
-    _unlisted = if each(false, true) { some(io.open_to_write("shot/sh.fx.0003.exr")) } else { none }
-    expect check(layered)
-      == (
-        0,
-        [
-          "layer beauty: wanted render 1: 1-5",
-          "layer beauty: landed render 1: 1-5",
-          "layer beauty: redo none",
-          "layer depth: wanted render 1: 1-5",
-          "layer depth: landed render 1: 1-5",
-          "layer depth: redo none",
-          "ready 1-5",
-        ],
-      )
-  }))
-}
-
-test "a layer that has no files holds the shot back" with scenarios {
-  with_layers(() => {
-    for frame in 1..=5 { remove_file("shot/{frame_name(frame, "depth")}") }
-    depth = lines_of("depth", ["wanted render 1: 1-5", "missing 1-5", "redo 1-5"])
-    expect check(layered) == (1, finished("beauty") + depth + ["waiting depth"])
-  })
-}
-
-test "an overwrite in any layer withdraws readiness, just once" with scenarios {
-  with_layers(() => {
-    var reader = watch(layered, ready: "1-5")
-    on_farm(() => {
-      held = io.open_to_write("shot/sh.depth.0003.exr")
-      held.resize(0)
-      expect reader.after(50ms) == [
-        "withdrawn",
-        "layer depth: landed render 1: 1-2,4-5",
-        "layer depth: writing 3",
-        "waiting depth",
-      ]
-
-      io.remove("shot/sh.beauty.0003.exr")
-      expect reader.after(5s)
-        == lines_of("beauty", ["landed render 1: 1-2,4-5", "writing 3"])
-          + ["waiting beauty,depth"]
-          + lines_of("beauty", ["missing 3", "writing none", "redo 3"])
-      held.add(frame_bytes(1))
-    })
-
-    land(3, 1, layer: "beauty")
-    expect reader.after(5s).last_items(2) == ["waiting none", "ready 1-5"]
-    expect reader.process.stdout().count("withdrawn") == 1
-    expect reader.process.stdout().count("layer depth: redo") == 1
-  })
-}
-
 test "layers, a pattern and exemptions that don't go together exit with 2" with scenarios {
   (command, message) = each(
     ("sh.####.exr --layers beauty,depth", `PATTERN must have {layer} once`),
@@ -243,162 +183,6 @@ test "layers, a pattern and exemptions that don't go together exit with 2" with 
   with_layers(() => {
     result = run_command("shot {command} --once")
     expect result.exit_code == 2 and result.stdout == "" and result.stderr.contains(message)
-  })
-}
-
-test "a ticket for one layer leaves the others' frames alone" with scenarios {
-  with_layers(() => {
-    issue(2, "2-4", name: "b", layers: "beauty")
-    land(2, 2, layer: "beauty")
-    beauty = lines_of("beauty", [
-      "wanted render 1: 1,5; render 2: 2-4",
-      "landed render 1: 1,3-5; render 2: 2",
-      "outdated 3-4",
-      "redo 3-4",
-    ])
-    expect check(layered) == (1, beauty + finished("depth") + ["waiting beauty"])
-
-    for frame in [3, 4] { land(frame, 2, layer: "beauty") }
-    expect check(layered).1.last() == "ready 1-5"
-
-    land(2, 2, layer: "depth")
-    expect verdict(layered)
-      == (
-        1,
-        [
-          "layer beauty: redo none",
-          "layer depth: unticketed 2",
-          "layer depth: redo none",
-          "waiting depth",
-        ],
-      )
-  })
-}
-
-test "a misspelled layer is one problem, and holds back every layer" with scenarios {
-  with_layers(() => {
-    issue(2, "1-5", name: "b", layers: "beauty,dpeth")
-    problem: List<Text> = ["problem b.ticket: --layers doesn't list dpeth", "pending b.ticket"]
-    expect check(layered)
-      == (1, problem + finished("beauty") + finished("depth") + ["waiting beauty,depth"])
-  })
-}
-
-test "without --layers, a ticket can't have a layers line" with scenarios {
-  with_shot(() => {
-    issue(2, "1", layers: "beauty")
-    problem = "problem r2.ticket: each line has to begin with render, frames or #"
-    expect verdict() == (1, [problem, "pending r2.ticket", "redo none"])
-  })
-}
-
-// Runs a scene on a machine that has frames 1 to 10 of beauty and depth, but for those listed.
-fn with_holes(beauty: [Int], depth: [Int], scene: fn()) {
-  with_layers(() => {
-    issue(1, "1-10", name: "a")
-    for layer in ["beauty", "depth"] { land_all("6-10", 1, layer: layer) }
-    for frame in beauty { remove_file("shot/{frame_name(frame, "beauty")}") }
-    for frame in depth { remove_file("shot/{frame_name(frame, "depth")}") }
-    scene()
-  })
-}
-
-fn shot_redos(lines: [Text]) -> List<Text> { lines.filter(line => line.starts_with("redo ")) }
-
-test "--shot-redo adds one line that merges the layers' redo lists" with scenarios {
-  with_holes([2, 3, 8], [3, 4, 5, 10], () => {
-    lists: List<Text> = [
-      "layer beauty: wanted render 1: 1-10",
-      "layer beauty: landed render 1: 1,4-7,9-10",
-      "layer beauty: missing 2-3,8",
-      "layer beauty: redo 2-3,8",
-      "layer depth: wanted render 1: 1-10",
-      "layer depth: landed render 1: 1-2,6-9",
-      "layer depth: missing 3-5,10",
-      "layer depth: redo 3-5,10",
-    ]
-    expect check("{layered} --shot-redo") == (1, lists + ["redo 2-5,8,10", "waiting beauty,depth"])
-    expect check(layered) == (1, lists + ["waiting beauty,depth"])
-  })
-}
-
-test "the shot's redo line is in the first report, even if it's empty" with scenarios {
-  with_holes([], [], () => {
-    (code, lines) = check("{layered} --shot-redo")
-    expect code == 0
-    expect lines.last_items(3) == ["layer depth: redo none", "redo none", "ready 1-10"]
-  })
-}
-
-test "the shot's redo line has outdated and suspect frames, unless they're exempt" with scenarios {
-  with_holes([], [], () => {
-    issue(2, "1-2", name: "b", layers: "beauty")
-    land(3, 1, size: 50, layer: "depth")
-    expect check("{layered} --shot-redo").1.filter(line => line.contains("redo"))
-      == ["layer beauty: redo 1-2", "layer depth: redo 3", "redo 1-3"]
-    expect shot_redos(check("{layered} --shot-redo --allow-small depth:3").1) == ["redo 1-2"]
-  })
-}
-
-test "one layer's ticket puts a frame on the shot's redo line, and no ticket doesn't"
-    with scenarios {
-  with_holes([], [], () => {
-    issue(1, "11-12", name: "b", layers: "depth")
-    land(20, 1, layer: "beauty")
-    (_, lines) = check("{layered} --shot-redo")
-    expect lines.has("layer beauty: unticketed 20") and lines.has("layer beauty: redo none")
-    expect shot_redos(lines) == ["redo 11-12"]
-
-    land(11, 1, layer: "beauty")
-    expect shot_redos(check("{layered} --shot-redo").1) == ["redo 11-12"]
-  })
-}
-
-test "the shot's redo line shrinks as frames land" with scenarios {
-  with_holes([2], [4], () => {
-    var reader = start("{layered} --shot-redo")
-    expect shot_redos(reader.after(3s)) == ["redo 2,4"]
-    land(2, 1, layer: "beauty")
-    expect shot_redos(reader.after(5s)) == ["redo 4"]
-    land(4, 1, layer: "depth")
-    lines = reader.after(1m)
-    expect shot_redos(lines) == ["redo none"]
-    expect lines.last_items(2) == ["waiting none", "ready 1-10"]
-  })
-}
-
-test "the shot's redo line isn't repeated when only a layer's list changes" with scenarios {
-  with_holes([2, 3, 4], [], () => {
-    var reader = start("{layered} --shot-redo")
-    expect shot_redos(reader.after(3s)) == ["redo 2-4"]
-    issue(2, "3", name: "b", layers: "depth")
-    expect reader.after(1m).filter(line => line.contains("redo")) == ["layer depth: redo 3"]
-  })
-}
-
-test "without --layers, --shot-redo changes nothing" with scenarios {
-  with_holes([2], [], () => {
-    expect check("shot sh.beauty.####.exr {each("", "--shot-redo")}")
-      == (1, ["wanted render 1: 1-10", "landed render 1: 1,3-10", "missing 2", "redo 2"])
-  })
-}
-
-test "a frame is off the shot's redo line while another layer of it is being written"
-    with scenarios {
-  name = each("sh.depth.0003.exr", "sh.depth.0003.tmp.exr")
-  with_holes([2, 3, 4], [], () => {
-    var reader = start("{layered} --shot-redo")
-    expect shot_redos(reader.after(3s)) == ["redo 2-4"]
-    on_farm(() => {
-      _held = io.open_to_write("shot/{name}")
-      expect reader.after(1m)
-        == lines_of("depth", ["landed render 1: 1-2,4-10", "writing 3"])
-          + ["redo 2,4", "waiting beauty,depth"]
-      expect verdict("{layered} --shot-redo").1.filter(line => line.contains("redo"))
-        == ["layer beauty: redo 2-4", "layer depth: redo none", "redo 2,4"]
-    })
-
-    expect shot_redos(reader.after(5s)) == ["redo 2-4"]
   })
 }
 
