@@ -1,55 +1,7 @@
-// These tests run the real main on a simulated machine, with simulated time.
-import file_details
-import io
-import server/scenarios { CommandResult, remove_file, run_command, write_file }
-import ./scenes/farm {
-  Part, frame_bytes, issue, land, land_unreported, on_farm, plain, with_layers, with_shot,
-}
-import ./scenes/readers { check, start, watch }
-
-test "a finished shot is ready" with scenarios {
-  with_shot(() => {
-    expect check()
-      == (0, ["wanted render 1: 1-9", "landed render 1: 1-9", "redo none", "ready 1-9"])
-  })
-}
-
-test "holes, old frames and small ones are listed to be redone" with scenarios {
-  with_shot(() => {
-    issue(2, "4-12")
-    for frame in [4, 7, 8, 9] { land(frame, 2) }
-    land(11, 2, size: 20)
-    expect check()
-      == (
-        1,
-        [
-          "wanted render 1: 1-3; render 2: 4-12",
-          "landed render 1: 1-3,5-6; render 2: 4,7-9,11",
-          "missing 10,12",
-          "outdated 5-6",
-          "suspect 11",
-          "redo 5-6,10-12",
-        ],
-      )
-  })
-}
-
-test "a damaged ticket is named, and keeps the shot from being ready" with scenarios {
-  with_shot(() => {
-    write_file("shot/r2.ticket", "render 2\n")
-    expect check()
-      == (
-        1,
-        [
-          "problem r2.ticket: it needs a line such as: frames 1001-1100",
-          "wanted render 1: 1-9",
-          "landed render 1: 1-9",
-          "pending r2.ticket",
-          "redo none",
-        ],
-      )
-  })
-}
+// Scenes on the command line. Those on the watcher's work are in scenes/, a file for each subject.
+import server/scenarios { CommandResult, run_command }
+import ./scenes/farm { Part, issue, land, land_unreported, plain, with_layers, with_shot }
+import ./scenes/readers { check, start }
 
 test "a wrong command line or a missing folder exits with 2" with scenarios {
   with_shot(() => {
@@ -58,78 +10,6 @@ test "a wrong command line or a missing folder exits with 2" with scenarios {
     expect run_command("shot f.exr").exit_code == 2
     option = each("--settle 0s", "--suspect-below 101", "--allow-small 2-1")
     expect check("{plain} {option}") == (2, [])
-  })
-}
-
-test "an overwrite withdraws readiness at once, and isn't redone while it's open" with scenarios {
-  with_shot(() => {
-    var reader = watch()
-    on_farm(() => {
-      file = io.open_to_write("shot/f.0005.exr")
-      file.resize(0)
-      expect reader.after(50ms) == ["withdrawn", "landed render 1: 1-4,6-9", "writing 5"]
-      expect reader.after(5m) == []
-      file.add(frame_bytes(1))
-    })
-
-    expect reader.after(5s) == ["landed render 1: 1-9", "writing none", "ready 1-9"]
-    expect reader.after(1h) == []
-  })
-}
-
-test "a new ticket withdraws readiness until its last frame has landed" with scenarios {
-  with_shot(() => {
-    var reader = watch()
-    issue(2, "4-6")
-    expect reader.after(50ms) == ["withdrawn", "pending r2.ticket"]
-    expect reader.after(5s).last() == "redo 4-6"
-    for frame in [6, 4] { land(frame, 2) }
-    expect not reader.after(5s).has("ready 1-9") and reader.latest("redo") == "redo 5"
-
-    // A straggler from the first render overwrites a new frame.
-    land(4, 1)
-    land(5, 2)
-    expect not reader.after(5s).has("ready 1-9") and reader.latest("redo") == "redo 4"
-    land(4, 2)
-    expect reader.after(5s).last() == "ready 1-9"
-  })
-}
-
-test "a second problem gets its line, and the first isn't repeated" with scenarios {
-  with_shot(() => {
-    var reader = watch()
-    write_file("shot/b.ticket", "render 2\n")
-    expect reader.after(5s).last() == "problem b.ticket: it needs a line such as: frames 1001-1100"
-    write_file("shot/c.ticket", "frames 1-5\n")
-    expect reader.after(1m)
-      == ["pending b.ticket; c.ticket", "problem c.ticket: it needs a line such as: render 12"]
-  })
-}
-
-test "a removed frame becomes a hole" with scenarios {
-  with_shot(() => {
-    var reader = watch()
-    remove_file("shot/f.0009.exr")
-    expect reader.after(50ms).first() == "withdrawn"
-    expect reader.after(5s) == ["missing 9", "writing none", "redo 9"]
-  })
-}
-
-test "other files and subfolders don't disturb a ready shot" with scenarios {
-  with_shot(() => {
-    var reader = watch()
-    write_file(each("shot/render.log", "shot/f.0005.exr.md5", "shot/old/f.0005.exr"), "")
-    expect reader.after(1m) == []
-  })
-}
-
-test "a change of a settled frame's mode doesn't disturb a ready shot" with scenarios {
-  with_shot(() => {
-    var reader = watch()
-    land(5, 1)
-    while not reader.is_told_ready_in(10ms) {}
-    on_farm(() => file_details.chmod("shot/f.0005.exr", 0o444))
-    expect reader.after(1m) == []
   })
 }
 
@@ -146,26 +26,6 @@ test "--settle, --rescan and --stall each set their time" with scenarios {
     expect reader.after(2s).last() == "redo 5"
     expect reader.after(88s) == []
     expect reader.after(1m) == ["stalled 5"]
-  })
-}
-
-test "while frames are landing, reports are a second apart" with scenarios {
-  with_shot(() => {
-    var reader = watch()
-    land(1, 1)
-    expect reader.after(100ms).last() == "writing 1"
-    land(2, 1)
-    expect reader.after(800ms) == []
-    expect reader.after(200ms).last() == "writing 1-2"
-  })
-}
-
-test "if the folder is moved away, the notice is withdrawn and the watcher exits" with scenarios {
-  with_shot(() => {
-    var reader = watch()
-    on_farm(() => io.rename("shot", "archived"))
-    expect reader.after(1s) == ["withdrawn"]
-    expect reader.process.exit_code() == 2
   })
 }
 
