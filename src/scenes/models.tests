@@ -2,8 +2,8 @@
 import io
 import server/scenarios { write_file }
 import ./farm {
-  Part, Pause, Relight, Revision, become_coordinator, frame_bytes, frame_name, issue, land, layered,
-  on_farm, remove_unreported, whole_size, with_layers, with_shot, write_unreported,
+  Part, Pause, Relight, Revision, become_coordinator, frame_bytes, frame_name, layered, on_farm,
+  remove_unreported, whole_size, with_layers, with_shot, write_unreported,
 }
 import ./readers { latest_list, start, watch }
 

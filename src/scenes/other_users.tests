@@ -6,8 +6,8 @@ import tasks
 import unix { Watch }
 import server/scenarios { remove_file, run_command, write_file }
 import ./farm {
-  as_owner, become_coordinator, frame_bytes, issue, land, layered, on_farm, plain, with_folder,
-  with_layers, with_shot, write_unreported,
+  as_owner, become_coordinator, frame_bytes, issue, land, land_all, layered, on_farm, plain,
+  with_folder, with_layers, with_shot, write_unreported,
 }
 import ./readers { Reader, check, lines_of, start, verdict, watch }
 
@@ -166,6 +166,21 @@ test "without leases, every unconfirmed list comes with each ready notice" with 
 
     (code, lines) = check("{layered} --strict")
     expect code == 1 and lines.last() == "waiting beauty,depth" and not lines.has("ready 1-5")
+  })
+}
+
+test "unconfirmed tickets share the frames' line, unless the layers are named" with scenarios {
+  with_folder(() => {
+    issue(1, "1-3", name: "a")
+    land_all("1-2", 1, layer: "beauty")
+    on_farm(() => file_details.chown("shot/sh.beauty.0002.exr", 1000, none))
+    become_coordinator()
+    expect verdict("shot sh.beauty.####.exr")
+      == (1, ["missing 3", "unconfirmed 1; a.ticket", "redo 3"])
+
+    beauty = lines_of("beauty", ["missing 3", "unconfirmed 1", "redo 3"])
+    expect verdict(`shot sh.{layer}.####.exr --layers beauty --shot-redo`)
+      == (1, ["unconfirmed a.ticket"] + beauty + ["redo 3", "waiting beauty"])
   })
 }
 

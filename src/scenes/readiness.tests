@@ -3,7 +3,7 @@ import file_details
 import io
 import server/scenarios { remove_file, write_file }
 import ./farm { frame_bytes, issue, land, on_farm, with_shot }
-import ./readers { check, watch }
+import ./readers { check, verdict, watch }
 
 test "a finished shot is ready" with scenarios {
   with_shot(() => {
@@ -127,6 +127,25 @@ test "a damaged ticket is named, and keeps the shot from being ready" with scena
           "redo none",
         ],
       )
+  })
+}
+
+test "a subfolder is a problem if it's named like a ticket, but not like a draft" with scenarios {
+  with_shot(() => {
+    on_farm(() => io.make_folders("shot/f.0002.exr.tmp"))
+    expect verdict() == (0, ["redo none", "ready 1-9"])
+    on_farm(() => io.make_folders("shot/b.ticket"))
+    expect verdict()
+      == (1, ["problem b.ticket: it isn't a regular file", "pending b.ticket", "redo none"])
+  })
+}
+
+test "a ticket that's cut short within its last line's render number is believed" with scenarios {
+  with_shot(() => {
+    write_file("shot/b.ticket", "frames 1-3\nrender 12")
+    expect verdict() == (1, ["outdated 1-3", "redo 1-3"])
+    write_file("shot/b.ticket", "frames 1-3\nrender 1")
+    expect verdict() == (0, ["redo none", "ready 1-9"])
   })
 }
 

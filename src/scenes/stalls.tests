@@ -1,13 +1,13 @@
 // Ranges that nobody is working on, and what puts off their stalls.
 import io
 import tasks
-import server/scenarios { remove_file }
+import server/scenarios { remove_file, write_file }
 import ../ranges { FrameSet }
 import ./farm {
   Relight, Revision, frame_bytes, issue, land, land_all, layered, on_farm, plain, with_folder,
   with_layers, with_shot,
 }
-import ./readers { check, latest_list, start, verdict, watch }
+import ./readers { check, latest_list, lines_of, start, verdict, watch }
 
 test "a range stalls while others go on, and a hung writer is stalled but not redone"
     with scenarios {
@@ -67,6 +67,38 @@ test "a ticket for other frames of the render hides no stall" with scenarios {
   with_dead_range(() => {
     issue(1, frames, name: "b")
     expect verdict() == (1, ["missing {missing}", "stalled 4-5", "redo {missing}"])
+  })
+}
+
+test "work on any frame of a joined range puts off the stall of its dead part" with scenarios {
+  with_dead_range(() => on_farm(() => {
+    issue(1, "6-10", name: "b")
+    expect verdict() == (1, ["missing 4-10", "stalled 4-5", "redo 4-10"])
+    file = io.open_to_write("shot/f.0008.exr")
+    expect verdict() == (1, ["missing 4-7,9-10", "writing 8", "redo 4-7,9-10"])
+    file.add(frame_bytes(1))
+    file.close()
+    expect verdict() == (1, ["missing 4-7,9-10", "redo 4-7,9-10"])
+  }))
+}
+
+test "a suspect frame isn't stalled, though a missing one is" with scenarios {
+  with_dead_range(() => {
+    write_file("shot/f.0002.exr", "")
+    land(4, 1)
+    _ = tasks.sleep(1h)
+    expect verdict() == (1, ["missing 5", "suspect 2", "stalled 5", "redo 2,5"])
+  })
+}
+
+test "removing a newer render's ticket leaves its frames' stall standing" with scenarios {
+  with_dead_range(() => {
+    issue(2, "4-5", name: "b")
+    _ = tasks.sleep(1h)
+    var reader = start()
+    expect reader.after(3s).last_items(3) == ["missing 4-5", "stalled 4-5", "redo 4-5"]
+    remove_file("shot/b.ticket")
+    expect reader.after(5s) == ["pending b.ticket", "wanted render 1: 1-5", "pending none"]
   })
 }
 
@@ -138,6 +170,19 @@ test "a range outside the tickets goes by its own frames and the frame on each s
     land(landed, 1)
     _ = reader.after(1m)
     expect reader.latest("stalled") == "stalled {stalled}"
+  }))
+}
+
+test "a hung writer outside the tickets stalls beside another layer's new frame" with scenarios {
+  with_folder(() => on_farm(() => {
+    issue(1, "1-3")
+    for layer in ["beauty", "depth"] { land_all("1-3", 1, layer: layer) }
+    _hung = io.open_to_write("shot/sh.depth.0004.exr.tmp")
+    _ = tasks.sleep(1h)
+    land(3, 1, layer: "beauty")
+    depth = lines_of("depth", ["writing 4", "stalled 4", "redo none"])
+    expect verdict("{layered} --shot-redo")
+      == (1, lines_of("beauty", ["redo none"]) + depth + ["redo none", "waiting depth"])
   }))
 }
 
