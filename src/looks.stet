@@ -2,8 +2,8 @@
 import io
 import tasks
 import ./headers
+import ./holders { Holders }
 import ./layers { Layers }
-import ./leases { Leases }
 import ./names { Role }
 import ./tickets
 import ./tracking { Contents, Look }
@@ -15,46 +15,47 @@ const max_ticket_bytes = 16 << 20
 const first_read_bytes = 4096
 
 // A file that can't be examined is a fact about the shot, and no reason to stop watching it.
-// Returns none if it's leased, and has to be tried again.
+// It fails with `TryAgain` while the file's holder has time to let go.
 pub fn look_at(
   folder: io.Folder,
   name: Str,
   role: Role,
   layers: Layers,
-  edit leases: Leases,
-) -> Look? {
+  edit holders: Holders,
+) -> Look {
   start = Clock.monotonic()
-  var look = Look { contents: :unread }, is_leased = false
+  var look = Look { contents: :unread }, is_held = false
   fill_in(edit look, folder, name, role, layers) catch e {
     match e {
       io.Error { reason: :missing, .. } => look = Look { contents: :gone }
-      io.Error { reason: :busy, .. } => is_leased = true
+      io.Error { reason: :busy, .. } => is_held = true
       io.Error { reason, .. } => look.contents = :unusable("{reason}")
       tickets.Problem(problem) => look.contents = :unusable(problem.message)
       tickets.UnlistedLayers(unlisted) => look.contents = :unusable(unlisted.message())
     }
   }
 
-  if leases.calls_for_retry(name, is_leased, start) { return none }
-  if is_leased { look.is_open = true }  // Its holder may be a writer.
+  holders.record_try(name, is_held, start)
+  if is_held { look.is_open = true }  // Its holder has hung, and may be a writer.
   look
 }
 
 // Whether the file has changed or been opened for writing since this look, as far as shows without
 // reading it. On some disks, a write through a mapping leaves its size and time as they were.
-// Returns none if it's leased, and has to be tried again.
-pub fn has_changed(folder: io.Folder, name: Str, since: Look, edit leases: Leases) -> Bool? {
+// It fails with `TryAgain` while the file's holder has time to let go.
+pub fn has_changed(folder: io.Folder, name: Str, since: Look, edit holders: Holders) -> Bool {
   start = Clock.monotonic()
-  var is_leased = false
+  var is_held = false
   differs = {
     folder.stat(name) != since.stat
       or (since.is_open == false and is_open_for_writing(folder, name) == true)
   } catch io.Error(e) {
-    is_leased = e.reason is :busy
-    is_leased or since.contents is not :unusable(_)
+    is_held = e.reason is :busy
+    is_held or since.contents is not :unusable(_)
   }
 
-  if leases.calls_for_retry(name, is_leased, start) { none } else { differs }
+  holders.record_try(name, is_held, start)
+  differs
 }
 
 fn fill_in(edit look: Look, folder: io.Folder, name: Str, role: Role, layers: Layers) {
@@ -74,7 +75,7 @@ fn fill_in(edit look: Look, folder: io.Folder, name: Str, role: Role, layers: La
   }
 }
 
-// With no time to wait, this and `open` ask a lease's holder to let go, and fail with :busy.
+// With no time to wait, this and `open` ask the file's holder to let go, and fail with :busy.
 fn is_open_for_writing(folder: io.Folder, name: Str) -> Bool? {
   tasks.limit_waits(0s, () => folder.is_open_for_writing(name))
 }

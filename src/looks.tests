@@ -1,13 +1,13 @@
 import file_details
 import system { FakeDisk }
 import ./helpers { ticket }
+import ./holders { TryAgain }
 
 with Fs, Disk, FileInfo, FileControl = FakeDisk.new()
 
 fn look_in_shot(name: Str, role: Role) -> Look {
-  var leases = Leases.new()
-  look_at(io.Folder.open_to_read("shot"), name, role, Layers.unnamed(), edit leases)
-    else panic("it isn't leased")
+  var holders = Holders.new()
+  look_at(io.Folder.open_to_read("shot"), name, role, Layers.unnamed(), edit holders)
 }
 
 fn contents_of(bytes: [u8], role: Role) -> Contents {
@@ -46,28 +46,28 @@ test "a file that's too busy to open for a quarter of a second counts as open fo
   Fs.files["shot/file"] = copy "[render 3]".bytes
   folder = io.Folder.open_to_read("shot")
   role = each(Role.ticket, Role.frame(0, 1))
-  var leases = Leases.new()
+  var holders = Holders.new()
   for pause in [249ms, 1ms] {
     Disk.open.answer_next(:failed(:busy))
-    expect look_at(folder, "file", role, Layers.unnamed(), edit leases) is none
+    expect look_at(folder, "file", role, Layers.unnamed(), edit holders) fails TryAgain {}
     _ = tasks.sleep(pause)
   }
 
   Disk.open.answer_next(:failed(:busy))
-  look = look_at(folder, "file", role, Layers.unnamed(), edit leases)
-  expect look?.is_open == true and look?.contents == :unread
+  look = look_at(folder, "file", role, Layers.unnamed(), edit holders)
+  expect look.is_open == true and look.contents == :unread
 }
 
 test "a poll and the look after it give a holder its time just once" {
   Fs.files["shot/file"] = copy "[render 3]".bytes
   folder = io.Folder.open_to_read("shot")
   look = look_in_shot("file", :frame(0, 1))
-  var leases = Leases.new()
+  var holders = Holders.new()
   for _ in 0..3 { FileInfo.has_writer_in.answer_next(:failed(:busy)) }
-  expect has_changed(folder, "file", look, edit leases) is none
+  expect has_changed(folder, "file", look, edit holders) fails TryAgain {}
   _ = tasks.sleep(250ms)
-  expect has_changed(folder, "file", look, edit leases) == true
-  expect look_at(folder, "file", :frame(0, 1), Layers.unnamed(), edit leases)?.is_open == true
+  expect has_changed(folder, "file", look, edit holders)
+  expect look_at(folder, "file", :frame(0, 1), Layers.unnamed(), edit holders).is_open == true
 }
 
 test "a link or a folder in a frame's place is unusable" {
@@ -86,8 +86,8 @@ test "a file counts as changed once it's opened, resized, removed or denied, and
   Fs.files["shot/file"] = copy "[render 3]".bytes
   folder = io.Folder.open_to_read("shot")
   look = look_in_shot("file", :frame(0, 1))
-  var leases = Leases.new()
-  expect has_changed(folder, "file", look, edit leases) == false
+  var holders = Holders.new()
+  expect not has_changed(folder, "file", look, edit holders)
 
   var writer: io.File? = none
   match each(0..4) {
@@ -97,7 +97,7 @@ test "a file counts as changed once it's opened, resized, removed or denied, and
     else => Fs.denied = ["shot/file"]
   }
 
-  expect has_changed(folder, "file", look, edit leases) == true
-  expect has_changed(folder, "file", look_in_shot("file", :frame(0, 1)), edit leases) == false
+  expect has_changed(folder, "file", look, edit holders)
+  expect not has_changed(folder, "file", look_in_shot("file", :frame(0, 1)), edit holders)
   if take writer is some(file) { file.close() }
 }

@@ -1,9 +1,9 @@
 // Goes round the finished files, to catch the writes that inotify doesn't report: those through a
 // mapping, and those by a hard link in another folder. Unlike a rescan, it reads no file.
 import io
-import ./leases { Leases, try_each }
+import ./holders { Holders, TryAgain, try_each }
 import ./looks
-import ./tracking { Tracker }
+import ./tracking { Look, Tracker }
 
 // Polling takes turns, so that it uses a tenth of a core at most, and no event waits long for it.
 const longest_turn = 25ms
@@ -21,34 +21,41 @@ pub fn Poller.poll(
   edit self,
   folder: io.Folder,
   tracker: Tracker,
-  edit leases: Leases,
+  edit holders: Holders,
 ) -> List<Text> {
   start = Clock.monotonic()
   if start < @next_turn { return [] }
-  var changed = List<Text>(), leased = List<Text>()
+  var changed = List<Text>(), held = List<Text>()
   for _ in 0..tracker.entries.size {
     @position = (@position + 1) % tracker.entries.size
     name = tracker.entries.key_at(@position)
     entry = tracker.entries.value_at(@position)
     if entry.phase is :finished {
-      match looks.has_changed(folder, name, entry.look, edit leases) {
-        some(true) => changed.push(name)
-        some(false) => {}
-        none => leased.push(name)
+      add_if_changed(edit changed, folder, name, entry.look, edit holders) catch TryAgain {} {
+        held.push(name)
       }
     }
 
     if Clock.monotonic() - start >= longest_turn { break }
   }
 
-  // Waiting for leases counts as rest, but events always get some time before the next turn.
+  // The held files are waited for after the turn. That counts as rest, but events always get some
+  // time before the next turn.
   rested = Clock.monotonic() + rest
-  try_each(leased, name => {
-    has_changed = looks.has_changed(folder, name, tracker.entries[name].look, edit leases)
-    if has_changed == true { changed.push(name) }
-    has_changed is not none
+  try_each(held, name => {
+    add_if_changed(edit changed, folder, name, tracker.entries[name].look, edit holders)
   })
 
   @next_turn = max(rested, Clock.monotonic() + longest_turn)
   changed
+}
+
+fn add_if_changed(
+  edit changed: List<Text>,
+  folder: io.Folder,
+  name: Str,
+  since: Look,
+  edit holders: Holders,
+) {
+  if looks.has_changed(folder, name, since, edit holders) { changed.push(name) }
 }

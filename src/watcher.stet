@@ -2,8 +2,8 @@
 import io
 import time
 import ./events { Batch, Events }
+import ./holders { Holders, try_each }
 import ./layers { Layer, Layers }
-import ./leases { Leases, try_each }
 import ./looks
 import ./names { Naming }
 import ./notices { Board, LayerStatus, Notice, Status }
@@ -37,8 +37,8 @@ type Watcher {
   settings: Settings,
   tracker: Tracker,
   poller: Poller,
-  activities: List<Activity>,  // One for each layer.
-  leases: Leases = Leases.new(),
+  activities: List<Activity>,        // One for each layer.
+  holders: Holders = Holders.new(),  // Those that this round of `follow` has met.
   has_scanned: Bool = false,
   has_warned: Bool = false,
   board: Board = Board.new(),
@@ -85,6 +85,8 @@ fn Watcher.follow(edit self) {
   @has_scanned = true
   var next_report = Clock.monotonic() + @settings.settle, next_rescan = next_report
   loop {
+    // Each round waits afresh for a hung holder, since it may have let go and taken hold again.
+    @holders = Holders.new()
     next_job = min(next_rescan, @tracker.next_check() else next_rescan)
     batch = @wait(next_report, next_job)
 
@@ -110,21 +112,28 @@ fn Watcher.follow(edit self) {
     notices = @board.update(status)
     print(notices, status.layers)
     if @settings.once { return }
-
-    // A withdrawal can't wait. Nor should checking on a hung lease put off the next report.
-    is_urgent = @board.ready is not none or (notices.is_empty() and @leases.has_hung_holder())
-    next_report = Clock.monotonic() + if is_urgent { 0s } else { report_interval }
+    next_report = Clock.monotonic() + @pause_after(notices)
   }
+}
+
+// Returns how long the next round has to wait, after one that printed these notices.
+fn Watcher.pause_after(self, notices: [Notice]) -> Duration {
+  // A withdrawal can't wait.
+  if @board.ready is not none { return 0s }
+
+  // A hung holder's file never finishes, so rounds keep coming just to check it, and each waits for
+  // that holder. If such a round had nothing to say, a pause as well would make other lines late.
+  if notices.is_empty() and @holders.has_any_hung() { return 0s }
+
+  report_interval
 }
 
 // Returns the changes so far at `latest`, or as soon after `earliest` as an event or a poll shows
 // any.
 fn Watcher.wait(edit self, earliest: MonotonicTime, latest: MonotonicTime) -> Batch {
-  // A hung holder is waited for once in each round, since it may have let go and leased again.
-  @leases = Leases.new()
   loop {
     var batch = @events.wait(earliest, min(latest, @poller.next_turn))
-    for name in @poller.poll(@folder, @tracker, edit @leases) {
+    for name in @poller.poll(@folder, @tracker, edit @holders) {
       _ = batch.files.get_or_insert(name, none)
     }
 
@@ -213,17 +222,16 @@ fn Watcher.rescan(edit self) {
 
 fn Watcher.check_due_files(edit self, now: MonotonicTime) {
   // No file is finished on the strength of an earlier round's look.
-  claim before Tracker.finish_if_settled(_, name, _) { Watcher.look_at(_, name, _) returned true }
+  claim before Tracker.finish_if_settled(_, name, _) { Watcher.look_at(_, name, _) returned _ }
 
   try_each(@tracker.names_due(now), name => {
-    is_done = @look_at(name, none)
-    if is_done { @tracker.finish_if_settled(name, now) }
-    is_done
+    @look_at(name, none)
+    @tracker.finish_if_settled(name, now)
   })
 }
 
-// Returns false if a lease is in the way, and the file has to be tried again.
-fn Watcher.look_at(edit self, name: Str, event: Event?) -> Bool {
+// It fails with `TryAgain` while the file's holder has time to let go, so call it in `try_each`.
+fn Watcher.look_at(edit self, name: Str, event: Event?) {
   claim before Tracker.observe(_, observed, role, look, _, _) {
     last looks.look_at(_, looked_at, its_role, its_layers, _) returned found
       and looked_at == observed
@@ -233,8 +241,8 @@ fn Watcher.look_at(edit self, name: Str, event: Event?) -> Bool {
       and (old @settings).naming.role_of(observed) == role
   }
 
-  role = @settings.naming.role_of(name) else return true
-  look = looks.look_at(@folder, name, role, @settings.naming.layers, edit @leases) else return false
+  role = @settings.naming.role_of(name) else return
+  look = looks.look_at(@folder, name, role, @settings.naming.layers, edit @holders)
   now = Clock.monotonic()
   if @tracker.observe(name, role, look, event, now) {
     changed = if @has_scanned { now } else { now - age(look) }
@@ -244,10 +252,8 @@ fn Watcher.look_at(edit self, name: Str, event: Event?) -> Bool {
 
   // A draft that has gone may have become its frame.
   if role is :draft(layer, frame) and look.contents is :gone {
-    return @look_at(@settings.naming.name_of(layer, frame), none)
+    @look_at(@settings.naming.name_of(layer, frame), none)
   }
-
-  true
 }
 
 // Only the first scan goes by a file's own time, since another machine's clock may have set it.

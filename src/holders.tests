@@ -1,14 +1,13 @@
 type Delay = Int where 0 <= it <= 60  // Hundredths of a second.
 
 // Returns the files that are given up on. Each is let go its delay after it's first tried.
-fn Leases.outlasted_by(edit self, delays: Map<Text, Duration>) -> Set<Text> {
+fn Holders.outlasted_by(edit self, delays: Map<Text, Duration>) -> Set<Text> {
   var due = Map<Text, MonotonicTime>(), held = Set<Text>()
   try_each(delays.keys(), name => {
     now = Clock.monotonic()
-    is_leased = now < due.get_or_insert(name, now + delays[name])
-    if @calls_for_retry(name, is_leased, now) { return false }
-    if is_leased { held.add(name) }
-    true
+    is_held = now < due.get_or_insert(name, now + delays[name])
+    @record_try(name, is_held, now)
+    if is_held { held.add(name) }
   })
 
   held
@@ -17,19 +16,19 @@ fn Leases.outlasted_by(edit self, delays: Map<Text, Duration>) -> Set<Text> {
 test "each holder gets a quarter of a second, and all of them together no more" (
   drawn: List<Delay>,
 ) {
-  var delays = Map<Text, Duration>(), leases = Leases.new()
+  var delays = Map<Text, Duration>(), holders = Holders.new()
   for at, delay in drawn { delays["{at}"] = 10ms * delay }
   start = Clock.monotonic()
-  held = leases.outlasted_by(delays)
+  held = holders.outlasted_by(delays)
   expect Clock.monotonic() - start <= 260ms
   for name, delay in delays { expect held.has(name) == (delay > 250ms) }
 }
 
 test "a hung holder isn't waited for twice, but one that has let go gets its time again" {
   delays = Map<Text, Duration>.of_pairs([("hung", 1h), ("live", 200ms)])
-  var leases = Leases.new()
-  expect leases.outlasted_by(delays).keys() == ["hung"]
+  var holders = Holders.new()
+  expect holders.outlasted_by(delays).keys() == ["hung"]
   start = Clock.monotonic()
-  expect leases.outlasted_by(delays).keys() == ["hung"]
+  expect holders.outlasted_by(delays).keys() == ["hung"]
   expect Clock.monotonic() - start < 250ms
 }
