@@ -5,11 +5,18 @@ import system
 import tasks
 import unix
 import ./names { Naming }
-import ./tracking { Event }
 
 // The queue counts as empty after this long a silence. A busy folder may never have one.
 const silence = 5ms
 const longest_catch_up = 200ms
+
+// The latest change that the system reported for a file.
+pub type Event =
+  | created
+  | written
+  // It was closed, removed or renamed, or the system has dropped what came next. So an earlier
+  // write no longer awaits a close, though another writer may still have the file open.
+  | released
 
 pub data Batch {
   files: Map<Text, Event?> = Map(),  // It's none for a file that only needs another look.

@@ -5,14 +5,28 @@ import ./headers
 import ./holders { Holders }
 import ./layers { Layers }
 import ./names { Role }
-import ./tickets
-import ./tracking { Contents, Look }
+import ./tickets { Render, Ticket }
 
 // Far more than any list of ranges needs. It keeps a misnamed movie from being read whole.
 const max_ticket_bytes = 16 << 20
 
 // Every frame is read at every rescan, and its tag is nearly always within this much of its start.
 const first_read_bytes = 4096
+
+// What one look at a file found.
+pub data Look { stat: io.Stat? = none, system_says: Answer = :unknown, contents: Contents }
+
+// The system's answer to whether any program has the file open for writing. It only tells a watcher
+// that may take a lease on the file.
+pub type Answer = open | closed | unknown
+
+pub type Contents =
+  | gone
+  | unread  // It's a draft, or it's open for writing.
+  | unusable(reason: Text)
+  | headerless
+  | rendered(render: Render, size: Size)
+  | ticket(Ticket)
 
 // A file that can't be examined is a fact about the shot, and no reason to stop watching it.
 // It fails with `TryAgain` while the file's holder has time to let go.
@@ -36,7 +50,7 @@ pub fn look_at(
   }
 
   holders.record_try(name, is_held, start)
-  if is_held { look.is_open = true }  // Its holder has hung, and may be a writer.
+  if is_held { look.system_says = :open }  // Its holder has hung, and may be a writer.
   look
 }
 
@@ -48,7 +62,7 @@ pub fn has_changed(folder: io.Folder, name: Str, since: Look, edit holders: Hold
   var is_held = false
   differs = {
     folder.stat(name) != since.stat
-      or (since.is_open == false and is_open_for_writing(folder, name) == true)
+      or (since.system_says is :closed and ask_if_open(folder, name) is :open)
   } catch io.Error(e) {
     is_held = e.reason is :busy
     is_held or since.contents is not :unusable(_)
@@ -66,8 +80,8 @@ fn fill_in(edit look: Look, folder: io.Folder, name: Str, role: Role, layers: La
     return
   }
 
-  look.is_open = is_open_for_writing(folder, name)
-  if look.is_open == true { return }
+  look.system_says = ask_if_open(folder, name)
+  if look.system_says is :open { return }
   look.contents = match role {
     :ticket => :ticket(tickets.parse(open(folder, name).read_all(max_ticket_bytes), layers))
     :frame(_, _) => read_frame(open(folder, name))
@@ -76,8 +90,9 @@ fn fill_in(edit look: Look, folder: io.Folder, name: Str, role: Role, layers: La
 }
 
 // With no time to wait, this and `open` ask the file's holder to let go, and fail with :busy.
-fn is_open_for_writing(folder: io.Folder, name: Str) -> Bool? {
-  tasks.limit_waits(0s, () => folder.is_open_for_writing(name))
+fn ask_if_open(folder: io.Folder, name: Str) -> Answer {
+  is_open = tasks.limit_waits(0s, () => folder.is_open_for_writing(name)) else return :unknown
+  if is_open { :open } else { :closed }
 }
 
 fn open(folder: io.Folder, name: Str) -> io.File { tasks.limit_waits(0s, () => folder.open(name)) }

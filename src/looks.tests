@@ -39,7 +39,7 @@ test "a file that's open for writing isn't read" {
   Fs.files["shot/file"] = copy "[render 3]".bytes
   _writer = io.open_to_write("shot/file")
   look = look_in_shot("file", :frame(0, 1))
-  expect look.is_open == true and look.contents == :unread
+  expect look.system_says is :open and look.contents == :unread
 }
 
 test "a file that's too busy to open for a quarter of a second counts as open for writing" {
@@ -55,7 +55,7 @@ test "a file that's too busy to open for a quarter of a second counts as open fo
 
   Disk.open.answer_next(:failed(:busy))
   look = look_at(folder, "file", role, Layers.unnamed(), edit holders)
-  expect look.is_open == true and look.contents == :unread
+  expect look.system_says is :open and look.contents == :unread
 }
 
 test "a poll and the look after it give a holder its time just once" {
@@ -67,7 +67,7 @@ test "a poll and the look after it give a holder its time just once" {
   expect has_changed(folder, "file", look, edit holders) fails TryAgain {}
   _ = tasks.sleep(250ms)
   expect has_changed(folder, "file", look, edit holders)
-  expect look_at(folder, "file", :frame(0, 1), Layers.unnamed(), edit holders).is_open == true
+  expect look_at(folder, "file", :frame(0, 1), Layers.unnamed(), edit holders).system_says is :open
 }
 
 test "a link or a folder in a frame's place is unusable" {

@@ -2,8 +2,8 @@
 // mapping, and those by a hard link in another folder. Unlike a rescan, it reads no file.
 import io
 import ./holders { Holders, TryAgain, try_each }
-import ./looks
-import ./tracking { Look, Tracker }
+import ./looks { Look }
+import ./tracking { Tracker }
 
 // Polling takes turns, so that it uses a tenth of a core at most, and no event waits long for it.
 const longest_turn = 25ms

@@ -1,9 +1,9 @@
 // Finds the ranges of unfinished frames that nobody seems to be working on.
 import ./layers { Layer }
+import ./looks { Contents }
 import ./names { Role }
 import ./ranges { Frame, FrameSet, Range }
 import ./tickets { Render, Ticket }
-import ./tracking { Contents }
 
 // The frames that a ticket covered before a change to it, or after.
 data TicketChange { frames: FrameSet, time: MonotonicTime }

@@ -1,35 +1,13 @@
 // Follows each file from being written to being finished, given what the system says about it.
-import io
+import ./events { Event }
 import ./layers { Layer }
+import ./looks { Contents, Look }
 import ./names { Role }
 import ./ranges { Frame, FrameSet, Range }
 import ./reports
 import ./shots { FrameFile, Shot }
 import ./sizes { SizeRule }
 import ./tickets { Render, Ticket }
-
-// What one look at a file found.
-pub data Look {
-  stat: io.Stat? = none,
-  is_open: Bool? = none,  // Whether a program has it open for writing, if the system can tell.
-  contents: Contents,
-}
-
-pub type Contents =
-  | gone
-  | unread  // It's a draft, or it's open for writing.
-  | unusable(reason: Text)
-  | headerless
-  | rendered(render: Render, size: Size)
-  | ticket(Ticket)
-
-// The latest change that the system reported for a file.
-pub type Event =
-  | created
-  | written
-  // It was closed, removed or renamed, or the system has dropped what came next. So an earlier
-  // write no longer awaits a close, though another writer may still have the file open.
-  | released
 
 pub type Phase = writing(check_at: MonotonicTime) | finished
 
@@ -176,15 +154,20 @@ fn wait_after(before: Wait, look: Look, event: Event?, end: MonotonicTime) -> Wa
 
 // The system's own answer comes first. Without one, a write stands until its close is reported.
 pub fn Entry.is_open(self) -> Bool {
-  claim result == (@look.is_open == true or (@look.is_open is none and @wait is not :nothing))
+  claim result
+    == (@look.system_says is :open or (@look.system_says is :unknown and @wait is not :nothing))
 
-  @look.is_open else (@wait is not :nothing)
+  match @look.system_says {
+    :open => true
+    :closed => false
+    :unknown => @wait is not :nothing
+  }
 }
 
 // Whether nothing tells this file from one whose writer has paused. That's so of another user's
 // file, and of one on a network mount. A close doesn't tell, since events don't count the writers.
 fn Entry.is_unconfirmed(self) -> Bool {
-  @look.is_open is none and @wait is :nothing and @look.contents is not :gone | :unusable(_)
+  @look.system_says is :unknown and @wait is :nothing and @look.contents is not :gone | :unusable(_)
 }
 
 fn Entry.may_be_open(self, is_strict: Bool) -> Bool {
@@ -192,7 +175,7 @@ fn Entry.may_be_open(self, is_strict: Bool) -> Bool {
 
   // A strict watcher lets a usable file go only on the system's word.
   claim if is_strict and @look.contents is not :gone | :unusable(_) {
-    result == (@look.is_open != false)
+    result == (@look.system_says is not :closed)
   }
 
   claim if @look.contents is :gone | :unusable(_) { result == @is_open() }
@@ -209,14 +192,14 @@ pub fn Tracker.finish_if_settled(edit self, name: Str, now: MonotonicTime) {
 
   // An empty file that nobody wrote to holds nothing back for good, unless the watcher is strict.
   claim if (old @entries).get(name) is some(known) and known.phase is :writing(check_at) {
-    if known.wait is :close_until(end) and known.look.is_open is none and not @is_strict {
+    if known.wait is :close_until(end) and known.look.system_says is :unknown and not @is_strict {
       @is_writing(name) == (now < check_at or now < end)
     }
   }
 
   // However long a writer hangs after a write, only the system's word or a close ends the wait.
   claim if (old @entries).get(name) is some(known) and (old self).is_writing(name) {
-    if known.wait is :close and known.look.is_open != false { @is_writing(name) }
+    if known.wait is :close and known.look.system_says is not :closed { @is_writing(name) }
   }
 
   // It's forgotten only once it has stayed away, and what was seen of it is never altered.
@@ -490,7 +473,7 @@ pub fn Tracker.pending_tickets(self) -> List<Text> {
 spec fn Tracker.warns_of(self, entry: Entry) -> Bool {
   (entry.phase is :finished or @is_strict)
     and entry.look.contents is not :gone | :unusable(_)
-    and entry.look.is_open is none
+    and entry.look.system_says is :unknown
     and entry.wait is :nothing
 }
 
@@ -500,7 +483,7 @@ pub proof fn ready_is_sure_or_says_so(tracker: Tracker, layer: Layer, size_rule:
   require reports.is_ready(tracker.shot(layer, size_rule))
   claim every name, entry in tracker.entries {
     not entry.bears_on(layer)
-      or entry.look.is_open == false
+      or entry.look.system_says is :closed
       or entry.look.contents is :unusable(_)
       or (not tracker.is_strict and match entry.role {
         :ticket => tracker.unconfirmed_tickets().has(name)

@@ -1,11 +1,13 @@
+import io
 import system { FileTime }
 import ./helpers { ticket }
+import ./looks { Answer }
 
 fn at(time: Duration) -> MonotonicTime { Clock.monotonic() + time }
 
-fn frame_look(size: Size, is_open: Bool? = false) -> Look {
+fn frame_look(size: Size, system_says: Answer = :closed) -> Look {
   stat = io.Stat { kind: :file, size, modified: FileTime.from_seconds(0), device: 1, inode: 1 }
-  Look { stat, is_open, contents: :rendered(1, size) }
+  Look { stat, system_says, contents: :rendered(1, size) }
 }
 
 const gone = Look { contents: :gone }
@@ -33,7 +35,7 @@ test "a file is finished once it has been unchanged for the settling time" {
 
 test "a file that's open stays unfinished, however quiet it is" {
   var tracker = Tracker.new(2s, 2h)
-  _ = tracker.observe("f", :frame(0, 7), frame_look(10, is_open: true), :released, at(0s))
+  _ = tracker.observe("f", :frame(0, 7), frame_look(10, system_says: :open), :released, at(0s))
   expect tracker.frame_at(1h) == :writing
   _ = tracker.observe("f", :frame(0, 7), frame_look(10), none, at(1h))
   expect tracker.frame_at(1h + 2s) == :rendered(1, 10)
@@ -42,11 +44,11 @@ test "a file that's open stays unfinished, however quiet it is" {
 test "if the system can't tell what's open, a write or an empty new file awaits its close" {
   (event, size) = each((Event.written, 10), (Event.created, 0))
   var tracker = Tracker.new(2s, 2h)
-  _ = tracker.observe("f", :frame(0, 7), frame_look(size, is_open: none), event, at(0s))
-  _ = tracker.observe("f", :frame(0, 7), frame_look(20, is_open: none), none, at(1s))
+  _ = tracker.observe("f", :frame(0, 7), frame_look(size, system_says: :unknown), event, at(0s))
+  _ = tracker.observe("f", :frame(0, 7), frame_look(20, system_says: :unknown), none, at(1s))
   expect tracker.frame_at(1h) == :writing
   if each(true, false) {
-    _ = tracker.observe("f", :frame(0, 7), frame_look(20, is_open: none), :released, at(1h))
+    _ = tracker.observe("f", :frame(0, 7), frame_look(20, system_says: :unknown), :released, at(1h))
   } else {
     tracker.forget_events()
   }
@@ -57,9 +59,9 @@ test "if the system can't tell what's open, a write or an empty new file awaits 
 test "an empty new file awaits its close no longer than --stall, unless it's written to" {
   is_written = each(false, true)
   var tracker = Tracker.new(2s, stall: 5s)
-  _ = tracker.observe("f", :frame(0, 7), frame_look(0, is_open: none), :created, at(0s))
+  _ = tracker.observe("f", :frame(0, 7), frame_look(0, system_says: :unknown), :created, at(0s))
   event: Event? = if is_written { :written } else { none }
-  _ = tracker.observe("f", :frame(0, 7), frame_look(20, is_open: none), event, at(1s))
+  _ = tracker.observe("f", :frame(0, 7), frame_look(20, system_says: :unknown), event, at(1s))
   expect tracker.frame_at(4s) == :writing and not tracker.unconfirmed_frames(0).has(7)
   expect tracker.next_check() == at(if is_written { 6s } else { 5s })
   expect (tracker.frame_at(5s) == :writing) == is_written
@@ -68,17 +70,17 @@ test "an empty new file awaits its close no longer than --stall, unless it's wri
 }
 
 test "a file is unconfirmed unless the system says it's closed, whatever the events say" {
-  (is_open, events, is_confirmed) = each<(Bool?, List<Event?>, Bool)>(
-    (false, [none], true),
-    (none, [none], false),
-    (none, [:created], false),
-    (none, [:written, :released], false),
-    (none, [:released, none], false),
+  (system_says, events, is_confirmed) = each<(Answer, List<Event?>, Bool)>(
+    (:closed, [none], true),
+    (:unknown, [none], false),
+    (:unknown, [:created], false),
+    (:unknown, [:written, :released], false),
+    (:unknown, [:released, none], false),
   )
   is_strict = each(false, true)
   var tracker = Tracker.new(2s, 2h, is_strict)
   for step, event in events {
-    _ = tracker.observe("f", :frame(0, 7), frame_look(10 + step, is_open), event, at(0s))
+    _ = tracker.observe("f", :frame(0, 7), frame_look(10 + step, system_says), event, at(0s))
   }
 
   expect (tracker.frame_at(1h) == :writing) == (is_strict and not is_confirmed)
@@ -94,9 +96,9 @@ test "a removed or unusable file is neither unconfirmed nor held back" {
 }
 
 test "a hard link or a truncation by name awaits no close" {
-  (event, is_open) = each<(Event, Bool?)>((:created, none), (:written, false))
+  (event, system_says) = each<(Event, Answer)>((:created, :unknown), (:written, :closed))
   var tracker = Tracker.new(2s, 2h)
-  _ = tracker.observe("f", :frame(0, 7), frame_look(10, is_open), event, at(0s))
+  _ = tracker.observe("f", :frame(0, 7), frame_look(10, system_says), event, at(0s))
   expect tracker.frame_at(2s) == :rendered(1, 10)
 }
 
@@ -143,7 +145,7 @@ test "a ticket stands while it's being rewritten, but leaves the shot in doubt" 
 test "a file counts only in its own layer" {
   var tracker = Tracker.new(2s, 2h)
   _ = tracker.observe("a", :frame(0, 7), frame_look(10), none, at(0s))
-  _ = tracker.observe("b", :frame(1, 7), frame_look(20, is_open: none), none, at(0s))
+  _ = tracker.observe("b", :frame(1, 7), frame_look(20, system_says: :unknown), none, at(0s))
   _ = tracker.observe("d", :draft(2, 7), frame_look(5), none, at(1s))
   tracker.settle_all(2s)
   expect [0, 1, 2, 3].map(layer => copy tracker.shot(layer, SizeRule {}).files.get(7))

@@ -1,17 +1,17 @@
 // The loop that keeps a picture of the folder up to date, and prints what changes in it.
 import io
 import time
-import ./events { Batch, Events }
+import ./events { Batch, Event, Events }
 import ./holders { Holders, try_each }
 import ./layers { Layer, Layers }
-import ./looks
+import ./looks { Look }
 import ./names { Naming }
 import ./notices { Board, LayerStatus, Notice, Status }
 import ./polls { Poller }
 import ./reports { Report }
 import ./sizes { SizeRule }
 import ./stalls { Activity }
-import ./tracking { Event, Look, Tracker }
+import ./tracking { Tracker }
 
 // While frames are landing, the lists are printed no more often than this.
 const report_interval = 1s
