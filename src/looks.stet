@@ -17,7 +17,7 @@ const first_read_bytes = 4096
 pub data Look { stat: io.Stat? = none, system_says: Answer = :unknown, contents: Contents }
 
 // The system's answer to whether any program has the file open for writing. It only tells a watcher
-// that may take a lease on the file.
+// that may take a lease on the file. openness.stet says what counts when it won't.
 pub type Answer = open | closed | unknown
 
 pub type Contents =

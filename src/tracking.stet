@@ -3,6 +3,7 @@ import ./events { Event }
 import ./layers { Layer }
 import ./looks { Contents, Look }
 import ./names { Role }
+import ./openness { Wait, may_be_open, wait_after }
 import ./ranges { Frame, FrameSet, Range }
 import ./reports
 import ./shots { FrameFile, Shot }
@@ -10,18 +11,6 @@ import ./sizes { SizeRule }
 import ./tickets { Render, Ticket }
 
 pub type Phase = writing(check_at: MonotonicTime) | finished
-
-// What a file's events leave it waiting for. It counts where the system can't say who has it open.
-pub type Wait =
-  | nothing
-  | close  // A write has been reported, and no close since.
-  // It was made empty, and no write has been reported. A writer may have it open, but if flock or a
-  // hard link made it, no close ever will be.
-  | close_until(MonotonicTime)
-
-fn Wait.as_of(self, now: MonotonicTime) -> Wait {
-  if self is :close_until(end) and end <= now { :nothing } else { self }
-}
 
 pub data Entry {
   role: Role,
@@ -42,7 +31,7 @@ pub type Tracker {
   claim every _, entry in @entries {
     if entry.phase is :finished {
       entry.look.contents is not :gone
-        and not entry.may_be_open(@is_strict)
+        and not may_be_open(entry.look, entry.wait, @is_strict)
         and entry.ticket == ticket_in(entry.look.contents)
     }
   }
@@ -126,68 +115,11 @@ pub fn Tracker.observe(
   true
 }
 
-// If the file is new and empty, it waits until `end` at most.
-fn wait_after(before: Wait, look: Look, event: Event?, end: MonotonicTime) -> Wait {
-  // A write awaits its close, whatever is seen meanwhile, and nothing else waits without a limit.
-  claim (result is :close)
-    == (look.contents is not :gone and (event == :written or (event is none and before is :close)))
-
-  claim every time: MonotonicTime {
-    (result == :close_until(time))
-      == (look.contents is not :gone
-        and ((event == :created
-            and look.stat?.kind == :file
-            and look.stat?.size == 0
-            and time == end)
-          or (event is none and before == :close_until(time))))
-  }
-
-  if look.contents is :gone { return :nothing }
-  match event {
-    some(:created) if look.stat?.kind == :file and look.stat?.size == 0 => :close_until(end)
-    // Any other new name is a link, a pipe or a folder, and no close will follow.
-    some(:created | :released) => :nothing
-    some(:written) => :close
-    none => before
-  }
-}
-
-// The system's own answer comes first. Without one, a write stands until its close is reported.
-pub fn Entry.is_open(self) -> Bool {
-  claim result
-    == (@look.system_says is :open or (@look.system_says is :unknown and @wait is not :nothing))
-
-  match @look.system_says {
-    :open => true
-    :closed => false
-    :unknown => @wait is not :nothing
-  }
-}
-
-// Whether nothing tells this file from one whose writer has paused. That's so of another user's
-// file, and of one on a network mount. A close doesn't tell, since events don't count the writers.
-fn Entry.is_unconfirmed(self) -> Bool {
-  @look.system_says is :unknown and @wait is :nothing and @look.contents is not :gone | :unusable(_)
-}
-
-fn Entry.may_be_open(self, is_strict: Bool) -> Bool {
-  claim if not is_strict { result == @is_open() }
-
-  // A strict watcher lets a usable file go only on the system's word.
-  claim if is_strict and @look.contents is not :gone | :unusable(_) {
-    result == (@look.system_says is not :closed)
-  }
-
-  claim if @look.contents is :gone | :unusable(_) { result == @is_open() }
-
-  @is_open() or (is_strict and @is_unconfirmed())
-}
-
 // Finishes a file if its settling time is over and nobody has it open. Observe it just before this.
 pub fn Tracker.finish_if_settled(edit self, name: Str, now: MonotonicTime) {
   claim if (old @entries).get(name) is some(known) and known.phase is :writing(check_at) {
     @is_writing(name)
-      == (now < check_at or Entry { ..known, wait: known.wait.as_of(now) }.may_be_open(@is_strict))
+      == (now < check_at or may_be_open(known.look, known.wait.as_of(now), @is_strict))
   }
 
   // An empty file that nobody wrote to holds nothing back for good, unless the watcher is strict.
@@ -237,7 +169,7 @@ pub fn Tracker.finish_if_settled(edit self, name: Str, now: MonotonicTime) {
   :writing(check_at) = entry.phase else return
   if now < check_at { return }
   entry.wait = entry.wait.as_of(now)
-  if entry.may_be_open(@is_strict) {
+  if may_be_open(entry.look, entry.wait, @is_strict) {
     // The close may never be reported, or be reported just before the file stops counting as open.
     next = now + @settle
     entry.phase = :writing(if entry.wait is :close_until(end) { min(end, next) } else { next })
@@ -320,7 +252,7 @@ spec fn Tracker.has_delivered(self, layer: Layer, frame: Frame, oldest: Render) 
   any _, entry in @entries {
     entry.role == :frame(layer, frame)
       and entry.phase is :finished
-      and not entry.may_be_open(@is_strict)
+      and not may_be_open(entry.look, entry.wait, @is_strict)
       and entry.look.contents is :rendered(render, _)
       and render >= oldest
   }
@@ -492,9 +424,8 @@ pub proof fn ready_is_sure_or_says_so(tracker: Tracker, layer: Layer, size_rule:
   }
 }
 
-// Whether the file may still be open, and is taken to be finished, or with `is_strict`, held back.
-fn Tracker.lists_as_unconfirmed(self, entry: Entry) -> Bool {
-  entry.is_unconfirmed() and (entry.phase is :finished or @is_strict)
+fn Entry.is_listed(self, is_strict: Bool) -> Bool {
+  openness.lists_as_unconfirmed(@look, @wait, @phase is :finished, is_strict)
 }
 
 pub fn Tracker.unconfirmed_tickets(self) -> List<Text> {
@@ -505,7 +436,7 @@ pub fn Tracker.unconfirmed_tickets(self) -> List<Text> {
 
   @entries
     .filter_map((name, entry) => {
-      if entry.role is :ticket and @lists_as_unconfirmed(entry) { copy name } else { none }
+      if entry.role is :ticket and entry.is_listed(@is_strict) { copy name } else { none }
     })
     .sorted()
 }
@@ -534,7 +465,7 @@ pub fn Tracker.unconfirmed_frames(self, layer: Layer) -> FrameSet {
     }
 
     :frame(its, frame) | :draft(its, frame) = entry.role else continue
-    if its == layer and @lists_as_unconfirmed(entry) {
+    if its == layer and entry.is_listed(@is_strict) {
       frames.push(Range { first: frame, last: frame })
     }
   }
