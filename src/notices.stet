@@ -1,10 +1,10 @@
 // The lines that coordinators read. Each is printed when what it says has changed.
 import printf
+import ./findings { Problem }
 import ./layers { Layer, Layers }
 import ./ranges { Frame, FrameSet }
 import ./reports { Report }
 import ./tickets { Render }
-import ./tracking { Problem }
 
 pub data LayerStatus {
   report: Report,

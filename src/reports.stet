@@ -21,7 +21,7 @@ pub data Report {
 }
 
 pub spec fn is_ready(shot: Shot) -> Bool {
-  not shot.has_doubtful_ticket
+  not shot.has_pending_ticket
     and (any frame: Frame { is_covered(shot.tickets, frame) })
     and every frame: Frame {
       if is_covered(shot.tickets, frame) or shot.files.has(frame) {
@@ -142,7 +142,7 @@ pub fn Report.of(shot: Shot) -> Report {
 
   runs = shot.survey()
   Report {
-    is_ready: not shot.has_doubtful_ticket
+    is_ready: not shot.has_pending_ticket
       and runs.any(run => run.state is :good)
       and runs.all(run => run.state is :good | :outside),
     redo: frames_where(runs, run => run.state is :missing | :outdated | :suspect),

@@ -15,7 +15,7 @@ fn finished_shot() -> Shot {
 
 expect Report.of(finished_shot()).is_ready
 expect not Report.of(Shot {}).is_ready
-expect not Report.of(Shot { ..finished_shot(), has_doubtful_ticket: true }).is_ready
+expect not Report.of(Shot { ..finished_shot(), has_pending_ticket: true }).is_ready
 
 // What may be wrong with frame 3, and whether that puts it on the redo list.
 table Flaw   | file: FrameFile?  | is_redone: Bool {

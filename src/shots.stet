@@ -12,7 +12,7 @@ pub type FrameFile =
 pub data Shot {
   tickets: List<Ticket> = [],
   // A ticket is being written or can't be read, so it may ask for frames that `tickets` doesn't.
-  has_doubtful_ticket: Bool = false,
+  has_pending_ticket: Bool = false,
   files: Map<Frame, FrameFile> = Map(),
   size_rule: SizeRule = SizeRule {},
 }

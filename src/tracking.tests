@@ -1,25 +1,27 @@
 import io
 import system { FileTime }
-import ./helpers { ticket }
+import ./findings { shot_of, unconfirmed_frames, unconfirmed_tickets }
 import ./looks { Answer }
+import ./shots { FrameFile }
+import ./sizes { SizeRule }
 
-fn at(time: Duration) -> MonotonicTime { Clock.monotonic() + time }
+pub fn at(time: Duration) -> MonotonicTime { Clock.monotonic() + time }
 
-fn frame_look(size: Size, system_says: Answer = :closed) -> Look {
+pub fn frame_look(size: Size, system_says: Answer = :closed) -> Look {
   stat = io.Stat { kind: :file, size, modified: FileTime.from_seconds(0), device: 1, inode: 1 }
   Look { stat, system_says, contents: :rendered(1, size) }
 }
 
 const gone = Look { contents: :gone }
 
-fn Tracker.settle_all(edit self, time: Duration) {
-  for name in @names_due(at(time)) { @finish_if_settled(name, at(time)) }
+pub fn settle_all(edit tracker: Tracker, time: Duration) {
+  for name in tracker.names_due(at(time)) { tracker.finish_if_settled(name, at(time)) }
 }
 
 // Returns what frame 7 is taken for once all the files that are due by this time have been checked.
 fn Tracker.frame_at(edit self, time: Duration) -> FrameFile? {
-  @settle_all(time)
-  @shot(0, SizeRule {}).files.get(7)
+  settle_all(edit self, time)
+  shot_of(self, 0, SizeRule {}).files.get(7)
 }
 
 test "a file is finished once it has been unchanged for the settling time" {
@@ -62,11 +64,11 @@ test "an empty new file awaits its close no longer than --stall, unless it's wri
   _ = tracker.observe("f", :frame(0, 7), frame_look(0, system_says: :unknown), :created, at(0s))
   event: Event? = if is_written { :written } else { none }
   _ = tracker.observe("f", :frame(0, 7), frame_look(20, system_says: :unknown), event, at(1s))
-  expect tracker.frame_at(4s) == :writing and not tracker.unconfirmed_frames(0).has(7)
+  expect tracker.frame_at(4s) == :writing and not unconfirmed_frames(tracker, 0).has(7)
   expect tracker.next_check() == at(if is_written { 6s } else { 5s })
   expect (tracker.frame_at(5s) == :writing) == is_written
   expect (tracker.frame_at(1h) == :writing) == is_written
-  expect tracker.unconfirmed_frames(0).has(7) == not is_written
+  expect unconfirmed_frames(tracker, 0).has(7) == not is_written
 }
 
 test "a file is unconfirmed unless the system says it's closed, whatever the events say" {
@@ -84,14 +86,14 @@ test "a file is unconfirmed unless the system says it's closed, whatever the eve
   }
 
   expect (tracker.frame_at(1h) == :writing) == (is_strict and not is_confirmed)
-  expect tracker.unconfirmed_frames(0).has(7) == not is_confirmed
+  expect unconfirmed_frames(tracker, 0).has(7) == not is_confirmed
 }
 
 test "a removed or unusable file is neither unconfirmed nor held back" {
   var tracker = Tracker.new(2s, 2h, is_strict: true)
   look = Look { contents: each<Contents>(:gone, :unusable("access is denied")) }
   _ = tracker.observe("f", :frame(0, 7), look, :released, at(0s))
-  expect tracker.unconfirmed_frames(0).is_empty() and tracker.unconfirmed_tickets() == []
+  expect unconfirmed_frames(tracker, 0).is_empty() and unconfirmed_tickets(tracker) == []
   expect tracker.frame_at(2s) != :writing
 }
 
@@ -105,7 +107,7 @@ test "a hard link or a truncation by name awaits no close" {
 test "a removed file is forgotten once it has stayed away" {
   var tracker = Tracker.new(2s, 2h)
   _ = tracker.observe("f", :frame(0, 7), frame_look(10), none, at(0s))
-  tracker.settle_all(2s)
+  settle_all(edit tracker, 2s)
   _ = tracker.observe("f", :frame(0, 7), gone, each<Event?>(none, :released, :written), at(5s))
   expect tracker.frame_at(6s) == :writing
   expect tracker.frame_at(7s) is none and tracker.entries.is_empty()
@@ -121,34 +123,4 @@ test "a draft holds back its frame until it's abandoned" {
   _ = tracker.observe("d", :draft(0, 7), frame_look(5), none, at(1s))
   expect tracker.frame_at(2s) == :writing
   expect tracker.frame_at(3s) == :rendered(1, 10)
-}
-
-test "a ticket stands while it's being rewritten, but leaves the shot in doubt" {
-  var tracker = Tracker.new(2s, 2h)
-  _ = tracker.observe("t", :ticket, Look { contents: :ticket(ticket(1, "1-100")) }, none, at(0s))
-  tracker.settle_all(2s)
-  expect tracker.shot(0, SizeRule {}) == Shot { tickets: [ticket(1, "1-100")] }
-
-  _ = tracker.observe("t", :ticket, Look { contents: :ticket(ticket(1, "1-1")) }, none, at(3s))
-  expect tracker.shot(0, SizeRule {})
-    == Shot { tickets: [ticket(1, "1-100")], has_doubtful_ticket: true }
-  expect tracker.pending_tickets() == ["t"]
-
-  _ = tracker.observe("t", :ticket, Look { contents: :unusable("it's damaged") }, none, at(4s))
-  expect tracker.problems() == []
-  tracker.settle_all(6s)
-  expect tracker.problems() == [Problem { name: "t", reason: "it's damaged" }]
-  expect tracker.pending_tickets() == ["t"]
-  expect tracker.shot(0, SizeRule {}) == Shot { has_doubtful_ticket: true }
-}
-
-test "a file counts only in its own layer" {
-  var tracker = Tracker.new(2s, 2h)
-  _ = tracker.observe("a", :frame(0, 7), frame_look(10), none, at(0s))
-  _ = tracker.observe("b", :frame(1, 7), frame_look(20, system_says: :unknown), none, at(0s))
-  _ = tracker.observe("d", :draft(2, 7), frame_look(5), none, at(1s))
-  tracker.settle_all(2s)
-  expect [0, 1, 2, 3].map(layer => copy tracker.shot(layer, SizeRule {}).files.get(7))
-    == [:rendered(1, 10), :rendered(1, 20), :writing, none]
-  expect [0, 1, 2].map(layer => tracker.unconfirmed_frames(layer).has(7)) == [false, true, false]
 }

@@ -2,6 +2,7 @@
 import io
 import time
 import ./events { Batch, Event, Events }
+import ./findings
 import ./holders { Holders, try_each }
 import ./layers { Layer, Layers }
 import ./looks { Look }
@@ -150,7 +151,7 @@ fn Watcher.catch_up(edit self) -> Status {
   claim if succeeds and result.ready() is not none {
     every layer in 0..@settings.naming.layers.count() {
       every _, entry in @tracker.entries {
-        if entry.bears_on(layer) { entry.phase is :finished }
+        if findings.bears_on(entry, layer) { entry.phase is :finished }
       }
     }
   }
@@ -162,15 +163,15 @@ fn Watcher.catch_up(edit self) -> Status {
 // Whether the status has every layer, each judged from the whole record by its own size rule.
 spec fn Watcher.is_described_by(self, status: Status) -> Bool {
   status.layers == @settings.naming.layers
-    and status.pending_tickets == @tracker.pending_tickets()
-    and status.unconfirmed_tickets == @tracker.unconfirmed_tickets()
-    and status.problems == @tracker.problems()
+    and status.pending_tickets == findings.pending_tickets(@tracker)
+    and status.unconfirmed_tickets == findings.unconfirmed_tickets(@tracker)
+    and status.problems == findings.problems(@tracker)
     and status.shows_shot_redo == @settings.shows_shot_redo
     and every layer in 0..status.by_layer.size {
       identical(
         status.by_layer[layer].report,
-        Report.of(@tracker.shot(layer, @settings.size_rules[layer])),
-      ) and status.by_layer[layer].unconfirmed == @tracker.unconfirmed_frames(layer)
+        Report.of(findings.shot_of(@tracker, layer, @settings.size_rules[layer])),
+      ) and status.by_layer[layer].unconfirmed == findings.unconfirmed_frames(@tracker, layer)
     }
 }
 
@@ -179,22 +180,22 @@ fn Watcher.status(self, stalled_since: MonotonicTime) -> Status {
   Status {
     layers,
     by_layer: List.filled_by(layers.count(), layer => @layer_status(layer, stalled_since)),
-    pending_tickets: @tracker.pending_tickets(),
-    unconfirmed_tickets: @tracker.unconfirmed_tickets(),
-    problems: @tracker.problems(),
+    pending_tickets: findings.pending_tickets(@tracker),
+    unconfirmed_tickets: findings.unconfirmed_tickets(@tracker),
+    problems: findings.problems(@tracker),
     shows_shot_redo: @settings.shows_shot_redo,
   }
 }
 
 fn Watcher.layer_status(self, layer: Layer, stalled_since: MonotonicTime) -> LayerStatus {
-  shot = @tracker.shot(layer, @settings.size_rules[layer])
+  shot = findings.shot_of(@tracker, layer, @settings.size_rules[layer])
   report = Report.of(shot)
   LayerStatus {
     stalled: @activities[layer].stalled(
       report.unfinished, report.unasked, shot.tickets, stalled_since,
     ),
     report,
-    unconfirmed: @tracker.unconfirmed_frames(layer),
+    unconfirmed: findings.unconfirmed_frames(@tracker, layer),
   }
 }
 
