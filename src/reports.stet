@@ -16,8 +16,9 @@ pub data Report {
   unreadable: FrameSet,
   wanted: Map<Render, FrameSet>,  // The frames that should come from each render.
   landed: Map<Render, FrameSet>,  // The finished frames that do come from each render.
-  unfinished: Map<Render, FrameSet>,  // The frames that each render has yet to deliver.
-  unasked: FrameSet,  // The frames that are being written, and that no ticket covers.
+  // The frames that can stall, which are the missing, outdated and writing ones. Each is under the
+  // render that it's wanted from, or under none if no ticket covers it.
+  awaited: Map<Render?, FrameSet>,
 }
 
 pub spec fn is_ready(shot: Shot) -> Bool {
@@ -35,15 +36,15 @@ pub spec fn needs_redo(shot: Shot, frame: Frame) -> Bool {
 }
 
 // Whether the render has yet to deliver the frame.
-pub spec fn is_owed(shot: Shot, render: Render, frame: Frame) -> Bool {
+pub spec fn is_awaited_from(shot: Shot, render: Render, frame: Frame) -> Bool {
   is_newest(shot.tickets, frame, render)
     and (shot.is_missing(frame)
       or shot.is_outdated(frame)
       or shot.files.get(frame) is some(:writing))
 }
 
-pub spec fn is_under(groups: Map<Render, FrameSet>, render: Render, frame: Frame) -> Bool {
-  groups.get(render) is some(frames) and frames.includes(frame)
+pub spec fn is_under<K: Key>(groups: Map<K, FrameSet>, key: K, frame: Frame) -> Bool {
+  groups.get(key) is some(frames) and frames.includes(frame)
 }
 
 // Whether both frames are current, and the first is under a tenth of the other's size, and under
@@ -132,11 +133,11 @@ pub fn Report.of(shot: Shot) -> Report {
   }
 
   claim every render: Render, frame: Frame {
-    is_under(result.unfinished, render, frame) == is_owed(shot, render, frame)
+    is_under(result.awaited, some(render), frame) == is_awaited_from(shot, render, frame)
   }
 
   claim every frame: Frame {
-    result.unasked.includes(frame)
+    is_under(result.awaited, none, frame)
       == (shot.files.get(frame) is some(:writing) and not is_covered(shot.tickets, frame))
   }
 
@@ -153,14 +154,13 @@ pub fn Report.of(shot: Shot) -> Report {
     writing: frames_where(runs, run => run.state is :writing),
     unticketed: frames_where(runs, run => run.state is :unticketed),
     unreadable: frames_where(runs, run => run.state is :unreadable),
-    wanted: by_render(runs, run => run.wanted),
-    landed: by_render(runs, run => landed_render(shot, run)),
-    unfinished: by_render(runs, run => if run.state is :missing | :outdated | :writing {
-      run.wanted
+    wanted: grouped(runs, run => run.wanted),
+    landed: grouped(runs, run => landed_render(shot, run)),
+    awaited: grouped<Render?>(runs, run => if run.state is :missing | :outdated | :writing {
+      some(run.wanted)
     } else {
       none
     }),
-    unasked: frames_where(runs, run => run.state is :writing and run.wanted is none),
   }
 }
 
@@ -178,20 +178,21 @@ fn frames_where(runs: [Run], is_chosen: pure fn(Run) -> Bool uses nothing) -> Fr
   frames
 }
 
-fn by_render(
+// Leaves out the runs that have no key.
+fn grouped<K: Key + Copy>(
   runs: [Run],
-  render_of: pure fn(Run) -> Render? uses nothing,
-) -> Map<Render, FrameSet> {
+  key_of: pure fn(Run) -> K? uses nothing,
+) -> Map<K, FrameSet> {
   proved require are_in_order(runs)
-  claim every render: Render, frame: Frame {
-    is_under(result, render, frame)
-      == any run in runs { render_of(run) == render and run.frames.has(frame) }
+  claim every key: K, frame: Frame {
+    is_under(result, key, frame)
+      == any run in runs { key_of(run) == some(key) and run.frames.has(frame) }
   }
 
-  var groups = Map<Render, FrameSet>()
+  var groups = Map<K, FrameSet>()
   for run in runs {
-    render = render_of(run) else continue
-    groups.get_or_insert(render, FrameSet.new()).add(run.frames)
+    key = key_of(run) else continue
+    groups.get_or_insert(key, FrameSet.new()).add(run.frames)
   }
 
   groups

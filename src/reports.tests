@@ -44,7 +44,7 @@ test "frames that need redoing for different reasons share a range" {
   shot.files[8] = :writing
   report = Report.of(shot)
   expect report.redo.text() == "4-7,9"
-  expect report.unfinished == Map.of_pairs([(3, frame_set("5-9"))])
+  expect report.awaited == Map<Render?, FrameSet>.of_pairs([(3, frame_set("5-9"))])
   expect report.wanted
     == Map.of_pairs([(1, frame_set("1-2")), (2, frame_set("3-4")), (3, frame_set("5-9"))])
   expect report.landed == Map.of_pairs([(1, frame_set("1-2,5-6")), (2, frame_set("3-4"))])
@@ -95,6 +95,7 @@ fn model_wanted(shot: Shot, frame: Frame) -> Render? {
 // The shot has no ticket or file after `last`.
 fn expect_as_model(shot: Shot, last: Frame) {
   report = Report.of(shot)
+  no_ticket: Render? = none
   var seen = Set<Text>()
   for frame in 0..=last {
     state = model_state(shot, frame)
@@ -104,7 +105,8 @@ fn expect_as_model(shot: Shot, last: Frame) {
     expect report.outdated.has(frame) == (state == "outdated")
     expect report.suspect.has(frame) == (state == "suspect")
     expect report.writing.has(frame) == (state == "writing")
-    expect report.unasked.has(frame) == (state == "writing" and model_wanted(shot, frame) is none)
+    expect (report.awaited.get(no_ticket)?.has(frame) else false)
+      == (state == "writing" and model_wanted(shot, frame) is none)
     expect report.unticketed.has(frame) == (state == "unticketed")
     expect report.unreadable.has(frame) == (state == "unreadable")
     expect report.redo.has(frame) == (state is "missing" | "outdated" | "suspect")

@@ -1,4 +1,4 @@
-// Finds the ranges of unfinished frames that nobody seems to be working on.
+// Finds the ranges of awaited frames that nobody seems to be working on.
 import ./layers { Layer }
 import ./looks { Contents }
 import ./names { Role }
@@ -90,14 +90,14 @@ spec fn Activity.is_idle(self, range: Range, since: MonotonicTime) -> Bool {
 }
 
 // Whether one of the render's tickets has changed after `since`, and covered the frame then.
-spec fn Activity.is_reissued(self, render: Render, frame: Frame, since: MonotonicTime) -> Bool {
+spec fn Activity.is_reissued(self, render: Render?, frame: Frame, since: MonotonicTime) -> Bool {
   any key, change in @tickets {
     key.1 == render and change.time > since and change.frames.includes(frame)
   }
 }
 
 // Whether `part` is as much of the range as one of the render's tickets asks for in one stretch.
-spec fn is_ticket_part(part: Range, range: Range, render: Render, tickets: [Ticket]) -> Bool {
+spec fn is_ticket_part(part: Range, range: Range, render: Render?, tickets: [Ticket]) -> Bool {
   any ticket in tickets {
     ticket.render == render and any span in ticket.frames.ranges {
       part.first == max(span.first, range.first) and part.last == min(span.last, range.last)
@@ -111,7 +111,7 @@ spec fn Activity.has_stalled(
   self,
   part: Range,
   range: Range,
-  render: Render,
+  render: Render?,
   tickets: [Ticket],
   since: MonotonicTime,
 ) -> Bool {
@@ -122,37 +122,34 @@ spec fn Activity.has_stalled(
     }
 }
 
-// `unfinished` has the frames that each render has yet to deliver, as the tickets ask, and
-// `unasked` those that are being written with no ticket.
+// `awaited` is the report's. Its frames that no ticket covers are under none, so no ticket is
+// theirs, and none can put off their stalls.
 pub fn Activity.stalled(
   self,
-  unfinished: Map<Render, FrameSet>,
-  unasked: FrameSet,
+  awaited: Map<Render?, FrameSet>,
   tickets: [Ticket],
   since: MonotonicTime,
 ) -> FrameSet {
   claim every frame: Frame {
-    result.includes(frame)
-      == ((any range in unasked.ranges { range.has(frame) and @is_idle(range, since) })
-        or any render, frames in unfinished {
-          any range in frames.ranges {
-            any part: Range {
-              part.has(frame) and @has_stalled(part, range, render, tickets, since)
-            }
-          }
-        })
+    result.includes(frame) == any render, frames in awaited {
+      any range in frames.ranges {
+        any part: Range {
+          part.has(frame) and @has_stalled(part, range, render, tickets, since)
+        }
+      }
+    }
   }
 
   // Nobody is sent to chase a frame that has been delivered, or that a machine is working on.
   claim every frame: Frame {
     if result.includes(frame) {
-      (unasked.includes(frame) or any _, frames in unfinished { frames.includes(frame) })
+      (any _, frames in awaited { frames.includes(frame) })
         and not (@frames.get(frame) is some(changed) and changed > since)
     }
   }
 
   // No dead machine is hidden by a ticket for other frames.
-  claim every _, frames in unfinished {
+  claim every _, frames in awaited {
     every range in frames.ranges {
       every frame: Frame {
         not (range.has(frame) and @is_idle(range, since))
@@ -164,14 +161,14 @@ pub fn Activity.stalled(
 
   active = @active_frames(since)
   var stalled = List<Range>()
-  for render, frames in unfinished {
+  for render, frames in awaited {
     invariant every part in stalled {
-      any its_render, its_frames in unfinished {
+      any its_render, its_frames in awaited {
         any range in its_frames.ranges { @has_stalled(part, range, its_render, tickets, since) }
       }
     }
 
-    invariant every done, its_frames in unfinished {
+    invariant every done, its_frames in awaited {
       every range in its_frames.ranges {
         every part: Range {
           if not _rest.has(done) and @has_stalled(part, range, done, tickets, since) {
@@ -184,7 +181,7 @@ pub fn Activity.stalled(
     stalled.append(@stalled_parts(@idle_ranges(frames, active, since), render, tickets, since))
   }
 
-  FrameSet.of(stalled + @idle_ranges(unasked, active, since))
+  FrameSet.of(stalled)
 }
 
 fn Activity.idle_ranges(
@@ -204,7 +201,7 @@ fn Activity.idle_ranges(
 fn Activity.stalled_parts(
   self,
   idle: [Range],
-  render: Render,
+  render: Render?,
   tickets: [Ticket],
   since: MonotonicTime,
 ) -> List<Range> {
@@ -228,7 +225,7 @@ fn Activity.stalled_parts(
   parts
 }
 
-fn Activity.reissued(self, render: Render, since: MonotonicTime) -> FrameSet {
+fn Activity.reissued(self, render: Render?, since: MonotonicTime) -> FrameSet {
   claim every frame: Frame { result.includes(frame) == @is_reissued(render, frame, since) }
 
   FrameSet.union(@tickets.filter_map((key, change) => {
@@ -240,7 +237,7 @@ fn Activity.reissued(self, render: Render, since: MonotonicTime) -> FrameSet {
 fn parts_without(
   reissued: FrameSet,
   range: Range,
-  render: Render,
+  render: Render?,
   tickets: [Ticket],
 ) -> List<Range> {
   claim every part: Range {
@@ -259,7 +256,7 @@ fn parts_without(
   ticket_parts(range, render, tickets).filter(part => reissued.overlapping(part).is_empty())
 }
 
-fn ticket_parts(range: Range, render: Render, tickets: [Ticket]) -> List<Range> {
+fn ticket_parts(range: Range, render: Render?, tickets: [Ticket]) -> List<Range> {
   claim every part: Range {
     result.has(part) == is_ticket_part(part, range, render, tickets)
   }

@@ -4,10 +4,10 @@ fn at(time: Duration) -> MonotonicTime { Clock.monotonic() + time }
 
 // Render 1 still has to write 11 to 20 and 41 to 50, and render 2 has to write 21 to 30.
 fn stalled_since(activity: Activity, since: Duration) -> Text {
-  unfinished =
-    Map<Render, FrameSet>.of_pairs([(2, frame_set("21-30")), (1, frame_set("11-20,41-50"))])
+  awaited =
+    Map<Render?, FrameSet>.of_pairs([(2, frame_set("21-30")), (1, frame_set("11-20,41-50"))])
   tickets = [ticket(1, "1-50"), ticket(2, "21-30")]
-  activity.stalled(unfinished, FrameSet.new(), tickets, at(since)).text()
+  activity.stalled(awaited, tickets, at(since)).text()
 }
 
 test "a change in a range or beside it keeps just that range alive, until it's old" {

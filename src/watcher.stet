@@ -191,9 +191,7 @@ fn Watcher.layer_status(self, layer: Layer, stalled_since: MonotonicTime) -> Lay
   shot = findings.shot_of(@tracker, layer, @settings.size_rules[layer])
   report = Report.of(shot)
   LayerStatus {
-    stalled: @activities[layer].stalled(
-      report.unfinished, report.unasked, shot.tickets, stalled_since,
-    ),
+    stalled: @activities[layer].stalled(report.awaited, shot.tickets, stalled_since),
     report,
     unconfirmed: findings.unconfirmed_frames(@tracker, layer),
   }
