@@ -12,7 +12,9 @@ data TicketChange { frames: FrameSet, time: MonotonicTime }
 pub type Activity {
   pub readonly layer: Layer,
   frames: Map<Frame, MonotonicTime> = Map(),
-  tickets: Map<(Text, Render), TicketChange> = Map(),  // By name, and the render after the change.
+  // By the ticket's name, and the render that it names after the change. While a ticket is being
+  // rewritten for another render, its earlier text still stands, so that render's time has to stay.
+  tickets: Map<(Text, Render), TicketChange> = Map(),
 }
 
 pub fn Activity.new(layer: Layer) -> Activity {
@@ -67,13 +69,13 @@ pub fn Activity.note(
       keep_latest(edit @frames.get_or_insert(frame, time), time)
     }
     :ticket => if contents is :ticket(ticket) and ticket.applies_to(@layer) {
-      dropped = if before is some(earlier) and earlier.applies_to(@layer) {
+      covered_before = if before is some(earlier) and earlier.applies_to(@layer) {
         earlier.frames
       } else {
         FrameSet.new()
       }
 
-      frames = FrameSet.union([ticket.frames, dropped])
+      frames = FrameSet.union([ticket.frames, covered_before])
       @tickets[(name, ticket.render)] = TicketChange { frames, time }
     }
   }
@@ -178,7 +180,7 @@ pub fn Activity.stalled(
       }
     }
 
-    stalled.append(@stalled_parts(@idle_ranges(frames, active, since), render, tickets, since))
+    stalled.append(@stalls_of_render(@idle_ranges(frames, active, since), render, tickets, since))
   }
 
   FrameSet.of(stalled)
@@ -198,7 +200,8 @@ fn Activity.idle_ranges(
   frames.ranges.filter(range => not has_any_near(active, range))
 }
 
-fn Activity.stalled_parts(
+// Returns what has stalled of the idle ranges that are wanted from one render.
+fn Activity.stalls_of_render(
   self,
   idle: [Range],
   render: Render?,
@@ -219,12 +222,13 @@ fn Activity.stalled_parts(
   reissued = @reissued(render, since)
   var parts = List<Range>()
   for range in idle {
-    parts.append(parts_without(reissued, range, render, tickets))
+    parts.append(stalls_in_range(reissued, range, render, tickets))
   }
 
   parts
 }
 
+// Returns the frames of the render's tickets that have changed after `since`.
 fn Activity.reissued(self, render: Render?, since: MonotonicTime) -> FrameSet {
   claim every frame: Frame { result.includes(frame) == @is_reissued(render, frame, since) }
 
@@ -233,8 +237,9 @@ fn Activity.reissued(self, render: Render?, since: MonotonicTime) -> FrameSet {
   }))
 }
 
-// Returns the range if it has no reissued frame, and otherwise the tickets' parts that have none.
-fn parts_without(
+// Returns what has stalled of one idle range. That's all of it if it has no reissued frame, and
+// otherwise the tickets' parts of it that have none.
+fn stalls_in_range(
   reissued: FrameSet,
   range: Range,
   render: Render?,
@@ -253,10 +258,11 @@ fn parts_without(
   fresh = reissued.overlapping(range).first() else return [range]
   if fresh.first <= range.first and range.last <= fresh.last { return [] }
 
-  ticket_parts(range, render, tickets).filter(part => reissued.overlapping(part).is_empty())
+  split_by_ticket(range, render, tickets).filter(part => reissued.overlapping(part).is_empty())
 }
 
-fn ticket_parts(range: Range, render: Render?, tickets: [Ticket]) -> List<Range> {
+// Returns each stretch of the range that one of the render's tickets asks for. They may overlap.
+fn split_by_ticket(range: Range, render: Render?, tickets: [Ticket]) -> List<Range> {
   claim every part: Range {
     result.has(part) == is_ticket_part(part, range, render, tickets)
   }
