@@ -3,45 +3,8 @@ import printf
 import ./findings { Problem }
 import ./layers { Layer, Layers }
 import ./ranges { Frame, FrameSet }
-import ./reports { Report }
+import ./statuses { LayerStatus, Status }
 import ./tickets { Render }
-
-pub data LayerStatus {
-  report: Report,
-  stalled: FrameSet = FrameSet.new(),
-  unconfirmed: FrameSet = FrameSet.new(),
-}
-
-// All that can be said about a shot at one moment.
-pub data Status {
-  layers: Layers = Layers.unnamed(),
-  by_layer: List<LayerStatus>,
-  pending_tickets: List<Text> = [],
-  unconfirmed_tickets: List<Text> = [],
-  problems: List<Problem> = [],
-  shows_shot_redo: Bool = false,  // Whether named layers also get one redo list between them.
-} where by_layer.size == layers.count()
-
-// Returns the shot's frames if it's ready.
-pub fn Status.ready(self) -> FrameSet? {
-  claim (result is not none) == every layer in @by_layer { layer.report.is_ready }
-  claim if result is some(frames) {
-    every frame: Int {
-      frames.includes(frame) == any layer in @by_layer { layer.report.good.includes(frame) }
-    }
-  }
-
-  if @by_layer.any(layer => not layer.report.is_ready) { return none }
-  FrameSet.union(@by_layer.map(layer => layer.report.good))
-}
-
-pub fn Status.has_unconfirmed(self) -> Bool {
-  claim result
-    == (@unconfirmed_tickets.size > 0
-      or any layer in @by_layer { not layer.unconfirmed.is_empty() })
-
-  not @unconfirmed_tickets.is_empty() or @by_layer.any(layer => not layer.unconfirmed.is_empty())
-}
 
 // A layer's lists, in the order that they're printed. An empty list is left out until it has had
 // something in it, unless it's always shown.
@@ -95,33 +58,34 @@ pub fn Board.new() -> Board {
 }
 
 // Whether the shot has this list. Without named layers, its one layer has the unconfirmed tickets.
-spec fn Status.has(self, heading: Heading) -> Bool {
+spec fn has_heading(status: Status, heading: Heading) -> Bool {
   match heading {
     :pending => true
-    :unconfirmed | :waiting => @layers.are_named()
-    :redo => @layers.are_named() and @shows_shot_redo
-    :layer(layer, _) => layer < @by_layer.size
+    :unconfirmed | :waiting => status.layers.are_named()
+    :redo => status.layers.are_named() and status.shows_shot_redo
+    :layer(layer, _) => layer < status.by_layer.size
   }
 }
 
 // Whether the notice is true of the status.
-spec fn Status.bears_out(self, notice: Notice) -> Bool {
+spec fn bears_out(status: Status, notice: Notice) -> Bool {
   match notice {
-    :withdrawn => @ready() is none
-    :problem(problem) => @problems.has(problem)
-    :list(heading, listing) => @has(heading) and listing == @list(heading)
-    :ready(frames) => @ready() == frames
+    :withdrawn => status.ready() is none
+    :problem(problem) => status.problems.has(problem)
+    :list(heading, listing) =>
+      has_heading(status, heading) and listing == listing_of(status, heading)
+    :ready(frames) => status.ready() == frames
   }
 }
 
 // Whether a reader who was last told `shown` has the right list. One who has been told nothing
 // takes it to be empty.
-spec fn Status.agrees_with(self, heading: Heading, shown: Listing?) -> Bool {
-  not @has(heading)
+spec fn agrees_with(status: Status, heading: Heading, shown: Listing?) -> Bool {
+  not has_heading(status, heading)
     or if shown is some(listing) {
-      listing == @list(heading)
+      listing == listing_of(status, heading)
     } else {
-      @list(heading).is_empty() and not heading.is_always_shown()
+      listing_of(status, heading).is_empty() and not heading.is_always_shown()
     }
 }
 
@@ -136,7 +100,7 @@ pub fn Board.update(edit self, status: Status) -> List<Notice> {
   claim result.any(notice => notice is :ready(_))
     == (status.ready() is not none and old @ready != status.ready())
 
-  claim every notice in result { status.bears_out(notice) }
+  claim every notice in result { bears_out(status, notice) }
 
   // No script is set going while one layer isn't ready, and no earlier notice stands meanwhile.
   claim every layer in status.by_layer {
@@ -156,7 +120,7 @@ pub fn Board.update(edit self, status: Status) -> List<Notice> {
 
   // Every list is right afterward, and the board records none that the reader wasn't given.
   claim every heading: Heading {
-    status.agrees_with(heading, @lists.get(heading))
+    agrees_with(status, heading, @lists.get(heading))
       and (has_list(result, heading) or @lists.get(heading) == (old @lists).get(heading))
   }
 
@@ -229,36 +193,37 @@ pub fn Board.update(edit self, status: Status) -> List<Notice> {
 
 // Asking for the shot's redo line changes neither whether the shot is ready nor any other list.
 pub proof fn shot_redo_changes_nothing_else(status: Status, heading: Heading) {
-  require heading is not :redo, status.has(heading)
+  require heading is not :redo, has_heading(status, heading)
 
   spec flipped = Status { ..status, shows_shot_redo: not status.shows_shot_redo }
   claim flipped.ready() == status.ready()
-  claim flipped.has(heading) and flipped.list(heading) == status.list(heading)
+  claim has_heading(flipped, heading)
+    and listing_of(flipped, heading) == listing_of(status, heading)
 }
 
 fn Board.update_lists(edit self, status: Status, repeats_warnings: Bool) -> List<Notice> {
-  claim every notice in result { notice is :list(_, _) and status.bears_out(notice) }
+  claim every notice in result { notice is :list(_, _) and bears_out(status, notice) }
   claim every heading: Heading {
     has_list(result, heading)
-      == (status.has(heading) and (old self).is_news(status, heading, repeats_warnings))
+      == (has_heading(status, heading) and (old self).is_news(status, heading, repeats_warnings))
   }
 
   claim every heading: Heading {
     @lists.get(heading)
       == if has_list(result, heading) {
-        some(status.list(heading))
+        some(listing_of(status, heading))
       } else {
         (old @lists).get(heading)
       }
   }
 
-  headings = status.headings().filter(heading => @is_news(status, heading, repeats_warnings))
-  for heading in headings { @lists[heading] = status.list(heading) }
-  headings.map(heading => Notice.list(heading, status.list(heading)))
+  headings = headings_of(status).filter(heading => @is_news(status, heading, repeats_warnings))
+  for heading in headings { @lists[heading] = listing_of(status, heading) }
+  headings.map(heading => Notice.list(heading, listing_of(status, heading)))
 }
 
 fn Board.is_news(self, status: Status, heading: Heading, repeats_warnings: Bool) -> Bool {
-  listing = status.list(heading)
+  listing = listing_of(status, heading)
   is_warning = heading is :unconfirmed | :layer(_, :unconfirmed) and not listing.is_empty()
   if is_warning and repeats_warnings { return true }
   shown = @lists.get(heading) else return heading.is_always_shown() or not listing.is_empty()
@@ -266,16 +231,16 @@ fn Board.is_news(self, status: Status, heading: Heading, repeats_warnings: Bool)
 }
 
 // Returns the shot's lists in the order that they're printed.
-fn Status.headings(self) -> List<Heading> {
-  claim every heading: Heading { result.has(heading) == @has(heading) }
+fn headings_of(status: Status) -> List<Heading> {
+  claim every heading: Heading { result.has(heading) == has_heading(status, heading) }
 
   var headings = List<Heading>()
-  for layer in 0..@by_layer.size {
+  for layer in 0..status.by_layer.size {
     headings.append(Topic.all.map(topic => Heading.layer(layer, topic)))
   }
 
-  if @layers.are_named() {
-    if @shows_shot_redo { headings.push(:redo) }
+  if status.layers.are_named() {
+    if status.shows_shot_redo { headings.push(:redo) }
     headings = [:pending, :unconfirmed] + headings + [:waiting]
   } else {
     headings.insert(Int(Topic.missing), :pending)
@@ -284,57 +249,31 @@ fn Status.headings(self) -> List<Heading> {
   headings
 }
 
-fn Status.list(self, heading: Heading) -> Listing {
+fn listing_of(status: Status, heading: Heading) -> Listing {
   match heading {
-    :pending => :names(@pending_tickets)
-    :unconfirmed => :names(@unconfirmed_tickets)
-    :redo => :frames(@shot_redo())
-    :waiting => :layers(@waiting())
-    :layer(layer, :unconfirmed) if not @layers.are_named() =>
-      :files(@by_layer[layer].unconfirmed, @unconfirmed_tickets)
-    :layer(layer, topic) => @by_layer[layer].list(topic)
+    :pending => :names(status.pending_tickets)
+    :unconfirmed => :names(status.unconfirmed_tickets)
+    :redo => :frames(status.shot_redo())
+    :waiting => :layers(status.waiting())
+    :layer(layer, :unconfirmed) if not status.layers.are_named() =>
+      :files(status.by_layer[layer].unconfirmed, status.unconfirmed_tickets)
+    :layer(layer, topic) => layer_listing(status.by_layer[layer], topic)
   }
 }
 
-// A job that's given this list renders every layer afresh, so a frame is left off while any layer
-// of it is being written.
-fn Status.shot_redo(self) -> FrameSet {
-  claim every frame: Frame {
-    result.includes(frame)
-      == ((any layer in @by_layer { layer.report.redo.includes(frame) })
-        and not any layer in @by_layer { layer.report.writing.includes(frame) })
-  }
-
-  needed = FrameSet.union(@by_layer.map(layer => layer.report.redo))
-  needed.without(FrameSet.union(@by_layer.map(layer => layer.report.writing)))
-}
-
-fn Status.waiting(self) -> List<Layer> {
-  claim every layer: Layer {
-    result.has(layer) == (layer < @by_layer.size and not @by_layer[layer].report.is_ready)
-  }
-
-  var waiting = List<Layer>()
-  for layer, status in @by_layer {
-    if not status.report.is_ready { waiting.push(layer) }
-  }
-
-  waiting
-}
-
-fn LayerStatus.list(self, topic: Topic) -> Listing {
+fn layer_listing(layer: LayerStatus, topic: Topic) -> Listing {
   match topic {
-    :wanted => :by_render(@report.wanted)
-    :landed => :by_render(@report.landed)
-    :missing => :frames(@report.missing)
-    :outdated => :frames(@report.outdated)
-    :suspect => :frames(@report.suspect)
-    :writing => :frames(@report.writing)
-    :stalled => :frames(@stalled)
-    :unticketed => :frames(@report.unticketed)
-    :unreadable => :frames(@report.unreadable)
-    :unconfirmed => :frames(@unconfirmed)
-    :redo => :frames(@report.redo)
+    :wanted => :by_render(layer.report.wanted)
+    :landed => :by_render(layer.report.landed)
+    :missing => :frames(layer.report.missing)
+    :outdated => :frames(layer.report.outdated)
+    :suspect => :frames(layer.report.suspect)
+    :writing => :frames(layer.report.writing)
+    :stalled => :frames(layer.stalled)
+    :unticketed => :frames(layer.report.unticketed)
+    :unreadable => :frames(layer.report.unreadable)
+    :unconfirmed => :frames(layer.unconfirmed)
+    :redo => :frames(layer.report.redo)
   }
 }
 

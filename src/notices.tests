@@ -1,4 +1,5 @@
 import ./helpers { frame_set, layers_of, ticket }
+import ./reports { Report }
 import ./shots { FrameFile, Shot }
 
 fn Board.tell(edit self, status: Status) -> List<Text> {

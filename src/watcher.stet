@@ -7,11 +7,12 @@ import ./holders { Holders, try_each }
 import ./layers { Layer, Layers }
 import ./looks { Look }
 import ./names { Naming }
-import ./notices { Board, LayerStatus, Notice, Status }
+import ./notices { Board, Notice }
 import ./polls { Poller }
 import ./reports { Report }
 import ./sizes { SizeRule }
 import ./stalls { Activity }
+import ./statuses { LayerStatus, Status }
 import ./tracking { Tracker }
 
 // While frames are landing, the lists are printed no more often than this.
