@@ -15,6 +15,11 @@ pub fn Layers.count(self) -> Size { max(@names.size, 1) }
 
 pub fn Layers.find(self, name: Str) -> Layer? { @names.find_where(listed => listed == name) }
 
+// Returns what begins each line about the layer, which is nothing if it has no name.
+pub fn Layers.label(self, layer: Layer) -> Text {
+  if @are_named() { "layer {@names[layer]}: " } else { "" }
+}
+
 pub Layers is Shown, FromText {
   misfit = "must be a list of different names, such as beauty,depth. "
     + "Each is a letter and then letters, digits or _, and isn't none"

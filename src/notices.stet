@@ -2,35 +2,9 @@
 import printf
 import ./findings { Problem }
 import ./layers { Layer, Layers }
+import ./listings { Heading, Listing, has_heading, headings_of, listing_of }
 import ./ranges { Frame, FrameSet }
-import ./statuses { LayerStatus, Status }
-import ./tickets { Render }
-
-// A layer's lists, in the order that they're printed. An empty list is left out until it has had
-// something in it, unless it's always shown.
-pub table Topic | is_always_shown: Bool {
-  wanted        | true
-  landed        | false
-  missing       | false
-  outdated      | false
-  suspect       | false
-  writing       | false
-  stalled       | false
-  unticketed    | false
-  unreadable    | false
-  unconfirmed   | false
-  redo          | true
-}
-
-// Which list a line gives: one of the whole shot's, or one of a layer's.
-pub type Heading = pending | unconfirmed | redo | waiting | layer(Layer, Topic)
-
-pub type Listing =
-  | frames(FrameSet)
-  | by_render(Map<Render, FrameSet>)
-  | names(List<Text>)
-  | files(frames: FrameSet, tickets: List<Text>)
-  | layers(List<Layer>)
+import ./statuses { Status }
 
 pub type Notice = withdrawn | problem(Problem) | list(Heading, Listing) | ready(FrameSet)
 
@@ -55,16 +29,6 @@ pub fn Board.new() -> Board {
   claim result.ready is none and result.lists.is_empty() and result.problems.is_empty()
 
   Board {}
-}
-
-// Whether the shot has this list. Without named layers, its one layer has the unconfirmed tickets.
-spec fn has_heading(status: Status, heading: Heading) -> Bool {
-  match heading {
-    :pending => true
-    :unconfirmed | :waiting => status.layers.are_named()
-    :redo => status.layers.are_named() and status.shows_shot_redo
-    :layer(layer, _) => layer < status.by_layer.size
-  }
 }
 
 // Whether the notice is true of the status.
@@ -138,15 +102,15 @@ pub fn Board.update(edit self, status: Status) -> List<Notice> {
   }
 
   // The shot's redo line comes just when it's asked for, and is the first or has changed.
-  claim has_list(result, :redo)
+  claim has_list(result, :shot_redo)
     == (status.shows_shot_redo
       and status.layers.are_named()
-      and (old @lists).get(:redo) != :frames(status.shot_redo()))
+      and (old @lists).get(:shot_redo) != :frames(status.shot_redo()))
 
   // No job is sent to a frame that no layer needs redone, or that a machine is writing in any
   // layer.
   claim every notice in result {
-    if notice is :list(:redo, listing) {
+    if notice is :list(:shot_redo, listing) {
       listing is :frames(frames) and every frame: Frame {
         if frames.includes(frame) {
           (any layer in status.by_layer { layer.report.redo.includes(frame) })
@@ -168,12 +132,19 @@ pub fn Board.update(edit self, status: Status) -> List<Notice> {
   // A ready notice that rests on trust always comes with its warnings.
   claim if result.any(notice => notice is :ready(_)) {
     every layer in 0..status.by_layer.size {
-      status.by_layer[layer].unconfirmed.is_empty() or has_list(result, :layer(layer, :unconfirmed))
+      status.by_layer[layer].unconfirmed.is_empty()
+        or has_list(
+          result,
+          if status.layers.are_named() { :layer(layer, :unconfirmed) } else { :unconfirmed_files },
+        )
     }
   }
 
   claim if result.any(notice => notice is :ready(_)) and not status.unconfirmed_tickets.is_empty() {
-    has_list(result, if status.layers.are_named() { :unconfirmed } else { :layer(0, :unconfirmed) })
+    has_list(
+      result,
+      if status.layers.are_named() { :unconfirmed_tickets } else { :unconfirmed_files },
+    )
   }
 
   ready = status.ready()
@@ -184,21 +155,16 @@ pub fn Board.update(edit self, status: Status) -> List<Notice> {
     if not @problems.has(problem) { notices.push(:problem(problem)) }
   }
 
-  notices.append(@update_lists(status, is_newly_ready))
+  lists = @update_lists(status, is_newly_ready)
+  spec told = lists
+  notices.append(lists)
   if is_newly_ready and ready is some(frames) { notices.push(:ready(frames)) }
+
+  // The other notices aren't lists, so what `update_lists` claims of its own holds of them all.
+  prove every heading: Heading { has_list(notices, heading) == has_list(told, heading) }
   @ready = ready
   @problems = Set.of(status.problems)
   notices
-}
-
-// Asking for the shot's redo line changes neither whether the shot is ready nor any other list.
-pub proof fn shot_redo_changes_nothing_else(status: Status, heading: Heading) {
-  require heading is not :redo, has_heading(status, heading)
-
-  spec flipped = Status { ..status, shows_shot_redo: not status.shows_shot_redo }
-  claim flipped.ready() == status.ready()
-  claim has_heading(flipped, heading)
-    and listing_of(flipped, heading) == listing_of(status, heading)
 }
 
 fn Board.update_lists(edit self, status: Status, repeats_warnings: Bool) -> List<Notice> {
@@ -217,6 +183,17 @@ fn Board.update_lists(edit self, status: Status, repeats_warnings: Bool) -> List
       }
   }
 
+  // `update` claims these two as well, and they're far quicker to prove here.
+  claim every layer in 0..status.by_layer.size {
+    has_list(result, :layer(layer, :redo))
+      == ((old @lists).get(:layer(layer, :redo)) != :frames(status.by_layer[layer].report.redo))
+  }
+
+  claim has_list(result, :shot_redo)
+    == (status.shows_shot_redo
+      and status.layers.are_named()
+      and (old @lists).get(:shot_redo) != :frames(status.shot_redo()))
+
   headings = headings_of(status).filter(heading => @is_news(status, heading, repeats_warnings))
   for heading in headings { @lists[heading] = listing_of(status, heading) }
   headings.map(heading => Notice.list(heading, listing_of(status, heading)))
@@ -224,99 +201,8 @@ fn Board.update_lists(edit self, status: Status, repeats_warnings: Bool) -> List
 
 fn Board.is_news(self, status: Status, heading: Heading, repeats_warnings: Bool) -> Bool {
   listing = listing_of(status, heading)
-  is_warning = heading is :unconfirmed | :layer(_, :unconfirmed) and not listing.is_empty()
+  is_warning = heading.is_about_unconfirmed() and not listing.is_empty()
   if is_warning and repeats_warnings { return true }
   shown = @lists.get(heading) else return heading.is_always_shown() or not listing.is_empty()
   listing != shown
-}
-
-// Returns the shot's lists in the order that they're printed.
-fn headings_of(status: Status) -> List<Heading> {
-  claim every heading: Heading { result.has(heading) == has_heading(status, heading) }
-
-  var headings = List<Heading>()
-  for layer in 0..status.by_layer.size {
-    headings.append(Topic.all.map(topic => Heading.layer(layer, topic)))
-  }
-
-  if status.layers.are_named() {
-    if status.shows_shot_redo { headings.push(:redo) }
-    headings = [:pending, :unconfirmed] + headings + [:waiting]
-  } else {
-    headings.insert(Int(Topic.missing), :pending)
-  }
-
-  headings
-}
-
-fn listing_of(status: Status, heading: Heading) -> Listing {
-  match heading {
-    :pending => :names(status.pending_tickets)
-    :unconfirmed => :names(status.unconfirmed_tickets)
-    :redo => :frames(status.shot_redo())
-    :waiting => :layers(status.waiting())
-    :layer(layer, :unconfirmed) if not status.layers.are_named() =>
-      :files(status.by_layer[layer].unconfirmed, status.unconfirmed_tickets)
-    :layer(layer, topic) => layer_listing(status.by_layer[layer], topic)
-  }
-}
-
-fn layer_listing(layer: LayerStatus, topic: Topic) -> Listing {
-  match topic {
-    :wanted => :by_render(layer.report.wanted)
-    :landed => :by_render(layer.report.landed)
-    :missing => :frames(layer.report.missing)
-    :outdated => :frames(layer.report.outdated)
-    :suspect => :frames(layer.report.suspect)
-    :writing => :frames(layer.report.writing)
-    :stalled => :frames(layer.stalled)
-    :unticketed => :frames(layer.report.unticketed)
-    :unreadable => :frames(layer.report.unreadable)
-    :unconfirmed => :frames(layer.unconfirmed)
-    :redo => :frames(layer.report.redo)
-  }
-}
-
-fn Heading.is_always_shown(self) -> Bool {
-  self is :redo or (self is :layer(_, topic) and topic.is_always_shown)
-}
-
-fn Heading.text(self, layers: Layers) -> Text {
-  match self {
-    :pending => "pending"
-    :unconfirmed => "unconfirmed"
-    :redo => "redo"
-    :waiting => "waiting"
-    :layer(layer, topic) if layers.are_named() => "layer {layers.names[layer]}: {topic.name}"
-    :layer(_, topic) => topic.name
-  }
-}
-
-fn Listing.is_empty(self) -> Bool {
-  claim if self is :files(frames, tickets) {
-    result == (tickets.size == 0 and not any frame: Frame { frames.includes(frame) })
-  }
-
-  match self {
-    :frames(frames) => frames.is_empty()
-    :by_render(groups) => groups.is_empty()
-    :names(names) => names.is_empty()
-    :files(frames, tickets) => frames.is_empty() and tickets.is_empty()
-    :layers(listed) => listed.is_empty()
-  }
-}
-
-fn Listing.text(self, layers: Layers) -> Text {
-  if @is_empty() { return "none" }
-  parts = match self {
-    :frames(frames) => return frames.text()
-    :by_render(groups) =>
-      groups.keys().sorted().map(render => "render {render}: {groups[render].text()}")
-    :names(names) => copy names
-    :files(frames, tickets) if frames.is_empty() => copy tickets
-    :files(frames, tickets) => [frames.text()] + tickets
-    :layers(listed) => return listed.map(layer => layers.names[layer][..]).join(",")
-  }
-
-  parts.join("; ")
 }

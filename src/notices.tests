@@ -1,6 +1,7 @@
 import ./helpers { frame_set, layers_of, ticket }
 import ./reports { Report }
 import ./shots { FrameFile, Shot }
+import ./statuses { LayerStatus }
 
 fn Board.tell(edit self, status: Status) -> List<Text> {
   @update(status).map(notice => notice.text(status.layers))
