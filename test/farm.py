@@ -1,13 +1,26 @@
 """What the scripts share: a running watcher, $PROGRAM, and ways to write a shot for it."""
-import fcntl
 import os
+import shutil
 import signal
 import subprocess
 import threading
 import time
 
-# The kernel sends this to ask for a lease back.
-signal.signal(signal.SIGIO, lambda *_: None)
+
+def command(folder, *options, launcher=(), settle="200ms", layers=()):
+    naming = ["f.####.{layer}.exr", "--layers", ",".join(layers)] if layers else ["f.####.exr"]
+    return [*launcher, os.environ["PROGRAM"], folder, *naming, "--settle", settle, *options]
+
+
+def without_time(line):
+    return line.rstrip("\n").split(" ", 1)[1]
+
+
+def once(folder, *, within, **settings):
+    """Returns the exit code and the lines of one report."""
+    words = command(folder, "--once", **settings)
+    result = subprocess.run(words, capture_output=True, text=True, timeout=within)
+    return result.returncode, [without_time(line) for line in result.stdout.splitlines()]
 
 
 class Watcher:
@@ -16,11 +29,9 @@ class Watcher:
     A layer's topics go by names such as depth_redo.
     """
 
-    def __init__(self, folder, *options, launcher=(), settle="200ms", layers=()):
-        naming = ["f.####.{layer}.exr", "--layers", ",".join(layers)] if layers else ["f.####.exr"]
-        command = [*launcher, os.environ["PROGRAM"], folder, *naming, "--settle", settle]
-        command += options
-        self.process = subprocess.Popen(command, stdout=subprocess.PIPE, text=True)
+    def __init__(self, folder, *options, **settings):
+        words = command(folder, *options, **settings)
+        self.process = subprocess.Popen(words, stdout=subprocess.PIPE, text=True)
         self.lines = []
         self.latest = {}
         self.ready_notices = 0
@@ -35,7 +46,7 @@ class Watcher:
 
     def read(self):
         for line in self.process.stdout:
-            self.lines.append(line.rstrip("\n").split(" ", 1)[1])
+            self.lines.append(without_time(line))
             topic, _, value = self.lines[-1].partition(" ")
             if topic == "layer":
                 layer, _, rest = value.partition(": ")
@@ -61,6 +72,10 @@ def name(folder, frame, layer=None):
     return f"{folder}/f.{frame:04}.{layer}.exr" if layer else f"{folder}/f.{frame:04}.exr"
 
 
+def frame_paths(folder, count):
+    return [name(folder, frame) for frame in range(1, count + 1)]
+
+
 def picture(render, size=1000):
     return f"[render {render}]".encode().ljust(size)
 
@@ -82,10 +97,11 @@ def finished_shot(folder, count, size=1000, layers=(None,)):
             write(name(folder, frame, layer), picture(1, size))
 
 
-def take_lease(file):
-    """Holds the file as a file server does for a client."""
-    while True:
-        try:
-            return fcntl.fcntl(file, fcntl.F_SETLEASE, fcntl.F_WRLCK)
-        except BlockingIOError:  # The watcher has it open for a moment.
-            time.sleep(0.001)
+def as_another_user(test):
+    """Root is refused a lease on others' files, like anyone else, once it drops CAP_LEASE."""
+    launcher = ["setpriv", "--bounding-set=-lease", "--inh-caps=-lease"]
+    can_drop = shutil.which("setpriv") and subprocess.run([*launcher, "true"]).returncode == 0
+    if os.geteuid() == 0 and can_drop:
+        test(launcher)
+    else:
+        print(f"skipped {test.__name__}, which needs root and setpriv")

@@ -6,15 +6,26 @@ import signal
 import threading
 import time
 
-from farm import name, take_lease
-
-_, most_files = resource.getrlimit(resource.RLIMIT_NOFILE)
-resource.setrlimit(resource.RLIMIT_NOFILE, (most_files, most_files))
-
-# The holder polls its leases, and needs no signal for each.
-signal.signal(signal.SIGIO, signal.SIG_IGN)
-
 NEVER = math.inf
+
+
+def prepare_to_hold():
+    """Lets this process hold many leases. Call it before taking any."""
+    _, most_files = resource.getrlimit(resource.RLIMIT_NOFILE)
+    resource.setrlimit(resource.RLIMIT_NOFILE, (most_files, most_files))
+
+    # The kernel sends this to ask for a lease back, but a holder here polls. If it were ignored
+    # instead, the watcher would inherit that.
+    signal.signal(signal.SIGIO, lambda *_: None)
+
+
+def take_lease(file):
+    """Holds the file as a file server does for a client."""
+    while True:
+        try:
+            return fcntl.fcntl(file, fcntl.F_SETLEASE, fcntl.F_WRLCK)
+        except BlockingIOError:  # The watcher has it open for a moment.
+            time.sleep(0.001)
 
 
 class Holder:
@@ -49,7 +60,3 @@ class Holder:
                 elif due <= time.monotonic():
                     fcntl.fcntl(file, fcntl.F_SETLEASE, fcntl.F_UNLCK)
                     del self.due[file]
-
-
-def frames(folder, count):
-    return [name(folder, frame) for frame in range(1, count + 1)]

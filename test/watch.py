@@ -1,10 +1,8 @@
 #!/usr/bin/env python3
 """Runs the built watcher, $PROGRAM, beside real writers. It runs in an empty folder."""
-import fcntl
 import mmap
 import os
 import random
-import shutil
 import signal
 import subprocess
 import time
@@ -12,7 +10,7 @@ from concurrent.futures import ThreadPoolExecutor
 from contextlib import ExitStack
 from itertools import product
 
-from farm import Watcher, finished_shot, issue, name, picture, take_lease, write
+from farm import Watcher, as_another_user, finished_shot, issue, name, picture, write
 
 
 def many_machines_revise_a_shot():
@@ -75,71 +73,6 @@ def a_write_by_a_name_in_another_folder_has_no_event():
         write("other-name", picture(0))
         watcher.expect(within=5, ready=None)
         watcher.expect(outdated="4", redo="4")
-
-
-def a_writer_holds_a_lease():
-    finished_shot("leased", 5)
-    with Watcher("leased") as watcher:
-        watcher.expect(ready="1-5")
-        with open(name("leased", 3), "r+b") as file:
-            take_lease(file)
-            file.truncate(0)
-            watcher.expect(within=10, ready=None, writing="3")
-
-
-def no_lease_holds_up_a_report(launcher=()):
-    """Whatever is leased, and however the watcher comes to it, it goes on with the other files."""
-    files = {
-        "f.0003.exr": {"writing": "3"},
-        "f.0003.exr.part": {"writing": "3"},
-        "r1.ticket": {"pending": "r1.ticket"},
-    }
-
-    def check(leased, is_first):
-        folder = f"leases-{bool(launcher)}-{leased}-{is_first}"
-        line = files[leased]
-        finished_shot(folder, 5)
-        issue(folder, 2, "5")
-        write(name(folder, 5), picture(2))
-        write(name(folder, 3) + ".part", b"")
-        if launcher:
-            os.chown(f"{folder}/{leased}", 4242, 4242)
-        with ExitStack() as stack:
-            if not is_first:
-                watcher = stack.enter_context(Watcher(folder, "--rescan", "1s", launcher=launcher))
-                watcher.expect(ready="1-5")
-            take_lease(stack.enter_context(open(f"{folder}/{leased}", "r+b")))
-            if is_first:
-                watcher = stack.enter_context(Watcher(folder, launcher=launcher))
-            watcher.expect(within=15, ready=None, **line)
-            write(name(folder, 5), picture(1))
-            watcher.expect(within=15, redo="5", **line)
-            assert "problem" not in watcher.latest
-
-    with ThreadPoolExecutor(6) as cases:
-        list(cases.map(lambda case: check(*case), product(files, (False, True))))
-
-
-def a_reader_gives_its_lease_back():
-    finished_shot("viewed", 5)
-    with Watcher("viewed") as watcher, open(name("viewed", 3), "rb") as file:
-        watcher.expect(ready="1-5")
-        take_lease(file)
-        while fcntl.fcntl(file, fcntl.F_GETLEASE) == fcntl.F_WRLCK:
-            time.sleep(0.001)
-        fcntl.fcntl(file, fcntl.F_SETLEASE, fcntl.F_UNLCK)
-        time.sleep(1)
-        assert "writing" not in watcher.latest
-
-
-def as_another_user(test):
-    """Root is refused a lease on others' files, like anyone else, once it drops CAP_LEASE."""
-    launcher = ["setpriv", "--bounding-set=-lease", "--inh-caps=-lease"]
-    can_drop = shutil.which("setpriv") and subprocess.run([*launcher, "true"]).returncode == 0
-    if os.geteuid() == 0 and can_drop:
-        test(launcher)
-    else:
-        print(f"skipped {test.__name__}, which needs root and setpriv")
 
 
 def another_users_writer_has_paused(launcher):
@@ -296,10 +229,6 @@ many_machines_revise_a_shot()
 a_writer_hangs_and_is_killed()
 a_write_through_a_mapping_has_no_event()
 a_write_by_a_name_in_another_folder_has_no_event()
-a_writer_holds_a_lease()
-a_reader_gives_its_lease_back()
-no_lease_holds_up_a_report()
-as_another_user(no_lease_holds_up_a_report)
 as_another_user(another_users_writer_has_paused)
 as_another_user(one_writer_is_left_after_a_close_or_a_rename)
 as_another_user(only_one_layer_is_another_users)
