@@ -24,10 +24,7 @@ An unconfirmed file looks just like a finished one, so rules 1, 3 and 4 can't al
 - The shot is the frames that its tickets name, so those between two tickets' ranges aren't holes.
 - Two tickets for one render add up. Removing a ticket cancels it, and the next newest takes over.
 - A ticket counts once it has settled. A damaged one is left out of the lists.
-- A ticket has no end mark, so one that's cut short within its list of frames is believed. So is one that's cut short just before its `layers` line, which then covers every layer.
-- A ticket that names several unlisted layers gets one problem, which gives them all.
 - Frame and render numbers aren't negative, and have at most 18 digits.
-- Spaces are allowed around the names in a ticket's `layers` line and the parts of `--allow-small`, but not in `--layers`. An empty name or part is refused in all three.
 
 **Frames and drafts**
 - If a frame has several tags, the first counts.
@@ -35,7 +32,7 @@ An unconfirmed file looks just like a finished one, so rules 1, 3 and 4 can't al
 - An up-to-date frame counts in judging other frames' sizes even if it's exempt, suspect, from another render or beyond a gap between tickets.
 - Subfolders are ignored, but one that's named like a frame or a ticket is a problem.
 - A symbolic link in a frame's place is unreadable, because changes to its target wouldn't be reported.
-- If a name is a draft in two layers whose names are equally long, the one that's listed first gets it.
+- A frame's number is the whole run of digits, so `sh.12345.tmp.exr` is frame 12345's draft, and `sh.00037f.tmp.exr` is ignored. Its extension begins at the last dot after that number, and with no such dot it has none.
 - A draft that's closed and has settled is ignored, but for being listed as its frame if it's unconfirmed. With `--strict`, that holds its frame back until it's removed. A draft that isn't a regular file, or gives an error when it's examined, is never unconfirmed.
 
 **Writing**
@@ -47,11 +44,20 @@ An unconfirmed file looks just like a finished one, so rules 1, 3 and 4 can't al
 - A new, empty file's `--stall` runs from when it appeared, even if it's then filled with no reported write. With `--strict` it's then listed as unconfirmed, and still counts as being written.
 - The watcher holds its own lease on a file for a few microseconds, up to four times a second. A writer that opens the file just then waits, or gets EAGAIN if it asked for O_NONBLOCK. If the watcher is suspended just then, as by Ctrl-Z, that file's writer waits until the kernel breaks the lease, which is 45 seconds by default.
 
+**Layers**
+- A layer's name is an ASCII letter and then any letters, digits or `_`. Case matters, and it can't be `none` or be listed twice.
+- The pattern has `{layer}` once, with something besides digits between it and the `#`s.
+- If a file's name fits several layers, being a frame beats being a draft. Then the longest layer name wins, and then the one that's listed first.
+- An empty or second `layers` line in a ticket is a problem. So is any such line without `--layers`, and so are names that `--layers` doesn't list, which get one problem between them.
+- Spaces are allowed around the names in a ticket's `layers` line and the parts of `--allow-small`, but not in `--layers`. An empty name or part is refused in all three.
+- A report begins with the whole shot's `withdrawn`, `problem`, `pending` and `unconfirmed` tickets. Then come each layer's other lists, in the order of `--layers`, then the shot's `redo`, then `waiting`, and last `ready`, with the frames that are covered in any layer.
+- The shot's `redo` line is in the first report, even if it's empty. Without `--layers`, `--shot-redo` changes nothing.
+
 **Stalls**
 - A change to a ticket puts off a stall only in the layers that the ticket then covers, and only of frames that are wanted from the render that it then names. Removing or damaging a ticket puts off none.
-- A suspect frame isn't stalled, since it has landed.
 - A stall may be reported as much as `--rescan` late. At the start, it's timed from the files' modification times.
 
 **Running**
+- `--layers` and `--allow-small` each take one list, and are refused if they're repeated. For any other option, the last value wins.
 - The first report comes after the settling time. While the shot isn't ready, reports are at least a second apart.
 - If the folder is removed, moved or replaced, a ready notice is withdrawn and the watcher exits with 2. A signal ends it with no further line.
