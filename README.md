@@ -73,7 +73,7 @@ A list is printed again whenever it changes, and as `none` once it has emptied.
 | `stalled` | Nobody seems to be working on these frames. |
 | `unticketed` | No ticket covers the frame, or its render is newer than all that do. It isn't redone, since that could destroy newer work. |
 | `unreadable` | The frame can't be read. |
-| `unconfirmed` | These frames and tickets may still be open. The line comes again with each ready notice. |
+| `unconfirmed` | These frames and tickets may still be open. The line comes again with each ready notice that it applies to. |
 | `pending` | These tickets are being written or can't be used. |
 | `waiting` | With `--layers`, these layers aren't ready. |
 | `problem` | This says why a frame or a ticket can't be used, once, when the problem arises. |
