@@ -196,7 +196,11 @@ fn Board.update_lists(edit self, status: Status, repeats_warnings: Bool) -> List
 
   headings = headings_of(status).filter(heading => @is_news(status, heading, repeats_warnings))
   for heading in headings { @lists[heading] = listing_of(status, heading) }
-  headings.map(heading => Notice.list(heading, listing_of(status, heading)))
+  notices = headings.map(heading => Notice.list(heading, listing_of(status, heading)))
+
+  // This ties what's recorded to what's told, which otherwise takes a long search.
+  prove every heading: Heading { has_list(notices, heading) == headings.has(heading) }
+  notices
 }
 
 fn Board.is_news(self, status: Status, heading: Heading, repeats_warnings: Bool) -> Bool {
